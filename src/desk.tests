@@ -1,0 +1,14 @@
+// The requests that staff send in scenes.
+import json
+import server/scenarios { Reply, TestClient, as_user }
+import ./flight { Flight }
+
+pub const staff_setting = "STAFF_TOKENS=desk:[REDACTED]"
+
+pub fn staff() -> TestClient {
+  as_user("desk").with_header("authorization", "Bearer [REDACTED]")
+}
+
+pub fn put_flight(id: Str, reported: Flight) -> Reply {
+  staff().put("/flights/{id}", json.encode(reported))
+}

@@ -1,0 +1,45 @@
+// A service that keeps agencies', employers', companions' and partner airlines' rights attached to
+// the right passengers and flights. NOTES.md lists the rules that must always hold.
+
+import cores
+import settings
+import system
+import server/auth
+import server/config
+import server/http
+import server/saved_state
+import ./routes/flights
+import ./state { database, staff_role }
+
+fn add_routes(edit router: http.Router<Text>) {
+  flights.add_routes(edit router)
+  router.health("/healthz", () => true)
+}
+
+fn sign_in(staff: config.Tokens, request: http.SignInRequest) -> auth.SignIn<Text> {
+  auth.by_proof(auth.verify_token(request.bearer(), staff), staff_role)
+}
+
+fn main() {
+  system.private_file_modes()  // so that this machine's other users can't read what it saves
+  host = settings.host("HOST") else "127.0.0.1"
+  port = settings.port("PORT") else 8080
+  staff = config.tokens_from_env("STAFF_TOKENS")
+  http_config = http.Config { max_body: 65_536, staff_role }
+
+  // Check the settings first, since opening the data may upgrade it, and that can't be undone.
+  http_config.validate(host)
+  with saved_state.Store = database.open() {
+    cores.each(config.core_count(port), _ => {
+      http.serve(
+        host,
+        port,
+        http_config,
+        request => sign_in(staff, request),
+        http.coded_errors,
+        add_routes,
+        store: database.upkeep(),
+      )
+    })
+  }
+}

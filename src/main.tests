@@ -1,0 +1,32 @@
+// These tests run the real server on a simulated network, disk and clock.
+import json
+import server/scenarios { anonymous, kill, start }
+import ./desk { staff }
+import ./flight { Flight }
+import ./samples
+
+with scenarios
+
+fn with_server(scene: fn()) { scenarios.run(main, settings: [desk.staff_setting], scene) }
+
+test "a flight survives a crash, and can be retimed but not given to another carrier" {
+  with_server(() => {
+    planned = samples.flight("LH1")
+    expect desk.put_flight("LH1", planned).status() == 201
+    kill()
+    start([])
+    expect desk.put_flight("LH1", Flight { ..planned, arrives: planned.arrives + 1h }).status()
+      == 200
+    expect desk.put_flight("LH1", samples.flight("UA1")).text_at("error") == "carrier_is_fixed"
+  })
+}
+
+test "a flight is refused from a stranger, or if it makes no sense" {
+  with_server(() => {
+    body = json.encode(samples.flight("LH1"))
+    expect anonymous().put("/flights/LH1", body).status() == 401
+    for (good, bad) in [("T01:", "T09:"), ("FRA", "fra"), ("LH", "L")] {
+      expect staff().put("/flights/LH1", body.replace(good, bad)).status() == 400
+    }
+  })
+}

@@ -1,0 +1,24 @@
+// Staff record flights, and report their new times.
+import error
+import server/http { Request, Response, Staff }
+import server/verbs { Verbs }
+import ../flight { Flight }
+import ../ids { Id }
+import ../state { database }
+
+pub fn add_routes(edit router: http.Router<Text>) {
+  // allow(mass-assignment): staff report every field of a flight.
+  router.write("PUT /flights/:id", record)
+}
+
+fn record(staff: Staff<Text>, request: Request, id: Id, reported: Flight) -> Response {
+  database.write(request, staff, (state, _) => {
+    known = state.flights.get(id)
+    if known is some(was) and was.carrier != reported.carrier {
+      fail error.conflict("Record a new flight, and reroute to it.", code: "carrier_is_fixed")
+    }
+
+    state.flights.put(id, reported)
+    http.json_of(if known is none { 201 } else { 200 }, reported)
+  })
+}

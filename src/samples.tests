@@ -1,0 +1,18 @@
+// Values that several files' tests share.
+import ./flight { Flight }
+
+// 2027-03-01 at 09:00 UTC, which is when a scene starts.
+pub const today = Moment.from_seconds(1_803_891_600)
+
+// A sample flight's id describes it: "LH3" is operated by LH, and arrives three days from today.
+pub fn flight(id: Str) -> Flight {
+  arrives = today + 24h * (id[2..].to_int() else panic("the id has no day"))
+  Flight {
+    carrier: id[..2],
+    number: id[2..],
+    origin: "FRA",
+    destination: "JFK",
+    departs: arrives - 8h,
+    arrives,
+  }
+}
