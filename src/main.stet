@@ -4,20 +4,18 @@
 import cores
 import settings
 import system
-import server/auth
 import server/config
 import server/http
 import server/saved_state
 import ./routes/flights
-import ./state { database, staff_role }
+import ./routes/parties
+import ./sign_in { staff_role }
+import ./state { database }
 
 fn add_routes(edit router: http.Router<Text>) {
   flights.add_routes(edit router)
+  parties.add_routes(edit router)
   router.health("/healthz", () => true)
-}
-
-fn sign_in(staff: config.Tokens, request: http.SignInRequest) -> auth.SignIn<Text> {
-  auth.by_proof(auth.verify_token(request.bearer(), staff), staff_role)
 }
 
 fn main() {
@@ -35,7 +33,7 @@ fn main() {
         host,
         port,
         http_config,
-        request => sign_in(staff, request),
+        request => sign_in.identify(staff, request),
         http.coded_errors,
         add_routes,
         store: database.upkeep(),

@@ -30,3 +30,25 @@ test "a flight is refused from a stranger, or if it makes no sense" {
     }
   })
 }
+
+test "a party signs in with its latest key, until that's revoked" {
+  with_server(() => {
+    first = desk.register("globe", "agency")
+    expect first.get("/me").body == `{"id":"globe","kind":"agency"}`
+    second = desk.key_holder("globe", staff().post("/parties/globe/key", ""))
+    expect first.get("/me").status() == 401
+    expect second.get("/me").status() == 200
+    expect staff().delete("/parties/globe/key").status() == 204
+    expect second.get("/me").status() == 401
+  })
+}
+
+test "only staff register parties, each id once, and a partner by its carrier code" {
+  with_server(() => {
+    agency = desk.register("globe", "agency")
+    expect agency.post("/parties", `{"id":"LH","kind":"partner"}`).status() == 403
+    expect staff().post("/parties", `{"id":"globe","kind":"employer"}`).status() == 409
+    expect staff().post("/parties", `{"id":"lufthansa","kind":"partner"}`).status() == 400
+    expect staff().post("/parties/nobody/key", "").status() == 404
+  })
+}

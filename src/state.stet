@@ -1,19 +1,44 @@
 // The stored data, and the rules that every change to it has to pass.
+import error
 import server/saved_state { Tx }
 import server/store
 import ./flight { Flight }
+import ./party { Party }
+import ./sign_in { staff_role }
 
-pub const staff_role = 1
+pub type State {
+  pub flights: store.Table<Text, Flight> = store.Table(),
+  pub parties: store.Table<Text, Party, store.InMemory, PartyIndexes> = store.Table(),
+}
 
-pub type State { pub flights: store.Table<Text, Flight> = store.Table() }
 pub State is store.Tables
 
 pub const database = saved_state.Database<State>.new()
 
+pub data PartyIndexes { key_hash: store.Index<Text> }
+
+PartyIndexes is store.Indexes<Text, Party> {
+  fn add_keys(edit self, _id: Text, party: Party) {
+    if party.key_hash is some(hash) { @key_hash.add_unique(hash) }
+  }
+}
+
 pub State is saved_state.Stored {
+  // A key may be revoked after its request has begun.
+  fn check_caller(self, user: saved_state.AppUser, _now: Moment) {
+    hash = user.key_hash else return
+    if @parties.find(it => it.key_hash, hash) is none { fail error.new(401, code: "key_revoked") }
+  }
+
   fn rules(before: State, after: State, edit tx: Tx) {
     // A new table won't compile until it's listed here.
-    State { flights } = after
+    State { flights, parties } = after
+
+    only_staff = tx.role >= staff_role
+      or (flights.all_changes(before.flights, (_, _, _) => false)
+        and parties.all_changes(before.parties, (_, _, _) => false))
+
+    tx.guard_rule("only staff change flights and parties", only_staff)
 
     // A partner's rights rest on the flights that it operates.
     carrier_is_fixed = flights.all_changes(before.flights, (_, was, now) => {

@@ -1,0 +1,59 @@
+// Staff register parties, and issue the keys that they sign in with.
+import codec
+import error
+import json { Json }
+import server/auth
+import server/http { Request, Response, SignedIn, Staff }
+import server/verbs { Verbs }
+import ../ids { CarrierCode, Id }
+import ../party { Kind, Party }
+import ../sign_in
+import ../state { database }
+
+pub fn add_routes(edit router: http.Router<Text>) {
+  router.write("POST /parties", register)
+  router.write("POST /parties/:id/key", replace_key)
+  router.write("DELETE /parties/:id/key", revoke_key)
+  router.read("GET /me", show_caller)
+}
+
+data Identity is Json { id: Id, kind: Kind }
+
+fn register(staff: Staff<Text>, request: Request, new: Identity) -> Response {
+  if new.kind is :partner {
+    _ = error.check_field("id", CarrierCode.of(new.id), "must be the partner's code, such as LH")
+  }
+
+  database.write(request, staff, (state, _) => {
+    if state.parties.has(new.id) {
+      fail error.conflict("That id is in use.", code: "party_exists")
+    }
+
+    key = auth.new_token()
+    state.parties.insert(new.id, Party { kind: new.kind, key_hash: codec.hex(key.hash) })
+    http.json_of(201, new).with_token("key", key)
+  })
+}
+
+fn replace_key(staff: Staff<Text>, request: Request, id: Id) -> Response {
+  database.write(request, staff, (state, _) => {
+    key = auth.new_token()
+    if not state.parties.update(id, party => { party.key_hash = codec.hex(key.hash) }) {
+      fail error.not_found()
+    }
+
+    http.json_with_token(200, "key", key)
+  })
+}
+
+fn revoke_key(staff: Staff<Text>, request: Request, id: Id) -> Response {
+  database.write(request, staff, (state, _) => {
+    if not state.parties.update(id, party => { party.key_hash = none }) { fail error.not_found() }
+    http.empty(204)
+  })
+}
+
+fn show_caller(caller: SignedIn<Text>) -> Identity {
+  id = error.found(sign_in.party_id(caller.id))
+  Identity { id, kind: error.found(database.state().parties.get(id)).kind }
+}
