@@ -2,6 +2,7 @@
 import json
 import server/scenarios { Reply, TestClient, as_user }
 import ./flight { Flight }
+import ./samples
 
 pub const staff_setting = "STAFF_TOKENS=desk:[REDACTED]"
 
@@ -21,3 +22,25 @@ pub fn key_holder(id: Str, issued: Reply) -> TestClient {
 pub fn register(id: Str, kind: Str) -> TestClient {
   key_holder(id, staff().post("/parties", json.object().put("id", id).put("kind", kind).finish()))
 }
+
+pub fn record_flights(ids: [Str]) {
+  for id in ids { expect put_flight(id, samples.flight(id)).status() == 201 }
+}
+
+// A passenger's part of a booking. Each private text is the id and then the name of its field.
+pub fn traveler(id: Str, flights: List<Text>) -> Text {
+  json.object()
+    .put("id", id)
+    .put("name", "{id}-name")
+    .put("contact", "{id}-contact")
+    .put("document", "{id}-document")
+    .put("flights", flights)
+    .finish()
+}
+
+pub fn book(travelers: [Text]) -> Reply {
+  staff().post("/reservations", `{"passengers":[` + travelers.join(",") + "]}")
+}
+
+// The path of the reservation in this reply.
+pub fn path_of(reply: Reply) -> Text { "/reservations/{reply.text_at("id")}" }

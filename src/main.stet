@@ -9,12 +9,14 @@ import server/http
 import server/saved_state
 import ./routes/flights
 import ./routes/parties
+import ./routes/reservations
 import ./sign_in { staff_role }
 import ./state { database }
 
 fn add_routes(edit router: http.Router<Text>) {
   flights.add_routes(edit router)
   parties.add_routes(edit router)
+  reservations.add_routes(edit router)
   router.health("/healthz", () => true)
 }
 

@@ -1,7 +1,8 @@
 // These tests run the real server on a simulated network, disk and clock.
 import json
+import tasks
 import server/scenarios { anonymous, kill, start }
-import ./desk { staff }
+import ./desk { staff, traveler }
 import ./flight { Flight }
 import ./samples
 
@@ -50,5 +51,42 @@ test "only staff register parties, each id once, and a partner by its carrier co
     expect staff().post("/parties", `{"id":"globe","kind":"employer"}`).status() == 409
     expect staff().post("/parties", `{"id":"lufthansa","kind":"partner"}`).status() == 400
     expect staff().post("/parties/nobody/key", "").status() == 404
+  })
+}
+
+test "a reservation survives a crash" {
+  with_server(() => {
+    desk.record_flights(["ZZ1", "LH2"])
+    path = desk.path_of(desk.book([traveler("ann", ["ZZ1", "LH2"]), traveler("bo", ["ZZ1"])]))
+    kill()
+    start([])
+    shown = staff().get(path)
+    expect shown.text_at("passengers.0.flights.1.flight.carrier") == "LH"
+    expect shown.text_at("passengers.1.document") == "bo-document"
+    expect shown.int_at("passengers.1.flights.size") == 1
+  })
+}
+
+test "a pairing can't be booked twice, in one reservation or in two" {
+  with_server(() => {
+    desk.record_flights(["ZZ1", "LH2"])
+    (outbound, inbound) = (traveler("ann", ["ZZ1"]), traveler("ann", ["LH2"]))
+    expect desk.book([traveler("ann", ["ZZ1", "ZZ1"])]).text_at("error") == "already_booked"
+    expect desk.book([outbound, outbound]).text_at("error") == "repeated_passenger"
+    expect desk.book([traveler("ann", ["UA3"])]).text_at("error") == "unknown_flight"
+    expect desk.book([outbound]).status() == 201
+    expect desk.book([traveler("bo", ["ZZ1"]), outbound]).text_at("error") == "already_booked"
+    expect desk.book([traveler("bo", ["ZZ1"]), inbound]).status() == 201
+  })
+}
+
+test "when several requests book one pairing at once, only one gets it" {
+  with_server(() => {
+    desk.record_flights(["ZZ1"])
+    statuses = simulate(
+      only: [],
+      () => tasks.map_index(3, _ => desk.book([traveler("ann", ["ZZ1"])]).status()),
+    )
+    expect statuses.sorted() == [201, 409, 409]
   })
 }

@@ -4,11 +4,14 @@ import server/saved_state { Tx }
 import server/store
 import ./flight { Flight }
 import ./party { Party }
+import ./reservation { Reservation }
 import ./sign_in { staff_role }
 
 pub type State {
   pub flights: store.Table<Text, Flight> = store.Table(),
   pub parties: store.Table<Text, Party, store.InMemory, PartyIndexes> = store.Table(),
+  pub reservations: store.Table<Text, Reservation, store.InMemory, ReservationIndexes> =
+    store.Table(),
 }
 
 pub State is store.Tables
@@ -23,6 +26,19 @@ PartyIndexes is store.Indexes<Text, Party> {
   }
 }
 
+pub data ReservationIndexes { pairing: store.Index<(Text, Text)> }
+
+ReservationIndexes is store.Indexes<Text, Reservation> {
+  fn add_keys(edit self, _id: Text, booked: Reservation) {
+    for traveler in booked.passengers {
+      for segment in traveler.segments {
+        // The store refuses any change that would put a pairing in two reservations.
+        @pairing.add_unique((traveler.id, segment.flight))
+      }
+    }
+  }
+}
+
 pub State is saved_state.Stored {
   // A key may be revoked after its request has begun.
   fn check_caller(self, user: saved_state.AppUser, _now: Moment) {
@@ -32,7 +48,7 @@ pub State is saved_state.Stored {
 
   fn rules(before: State, after: State, edit tx: Tx) {
     // A new table won't compile until it's listed here.
-    State { flights, parties } = after
+    State { flights, parties, reservations: _ } = after
 
     only_staff = tx.role >= staff_role
       or (flights.all_changes(before.flights, (_, _, _) => false)

@@ -1,0 +1,50 @@
+// Recording reservations, and reading them.
+import error
+import json { Json }
+import server/http { Request, Response, Staff }
+import server/verbs { Verbs }
+import ../bookings
+import ../ids { Id }
+import ../passenger { Line, Passenger, max_flights }
+import ../reservation { Reservation, max_passengers }
+import ../state { State, database }
+import ../view { ReservationView }
+
+pub fn add_routes(edit router: http.Router<Text>) {
+  router.with(http.Options { max_body: 1 << 20 }, group => group.write("POST /reservations", book))
+  router.read("GET /reservations/:id", show)
+}
+
+type Trip = List<Id> where 1 <= it.size <= max_flights
+data NewPassenger { id: Id, name: Line, contact: Line?, document: Line?, flights: Trip }
+type NewPassengers = List<NewPassenger> where 1 <= it.size <= max_passengers
+data NewReservation is Json { passengers: NewPassengers }
+
+fn NewPassenger.to_passenger(self, state: State) -> Passenger {
+  var traveler = Passenger(@id, @name)
+  traveler.contact = @contact
+  traveler.document = @document
+  for flight in @flights {
+    traveler.add_flight(flight, bookings.carrier_of(state, flight))
+  }
+
+  traveler
+}
+
+fn book(staff: Staff<Text>, request: Request, new: NewReservation) -> Response {
+  database.write(request, staff, (state, tx) => {
+    var booked = Reservation()
+    for listed in new.passengers { booked.add_passenger(listed.to_passenger(state)) }
+    id = tx.new_id()
+    bookings.save(edit state, id, booked)
+    http.json_of(201, view.of_reservation(id, booked, bookings.timetable_of(state, booked, tx.now)))
+  })
+}
+
+fn show(_: Staff<Text>, request: Request, id: Id) -> ReservationView {
+  now = Clock.now()
+  database.read(request, state => {
+    booked = error.found(state.reservations.get(id))
+    view.of_reservation(id, booked, bookings.timetable_of(state, booked, now))
+  })
+}
