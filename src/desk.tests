@@ -2,6 +2,7 @@
 import json
 import server/scenarios { Reply, TestClient, as_user }
 import ./flight { Flight }
+import ./rights { Rights }
 import ./samples
 
 pub const staff_setting = "STAFF_TOKENS=desk:[REDACTED]"
@@ -44,3 +45,22 @@ pub fn book(travelers: [Text]) -> Reply {
 
 // The path of the reservation in this reply.
 pub fn path_of(reply: Reply) -> Text { "/reservations/{reply.text_at("id")}" }
+
+pub fn book_through(agency: Str, travelers: [Text]) -> Reply {
+  staff().post("/reservations", "\{\"agency\":\"{agency}\",\"passengers\":[{travelers.join(",")}]}")
+}
+
+pub fn grant(
+  path: Str,
+  party: Str,
+  passengers: List<Text>,
+  flights: List<Text>,
+  rights: Rights,
+) -> Reply {
+  body = json.object()
+    .put("party", party)
+    .put("passengers", passengers)
+    .put("flights", flights)
+    .put("rights", rights)
+  staff().post("{path}/grants", body.finish())
+}

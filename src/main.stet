@@ -8,6 +8,7 @@ import server/config
 import server/http
 import server/saved_state
 import ./routes/flights
+import ./routes/grants
 import ./routes/parties
 import ./routes/reservations
 import ./sign_in { staff_role }
@@ -17,6 +18,7 @@ fn add_routes(edit router: http.Router<Text>) {
   flights.add_routes(edit router)
   parties.add_routes(edit router)
   reservations.add_routes(edit router)
+  grants.add_routes(edit router)
   router.health("/healthz", () => true)
 }
 

@@ -4,6 +4,7 @@ import tasks
 import server/scenarios { anonymous, kill, start }
 import ./desk { staff, traveler }
 import ./flight { Flight }
+import ./rights { Rights }
 import ./samples
 
 with scenarios
@@ -88,5 +89,29 @@ test "when several requests book one pairing at once, only one gets it" {
       () => tasks.map_index(3, _ => desk.book([traveler("ann", ["ZZ1"])]).status()),
     )
     expect statuses.sorted() == [201, 409, 409]
+  })
+}
+
+test "staff record and revoke grants, but not for an agency that doesn't manage the reservation" {
+  with_server(() => {
+    desk.record_flights(["ZZ1"])
+    for (id, kind) in [("globe", "agency"), ("rival", "agency"), ("acme", "employer")] {
+      _ = desk.register(id, kind)
+    }
+
+    ann = traveler("ann", ["ZZ1"])
+    expect desk.book_through("acme", [ann]).text_at("error") == "not_an_agency"
+    path = desk.path_of(desk.book_through("globe", [ann]))
+
+    fares = Rights { fare: :see }
+    expect desk.grant(path, "rival", ["ann"], ["ZZ1"], fares).text_at("error") == "other_agency"
+    expect desk.grant(path, "nobody", ["ann"], ["ZZ1"], fares).text_at("error") == "unknown_party"
+    granted = desk.grant(path, "globe", ["ann"], ["ZZ1"], fares)
+    expect granted.text_at("grants.0.party") == "globe"
+    expect granted.json_at("grants.0.rights") == json.encode(fares)
+
+    expect staff().delete("{path}/grants/globe?passenger=bo").text_at("error") == "no_such_grant"
+    expect staff().delete("{path}/grants/globe?passenger=").status() == 400
+    expect staff().delete("{path}/grants/globe?passenger=ann").int_at("grants.size") == 0
   })
 }

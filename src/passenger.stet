@@ -1,10 +1,15 @@
-// A traveler and their trip.
+// A traveler and their trip. Each grant is kept on the pairing that it covers, so it goes wherever
+// that does.
 import json { Json }
 import server/store
-import ./refusal
 import ./ids { CarrierCode, Id, is_capitals_and_digits }
+import ./refusal
+import ./rights { Holder, Rights }
 
 pub const max_flights = 16
+pub const max_holders = 16  // on one pairing
+
+pub type FlightIds = List<Id> where 1 <= it.size <= max_flights
 
 pub type Line = Text
   where it.size <= 200 and not it.is_blank(), "must have 1 to 200 bytes, and not be blank"
@@ -24,6 +29,7 @@ pub data Segment {
   carrier: CarrierCode,  // a copy of the flight's, which never changes
   seat: Seat? = none,
   fare: Fare? = none,
+  grants: Map<Holder, Rights> = Map(),
 }
 
 pub type Passenger {
@@ -38,6 +44,13 @@ pub type Passenger {
   claim every segment in @segments {
     @segments.count(other => other.flight == segment.flight) == 1
   }
+  // A partner has no grant on a trip in which it operates no flight.
+  // allow(slow-guard): there are at most max_flights, each with max_holders.
+  claim every segment in @segments {
+    every holder, _ in segment.grants {
+      if holder is :partner(airline) { @segments.any(own => own.carrier == airline) }
+    }
+  }
 
 pub Passenger is store.Row
 
@@ -51,4 +64,33 @@ pub fn Passenger.add_flight(edit self, take flight: Id, take carrier: CarrierCod
   if @is_on(flight) { fail refusal.already_booked() }
   if @segments.size >= max_flights { fail refusal.too_many_flights() }
   @segments.push(Segment { flight, carrier })
+}
+
+fn may_hold(holder: Holder, trip: [Segment]) -> Bool {
+  :partner(airline) = holder else return true
+  trip.any(segment => segment.carrier == airline)
+}
+
+// Sets the holder's rights on each of these flights that the passenger is on.
+pub fn Passenger.grant(edit self, holder: Holder, flights: [Id], rights: Rights) {
+  if not may_hold(holder, @segments) { fail refusal.partner_not_flying() }
+  for edit segment in @segments {
+    if not flights.has(segment.flight) { continue }
+    if segment.grants.size >= max_holders and not segment.grants.has(holder) {
+      fail refusal.too_many_grants()
+    }
+
+    segment.grants[holder] = rights
+  }
+}
+
+// Revokes the holder's grant on one flight, or on all. Returns false if there was none.
+pub fn Passenger.revoke(edit self, holder: Holder, only_flight: Id?) -> Bool {
+  var was_held = false
+  for edit segment in @segments {
+    if only_flight is some(flight) and flight != segment.flight { continue }
+    if segment.grants.swap_remove(holder) is not none { was_held = true }
+  }
+
+  was_held
 }

@@ -16,3 +16,31 @@ pub fn repeated_passenger() -> Error {
 pub fn too_many_flights() -> Error {
   conflict("A passenger would have too many flights.", code: "too_many_flights")
 }
+
+pub fn unknown_party() -> Error {
+  conflict("That party hasn't been registered.", code: "unknown_party")
+}
+
+pub fn not_an_agency() -> Error {
+  conflict("That party isn't an agency.", code: "not_an_agency")
+}
+
+pub fn other_agency() -> Error {
+  conflict("That agency doesn't manage this reservation.", code: "other_agency")
+}
+
+pub fn not_booked() -> Error {
+  conflict("This reservation doesn't have those passengers on those flights.", code: "not_booked")
+}
+
+pub fn partner_not_flying() -> Error {
+  conflict("That partner operates none of a passenger's flights.", code: "partner_not_flying")
+}
+
+pub fn too_many_grants() -> Error {
+  conflict("A passenger's flight would have too many grants.", code: "too_many_grants")
+}
+
+pub fn no_such_grant() -> Error {
+  conflict("That party has no such grant here.", code: "no_such_grant")
+}

@@ -1,18 +1,24 @@
 // The travelers who are booked together.
 import server/store
+import ./ids { Id }
+import ./party { Kind }
 import ./passenger { Passenger }
 import ./refusal
+import ./rights { Holder, Rights }
 
 pub const max_passengers = 99
 
-pub type Reservation { pub readonly passengers: List<Passenger> = [] }
+pub type PassengerIds = List<Id> where 1 <= it.size <= max_passengers
+
+// A reservation that was booked directly with the airline has no agency.
+pub type Reservation { pub readonly agency: Id?, pub readonly passengers: List<Passenger> = [] }
   // Nobody is listed twice.
   // allow(slow-guard): there are at most max_passengers.
   claim every traveler in @passengers { @passengers.count(other => other.id == traveler.id) == 1 }
 
 pub Reservation is store.Row
 
-pub fn Reservation.new() -> Reservation { Reservation {} }
+pub fn Reservation.new(take agency: Id?) -> Reservation { Reservation { agency } }
 
 pub fn Reservation.has_passenger(self, id: Str) -> Bool {
   @passengers.any(traveler => traveler.id == id)
@@ -21,4 +27,62 @@ pub fn Reservation.has_passenger(self, id: Str) -> Bool {
 pub fn Reservation.add_passenger(edit self, take traveler: Passenger) {
   if @has_passenger(traveler.id) { fail refusal.repeated_passenger() }
   @passengers.push(traveler)
+}
+
+// Who a party is on this reservation. An agency that doesn't manage it is nobody.
+pub fn Reservation.holder_for(self, party: Id, kind: Kind) -> Holder? {
+  claim (result is none) == (kind is :agency and @agency != party)
+  claim if result is some(holder) {
+    @party_of(holder) == party and (holder is :partner(_)) == (kind is :partner)
+  }
+
+  match kind {
+    :agency => if @agency == party { :agency } else { none }
+    :employer => :employer(party)
+    :companion => :companion(party)
+    :partner => :partner(party)
+  }
+}
+
+pub fn Reservation.party_of(self, holder: Holder) -> Text {
+  match holder {
+    :agency => @agency else panic("an agency has a grant only while it manages the reservation")
+    :employer(party) | :companion(party) | :partner(party) => party
+  }
+}
+
+// A name that matches no pairing is probably mistyped, so it's refused and not ignored.
+fn Reservation.check_booked(self, passengers: [Id], flights: [Id]) {
+  is_booked = passengers.all(id => flights.any(flight => @has_pairing(id, flight)))
+    and flights.all(flight => passengers.any(id => @has_pairing(id, flight)))
+
+  if not is_booked { fail refusal.not_booked() }
+}
+
+pub fn Reservation.has_pairing(self, passenger: Str, flight: Str) -> Bool {
+  @passengers.any(traveler => traveler.id == passenger and traveler.is_on(flight))
+}
+
+// Sets the holder's rights on every pairing of one of these passengers with one of these flights.
+pub fn Reservation.grant(
+  edit self,
+  holder: Holder,
+  passengers: [Id],
+  flights: [Id],
+  rights: Rights,
+) {
+  @check_booked(passengers, flights)
+  for edit traveler in @passengers {
+    if passengers.has(traveler.id) { traveler.grant(holder, flights, rights) }
+  }
+}
+
+pub fn Reservation.revoke(edit self, holder: Holder, only_passenger: Id?, only_flight: Id?) {
+  var was_held = false
+  for edit traveler in @passengers {
+    if only_passenger is some(id) and id != traveler.id { continue }
+    if traveler.revoke(holder, only_flight) { was_held = true }
+  }
+
+  if not was_held { fail refusal.no_such_grant() }
 }

@@ -1,5 +1,8 @@
 // Values that several files' tests share.
 import ./flight { Flight }
+import ./ids { Id }
+import ./passenger { Passenger }
+import ./reservation { Reservation }
 
 // 2027-03-01 at 09:00 UTC, which is when a scene starts.
 pub const today = Moment.from_seconds(1_803_891_600)
@@ -15,4 +18,16 @@ pub fn flight(id: Str) -> Flight {
     departs: arrives - 8h,
     arrives,
   }
+}
+
+// A reservation that the agency "globe" manages, with each passenger on their flights.
+pub fn reservation(trips: [(Id, List<Id>)]) -> Reservation {
+  var booked = Reservation("globe")
+  for (id, flights) in trips {
+    var traveler = Passenger(id, "{id}-name")
+    for flight_id in flights { traveler.add_flight(flight_id, flight(flight_id).carrier) }
+    booked.add_passenger(traveler)
+  }
+
+  booked
 }

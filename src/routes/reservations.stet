@@ -1,11 +1,10 @@
 // Recording reservations, and reading them.
-import error
 import json { Json }
 import server/http { Request, Response, Staff }
 import server/verbs { Verbs }
 import ../bookings
 import ../ids { Id }
-import ../passenger { Line, Passenger, max_flights }
+import ../passenger { FlightIds, Line, Passenger }
 import ../reservation { Reservation, max_passengers }
 import ../state { State, database }
 import ../view { ReservationView }
@@ -15,10 +14,9 @@ pub fn add_routes(edit router: http.Router<Text>) {
   router.read("GET /reservations/:id", show)
 }
 
-type Trip = List<Id> where 1 <= it.size <= max_flights
-data NewPassenger { id: Id, name: Line, contact: Line?, document: Line?, flights: Trip }
+data NewPassenger { id: Id, name: Line, contact: Line?, document: Line?, flights: FlightIds }
 type NewPassengers = List<NewPassenger> where 1 <= it.size <= max_passengers
-data NewReservation is Json { passengers: NewPassengers }
+data NewReservation is Json { agency: Id?, passengers: NewPassengers }
 
 fn NewPassenger.to_passenger(self, state: State) -> Passenger {
   var traveler = Passenger(@id, @name)
@@ -33,18 +31,16 @@ fn NewPassenger.to_passenger(self, state: State) -> Passenger {
 
 fn book(staff: Staff<Text>, request: Request, new: NewReservation) -> Response {
   database.write(request, staff, (state, tx) => {
-    var booked = Reservation()
+    if new.agency is some(agency) { bookings.check_agency(state, agency) }
+    var booked = Reservation(new.agency)
     for listed in new.passengers { booked.add_passenger(listed.to_passenger(state)) }
     id = tx.new_id()
     bookings.save(edit state, id, booked)
-    http.json_of(201, view.of_reservation(id, booked, bookings.timetable_of(state, booked, tx.now)))
+    http.json_of(201, bookings.staff_view(state, id, tx.now))
   })
 }
 
 fn show(_: Staff<Text>, request: Request, id: Id) -> ReservationView {
   now = Clock.now()
-  database.read(request, state => {
-    booked = error.found(state.reservations.get(id))
-    view.of_reservation(id, booked, bookings.timetable_of(state, booked, now))
-  })
+  database.read(request, state => bookings.staff_view(state, id, now))
 }

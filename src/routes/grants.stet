@@ -1,0 +1,45 @@
+// Staff record what a party may see or change, and take it away.
+import error
+import json { Json }
+import server/http { Request, Response, Staff }
+import server/verbs { Verbs }
+import ../bookings
+import ../ids { Id }
+import ../passenger { FlightIds }
+import ../refusal
+import ../reservation { PassengerIds }
+import ../rights { Rights }
+import ../state { database }
+
+pub fn add_routes(edit router: http.Router<Text>) {
+  router.write("POST /reservations/:id/grants", grant)
+  router.write("DELETE /reservations/:id/grants/:party", revoke)
+}
+
+data NewGrant is Json { party: Id, passengers: PassengerIds, flights: FlightIds, rights: Rights }
+
+fn grant(staff: Staff<Text>, request: Request, id: Id, new: NewGrant) -> Response {
+  database.write(request, staff, (state, tx) => {
+    var booked = error.found(state.reservations.get(id))
+    holder = booked.holder_for(new.party, bookings.kind_of(state, new.party))
+      else fail refusal.other_agency()
+    booked.grant(holder, new.passengers, new.flights, new.rights)
+    bookings.save(edit state, id, booked)
+    http.json_of(200, bookings.staff_view(state, id, tx.now))
+  })
+}
+
+// With neither of these, all of the party's grants on the reservation are revoked.
+data Only { passenger: Id?, flight: Id? }
+Only is http.Query { null_is_none = false }
+
+fn revoke(staff: Staff<Text>, request: Request, id: Id, party: Id, only: Only) -> Response {
+  database.write(request, staff, (state, tx) => {
+    var booked = error.found(state.reservations.get(id))
+    holder =
+      booked.holder_for(party, bookings.kind_of(state, party)) else fail refusal.no_such_grant()
+    booked.revoke(holder, only.passenger, only.flight)
+    bookings.save(edit state, id, booked)
+    http.json_of(200, bookings.staff_view(state, id, tx.now))
+  })
+}
