@@ -1,12 +1,15 @@
 // Reservations in the store.
 import error
+import server/http { SignedIn, Staff }
+import ./access { Viewer }
 import ./ids { CarrierCode }
 import ./party { Kind }
 import ./refusal
 import ./reservation { Reservation }
+import ./sign_in { staff_role }
 import ./state { State }
 import ./timetable { Timetable }
-import ./view { ReservationView }
+import ./view { ReservationView, StaffView }
 
 pub fn carrier_of(state: State, flight: Str) -> CarrierCode {
   (state.flights.get(flight) else fail refusal.unknown_flight()).carrier
@@ -38,7 +41,25 @@ pub fn save(edit state: State, id: Str, take booked: Reservation) {
   state.reservations.put(id, booked)
 }
 
-pub fn staff_view(state: State, id: Str, now: Moment) -> ReservationView {
+pub fn staff_view(state: State, _staff: Staff<Text>, id: Str, now: Moment) -> StaffView {
   booked = error.found(state.reservations.get(id))
-  view.of_reservation(id, booked, timetable_of(state, booked, now))
+  view.for_staff(id, booked, timetable_of(state, booked, now))
+}
+
+pub fn viewer_for(state: State, caller: SignedIn<Text>, booked: Reservation) -> Viewer? {
+  if caller.role >= staff_role { return :staff }
+  id = try sign_in.party_id(caller.id)
+  registered = state.parties.get(id) else panic("a party is never removed")
+  :party(try booked.holder_for(id, registered.kind))
+}
+
+pub fn view_for(
+  state: State,
+  caller: SignedIn<Text>,
+  id: Str,
+  booked: Reservation,
+  now: Moment,
+) -> ReservationView? {
+  viewer = try viewer_for(state, caller, booked)
+  view.of_reservation(viewer, id, booked, timetable_of(state, booked, now))
 }

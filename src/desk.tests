@@ -4,6 +4,7 @@ import server/scenarios { Reply, TestClient, as_user }
 import ./flight { Flight }
 import ./rights { Rights }
 import ./samples
+import ./view { ReservationView }
 
 pub const staff_setting = "STAFF_TOKENS=desk:[REDACTED]"
 
@@ -63,4 +64,45 @@ pub fn grant(
     .put("flights", flights)
     .put("rights", rights)
   staff().post("{path}/grants", body.finish())
+}
+
+// A reservation with a party of each kind. ZZ is the airline that runs the service.
+// - Ann flies ZZ1 and LH9, and Bo flies ZZ1 and ZZ9.
+// - The agency may change everything, and the employer sees Ann's fares.
+// - The companion may change Bo's seats.
+// - The partner sees Ann's document and connection, and may change her seat on its own flight.
+pub data Trip {
+  path: Text,
+  agency: TestClient,
+  employer: TestClient,
+  companion: TestClient,
+  partner: TestClient,
+}
+
+pub fn set_up_trip() -> Trip {
+  record_flights(["ZZ1", "ZZ9", "LH9"])
+  (agency, employer) = (register("globe", "agency"), register("acme", "employer"))
+  (companion, partner) = (register("cy", "companion"), register("LH", "partner"))
+  path = path_of(book_through("globe", [
+    traveler("ann", ["ZZ1", "LH9"]),
+    traveler("bo", ["ZZ1", "ZZ9"]),
+  ]))
+  everything = Rights { contact: :change, document: :change, seat: :change, fare: :change }
+  granted = [
+    grant(path, "globe", ["ann", "bo"], ["ZZ1", "ZZ9", "LH9"], everything),
+    grant(path, "acme", ["ann"], ["ZZ1", "LH9"], Rights { fare: :see }),
+    grant(path, "cy", ["bo"], ["ZZ1", "ZZ9"], Rights { seat: :change }),
+    grant(path, "LH", ["ann"], ["ZZ1"], Rights {}),
+    grant(path, "LH", ["ann"], ["LH9"], Rights { document: :see, seat: :change }),
+  ]
+
+  expect granted.all(reply => reply.status() == 200)
+  Trip { path, agency, employer, companion, partner }
+}
+
+// The pairings that a reply shows, such as "ann/ZZ1 bo/ZZ1", or its status if it was refused.
+pub fn pairings(reply: Reply) -> Text {
+  if reply.status() >= 400 { return "{reply.status()}" }
+  shown = json.decode<ReservationView>(reply.body)
+  shown.passengers.flat_map(person => person.flights.map(leg => "{person.id}/{leg.id}")).join(" ")
 }

@@ -11,6 +11,7 @@ import ./routes/flights
 import ./routes/grants
 import ./routes/parties
 import ./routes/reservations
+import ./routes/views
 import ./sign_in { staff_role }
 import ./state { database }
 
@@ -19,6 +20,7 @@ fn add_routes(edit router: http.Router<Text>) {
   parties.add_routes(edit router)
   reservations.add_routes(edit router)
   grants.add_routes(edit router)
+  views.add_routes(edit router)
   router.health("/healthz", () => true)
 }
 

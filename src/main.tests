@@ -2,7 +2,7 @@
 import json
 import tasks
 import server/scenarios { anonymous, kill, start }
-import ./desk { staff, traveler }
+import ./desk { pairings, staff, traveler }
 import ./flight { Flight }
 import ./rights { Rights }
 import ./samples
@@ -113,5 +113,37 @@ test "staff record and revoke grants, but not for an agency that doesn't manage 
     expect staff().delete("{path}/grants/globe?passenger=bo").text_at("error") == "no_such_grant"
     expect staff().delete("{path}/grants/globe?passenger=").status() == 400
     expect staff().delete("{path}/grants/globe?passenger=ann").int_at("grants.size") == 0
+  })
+}
+
+test "each party sees only the pairings and the parts that it was granted" {
+  with_server(() => {
+    trip = desk.set_up_trip()
+    expect pairings(trip.agency.get(trip.path)) == "ann/ZZ1 ann/LH9 bo/ZZ1 bo/ZZ9"
+    expect pairings(trip.employer.get(trip.path)) == "ann/ZZ1 ann/LH9"
+    expect pairings(trip.companion.get(trip.path)) == "bo/ZZ1 bo/ZZ9"
+    expect not trip.employer.get(trip.path).contains("ann-document")
+
+    shown = trip.partner.get(trip.path)
+    expect shown.contains("ann-document")
+    for secret in ["ann-contact", "bo-name", "globe", "acme"] { expect not shown.contains(secret) }
+
+    rival = desk.register("rival", "agency")
+    expect rival.get(trip.path).status() == 404
+    expect rival.get(trip.path).body == rival.get("/reservations/missing").body
+  })
+}
+
+test "a caller's list has only what they may see, a page at a time" {
+  with_server(() => {
+    trip = desk.set_up_trip()
+    _ = desk.book([traveler("di", ["ZZ1"])])
+    listed = trip.companion.get("/reservations")
+    expect listed.int_at("reservations.size") == 1
+    expect listed.json_at("reservations.0.passengers") == `[{"id":"bo","name":"bo-name"}]`
+
+    first = staff().get("/reservations?limit=1")
+    expect first.contains("ann-name") and not first.contains("di-name")
+    expect staff().get("/reservations?limit=1&from={first.text_at("next")}").contains("di-name")
   })
 }

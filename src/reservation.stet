@@ -51,6 +51,18 @@ pub fn Reservation.party_of(self, holder: Holder) -> Text {
   }
 }
 
+// Everyone who has a grant on any pairing.
+pub fn Reservation.holders(self) -> Set<Holder> {
+  var holders = Set<Holder>()
+  for traveler in @passengers {
+    for segment in traveler.segments {
+      for holder, _ in segment.grants { holders.add(holder) }
+    }
+  }
+
+  holders
+}
+
 // A name that matches no pairing is probably mistyped, so it's refused and not ignored.
 fn Reservation.check_booked(self, passengers: [Id], flights: [Id]) {
   is_booked = passengers.all(id => flights.any(flight => @has_pairing(id, flight)))

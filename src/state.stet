@@ -26,10 +26,11 @@ PartyIndexes is store.Indexes<Text, Party> {
   }
 }
 
-pub data ReservationIndexes { pairing: store.Index<(Text, Text)> }
+pub data ReservationIndexes { pairing: store.Index<(Text, Text)>, party: store.Index<Text> }
 
 ReservationIndexes is store.Indexes<Text, Reservation> {
   fn add_keys(edit self, _id: Text, booked: Reservation) {
+    for holder in booked.holders() { @party.add(booked.party_of(holder)) }
     for traveler in booked.passengers {
       for segment in traveler.segments {
         // The store refuses any change that would put a pairing in two reservations.

@@ -1,12 +1,13 @@
-// What a caller is shown of a reservation.
+// What a caller is shown of a reservation. A part that's hidden looks like one that was never set.
 import json { Json }
+import ./access { Viewer, rights_now }
 import ./flight { Flight }
 import ./passenger { Fare, Passenger, Segment }
 import ./reservation { Reservation }
 import ./rights { Rights }
 import ./timetable { Timetable }
 
-pub data SegmentView is Json { id: Text, flight: Flight, seat: Text?, fare: Fare? }
+pub data SegmentView is Json { id: Text, flight: Flight, seat: Text?, fare: Fare?, rights: Rights }
 
 pub data PassengerView is Json {
   id: Text,
@@ -16,32 +17,90 @@ pub data PassengerView is Json {
   flights: List<SegmentView>,
 }
 
+pub data ReservationView is Json { id: Text, passengers: List<PassengerView> }
+
 pub data GrantView is Json { party: Text, passenger: Text, flight: Text, rights: Rights }
 
-pub data ReservationView is Json {
+pub data StaffView is Json {
   id: Text,
   agency: Text?,
   passengers: List<PassengerView>,
   grants: List<GrantView>,
 }
 
-fn of_segment(segment: Segment, times: Timetable) -> SegmentView {
+// Whether all that's shown of a flight is this pairing's, and within the viewer's rights to it.
+spec fn is_fair_segment(shown: SegmentView, viewer: Viewer, segment: Segment) -> Bool {
+  rights_now(viewer, segment) is some(rights)
+    and shown.id == segment.flight
+    and shown.rights == rights
+    and (shown.seat is none or (rights.seat is not :hidden and shown.seat == segment.seat))
+    and (shown.fare is none or (rights.fare is not :hidden and shown.fare == segment.fare))
+}
+
+// The same for a passenger, whose own details take a right on at least one of their flights.
+spec fn is_fair(shown: PassengerView, viewer: Viewer, traveler: Passenger) -> Bool {
+  shown.id == traveler.id
+    and shown.name == traveler.name
+    and shown.flights.size > 0
+    and (every leg in shown.flights {
+      any segment in traveler.segments { is_fair_segment(leg, viewer, segment) }
+    })
+    and (shown.contact is none
+      or (shown.contact == traveler.contact
+        and any leg in shown.flights { leg.rights.contact is not :hidden }))
+    and (shown.document is none
+      or (shown.document == traveler.document
+        and any leg in shown.flights { leg.rights.document is not :hidden }))
+}
+
+fn of_segment(viewer: Viewer, segment: Segment, times: Timetable) -> SegmentView? {
+  claim if result is some(shown) { is_fair_segment(shown, viewer, segment) }
+
+  rights = try rights_now(viewer, segment)
   SegmentView {
     id: segment.flight,
     flight: times.flight(segment.flight),
-    seat: segment.seat,
-    fare: segment.fare,
+    seat: if rights.seat is :hidden { none } else { segment.seat },
+    fare: if rights.fare is :hidden { none } else { segment.fare },
+    rights,
   }
 }
 
-fn of_passenger(traveler: Passenger, times: Timetable) -> PassengerView {
+fn of_passenger(viewer: Viewer, traveler: Passenger, times: Timetable) -> PassengerView? {
+  claim if result is some(shown) { is_fair(shown, viewer, traveler) }
+
+  flights = traveler.segments.filter_map(segment => of_segment(viewer, segment, times))
+  if flights.is_empty() { return none }
+  sees_contact = flights.any(leg => leg.rights.contact is not :hidden)
+  sees_document = flights.any(leg => leg.rights.document is not :hidden)
   PassengerView {
     id: traveler.id,
     name: traveler.name,
-    contact: traveler.contact,
-    document: traveler.document,
-    flights: traveler.segments.map(segment => of_segment(segment, times)),
+    contact: if sees_contact { traveler.contact } else { none },
+    document: if sees_document { traveler.document } else { none },
+    flights,
   }
+}
+
+fn of_passengers(viewer: Viewer, booked: Reservation, times: Timetable) -> List<PassengerView> {
+  booked.passengers.filter_map(traveler => of_passenger(viewer, traveler, times))
+}
+
+// Returns none if there's nothing that the viewer may see.
+pub fn of_reservation(
+  viewer: Viewer,
+  id: Str,
+  booked: Reservation,
+  times: Timetable,
+) -> ReservationView? {
+  claim if result is some(whole) {
+    every shown in whole.passengers {
+      any traveler in booked.passengers { is_fair(shown, viewer, traveler) }
+    }
+  }
+
+  passengers = of_passengers(viewer, booked, times)
+  if passengers.is_empty() { none } else { ReservationView { id, passengers } }
 }
 
 fn grants_of(booked: Reservation) -> List<GrantView> {
@@ -55,11 +114,11 @@ fn grants_of(booked: Reservation) -> List<GrantView> {
   }))
 }
 
-pub fn of_reservation(id: Str, booked: Reservation, times: Timetable) -> ReservationView {
-  ReservationView {
+pub fn for_staff(id: Str, booked: Reservation, times: Timetable) -> StaffView {
+  StaffView {
     id,
     agency: booked.agency,
-    passengers: booked.passengers.map(traveler => of_passenger(traveler, times)),
+    passengers: of_passengers(:staff, booked, times),
     grants: grants_of(booked),
   }
 }

@@ -25,7 +25,7 @@ fn grant(staff: Staff<Text>, request: Request, id: Id, new: NewGrant) -> Respons
       else fail refusal.other_agency()
     booked.grant(holder, new.passengers, new.flights, new.rights)
     bookings.save(edit state, id, booked)
-    http.json_of(200, bookings.staff_view(state, id, tx.now))
+    http.json_of(200, bookings.staff_view(state, staff, id, tx.now))
   })
 }
 
@@ -40,6 +40,6 @@ fn revoke(staff: Staff<Text>, request: Request, id: Id, party: Id, only: Only) -
       booked.holder_for(party, bookings.kind_of(state, party)) else fail refusal.no_such_grant()
     booked.revoke(holder, only.passenger, only.flight)
     bookings.save(edit state, id, booked)
-    http.json_of(200, bookings.staff_view(state, id, tx.now))
+    http.json_of(200, bookings.staff_view(state, staff, id, tx.now))
   })
 }

@@ -1,4 +1,4 @@
-// Recording reservations, and reading them.
+// Staff record reservations, and report what happens to them.
 import json { Json }
 import server/http { Request, Response, Staff }
 import server/verbs { Verbs }
@@ -7,11 +7,9 @@ import ../ids { Id }
 import ../passenger { FlightIds, Line, Passenger }
 import ../reservation { Reservation, max_passengers }
 import ../state { State, database }
-import ../view { ReservationView }
 
 pub fn add_routes(edit router: http.Router<Text>) {
   router.with(http.Options { max_body: 1 << 20 }, group => group.write("POST /reservations", book))
-  router.read("GET /reservations/:id", show)
 }
 
 data NewPassenger { id: Id, name: Line, contact: Line?, document: Line?, flights: FlightIds }
@@ -36,11 +34,6 @@ fn book(staff: Staff<Text>, request: Request, new: NewReservation) -> Response {
     for listed in new.passengers { booked.add_passenger(listed.to_passenger(state)) }
     id = tx.new_id()
     bookings.save(edit state, id, booked)
-    http.json_of(201, bookings.staff_view(state, id, tx.now))
+    http.json_of(201, bookings.staff_view(state, staff, id, tx.now))
   })
-}
-
-fn show(_: Staff<Text>, request: Request, id: Id) -> ReservationView {
-  now = Clock.now()
-  database.read(request, state => bookings.staff_view(state, id, now))
 }

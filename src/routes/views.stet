@@ -1,0 +1,64 @@
+// Each caller's view. A reservation that the caller can see nothing of gets 404.
+import error
+import json { Json }
+import server/http { MaybeStaff, Request, Response, SignedIn }
+import server/verbs { Verbs }
+import ../bookings
+import ../ids { Id }
+import ../reservation { Reservation }
+import ../sign_in
+import ../state { State, database }
+
+pub fn add_routes(edit router: http.Router<Text>) {
+  router.read("GET /reservations", list)
+  router.read("GET /reservations/:id", show)
+}
+
+fn show(asker: MaybeStaff<Text>, request: Request, id: Id) -> Response {
+  now = Clock.now()
+  database.read(request, state => {
+    if asker.staff is some(staff) {
+      return http.json_of(200, bookings.staff_view(state, staff, id, now))
+    }
+
+    booked = error.found(state.reservations.get(id))
+    http.json_of(200, error.found(bookings.view_for(state, asker.caller, id, booked, now)))
+  })
+}
+
+type PageSize = Int where 1 <= it <= 100
+data Wanted is http.Query { from: Text = "", limit: PageSize = 50 }
+
+data Named { id: Text, name: Text }
+data Summary { id: Text, passengers: List<Named> }
+data Listing is Json { reservations: List<Summary>, next: Text? }
+
+fn summarize(
+  state: State,
+  caller: SignedIn<Text>,
+  id: Str,
+  booked: Reservation,
+  now: Moment,
+) -> Summary? {
+  shown = try bookings.view_for(state, caller, id, booked, now)
+  Summary {
+    id,
+    passengers: shown.passengers.map(traveler => Named { id: traveler.id, name: traveler.name }),
+  }
+}
+
+fn list(caller: SignedIn<Text>, request: Request, wanted: Wanted) -> Listing {
+  now = Clock.now()
+  database.read(request, state => {
+    page = if sign_in.party_id(caller.id) is some(party) {
+      state.reservations
+        .all_with_key(it => it.party, party)
+        .page(wanted.from, wanted.limit, (id, booked) => summarize(state, caller, id, booked, now))
+    } else {
+      state.reservations.all()
+        .page(wanted.from, wanted.limit, (id, booked) => summarize(state, caller, id, booked, now))
+    }
+
+    Listing { reservations: page.items, next: page.next }
+  })
+}
