@@ -1,15 +1,107 @@
-// What each caller may do with one pairing. Every view and every edit asks here.
-import ./passenger { Segment }
+// What each caller may do with one pairing. Every view and every edit asks here. Fading is worked
+// out from the clock, so it needs no job, and follows a flight that's delayed.
+import json { Json }
+import ./passenger { Passenger, Segment }
 import ./rights { Holder, Rights }
+import ./timetable { Timetable }
 
 pub type Viewer = staff | party(Holder)
 
+pub type Stage = active | read_only | records | ended
+pub Stage is Json
+
 const everything = Rights { contact: :change, document: :change, seat: :change, fare: :change }
 
+fn fade(granted: Rights, stage: Stage) -> Rights? {
+  match stage {
+    :active => granted
+    :read_only => granted.read_only()
+    :records => Rights { fare: granted.fare }.read_only()
+    :ended => none
+  }
+}
+
+// Whether a stage that ends this long after arrival has yet to end. A partner only needs the rest
+// of a trip while it has a part in it, so none of its rights outlast those on its own last flight.
+fn lasts(
+  after_arrival: Duration,
+  viewer: Viewer,
+  traveler: Passenger,
+  segment: Segment,
+  times: Timetable,
+) -> Bool {
+  if times.now >= times.arrival(segment.flight) + after_arrival { return false }
+  :party(:partner(airline)) = viewer else return true
+  traveler.segments.any(
+    own => own.carrier == airline and times.now < times.arrival(own.flight) + after_arrival
+  )
+}
+
+pub fn stage_for(viewer: Viewer, traveler: Passenger, segment: Segment, times: Timetable) -> Stage {
+  if lasts(0s, viewer, traveler, segment, times) { return :active }
+  if lasts(72h, viewer, traveler, segment, times) { return :read_only }
+  if lasts(24h * 90, viewer, traveler, segment, times) { :records } else { :ended }
+}
+
+// Whether these rights have faded as far as they should for a flight that arrives then.
+spec fn is_faded(rights: Rights, arrives: Moment, now: Moment) -> Bool {
+  (now < arrives
+      or rights.is_within(Rights { contact: :see, document: :see, seat: :see, fare: :see }))
+    and (now < arrives + 72h or rights.is_within(Rights { fare: :see }))
+    and now < arrives + 2160h
+}
+
 // Returns none if the viewer may not know that the pairing exists.
-pub fn rights_now(viewer: Viewer, segment: Segment) -> Rights? {
-  match viewer {
-    :staff => everything
-    :party(holder) => segment.grants.get(holder)
+pub fn rights_now(
+  viewer: Viewer,
+  traveler: Passenger,
+  segment: Segment,
+  times: Timetable,
+) -> Rights? {
+  // A party never has more than it was granted on this pairing.
+  claim if viewer is :party(holder) and result is some(rights) {
+    segment.grants.get(holder) is some(granted) and rights.is_within(granted)
+  }
+
+  claim if viewer is not :staff and result is some(rights) {
+    is_faded(rights, times.arrival(segment.flight), times.now)
+  }
+
+  // A partner has nothing that one of its own flights in this trip doesn't justify.
+  claim if viewer is :party(:partner(airline)) and result is some(rights) {
+    any own in traveler.segments {
+      own.carrier == airline and is_faded(rights, times.arrival(own.flight), times.now)
+    }
+  }
+
+  // Nobody loses a right while the flight is still to come.
+  claim if viewer is :party(holder) and times.now < times.arrival(segment.flight) {
+    result == segment.grants.get(holder)
+      or (holder is :partner(airline) and every own in traveler.segments {
+        own.carrier != airline or times.arrival(own.flight) <= times.now
+      })
+  }
+
+  granted = match viewer {
+    :staff => return everything
+    :party(holder) => try segment.grants.get(holder)
+  }
+
+  fade(granted, stage_for(viewer, traveler, segment, times))
+}
+
+// Time alone never gives a right back.
+pub proof fn rights_only_shrink(
+  viewer: Viewer,
+  traveler: Passenger,
+  segment: Segment,
+  earlier: Timetable,
+  later: Timetable,
+) {
+  require identical(earlier.flights, later.flights), earlier.now <= later.now
+
+  claim if rights_now(viewer, traveler, segment, earlier) returns had
+      and rights_now(viewer, traveler, segment, later) returns left {
+    if left is some(rights) { had is some(most) and rights.is_within(most) }
   }
 }

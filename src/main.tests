@@ -1,7 +1,7 @@
 // These tests run the real server on a simulated network, disk and clock.
 import json
 import tasks
-import server/scenarios { anonymous, kill, start }
+import server/scenarios { anonymous, day, kill, start, wait }
 import ./desk { pairings, staff, traveler }
 import ./flight { Flight }
 import ./rights { Rights }
@@ -145,5 +145,26 @@ test "a caller's list has only what they may see, a page at a time" {
     first = staff().get("/reservations?limit=1")
     expect first.contains("ann-name") and not first.contains("di-name")
     expect staff().get("/reservations?limit=1&from={first.text_at("next")}").contains("di-name")
+  })
+}
+
+test "rights fade in stages, counted from the latest reported arrival" {
+  with_server(() => {
+    trip = desk.set_up_trip()
+    _ = desk.put_flight("LH9", Flight { ..samples.flight("LH10"), number: "9" })
+    wait(day * 9)
+    expect trip.partner.get(trip.path).text_at("passengers.0.flights.1.stage") == "active"
+    wait(day)
+    expect trip.partner.get(trip.path).text_at("passengers.0.flights.1.stage") == "read_only"
+    expect trip.partner.get(trip.path).contains("ann-document")
+    wait(day * 3)
+    expect trip.partner.get(trip.path).text_at("passengers.0.flights.1.stage") == "records"
+    expect not trip.partner.get(trip.path).contains("ann-document")
+    wait(day * 86)
+    expect pairings(trip.partner.get(trip.path)) == "ann/LH9"
+    wait(day)
+    expect trip.partner.get(trip.path).status() == 404
+    expect trip.agency.get("/reservations").int_at("reservations.size") == 0
+    expect staff().get(trip.path).contains("ann-document")
   })
 }

@@ -6,3 +6,5 @@ pub data Timetable { flights: Map<Text, Flight>, now: Moment }
 pub fn Timetable.flight(self, id: Str) -> read Flight {
   @flights.get(id) else panic("the timetable is for another reservation")
 }
+
+pub fn Timetable.arrival(self, id: Str) -> Moment { @flight(id).arrives }

@@ -1,13 +1,20 @@
 // What a caller is shown of a reservation. A part that's hidden looks like one that was never set.
 import json { Json }
-import ./access { Viewer, rights_now }
+import ./access { Stage, Viewer, rights_now }
 import ./flight { Flight }
 import ./passenger { Fare, Passenger, Segment }
 import ./reservation { Reservation }
 import ./rights { Rights }
 import ./timetable { Timetable }
 
-pub data SegmentView is Json { id: Text, flight: Flight, seat: Text?, fare: Fare?, rights: Rights }
+pub data SegmentView is Json {
+  id: Text,
+  flight: Flight,
+  seat: Text?,
+  fare: Fare?,
+  stage: Stage,
+  rights: Rights,
+}
 
 pub data PassengerView is Json {
   id: Text,
@@ -29,8 +36,14 @@ pub data StaffView is Json {
 }
 
 // Whether all that's shown of a flight is this pairing's, and within the viewer's rights to it.
-spec fn is_fair_segment(shown: SegmentView, viewer: Viewer, segment: Segment) -> Bool {
-  rights_now(viewer, segment) is some(rights)
+spec fn is_fair_segment(
+  shown: SegmentView,
+  viewer: Viewer,
+  traveler: Passenger,
+  segment: Segment,
+  times: Timetable,
+) -> Bool {
+  rights_now(viewer, traveler, segment, times) is some(rights)
     and shown.id == segment.flight
     and shown.rights == rights
     and (shown.seat is none or (rights.seat is not :hidden and shown.seat == segment.seat))
@@ -38,12 +51,17 @@ spec fn is_fair_segment(shown: SegmentView, viewer: Viewer, segment: Segment) ->
 }
 
 // The same for a passenger, whose own details take a right on at least one of their flights.
-spec fn is_fair(shown: PassengerView, viewer: Viewer, traveler: Passenger) -> Bool {
+spec fn is_fair(
+  shown: PassengerView,
+  viewer: Viewer,
+  traveler: Passenger,
+  times: Timetable,
+) -> Bool {
   shown.id == traveler.id
     and shown.name == traveler.name
     and shown.flights.size > 0
     and (every leg in shown.flights {
-      any segment in traveler.segments { is_fair_segment(leg, viewer, segment) }
+      any segment in traveler.segments { is_fair_segment(leg, viewer, traveler, segment, times) }
     })
     and (shown.contact is none
       or (shown.contact == traveler.contact
@@ -53,23 +71,29 @@ spec fn is_fair(shown: PassengerView, viewer: Viewer, traveler: Passenger) -> Bo
         and any leg in shown.flights { leg.rights.document is not :hidden }))
 }
 
-fn of_segment(viewer: Viewer, segment: Segment, times: Timetable) -> SegmentView? {
-  claim if result is some(shown) { is_fair_segment(shown, viewer, segment) }
+fn of_segment(
+  viewer: Viewer,
+  traveler: Passenger,
+  segment: Segment,
+  times: Timetable,
+) -> SegmentView? {
+  claim if result is some(shown) { is_fair_segment(shown, viewer, traveler, segment, times) }
 
-  rights = try rights_now(viewer, segment)
+  rights = try rights_now(viewer, traveler, segment, times)
   SegmentView {
     id: segment.flight,
     flight: times.flight(segment.flight),
     seat: if rights.seat is :hidden { none } else { segment.seat },
     fare: if rights.fare is :hidden { none } else { segment.fare },
+    stage: access.stage_for(viewer, traveler, segment, times),
     rights,
   }
 }
 
 fn of_passenger(viewer: Viewer, traveler: Passenger, times: Timetable) -> PassengerView? {
-  claim if result is some(shown) { is_fair(shown, viewer, traveler) }
+  claim if result is some(shown) { is_fair(shown, viewer, traveler, times) }
 
-  flights = traveler.segments.filter_map(segment => of_segment(viewer, segment, times))
+  flights = traveler.segments.filter_map(segment => of_segment(viewer, traveler, segment, times))
   if flights.is_empty() { return none }
   sees_contact = flights.any(leg => leg.rights.contact is not :hidden)
   sees_document = flights.any(leg => leg.rights.document is not :hidden)
@@ -95,7 +119,7 @@ pub fn of_reservation(
 ) -> ReservationView? {
   claim if result is some(whole) {
     every shown in whole.passengers {
-      any traveler in booked.passengers { is_fair(shown, viewer, traveler) }
+      any traveler in booked.passengers { is_fair(shown, viewer, traveler, times) }
     }
   }
 
