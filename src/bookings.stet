@@ -4,6 +4,7 @@ import server/http { SignedIn, Staff }
 import ./access { Viewer }
 import ./ids { CarrierCode }
 import ./party { Kind }
+import ./passenger { Passenger }
 import ./refusal
 import ./reservation { Reservation }
 import ./sign_in { staff_role }
@@ -62,4 +63,20 @@ pub fn view_for(
 ) -> ReservationView? {
   viewer = try viewer_for(state, caller, booked)
   view.of_reservation(viewer, id, booked, timetable_of(state, booked, now))
+}
+
+pub fn edit_passenger(
+  edit state: State,
+  caller: SignedIn<Text>,
+  id: Str,
+  passenger: Str,
+  now: Moment,
+  change: fn(edit Passenger, Viewer, Timetable) fails error.Error,
+) {
+  var booked = error.found(state.reservations.get(id))
+  var traveler = copy error.found(booked.passengers.first_where(listed => listed.id == passenger))
+  viewer = error.found(viewer_for(state, caller, booked))
+  change(edit traveler, viewer, timetable_of(state, booked, now))
+  booked.replace_passenger(traveler)
+  save(edit state, id, booked)
 }

@@ -10,6 +10,7 @@ import server/saved_state
 import ./routes/flights
 import ./routes/grants
 import ./routes/parties
+import ./routes/passengers
 import ./routes/reservations
 import ./routes/views
 import ./sign_in { staff_role }
@@ -21,6 +22,7 @@ fn add_routes(edit router: http.Router<Text>) {
   reservations.add_routes(edit router)
   grants.add_routes(edit router)
   views.add_routes(edit router)
+  passengers.add_routes(edit router)
   router.health("/healthz", () => true)
 }
 

@@ -168,3 +168,38 @@ test "rights fade in stages, counted from the latest reported arrival" {
     expect staff().get(trip.path).contains("ann-document")
   })
 }
+
+test "a party changes only the parts that it may, and a refused edit changes nothing" {
+  with_server(() => {
+    trip = desk.set_up_trip()
+    (ann, seat) = ("{trip.path}/passengers/ann", `{"seat":"12A"}`)
+    both = `{"seat":"30C","fare":{"amount":45678,"currency":"EUR"}}`
+    expect trip.partner.patch("{ann}/flights/LH9", seat).status() == 204
+    expect trip.partner.patch("{ann}/flights/LH9", both).status() == 403
+    expect trip.partner.patch("{ann}/flights/ZZ1", seat).status() == 403
+    expect trip.partner.patch(ann, `{"document":null}`).status() == 403
+    expect trip.companion.patch("{ann}/flights/ZZ1", seat).status() == 404
+    expect trip.companion.patch(ann, `{}`).status() == 404
+    expect trip.agency.get(trip.path).text_at("passengers.0.flights.1.seat") == "12A"
+
+    expect trip.agency.patch("{ann}/flights/LH9", both).status() == 204
+    expect trip.employer.get(trip.path).int_at("passengers.0.flights.1.fare.amount") == 45678
+    expect not trip.employer.get(trip.path).body.contains("30C")
+    expect not trip.partner.get(trip.path).body.contains("EUR")
+
+    expect trip.agency.patch(ann, `{"contact":null}`).status() == 204
+    expect not staff().get(trip.path).contains("ann-contact")
+    expect staff().get(trip.path).contains("ann-document")
+  })
+}
+
+test "only staff can change a flight that's over" {
+  with_server(() => {
+    trip = desk.set_up_trip()
+    (legs, seat) = ("{trip.path}/passengers/bo/flights", `{"seat":"12A"}`)
+    wait(day)
+    expect trip.companion.patch("{legs}/ZZ1", seat).status() == 403
+    expect trip.companion.patch("{legs}/ZZ9", seat).status() == 204
+    expect staff().patch("{legs}/ZZ1", seat).status() == 204
+  })
+}

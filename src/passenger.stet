@@ -66,6 +66,18 @@ pub fn Passenger.add_flight(edit self, take flight: Id, take carrier: CarrierCod
   @segments.push(Segment { flight, carrier })
 }
 
+pub fn Passenger.position_of(self, flight: Str) -> Size? {
+  @segments.find_where(segment => segment.flight == flight)
+}
+
+pub fn Passenger.set_seat(edit self, position: Size, take seat: Seat?) {
+  @segments[position].seat = seat
+}
+
+pub fn Passenger.set_fare(edit self, position: Size, take fare: Fare?) {
+  @segments[position].fare = fare
+}
+
 fn may_hold(holder: Holder, trip: [Segment]) -> Bool {
   :partner(airline) = holder else return true
   trip.any(segment => segment.carrier == airline)

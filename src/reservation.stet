@@ -29,6 +29,12 @@ pub fn Reservation.add_passenger(edit self, take traveler: Passenger) {
   @passengers.push(traveler)
 }
 
+pub fn Reservation.replace_passenger(edit self, take traveler: Passenger) {
+  position =
+    @passengers.find_where(listed => listed.id == traveler.id) else fail refusal.not_booked()
+  @passengers[position] = traveler
+}
+
 // Who a party is on this reservation. An agency that doesn't manage it is nobody.
 pub fn Reservation.holder_for(self, party: Id, kind: Kind) -> Holder? {
   claim (result is none) == (kind is :agency and @agency != party)

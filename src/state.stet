@@ -3,7 +3,9 @@ import error
 import server/saved_state { Tx }
 import server/store
 import ./flight { Flight }
+import ./ids { Id }
 import ./party { Party }
+import ./passenger { Line, Segment }
 import ./reservation { Reservation }
 import ./sign_in { staff_role }
 
@@ -40,6 +42,19 @@ ReservationIndexes is store.Indexes<Text, Reservation> {
   }
 }
 
+// The parts of a reservation that no grant lets a party change.
+data Outline { agency: Id?, names: List<(Id, Line)>, pairings: List<(Id, Segment)> }
+
+fn outline(booked: Reservation) -> Outline {
+  Outline {
+    agency: booked.agency,
+    names: booked.passengers.map(traveler => (traveler.id, traveler.name)),
+    pairings: booked.passengers.flat_map(traveler => {
+      traveler.segments.map(segment => (traveler.id, Segment { ..segment, seat: none, fare: none }))
+    }),
+  }
+}
+
 pub State is saved_state.Stored {
   // A key may be revoked after its request has begun.
   fn check_caller(self, user: saved_state.AppUser, _now: Moment) {
@@ -49,13 +64,21 @@ pub State is saved_state.Stored {
 
   fn rules(before: State, after: State, edit tx: Tx) {
     // A new table won't compile until it's listed here.
-    State { flights, parties, reservations: _ } = after
+    State { flights, parties, reservations } = after
 
     only_staff = tx.role >= staff_role
       or (flights.all_changes(before.flights, (_, _, _) => false)
         and parties.all_changes(before.parties, (_, _, _) => false))
 
     tx.guard_rule("only staff change flights and parties", only_staff)
+
+    only_details = tx.role >= staff_role
+      or reservations.all_changes(
+        before.reservations,
+        (_, was, now) => was.map(outline) == now.map(outline),
+      )
+
+    tx.guard_rule("only staff change who is booked on what, and who has rights to it", only_details)
 
     // A partner's rights rest on the flights that it operates.
     carrier_is_fixed = flights.all_changes(before.flights, (_, was, now) => {

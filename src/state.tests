@@ -1,20 +1,30 @@
 // These tests break each rule in `State.rules` on purpose. The routes never do, so nothing else
 // would notice if a rule were weakened.
+import ./rights { Rights }
 import ./samples
 
 fn saved() -> State {
   var state = State {}
   state.flights.put("LH1", samples.flight("LH1"))
+  var booked = samples.reservation([("ann", ["LH1"]), ("bo", ["LH1"])])
+  booked.grant(:partner("LH"), ["ann"], ["LH1"], Rights { seat: :change })
+  state.reservations.put("r1", booked)
   state
 }
 
-fn staff_may(make_edit: fn(edit State)) -> Bool { is_allowed("desk", staff_role, make_edit) }
+fn State.revise(edit self, change: fn(edit Reservation) fails error.Error) {
+  expect @reservations.update("r1", change)
+}
 
-fn party_may(id: Str, make_edit: fn(edit State)) -> Bool {
+fn staff_may(make_edit: fn(edit State) fails error.Error) -> Bool {
+  is_allowed("desk", staff_role, make_edit)
+}
+
+fn party_may(id: Str, make_edit: fn(edit State) fails error.Error) -> Bool {
   is_allowed("party:{id}", sign_in.party_role, make_edit)
 }
 
-fn is_allowed(user_id: Str, role: Int, make_edit: fn(edit State)) -> Bool {
+fn is_allowed(user_id: Str, role: Int, make_edit: fn(edit State) fails error.Error) -> Bool {
   before = saved()
   var after = copy before, tx = saved_state.fake_tx(user_id, samples.today, role)
   make_edit(edit after)
@@ -33,4 +43,18 @@ test "only staff change flights and parties" {
   expect staff_may(state => state.parties.put("rival", agency))
   expect not party_may("LH", state => state.parties.put("rival", agency))
   expect not party_may("LH", state => state.flights.put("LH1", samples.flight("LH2")))
+}
+
+test "only staff change who is booked on what, and who has rights to it" {
+  var ann = copy saved().reservations.all().values()[0].passengers[0]
+  ann.set_seat(0, "1A")
+  expect party_may("LH", state => state.revise(booked => booked.replace_passenger(ann)))
+
+  ann.grant(:partner("LH"), ["LH1"], Rights { fare: :see })
+  expect staff_may(state => state.revise(booked => booked.replace_passenger(ann)))
+  expect not party_may("LH", state => state.revise(booked => booked.replace_passenger(ann)))
+  expect not party_may(
+    "LH",
+    state => state.revise(booked => booked.add_passenger(passenger.Passenger("cy", "Cy"))),
+  )
 }

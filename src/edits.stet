@@ -1,0 +1,62 @@
+// Changing the parts that grants cover. In an edit, a part that's left out stays as it is, and a
+// null clears it.
+import error
+import json { Json }
+import ./access { Viewer, rights_now }
+import ./passenger { Fare, Line, Passenger, Seat }
+import ./timetable { Timetable }
+
+pub data DetailsEdit is Json { contact: Line??, document: Line?? }
+pub data SegmentEdit is Json { seat: Seat??, fare: Fare?? }
+
+fn permit(is_allowed: Bool) {
+  if not is_allowed {
+    fail error.forbidden("You may not change that now.", code: "not_allowed")
+  }
+}
+
+// A passenger's own details take a right on any one of their flights.
+pub fn change_details(
+  edit traveler: Passenger,
+  wanted: DetailsEdit,
+  viewer: Viewer,
+  times: Timetable,
+) {
+  claim traveler.contact == old traveler.contact or any segment in (old traveler).segments {
+    rights_now(viewer, old traveler, segment, times)?.contact == :change
+  }
+
+  claim traveler.document == old traveler.document or any segment in (old traveler).segments {
+    rights_now(viewer, old traveler, segment, times)?.document == :change
+  }
+
+  held = traveler.segments.filter_map(segment => rights_now(viewer, traveler, segment, times))
+  if held.is_empty() { fail error.not_found() }
+  permit(wanted.contact is none or held.any(rights => rights.contact is :change))
+  permit(wanted.document is none or held.any(rights => rights.document is :change))
+  if wanted.contact is some(contact) { traveler.contact = contact }
+  if wanted.document is some(document) { traveler.document = document }
+}
+
+pub fn change_segment(
+  edit traveler: Passenger,
+  flight: Str,
+  wanted: SegmentEdit,
+  viewer: Viewer,
+  times: Timetable,
+) {
+  claim traveler.segments.size == old traveler.segments.size
+  claim every at, was in (old traveler).segments {
+    (traveler.segments[at].seat == was.seat
+        or rights_now(viewer, old traveler, was, times)?.seat == :change)
+      and (traveler.segments[at].fare == was.fare
+        or rights_now(viewer, old traveler, was, times)?.fare == :change)
+  }
+
+  position = error.found(traveler.position_of(flight))
+  rights = error.found(rights_now(viewer, traveler, traveler.segments[position], times))
+  permit(wanted.seat is none or rights.seat is :change)
+  permit(wanted.fare is none or rights.fare is :change)
+  if wanted.seat is some(seat) { traveler.set_seat(position, seat) }
+  if wanted.fare is some(fare) { traveler.set_fare(position, fare) }
+}

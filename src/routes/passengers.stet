@@ -1,0 +1,58 @@
+// Staff, and parties who have the right, change a passenger's details, seats and fares. The replies
+// are empty, so that a repeated request can't show anything to a party that has since lost access.
+import server/http { Request, Response, SignedIn }
+import server/verbs { Verbs }
+import ../bookings
+import ../edits { DetailsEdit, SegmentEdit }
+import ../ids { Id }
+import ../state { database }
+
+pub fn add_routes(edit router: http.Router<Text>) {
+  router.write("PATCH /reservations/:id/passengers/:passenger", change_details)
+  router.write("PATCH /reservations/:id/passengers/:passenger/flights/:flight", change_segment)
+}
+
+fn change_details(
+  caller: SignedIn<Text>,
+  request: Request,
+  id: Id,
+  passenger: Id,
+  wanted: DetailsEdit,
+) -> Response {
+  database.write(request, caller, (state, tx) => {
+    bookings.edit_passenger(
+      edit state,
+      caller,
+      id,
+      passenger,
+      tx.now,
+      (traveler, viewer, times) => { edits.change_details(edit traveler, wanted, viewer, times) },
+    )
+
+    http.empty(204)
+  })
+}
+
+fn change_segment(
+  caller: SignedIn<Text>,
+  request: Request,
+  id: Id,
+  passenger: Id,
+  flight: Id,
+  wanted: SegmentEdit,
+) -> Response {
+  database.write(request, caller, (state, tx) => {
+    bookings.edit_passenger(
+      edit state,
+      caller,
+      id,
+      passenger,
+      tx.now,
+      (traveler, viewer, times) => {
+        edits.change_segment(edit traveler, flight, wanted, viewer, times)
+      },
+    )
+
+    http.empty(204)
+  })
+}
