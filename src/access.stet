@@ -5,12 +5,15 @@ import ./passenger { Passenger, Segment }
 import ./rights { Holder, Rights }
 import ./timetable { Timetable }
 
-pub type Viewer = staff | party(Holder)
+pub type Viewer = staff | code_holder | party(Holder)
 
 pub type Stage = active | read_only | records | ended
 pub Stage is Json
 
 const everything = Rights { contact: :change, document: :change, seat: :change, fare: :change }
+
+// All the travelers on a reservation share its code, so that shows nothing private to one of them.
+const itinerary = Rights { seat: :see }
 
 fn fade(granted: Rights, stage: Stage) -> Rights? {
   match stage {
@@ -63,6 +66,10 @@ pub fn rights_now(
     segment.grants.get(holder) is some(granted) and rights.is_within(granted)
   }
 
+  claim if viewer is :code_holder and result is some(rights) {
+    rights.is_within(Rights { seat: :see })
+  }
+
   claim if viewer is not :staff and result is some(rights) {
     is_faded(rights, times.arrival(segment.flight), times.now)
   }
@@ -84,6 +91,7 @@ pub fn rights_now(
 
   granted = match viewer {
     :staff => return everything
+    :code_holder => itinerary
     :party(holder) => try segment.grants.get(holder)
   }
 

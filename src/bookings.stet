@@ -2,11 +2,12 @@
 import error
 import server/http { SignedIn, Staff }
 import ./access { Viewer }
+import ./codes
 import ./ids { CarrierCode }
 import ./party { Kind }
 import ./passenger { Passenger }
 import ./refusal
-import ./reservation { Reservation }
+import ./reservation { Reservation, has_anyone_left }
 import ./sign_in { staff_role }
 import ./state { State }
 import ./timetable { Timetable }
@@ -37,14 +38,18 @@ pub fn timetable_of(state: State, booked: Reservation, now: Moment) -> Timetable
   times
 }
 
+// Saves a reservation, with a new lookup code if it needs one.
 pub fn save(edit state: State, id: Str, take booked: Reservation) {
   if state.reservations.has_conflict(id, booked) { fail refusal.already_booked() }
+  keeps_code = state.reservations.get(id) is some(was) and not has_anyone_left(was, booked)
   state.reservations.put(id, booked)
+  if not keeps_code { codes.issue(edit state, id) }
 }
 
 pub fn staff_view(state: State, _staff: Staff<Text>, id: Str, now: Moment) -> StaffView {
   booked = error.found(state.reservations.get(id))
-  view.for_staff(id, booked, timetable_of(state, booked, now))
+  code = state.current_codes.get(id) else panic("a reservation is saved with a code")
+  view.for_staff(id, code, booked, timetable_of(state, booked, now))
 }
 
 pub fn viewer_for(state: State, caller: SignedIn<Text>, booked: Reservation) -> Viewer? {
@@ -63,6 +68,19 @@ pub fn view_for(
 ) -> ReservationView? {
   viewer = try viewer_for(state, caller, booked)
   view.of_reservation(viewer, id, booked, timetable_of(state, booked, now))
+}
+
+pub fn view_by_code(state: State, code: Str, now: Moment) -> ReservationView? {
+  // A code shows only travelers who are on the reservation that it opens.
+  claim if result is some(whole) {
+    codes.opened_by(state, code) is some(opened)
+      and state.reservations.row(opened) is some(stored)
+      and every shown in whole.passengers { stored.has_passenger(shown.id) }
+  }
+
+  id = try codes.opened_by(state, code)
+  booked = state.reservations.get(id) else panic("a reservation is never removed")
+  view.of_reservation(:code_holder, id, booked, timetable_of(state, booked, now))
 }
 
 pub fn edit_passenger(

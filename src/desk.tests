@@ -1,6 +1,6 @@
 // The requests that staff send in scenes.
 import json
-import server/scenarios { Reply, TestClient, as_user }
+import server/scenarios { Reply, TestClient, anonymous, as_user }
 import ./flight { Flight }
 import ./rights { Rights }
 import ./samples
@@ -105,4 +105,10 @@ pub fn pairings(reply: Reply) -> Text {
   if reply.status() >= 400 { return "{reply.status()}" }
   shown = json.decode<ReservationView>(reply.body)
   shown.passengers.flat_map(person => person.flights.map(leg => "{person.id}/{leg.id}")).join(" ")
+}
+
+pub fn code_of(path: Str) -> Text { staff().get(path).text_at("code") }
+
+pub fn look_up(code: Str) -> Reply {
+  anonymous().post("/lookup", json.object().put("code", code).finish())
 }

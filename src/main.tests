@@ -2,7 +2,7 @@
 import json
 import tasks
 import server/scenarios { anonymous, day, kill, start, wait }
-import ./desk { pairings, staff, traveler }
+import ./desk { code_of, look_up, pairings, staff, traveler }
 import ./flight { Flight }
 import ./rights { Rights }
 import ./samples
@@ -201,5 +201,41 @@ test "only staff can change a flight that's over" {
     expect trip.companion.patch("{legs}/ZZ1", seat).status() == 403
     expect trip.companion.patch("{legs}/ZZ9", seat).status() == 204
     expect staff().patch("{legs}/ZZ1", seat).status() == 204
+  })
+}
+
+test "a lookup code shows the itinerary and nothing private, until it's replaced or has faded" {
+  with_server(() => {
+    path = desk.set_up_trip().path
+    first = code_of(path)
+    shown = look_up(first.lower_ascii())
+    expect pairings(shown) == "ann/ZZ1 ann/LH9 bo/ZZ1 bo/ZZ9"
+    for secret in ["ann-contact", "ann-document", "acme"] { expect not shown.contains(secret) }
+
+    second = staff().post("{path}/code", "").text_at("code")
+    expect look_up(first).status() == 404
+    expect look_up(first).body == look_up("").body
+    wait(day * 91)
+    expect pairings(look_up(second)) == "ann/LH9 bo/ZZ9"
+    wait(day * 8)
+    expect look_up(second).status() == 404
+  })
+}
+
+test "the code is replaced when a party's last grant is revoked, and not before" {
+  with_server(() => {
+    trip = desk.set_up_trip()
+    code = code_of(trip.path)
+    expect staff().delete("{trip.path}/grants/acme?flight=ZZ1").text_at("code") == code
+    expect staff().delete("{trip.path}/grants/acme").status() == 200
+    expect trip.employer.get(trip.path).status() == 404
+    expect look_up(code).status() == 404
+  })
+}
+
+test "guessing at codes is slowed down" {
+  with_server(() => {
+    for i in 0..600 { expect look_up("GUESS{i}").status() == 404 }
+    expect look_up("ONEMORE").status() == 429
   })
 }

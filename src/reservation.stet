@@ -69,6 +69,13 @@ pub fn Reservation.holders(self) -> Set<Holder> {
   holders
 }
 
+// Whether a traveler or a party has lost their place on the reservation. Any of them may have been
+// told its lookup code.
+pub fn has_anyone_left(was: Reservation, now: Reservation) -> Bool {
+  was.passengers.any(traveler => not now.has_passenger(traveler.id))
+    or not now.holders().has_all(was.holders())
+}
+
 // A name that matches no pairing is probably mistyped, so it's refused and not ignored.
 fn Reservation.check_booked(self, passengers: [Id], flights: [Id]) {
   is_booked = passengers.all(id => flights.any(flight => @has_pairing(id, flight)))

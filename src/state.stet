@@ -6,7 +6,7 @@ import ./flight { Flight }
 import ./ids { Id }
 import ./party { Party }
 import ./passenger { Line, Segment }
-import ./reservation { Reservation }
+import ./reservation { Reservation, has_anyone_left }
 import ./sign_in { staff_role }
 
 pub type State {
@@ -14,6 +14,8 @@ pub type State {
   pub parties: store.Table<Text, Party, store.InMemory, PartyIndexes> = store.Table(),
   pub reservations: store.Table<Text, Reservation, store.InMemory, ReservationIndexes> =
     store.Table(),
+  pub current_codes: store.Table<Text, Text> = store.Table(),  // each reservation's lookup code
+  pub issued_codes: store.Table<Text, Text> = store.Table(),  // every code ever, to its reservation
 }
 
 pub State is store.Tables
@@ -55,6 +57,11 @@ fn outline(booked: Reservation) -> Outline {
   }
 }
 
+fn has_new_code(before: State, after: State, reservation: Str) -> Bool {
+  code = after.current_codes.get(reservation) else return false
+  after.issued_codes.has(code) and not before.issued_codes.has(code)
+}
+
 pub State is saved_state.Stored {
   // A key may be revoked after its request has begun.
   fn check_caller(self, user: saved_state.AppUser, _now: Moment) {
@@ -64,13 +71,14 @@ pub State is saved_state.Stored {
 
   fn rules(before: State, after: State, edit tx: Tx) {
     // A new table won't compile until it's listed here.
-    State { flights, parties, reservations } = after
+    State { flights, parties, reservations, current_codes, issued_codes } = after
 
     only_staff = tx.role >= staff_role
       or (flights.all_changes(before.flights, (_, _, _) => false)
-        and parties.all_changes(before.parties, (_, _, _) => false))
+        and parties.all_changes(before.parties, (_, _, _) => false)
+        and current_codes.all_changes(before.current_codes, (_, _, _) => false))
 
-    tx.guard_rule("only staff change flights and parties", only_staff)
+    tx.guard_rule("only staff change flights, parties and codes", only_staff)
 
     only_details = tx.role >= staff_role
       or reservations.all_changes(
@@ -88,5 +96,24 @@ pub State is saved_state.Stored {
     kept_carrier =
       tx.keeps_rule("a flight is never removed, and keeps its carrier", carrier_is_fixed)
     proved require kept_carrier
+
+    codes_are_new = issued_codes.all_old_rows(before.issued_codes, _ => false)
+      and current_codes.all_changes(
+        before.current_codes,
+        (id, _, _) => has_new_code(before, after, id),
+      )
+
+    kept_codes_new = tx.keeps_rule("a lookup code is never used again", codes_are_new)
+    proved require kept_codes_new
+
+    leavers_are_out = reservations.all_changes(before.reservations, (id, was, now) => {
+      booked = now else return false
+      (was is some(earlier) and not has_anyone_left(earlier, booked))
+        or has_new_code(before, after, id)
+    })
+
+    kept_leavers_out =
+      tx.keeps_rule("a reservation that anyone leaves gets a new code", leavers_are_out)
+    proved require kept_leavers_out
   }
 }

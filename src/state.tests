@@ -9,7 +9,14 @@ fn saved() -> State {
   var booked = samples.reservation([("ann", ["LH1"]), ("bo", ["LH1"])])
   booked.grant(:partner("LH"), ["ann"], ["LH1"], Rights { seat: :change })
   state.reservations.put("r1", booked)
+  state.give_code("OLD")
+  state.give_code("CURRENT")
   state
+}
+
+fn State.give_code(edit self, code: Str) {
+  @issued_codes.put(code, "r1")
+  @current_codes.put("r1", code)
 }
 
 fn State.revise(edit self, change: fn(edit Reservation) fails error.Error) {
@@ -38,7 +45,8 @@ test "a flight is never removed, and keeps its carrier" {
   expect not staff_may(state => state.flights.remove("LH1"))
 }
 
-test "only staff change flights and parties" {
+test "only staff change flights, parties and codes" {
+  expect not party_may("LH", state => state.give_code("NEW"))
   agency = Party { kind: :agency, key_hash: none }
   expect staff_may(state => state.parties.put("rival", agency))
   expect not party_may("LH", state => state.parties.put("rival", agency))
@@ -57,4 +65,23 @@ test "only staff change who is booked on what, and who has rights to it" {
     "LH",
     state => state.revise(booked => booked.add_passenger(passenger.Passenger("cy", "Cy"))),
   )
+}
+
+test "a lookup code is never used again" {
+  expect staff_may(state => state.give_code("NEW"))
+  expect not staff_may(state => state.give_code("OLD"))
+  expect not staff_may(state => state.issued_codes.remove("OLD"))
+}
+
+test "a reservation that anyone leaves gets a new code" {
+  without_partner = samples.reservation([("ann", ["LH1"]), ("bo", ["LH1"])])
+  var without_bo = samples.reservation([("ann", ["LH1"])])
+  without_bo.grant(:partner("LH"), ["ann"], ["LH1"], Rights {})
+
+  smaller = each(without_partner, without_bo)
+  expect not staff_may(state => state.reservations.put("r1", smaller))
+  expect staff_may(state => {
+    state.reservations.put("r1", smaller)
+    state.give_code("NEW")
+  })
 }

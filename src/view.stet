@@ -30,6 +30,7 @@ pub data GrantView is Json { party: Text, passenger: Text, flight: Text, rights:
 
 pub data StaffView is Json {
   id: Text,
+  code: Text,
   agency: Text?,
   passengers: List<PassengerView>,
   grants: List<GrantView>,
@@ -138,9 +139,10 @@ fn grants_of(booked: Reservation) -> List<GrantView> {
   }))
 }
 
-pub fn for_staff(id: Str, booked: Reservation, times: Timetable) -> StaffView {
+pub fn for_staff(id: Str, code: Str, booked: Reservation, times: Timetable) -> StaffView {
   StaffView {
     id,
+    code,
     agency: booked.agency,
     passengers: of_passengers(:staff, booked, times),
     grants: grants_of(booked),

@@ -1,8 +1,10 @@
 // Staff record reservations, and report what happens to them.
+import error
 import json { Json }
 import server/http { Request, Response, Staff }
 import server/verbs { Verbs }
 import ../bookings
+import ../codes
 import ../ids { Id }
 import ../passenger { FlightIds, Line, Passenger }
 import ../reservation { Reservation, max_passengers }
@@ -10,6 +12,7 @@ import ../state { State, database }
 
 pub fn add_routes(edit router: http.Router<Text>) {
   router.with(http.Options { max_body: 1 << 20 }, group => group.write("POST /reservations", book))
+  router.write("POST /reservations/:id/code", replace_code)
 }
 
 data NewPassenger { id: Id, name: Line, contact: Line?, document: Line?, flights: FlightIds }
@@ -35,5 +38,14 @@ fn book(staff: Staff<Text>, request: Request, new: NewReservation) -> Response {
     id = tx.new_id()
     bookings.save(edit state, id, booked)
     http.json_of(201, bookings.staff_view(state, staff, id, tx.now))
+  })
+}
+
+// For a code that has been lost or has leaked.
+fn replace_code(staff: Staff<Text>, request: Request, id: Id) -> Response {
+  database.write(request, staff, (state, tx) => {
+    if not state.reservations.has(id) { fail error.not_found() }
+    codes.issue(edit state, id)
+    http.json_of(200, bookings.staff_view(state, staff, id, tx.now))
   })
 }

@@ -1,17 +1,21 @@
 // Each caller's view. A reservation that the caller can see nothing of gets 404.
 import error
 import json { Json }
-import server/http { MaybeStaff, Request, Response, SignedIn }
+import server/http { Anyone, MaybeStaff, Request, Response, SignedIn }
+import server/rate
 import server/verbs { Verbs }
 import ../bookings
+import ../codes
 import ../ids { Id }
 import ../reservation { Reservation }
 import ../sign_in
 import ../state { State, database }
+import ../view { ReservationView }
 
 pub fn add_routes(edit router: http.Router<Text>) {
   router.read("GET /reservations", list)
   router.read("GET /reservations/:id", show)
+  router.read("POST /lookup", look_up)  // A POST keeps the code out of URLs, and so out of logs.
 }
 
 fn show(asker: MaybeStaff<Text>, request: Request, id: Id) -> Response {
@@ -61,4 +65,14 @@ fn list(caller: SignedIn<Text>, request: Request, wanted: Wanted) -> Listing {
 
     Listing { reservations: page.items, next: page.next }
   })
+}
+
+type Lookups {}
+Lookups is http.Limit { rate = rate.Rate { name: "lookups", n: 600, per: 1m } }
+
+data Lookup is Json { code: Text }
+
+fn look_up(_: Anyone<Lookups>, request: Request, typed: Lookup) -> ReservationView {
+  (code, now) = (codes.normalize(typed.code), Clock.now())
+  error.found(database.read(request, state => bookings.view_by_code(state, code, now)))
 }

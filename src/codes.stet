@@ -1,0 +1,33 @@
+// Lookup codes, which show a reservation's itinerary to anyone who has one.
+import ./state { State }
+
+// It has no 0, O, 1 or I, which people misread. Its 32 symbols divide a random byte evenly.
+const alphabet = "23456789ABCDEFGHJKLMNPQRSTUVWXYZ"
+
+// A code is the only credential that a lookup takes, so it's too long to guess: 60 bits.
+const code_size = 12
+
+fn random_code() -> Text {
+  var code = ""
+  for byte in Random.bytes(code_size) { code.push_char(Char(alphabet[byte % 32])) }
+  code
+}
+
+// Forgives the ways in which people type a code.
+pub fn normalize(typed: Str) -> Text { typed.upper_ascii().replace("-", "").replace(" ", "") }
+
+expect normalize(" abcd-2345 wxyz") == "ABCD2345WXYZ"
+
+// Gives a reservation a code that none has ever had, in place of its last one.
+pub fn issue(edit state: State, reservation: Str) {
+  var code = random_code()
+  while state.issued_codes.has(code) { code = random_code() }
+  state.issued_codes.insert(code, reservation)
+  state.current_codes.put(reservation, code)
+}
+
+// The id of the reservation that this code opens.
+pub fn opened_by(state: State, code: Str) -> Text? {
+  reservation = try state.issued_codes.get(code)
+  if state.current_codes.get(reservation) == code { reservation } else { none }
+}
