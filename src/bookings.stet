@@ -3,7 +3,7 @@ import error
 import server/http { SignedIn, Staff }
 import ./access { Viewer }
 import ./codes
-import ./ids { CarrierCode }
+import ./ids { CarrierCode, Id }
 import ./party { Kind }
 import ./passenger { Passenger }
 import ./refusal
@@ -97,4 +97,23 @@ pub fn edit_passenger(
   change(edit traveler, viewer, timetable_of(state, booked, now))
   booked.replace_passenger(traveler)
   save(edit state, id, booked)
+}
+
+// Moves these passengers from the reservation `id` to a new one.
+pub fn split(edit state: State, id: Str, moving: [Id], new_id: Str) {
+  require not state.reservations.has(new_id)
+
+  // No code from before the split opens either side of it.
+  claim if succeeds {
+    every code: Text {
+      if (old state).issued_codes.row(code) is not none {
+        codes.opened_by(state, code) != id and codes.opened_by(state, code) != new_id
+      }
+    }
+  }
+
+  var staying = error.found(state.reservations.get(id))
+  moved = staying.split_off(moving)
+  save(edit state, id, staying)  // This comes first, to release the pairings that move.
+  save(edit state, new_id, moved)
 }

@@ -112,3 +112,7 @@ pub fn code_of(path: Str) -> Text { staff().get(path).text_at("code") }
 pub fn look_up(code: Str) -> Reply {
   anonymous().post("/lookup", json.object().put("code", code).finish())
 }
+
+pub fn split(path: Str, moving: List<Text>) -> Reply {
+  staff().post("{path}/split", json.object().put("passengers", moving).finish())
+}

@@ -44,3 +44,7 @@ pub fn too_many_grants() -> Error {
 pub fn no_such_grant() -> Error {
   conflict("That party has no such grant here.", code: "no_such_grant")
 }
+
+pub fn one_sided_split() -> Error {
+  conflict("A split has to leave someone on each side.", code: "one_sided_split")
+}

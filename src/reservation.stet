@@ -111,3 +111,41 @@ pub fn Reservation.revoke(edit self, holder: Holder, only_passenger: Id?, only_f
 
   if not was_held { fail refusal.no_such_grant() }
 }
+
+// Moves these passengers to a new reservation, which the same agency manages.
+pub fn Reservation.split_off(edit self, moving: [Id]) -> Reservation {
+  claim succeeds
+    == (moving.size > 0
+      and (every id in moving { (old self).has_passenger(id) })
+      and any traveler in old @passengers { not moving.has(traveler.id) })
+
+  // Each traveler ends up on just their own side, with all of their flights and grants.
+  claim if succeeds {
+    every traveler in old @passengers {
+      if moving.has(traveler.id) {
+        result.lists(traveler) and not @has_passenger(traveler.id)
+      } else {
+        @lists(traveler) and not result.has_passenger(traveler.id)
+      }
+    }
+  }
+
+  // Neither side gains a traveler, a flight, a grant or another agency.
+  claim if succeeds {
+    (every traveler in @passengers { (old self).lists(traveler) })
+      and (every traveler in result.passengers { (old self).lists(traveler) })
+      and @agency == old @agency
+      and result.agency == @agency
+  }
+
+  if not moving.all(id => @has_passenger(id)) { fail refusal.not_booked() }
+  moved = @passengers.filter(traveler => moving.has(traveler.id))
+  staying = @passengers.filter(traveler => not moving.has(traveler.id))
+  if moved.is_empty() or staying.is_empty() { fail refusal.one_sided_split() }
+  @passengers = staying
+  Reservation { agency: @agency, passengers: moved }
+}
+
+spec fn Reservation.lists(self, traveler: Passenger) -> Bool {
+  any listed in @passengers { identical(listed, traveler) }
+}

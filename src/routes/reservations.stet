@@ -7,12 +7,14 @@ import ../bookings
 import ../codes
 import ../ids { Id }
 import ../passenger { FlightIds, Line, Passenger }
-import ../reservation { Reservation, max_passengers }
+import ../reservation { PassengerIds, Reservation, max_passengers }
 import ../state { State, database }
+import ../view { StaffView }
 
 pub fn add_routes(edit router: http.Router<Text>) {
   router.with(http.Options { max_body: 1 << 20 }, group => group.write("POST /reservations", book))
   router.write("POST /reservations/:id/code", replace_code)
+  router.write("POST /reservations/:id/split", split)
 }
 
 data NewPassenger { id: Id, name: Line, contact: Line?, document: Line?, flights: FlightIds }
@@ -47,5 +49,18 @@ fn replace_code(staff: Staff<Text>, request: Request, id: Id) -> Response {
     if not state.reservations.has(id) { fail error.not_found() }
     codes.issue(edit state, id)
     http.json_of(200, bookings.staff_view(state, staff, id, tx.now))
+  })
+}
+
+data Split is Json { passengers: PassengerIds }
+data BothSides is Json { stayed: StaffView, moved: StaffView }
+
+fn split(staff: Staff<Text>, request: Request, id: Id, wanted: Split) -> Response {
+  database.write(request, staff, (state, tx) => {
+    new_id = tx.new_id()
+    bookings.split(edit state, id, wanted.passengers, new_id)
+    stayed = bookings.staff_view(state, staff, id, tx.now)
+    moved = bookings.staff_view(state, staff, new_id, tx.now)
+    http.json_of(201, BothSides { stayed, moved })
   })
 }
