@@ -116,3 +116,10 @@ pub fn look_up(code: Str) -> Reply {
 pub fn split(path: Str, moving: List<Text>) -> Reply {
   staff().post("{path}/split", json.object().put("passengers", moving).finish())
 }
+
+pub fn reroute(path: Str, flight: Str, replacements: List<Text>) -> Reply {
+  staff().post(
+    "{path}/reroute",
+    json.object().put("flight", flight).put("replacements", replacements).finish(),
+  )
+}

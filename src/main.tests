@@ -308,3 +308,34 @@ test "whatever fails, a split is saved whole or not at all, and a retry doesn't 
     expect staff().get("/reservations").int_at("reservations.size") == 2
   })
 }
+
+test "a partner whose last flight is removed can't read, list, edit or use the code" {
+  with_server(() => {
+    trip = desk.set_up_trip()
+    desk.record_flights(["LH10"])
+    code = code_of(trip.path)
+    expect desk.reroute(trip.path, "LH9", ["LH10"]).text_at("code") == code
+    expect pairings(trip.partner.get(trip.path)) == "ann/ZZ1 ann/LH10"
+
+    expect pairings(desk.reroute(trip.path, "LH10", ["ZZ9"])) == "ann/ZZ1 ann/ZZ9 bo/ZZ1 bo/ZZ9"
+    expect trip.partner.get(trip.path).status() == 404
+    expect trip.partner.get("/reservations").int_at("reservations.size") == 0
+    expect trip.partner.patch("{trip.path}/passengers/ann/flights/ZZ9", `{"seat":"1A"}`).status()
+      == 404
+    expect look_up(code).status() == 404
+    expect pairings(trip.employer.get(trip.path)) == "ann/ZZ1 ann/ZZ9"
+  })
+}
+
+test "a reroute can't take another reservation's pairing until that one has let it go" {
+  with_server(() => {
+    path = desk.set_up_trip().path
+    other = desk.path_of(desk.book([traveler("ann", ["ZZ9"])]))
+    before = staff().get(path).body
+    expect desk.reroute(path, "LH9", ["ZZ9"]).text_at("error") == "already_booked"
+    expect desk.reroute(other, "LH9", []).text_at("error") == "not_booked"
+    expect staff().get(path).body == before
+    expect desk.reroute(other, "ZZ9", []).status() == 200
+    expect desk.reroute(path, "LH9", ["ZZ9"]).status() == 200
+  })
+}

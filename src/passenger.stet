@@ -106,3 +106,57 @@ pub fn Passenger.revoke(edit self, holder: Holder, only_flight: Id?) -> Bool {
 
   was_held
 }
+
+pub data Replacement { flight: Id, carrier: CarrierCode }
+
+// The seat doesn't carry over to another aircraft. Nor does what a partner was granted on its own
+// flight carry over to another airline's.
+fn Segment.carried_to(self, next: Replacement, keeps_fare: Bool) -> Segment {
+  var grants = copy @grants
+  if next.carrier != @carrier { _ = grants.swap_remove(:partner(@carrier)) }
+  Segment {
+    flight: next.flight,
+    carrier: next.carrier,
+    fare: if keeps_fare { @fare } else { none },
+    grants,
+  }
+}
+
+// Whether `now` is the pairing `was`, or takes its place in a reroute.
+spec fn follows(now: Segment, was: Segment, flight: Str, replacements: [Replacement]) -> Bool {
+  now.flight == was.flight
+    or (was.flight == flight and any next in replacements { next.flight == now.flight })
+}
+
+// Replaces one flight with any number of others. Its fare goes to just the first, so that it isn't
+// counted twice.
+pub fn Passenger.reroute(edit self, flight: Str, replacements: [Replacement]) {
+  // No grant spreads: each was already on that flight, or on the one that it replaces.
+  claim every now in @segments {
+    every holder, rights in now.grants {
+      any was in old @segments {
+        follows(now, was, flight, replacements) and was.grants.get(holder) == rights
+      }
+    }
+  }
+
+  position = @position_of(flight) else fail refusal.not_booked()
+  if @segments.size - 1 + replacements.size > max_flights { fail refusal.too_many_flights() }
+  var trip = copy @segments
+  replaced = trip.remove(position)
+  for offset, next in replacements {
+    if next.flight == flight or trip.any(segment => segment.flight == next.flight) {
+      fail refusal.already_booked()
+    }
+
+    trip.insert(position + offset, replaced.carried_to(next, keeps_fare: offset == 0))
+  }
+
+  @segments = trip.map(segment => segment.without_former_partners(trip))
+}
+
+fn Segment.without_former_partners(self, trip: [Segment]) -> Segment {
+  var kept = copy self
+  kept.grants.retain((holder, _) => may_hold(holder, trip))
+  kept
+}

@@ -2,7 +2,7 @@
 import server/store
 import ./ids { Id }
 import ./party { Kind }
-import ./passenger { Passenger }
+import ./passenger { Passenger, Replacement }
 import ./refusal
 import ./rights { Holder, Rights }
 
@@ -148,4 +148,16 @@ pub fn Reservation.split_off(edit self, moving: [Id]) -> Reservation {
 
 spec fn Reservation.lists(self, traveler: Passenger) -> Bool {
   any listed in @passengers { identical(listed, traveler) }
+}
+
+pub fn Reservation.passengers_on(self, flight: Str) -> List<Id> {
+  @passengers.filter_map(traveler => if traveler.is_on(flight) { some(traveler.id) } else { none })
+}
+
+// If this fails, some of the passengers may have been rerouted, so don't save the reservation.
+pub fn Reservation.reroute(edit self, passengers: [Id], flight: Id, replacements: [Replacement]) {
+  @check_booked(passengers, [flight])
+  for edit traveler in @passengers {
+    if passengers.has(traveler.id) { traveler.reroute(flight, replacements) }
+  }
 }

@@ -6,7 +6,7 @@ import server/verbs { Verbs }
 import ../bookings
 import ../codes
 import ../ids { Id }
-import ../passenger { FlightIds, Line, Passenger }
+import ../passenger { FlightIds, Line, Passenger, Replacement }
 import ../reservation { PassengerIds, Reservation, max_passengers }
 import ../state { State, database }
 import ../view { StaffView }
@@ -15,6 +15,7 @@ pub fn add_routes(edit router: http.Router<Text>) {
   router.with(http.Options { max_body: 1 << 20 }, group => group.write("POST /reservations", book))
   router.write("POST /reservations/:id/code", replace_code)
   router.write("POST /reservations/:id/split", split)
+  router.write("POST /reservations/:id/reroute", reroute)
 }
 
 data NewPassenger { id: Id, name: Line, contact: Line?, document: Line?, flights: FlightIds }
@@ -62,5 +63,23 @@ fn split(staff: Staff<Text>, request: Request, id: Id, wanted: Split) -> Respons
     stayed = bookings.staff_view(state, staff, id, tx.now)
     moved = bookings.staff_view(state, staff, new_id, tx.now)
     http.json_of(201, BothSides { stayed, moved })
+  })
+}
+
+// With no replacements, the flight is just removed. With no passengers, it's for everyone on it.
+data Reroute is Json { flight: Id, replacements: List<Id>, passengers: PassengerIds? }
+
+fn reroute(staff: Staff<Text>, request: Request, id: Id, wanted: Reroute) -> Response {
+  database.write(request, staff, (state, tx) => {
+    var booked = error.found(state.reservations.get(id))
+    replacements = wanted.replacements.map(flight => Replacement {
+      flight,
+      carrier: bookings.carrier_of(state, flight),
+    })
+
+    passengers: List<Id> = wanted.passengers else booked.passengers_on(wanted.flight)
+    booked.reroute(passengers, wanted.flight, replacements)
+    bookings.save(edit state, id, booked)
+    http.json_of(200, bookings.staff_view(state, staff, id, tx.now))
   })
 }
