@@ -109,9 +109,19 @@ pub fn Passenger.revoke(edit self, holder: Holder, only_flight: Id?) -> Bool {
 
 pub data Replacement { flight: Id, carrier: CarrierCode }
 
+// Whether a pairing has the same grants as another, except that partners' may be missing.
+spec fn has_grants_of(now: Segment, was: Segment) -> Bool {
+  every holder: Holder {
+    now.grants.get(holder) == was.grants.get(holder)
+      or (holder is :partner(_) and not now.grants.has(holder))
+  }
+}
+
 // The seat doesn't carry over to another aircraft. Nor does what a partner was granted on its own
 // flight carry over to another airline's.
 fn Segment.carried_to(self, next: Replacement, keeps_fare: Bool) -> Segment {
+  claim result.flight == next.flight and has_grants_of(result, self)
+
   var grants = copy @grants
   if next.carrier != @carrier { _ = grants.swap_remove(:partner(@carrier)) }
   Segment {
@@ -122,22 +132,33 @@ fn Segment.carried_to(self, next: Replacement, keeps_fare: Bool) -> Segment {
   }
 }
 
-// Whether `now` is the pairing `was`, or takes its place in a reroute.
-spec fn follows(now: Segment, was: Segment, flight: Str, replacements: [Replacement]) -> Bool {
-  now.flight == was.flight
-    or (was.flight == flight and any next in replacements { next.flight == now.flight })
+// Whether `now` is the trip `was` with these flights in place of the one at `position`, and each
+// pairing has the grants of the one that it came from.
+spec fn is_rerouted(
+  now: [Segment],
+  was: [Segment],
+  position: Int,
+  replacements: [Replacement],
+) -> Bool {
+  now.size == was.size - 1 + replacements.size
+    and 0 <= position < was.size
+    and every at, segment in now {
+      if position <= at < position + replacements.size {
+        segment.flight == replacements[at - position].flight
+          and has_grants_of(segment, was[position])
+      } else {
+        source = was[if at < position { at } else { at + 1 - replacements.size }]
+        segment.flight == source.flight and has_grants_of(segment, source)
+      }
+    }
 }
 
 // Replaces one flight with any number of others. Its fare goes to just the first, so that it isn't
 // counted twice.
 pub fn Passenger.reroute(edit self, flight: Str, replacements: [Replacement]) {
-  // No grant spreads: each was already on that flight, or on the one that it replaces.
-  claim every now in @segments {
-    every holder, rights in now.grants {
-      any was in old @segments {
-        follows(now, was, flight, replacements) and was.grants.get(holder) == rights
-      }
-    }
+  claim if succeeds {
+    (old self).position_of(flight) is some(at)
+      and is_rerouted(@segments, old @segments, at, replacements)
   }
 
   position = @position_of(flight) else fail refusal.not_booked()
@@ -145,6 +166,8 @@ pub fn Passenger.reroute(edit self, flight: Str, replacements: [Replacement]) {
   var trip = copy @segments
   replaced = trip.remove(position)
   for offset, next in replacements {
+    invariant is_rerouted(trip, @segments, position, replacements[..offset])
+
     if next.flight == flight or trip.any(segment => segment.flight == next.flight) {
       fail refusal.already_booked()
     }
@@ -152,11 +175,22 @@ pub fn Passenger.reroute(edit self, flight: Str, replacements: [Replacement]) {
     trip.insert(position + offset, replaced.carried_to(next, keeps_fare: offset == 0))
   }
 
-  @segments = trip.map(segment => segment.without_former_partners(trip))
+  @segments = without_former_partners(trip)
 }
 
-fn Segment.without_former_partners(self, trip: [Segment]) -> Segment {
-  var kept = copy self
-  kept.grants.retain((holder, _) => may_hold(holder, trip))
-  kept
+fn without_former_partners(trip: [Segment]) -> List<Segment> {
+  claim result.size == trip.size
+  claim every at, kept in result {
+    kept.flight == trip[at].flight and has_grants_of(kept, trip[at])
+  }
+
+  claim every kept in result {
+    every holder, _ in kept.grants { may_hold(holder, result) }
+  }
+
+  trip.map(segment => {
+    var grants = copy segment.grants
+    grants.retain((holder, _) => may_hold(holder, trip))
+    Segment { ..segment, grants }
+  })
 }
