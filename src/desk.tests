@@ -123,3 +123,7 @@ pub fn reroute(path: Str, flight: Str, replacements: List<Text>) -> Reply {
     json.object().put("flight", flight).put("replacements", replacements).finish(),
   )
 }
+
+pub fn transfer(path: Str, agency: Str) -> Reply {
+  staff().post("{path}/transfer", json.object().put("agency", agency).finish())
+}

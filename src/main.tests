@@ -339,3 +339,22 @@ test "a reroute can't take another reservation's pairing until that one has let 
     expect desk.reroute(path, "LH9", ["ZZ9"]).status() == 200
   })
 }
+
+test "a transfer gives the new agency just what the old one had, and shuts the old one out" {
+  with_server(() => {
+    trip = desk.set_up_trip()
+    rival = desk.register("rival", "agency")
+    _ = staff().delete("{trip.path}/grants/globe?flight=LH9")
+    (old_view, old_code) = (trip.agency.get(trip.path).body, code_of(trip.path))
+    expect desk.transfer(trip.path, "acme").text_at("error") == "not_an_agency"
+    expect desk.transfer(trip.path, "globe").text_at("code") == old_code
+
+    expect desk.transfer(trip.path, "rival").text_at("agency") == "rival"
+    expect rival.get(trip.path).body == old_view
+    expect rival.get("/reservations").int_at("reservations.size") == 1
+    expect trip.agency.get(trip.path).status() == 404
+    expect trip.agency.patch("{trip.path}/passengers/ann", `{"contact":"x"}`).status() == 404
+    expect look_up(old_code).status() == 404
+    expect pairings(trip.employer.get(trip.path)) == "ann/ZZ1 ann/LH9"
+  })
+}

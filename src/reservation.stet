@@ -72,7 +72,12 @@ pub fn Reservation.holders(self) -> Set<Holder> {
 // Whether a traveler or a party has lost their place on the reservation. Any of them may have been
 // told its lookup code.
 pub fn has_anyone_left(was: Reservation, now: Reservation) -> Bool {
+  // Whoever is counted as staying really has.
+  claim result or (every traveler in was.passengers { now.has_passenger(traveler.id) })
+  claim result or was.agency is none or now.agency == was.agency
+
   was.passengers.any(traveler => not now.has_passenger(traveler.id))
+    or (was.agency is not none and now.agency != was.agency)
     or not now.holders().has_all(was.holders())
 }
 
@@ -160,4 +165,15 @@ pub fn Reservation.reroute(edit self, passengers: [Id], flight: Id, replacements
   for edit traveler in @passengers {
     if passengers.has(traveler.id) { traveler.reroute(flight, replacements) }
   }
+}
+
+// The agency's grants belong to the role, so they all pass to the new one.
+pub fn Reservation.transfer(edit self, agency: Id) {
+  claim every party: Id {
+    (@holder_for(party, :agency) is not none) == (party == agency)
+  }
+
+  claim identical(@passengers, old @passengers)
+
+  @agency = agency
 }

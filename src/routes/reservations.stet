@@ -16,6 +16,7 @@ pub fn add_routes(edit router: http.Router<Text>) {
   router.write("POST /reservations/:id/code", replace_code)
   router.write("POST /reservations/:id/split", split)
   router.write("POST /reservations/:id/reroute", reroute)
+  router.write("POST /reservations/:id/transfer", transfer)
 }
 
 data NewPassenger { id: Id, name: Line, contact: Line?, document: Line?, flights: FlightIds }
@@ -79,6 +80,18 @@ fn reroute(staff: Staff<Text>, request: Request, id: Id, wanted: Reroute) -> Res
 
     passengers: List<Id> = wanted.passengers else booked.passengers_on(wanted.flight)
     booked.reroute(passengers, wanted.flight, replacements)
+    bookings.save(edit state, id, booked)
+    http.json_of(200, bookings.staff_view(state, staff, id, tx.now))
+  })
+}
+
+data Transfer is Json { agency: Id }
+
+fn transfer(staff: Staff<Text>, request: Request, id: Id, wanted: Transfer) -> Response {
+  database.write(request, staff, (state, tx) => {
+    var booked = error.found(state.reservations.get(id))
+    bookings.check_agency(state, wanted.agency)
+    booked.transfer(wanted.agency)
     bookings.save(edit state, id, booked)
     http.json_of(200, bookings.staff_view(state, staff, id, tx.now))
   })
