@@ -1,7 +1,10 @@
 // These tests run the real server on a simulated network, disk and clock.
 import json
 import tasks
+import server/access_test { Customer }
+import server/request_search
 import server/scenarios { Reply, TestClient, anonymous, day, kill, start, wait }
+import server/two_worlds
 import ./desk { code_of, look_up, pairings, staff, traveler }
 import ./flight { Flight }
 import ./model { Leg, Model, Outsider, Person }
@@ -357,6 +360,65 @@ test "a transfer gives the new agency just what the old one had, and shuts the o
     expect trip.agency.patch("{trip.path}/passengers/ann", `{"contact":"x"}`).status() == 404
     expect look_up(old_code).status() == 404
     expect pairings(trip.employer.get(trip.path)) == "ann/ZZ1 ann/LH9"
+  })
+}
+
+// One agency's business, taken through every route so that the generated tests can copy it. It
+// lists no `leavers`, since the access test wants those to have had the use of a staff route. The
+// scenes above and the model below test each way of losing access.
+fn set_up_customer(name: Str) -> Customer {
+  (first, second, third) = ("{name}-ZZ1", "{name}-ZZ2", "{name}-ZZ3")
+  for id in [first, second, third] { _ = desk.put_flight(id, samples.flight("ZZ9")) }
+  (agency, employer) =
+    (desk.register("{name}-agency", "agency"), desk.register("{name}-employer", "employer"))
+
+  _ = desk.register(name[..3].upper_ascii(), "partner")
+  people: List<Text> = ["{name}-mother", "{name}-father", "{name}-child"]
+  path = desk.path_of(desk.book(people.map(id => traveler(id, [first, second]))))
+  _ = desk.transfer(path, agency.name)
+  for party in [agency, employer] {
+    _ = desk.grant(path, party.name, people, [first, second], Rights {
+      contact: :change,
+      seat: :change,
+    })
+  }
+
+  _ = desk.reroute(path, second, [third])
+  _ = desk.split(path, [people[2]])
+  _ = agency.patch(
+    "{path}/passengers/{people[0]}",
+    json.object().put("contact", "{name}-phone").put("document", "{name}-passport").finish(),
+  )
+  _ = agency.patch(
+    "{path}/passengers/{people[0]}/flights/{first}",
+    `{"seat":"1A","fare":{"amount":100,"currency":"EUR"}}`,
+  )
+  _ = agency.post("/lookup", json.object().put("code", code_of(path)).finish())
+  Customer {
+    people: [agency, employer],
+    staff: [staff()],
+    staff_only: ["/flights/*", "/parties/*", "POST DELETE /reservations/*"],
+  }
+}
+
+test "each route keeps customers apart, and staff's routes refuse everyone else" {
+  set_time_limit(5m)
+  access_test.run(with_server, set_up_customer, [:shared_input("POST /lookup", "code")])
+}
+
+test "no sequence of requests breaks a rule or causes a panic" (seed: request_search.Seed) {
+  set_time_limit(120s)
+  request_search.run(with_server, seed, set_up_customer)
+}
+
+test "nobody without the right can tell that a document has changed" {
+  two_worlds.run(with_server, worlds => {
+    trip = desk.set_up_trip()
+    _ = worlds.secretly(
+      owner: trip.agency,
+      outsiders: [trip.companion, trip.employer, trip.partner, anonymous()],
+      () => trip.agency.patch("{trip.path}/passengers/bo", `{"document":"P1234567"}`),
+    )
   })
 }
 
