@@ -1,0 +1,112 @@
+#!/usr/bin/env python3
+"""Takes the largest reservation that the limits allow through every route of the built server."""
+import json
+import os
+import subprocess
+import time
+import urllib.error
+import urllib.request
+import uuid
+
+STAFF = "a-long-token-for-the-desk"
+PASSENGERS = [f"p{i}".ljust(64, "_") for i in range(99)]
+FLIGHTS = [f"f{i}".ljust(64, "_") for i in range(16)]
+COMPANIONS = [f"c{i}".ljust(64, "_") for i in range(14)]
+EVERYTHING = dict.fromkeys(["contact", "document", "seat", "fare"], "change")
+
+
+def start():
+    settings = {**os.environ, "STAFF_TOKENS": f"desk:{STAFF}"}
+    process = subprocess.Popen([os.environ["PROGRAM"]], env=settings, stdout=subprocess.PIPE)
+    assert process.stdout.readline(), "the server didn't start"
+    return process
+
+
+def call(status, method, path, body=None, key=STAFF):
+    headers = {"content-type": "application/json", "idempotency-key": str(uuid.uuid4())}
+    if key:
+        headers["authorization"] = f"Bearer {key}"
+    data = None if body is None else json.dumps(body).encode()
+    request = urllib.request.Request(os.environ["URL"] + path, data, headers, method=method)
+    began = time.monotonic()
+    try:
+        reply = urllib.request.urlopen(request, timeout=60)
+    except urllib.error.HTTPError as refusal:
+        reply = refusal
+    text = reply.read()
+    print(f"{time.monotonic() - began:.3f} s, {len(text)} bytes: {method} {path[:70]}")
+    assert reply.status == status, (method, path, reply.status, text[:200])
+    return json.loads(text) if text else None
+
+
+def record_flight(flight, carrier):
+    call(201, "PUT", f"/flights/{flight}", {
+        "carrier": carrier, "number": "400", "origin": "FRA", "destination": "JFK",
+        "departs": "9999-12-31T10:00:00Z", "arrives": "9999-12-31T18:00:00Z",
+    })
+
+
+def register(party, kind):
+    return call(201, "POST", "/parties", {"id": party, "kind": kind})["key"]
+
+
+def booking(passengers):
+    details = dict.fromkeys(["name", "contact", "document"], "é" * 100)
+    listed = [{"id": passenger, "flights": FLIGHTS, **details} for passenger in passengers]
+    return {"agency": "globe", "passengers": listed}
+
+
+def count_pairings(view):
+    return sum(len(passenger["flights"]) for passenger in view["passengers"])
+
+
+server = start()
+try:
+    record_flight(FLIGHTS[0], "LH")
+    for flight in FLIGHTS[1:] + ["spare"]:
+        record_flight(flight, "ZZ")
+    agency, rival = register("globe", "agency"), register("rival", "agency")
+    partner = register("LH", "partner")
+    for companion in COMPANIONS:
+        register(companion, "companion")
+
+    call(400, "POST", "/reservations", booking(PASSENGERS + ["one-too-many"]))
+    path = "/reservations/" + call(201, "POST", "/reservations", booking(PASSENGERS))["id"]
+    for party in ["globe", "LH"] + COMPANIONS:
+        grant = {"party": party, "passengers": PASSENGERS, "flights": FLIGHTS, "rights": EVERYTHING}
+        full = call(200, "POST", f"{path}/grants", grant)
+    assert len(full["grants"]) == 99 * 16 * 16
+
+    server.kill()
+    server.wait()
+    server = start()
+    assert call(200, "GET", path) == full
+    assert count_pairings(call(200, "GET", path, key=partner)) == 99 * 16
+    assert count_pairings(call(200, "POST", "/lookup", {"code": full["code"]}, key=None)) == 99 * 16
+    last = f"{path}/passengers/{PASSENGERS[-1]}"
+    call(204, "PATCH", last, {"contact": "new"}, key=agency)
+    call(204, "PATCH", f"{last}/flights/{FLIGHTS[-1]}", {"seat": "1A"}, key=partner)
+
+    call(200, "POST", f"{path}/code")
+    call(200, "POST", f"{path}/transfer", {"agency": "rival"})
+    call(404, "GET", path, key=agency)
+    call(200, "POST", f"{path}/reroute", {"flight": FLIGHTS[0], "replacements": ["spare"]})
+    call(404, "GET", path, key=partner)
+    code = call(200, "DELETE", f"{path}/grants/{COMPANIONS[0]}")["code"]
+    sides = call(201, "POST", f"{path}/split", {"passengers": PASSENGERS[:49]})
+    assert [count_pairings(sides[side]) for side in ["moved", "stayed"]] == [49 * 16, 50 * 16]
+    call(404, "POST", "/lookup", {"code": code}, key=None)
+    assert len(call(200, "GET", "/reservations", key=rival)["reservations"]) == 2
+
+    for group in range(98):
+        call(201, "POST", "/reservations", booking([f"g{group}-{i}" for i in range(99)]))
+    listed, cursor = 0, ""
+    while cursor is not None:
+        page = call(200, "GET", f"/reservations?limit=100&from={cursor}")
+        listed, cursor = listed + len(page["reservations"]), page.get("next")
+    assert listed == 100
+
+    server.terminate()
+    assert server.wait(30) == 0, "the server didn't stop cleanly"
+finally:
+    server.kill()
