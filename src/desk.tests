@@ -8,6 +8,8 @@ import ./view { ReservationView }
 
 pub const staff_setting = "STAFF_TOKENS=desk:[REDACTED]"
 
+pub const everything = Rights { contact: :change, document: :change, seat: :change, fare: :change }
+
 pub fn staff() -> TestClient {
   as_user("desk").with_header("authorization", "Bearer [REDACTED]")
 }
@@ -87,7 +89,6 @@ pub fn set_up_trip() -> Trip {
     traveler("ann", ["ZZ1", "LH9"]),
     traveler("bo", ["ZZ1", "ZZ9"]),
   ]))
-  everything = Rights { contact: :change, document: :change, seat: :change, fare: :change }
   granted = [
     grant(path, "globe", ["ann", "bo"], ["ZZ1", "ZZ9", "LH9"], everything),
     grant(path, "acme", ["ann"], ["ZZ1", "LH9"], Rights { fare: :see }),

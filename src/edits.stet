@@ -30,6 +30,11 @@ pub fn change_details(
     rights_now(viewer, old traveler, segment, times)?.document == :change
   }
 
+  // Nothing else changes.
+  claim traveler.id == old traveler.id
+    and traveler.name == old traveler.name
+    and identical(traveler.segments, old traveler.segments)
+
   held = traveler.segments.filter_map(segment => rights_now(viewer, traveler, segment, times))
   if held.is_empty() { fail error.not_found() }
   permit(wanted.contact is none or held.any(rights => rights.contact is :change))
@@ -45,6 +50,7 @@ pub fn change_segment(
   viewer: Viewer,
   times: Timetable,
 ) {
+  claim traveler.contact == old traveler.contact and traveler.document == old traveler.document
   claim traveler.segments.size == old traveler.segments.size
   claim every at, was in (old traveler).segments {
     (traveler.segments[at].seat == was.seat

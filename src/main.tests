@@ -344,6 +344,16 @@ test "a reroute can't take another reservation's pairing until that one has let 
   })
 }
 
+test "when a missed flight is replaced, its grants apply in full to the new one" {
+  with_server(() => {
+    trip = desk.set_up_trip()
+    desk.record_flights(["ZZ2"])
+    wait(day)
+    expect desk.reroute(trip.path, "ZZ1", ["ZZ2"]).status() == 200
+    expect trip.companion.get(trip.path).text_at("passengers.0.flights.0.rights.seat") == "change"
+  })
+}
+
 test "a transfer gives the new agency just what the old one had, and shuts the old one out" {
   with_server(() => {
     trip = desk.set_up_trip()
@@ -377,14 +387,11 @@ fn set_up_customer(name: Str) -> Customer {
   path = desk.path_of(desk.book(people.map(id => traveler(id, [first, second]))))
   _ = desk.transfer(path, agency.name)
   for party in [agency, employer] {
-    _ = desk.grant(path, party.name, people, [first, second], Rights {
-      contact: :change,
-      seat: :change,
-    })
+    _ = desk.grant(path, party.name, people, [first, second], desk.everything)
   }
 
   _ = desk.reroute(path, second, [third])
-  _ = desk.split(path, [people[2]])
+  _ = desk.split(path, [people[1], people[2]])
   _ = agency.patch(
     "{path}/passengers/{people[0]}",
     json.object().put("contact", "{name}-phone").put("document", "{name}-passport").finish(),

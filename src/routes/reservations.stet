@@ -60,6 +60,8 @@ data BothSides is Json { stayed: StaffView, moved: StaffView }
 fn split(staff: Staff<Text>, request: Request, id: Id, wanted: Split) -> Response {
   database.write(request, staff, (state, tx) => {
     new_id = tx.new_id()
+
+    // allow(slow-guard): the test that the id is unused is one lookup by key.
     bookings.split(edit state, id, wanted.passengers, new_id)
     stayed = bookings.staff_view(state, staff, id, tx.now)
     moved = bookings.staff_view(state, staff, new_id, tx.now)
