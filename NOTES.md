@@ -1,13 +1,16 @@
 # Notes
 
 ## Open questions for the owner
-SPEC.md is a short brief. Each of these was decided on the cautious side.
+SPEC.md is a short brief. This is what the service does where it is silent.
 
 - **Should those who stay keep their lookup code after a split?** They don't. Whoever moved knows the old code, and could go on watching the others with it, so both reservations get new codes.
 - **How long do the stages last?** Changes stop when the flight arrives. Seats, contacts and documents are hidden 72 hours later, and names, flights and fares 90 days after arrival.
 - **Does a companion keep a grant over a traveler who is split away?** Yes, since every grant follows its passenger. If the two have fallen out, staff have to revoke it as well.
 - **Does a partner get rights just by operating a flight?** No, staff record them, even for a flight that replaces another airline's.
 - **Does the old agency keep anything after a transfer, such as fares for its books?** No.
+- **Can a flight that's over be replaced or retimed?** Yes, since missed flights and delays are reported late. Its grants then go by the new arrival, even if they had faded.
+- **Should the code also change when a party's rights fade out, or when it loses just one of its travelers?** It doesn't. The service never tells a party the code, and staff can replace one that was passed on.
+- **When should old reservations be erased?** They never are. Staff can still read them after all rights have ended.
 
 ## Rules that must always hold
 1. After a split, an old lookup code never reveals travelers who moved to the other reservation.
@@ -16,4 +19,18 @@ SPEC.md is a short brief. Each of these was decided on the cautious side.
 4. Nobody sees or changes a part of my trip that they weren't granted.
 5. A grant stays with its passengers and flights through splits and reroutes, and never spreads to others.
 6. An agency that has been replaced has no way back in, not even by the lookup code.
-7. Once my flight is over, others' rights to it only shrink, and in the end they're gone.
+7. Once my flight is over, others' rights to it only shrink as time passes, and in the end they're gone.
+
+## Other rules
+- Passengers and flights are known by the ids that staff give them, compared exactly. One person under two ids counts as two.
+- A companion is a party with a key of their own, and needn't be a passenger on the reservation.
+- A new grant replaces the party's earlier one on the same pairings, and leaves its others alone.
+- A grant, revocation, split or reroute that names something that isn't there is refused whole.
+- A contact or a document belongs to the passenger, so a right to it on any one of their flights is enough.
+- A hidden part looks the same as one that was never set.
+- A reroute clears the seat, and moves the fare to the first replacement. Seats aren't checked against each other, nor connections against their times.
+- A passenger whose flights have all been removed stays on the reservation, and only staff see them.
+- A transfer covers one reservation, and not those that were split from it. A direct booking can be transferred, and its new agency starts with no grants.
+- A flight's carrier can't be changed. Staff record another flight, and reroute to it.
+- A code has 12 characters, and is read without regard to case, spaces or hyphens. An address may make 600 lookups a minute.
+- A retried write gets its first reply, whose code may since have been replaced.

@@ -1,3 +1,101 @@
 # Access Through Booking Splits
 
 An HTTP service that keeps agents', companions' and partner carriers' rights attached to the right passengers and flights as reservations are split and rerouted.
+
+Staff record flights, reservations and grants, and report splits, reroutes and transfers. Agencies, employers, companions and partner airlines (*parties*) sign in with keys, and each gets its own view. Travelers read their itinerary with a lookup code.
+
+## Running it
+
+    stet build
+    export STAFF=$(python3 -c 'import secrets; print(secrets.token_hex(24))')
+    STAFF_TOKENS=desk:$STAFF tmp/main &
+
+`STAFF_TOKENS` lists `name:token` pairs, with commas between them. `HOST` and `PORT` default to 127.0.0.1 and 8080, and `DATA`, the folder that it saves to, to data/. To deploy it, put TLS in front, and set `HOSTS` to its names.
+
+This books two travelers, lets a partner see one of them, and splits her off:
+
+    staff() { curl -s -H "Authorization: Bearer $STAFF" -X "$1" "127.0.0.1:8080$2" --json "$3"; }
+    field() { python3 -c "import json, sys; print(json.load(sys.stdin)['$1'])"; }
+
+    staff PUT /flights/LH400-0310 '{"carrier": "LH", "number": "400", "origin": "FRA", "destination": "JFK",
+      "departs": "2040-03-10T10:00:00Z", "arrives": "2040-03-10T18:00:00Z"}'
+    KEY=$(staff POST /parties '{"id": "LH", "kind": "partner"}' | field key)
+    BOOKED=$(staff POST /reservations '{"passengers": [
+      {"id": "ann", "name": "Ann Lee", "document": "P1234567", "flights": ["LH400-0310"]},
+      {"id": "bo", "name": "Bo Lee", "flights": ["LH400-0310"]}]}')
+    ID=$(echo "$BOOKED" | field id) CODE=$(echo "$BOOKED" | field code)
+    staff POST /reservations/$ID/grants '{"party": "LH", "passengers": ["ann"], "flights": ["LH400-0310"],
+      "rights": {"document": "see", "seat": "change"}}'
+    staff POST /reservations/$ID/split '{"passengers": ["ann"]}'
+
+    curl -s 127.0.0.1:8080/reservations -H "Authorization: Bearer $KEY"  # Ann's new reservation
+    curl -s 127.0.0.1:8080/lookup --json "{\"code\": \"$CODE\"}"         # not found
+
+## Rights
+
+A grant covers *pairings* of a passenger and a flight. Any grant shows the passenger's name and the flight. It also sets each of `contact`, `document`, `seat` and `fare` to `hidden` (the default), `see` or `change`. A lookup code shows names, flights and seats, and changes nothing.
+
+Rights on each pairing, a code's included, fade from the flight's latest reported arrival. Staff's don't.
+
+| Stage | Until | What's left |
+|-|-|-|
+| `active` | arrival | all that was granted |
+| `read_only` | 72 hours after | the same, but no changes |
+| `records` | 90 days after | the name, the flight, and the fare if it was granted |
+| `ended` | | nothing |
+
+- **A split** moves whole passengers, with their flights and grants. Both sides get new codes.
+- **A reroute** carries a flight's grants to its replacements. What a partner has on its own flight carries only to flights that it operates.
+- **A partner** can hold grants only on travelers that it carries, and loses them with its last flight in a traveler's trip. Its rights on their other flights fade no later than those on its own last one.
+- **A transfer** passes the agency's grants to the new agency. Only the agency that manages a reservation can hold grants on it.
+- **The code is replaced** whenever someone who may know it leaves: a traveler, the agency, or a party that loses its last grant. Only staff are shown codes, and they pass new ones on.
+
+## Routes
+
+Bodies are JSON, and `?` marks an optional field. A write can be retried safely with an `idempotency-key` header.
+
+| For staff | Input |
+|-|-|
+| `PUT /flights/:id` | `carrier`, `number`, `origin`, `destination`, `departs`, `arrives`. Send it again for a delay |
+| `POST /parties` | `id`, `kind` (`agency`, `employer`, `companion` or `partner`). A partner's id is its carrier code. The key is shown once |
+| `POST`, `DELETE /parties/:id/key` | Replaces or revokes the key |
+| `POST /reservations` | `agency?`, `passengers`, each with `id`, `name`, `contact?`, `document?`, `flights` |
+| `POST /reservations/:id/grants` | `party`, `passengers`, `flights`, `rights` |
+| `DELETE /reservations/:id/grants/:party` | In the query, `passenger?` and `flight?` |
+| `POST /reservations/:id/split` | `passengers` who move. The reply has `stayed` and `moved` |
+| `POST /reservations/:id/reroute` | `flight`, `replacements` (`[]` just removes it), `passengers?` |
+| `POST /reservations/:id/transfer` | `agency` |
+| `POST /reservations/:id/code` | Replaces a code that has leaked |
+
+| For staff and parties | Input |
+|-|-|
+| `GET /reservations` | In the query, `limit?` and `from?`, which is the last page's `next` |
+| `GET /reservations/:id` | |
+| `PATCH /reservations/:id/passengers/:passenger` | `contact?`, `document?`. A null clears one |
+| `PATCH /reservations/:id/passengers/:passenger/flights/:flight` | `seat?`, `fare?` as in `{"amount": 45000, "currency": "EUR"}`, in minor units |
+
+`GET /me` tells a party who it is. Anyone may call `GET /healthz`, and `POST /lookup` with a `code`.
+
+An error is `{"error": CODE, "message": …}`. What a caller may not see is a 404, what they see but may not change is a 403, and a conflict with what's stored is a 409 (src/refusal.stet lists those about reservations). A reservation holds up to 99 passengers, a passenger 16 flights, and a pairing 16 grants.
+
+## What's proved, and what isn't
+
+Proved, for calls that don't panic, and trusting the store:
+
+- No code from before a split opens either side of it, and a code shows only travelers on the reservation that it opens. No route brings back an old code, or keeps the code of a reservation that a traveler or its agency has left.
+- Dividing a reservation puts each traveler on exactly one side, with flights and grants unchanged, and every valid division succeeds. No reservation lists a pairing twice.
+- A partner never holds a grant on a traveler's trip in which it has no flight.
+- Rerouting a traveler replaces just that flight. Each pairing then has the grants of the one that it came from, except that partners' may be dropped.
+- A party's rights on a pairing never exceed its grant there, and a code's never exceed the itinerary. Both fade no later than the table says, and time alone never gives one back.
+- A view shows a name, contact, document, seat or fare only within those rights, and an edit changes one of the last four only within them.
+- After a transfer, the new agency is the only one that the reservation recognizes.
+
+Checked on every change, as the server runs: no pairing is in two reservations, and only staff change flights, parties, codes, bookings and grants.
+
+Only tested, by examples and by comparing the whole server with a plain model:
+
+- Sign-in, and that each route applies the proved functions to the right caller, passengers and flight times, and saves their results.
+- Which pairings a grant or a revocation covers, and which of a partner's grants survive a reroute.
+- That views show everything that they should, and that the later stages don't come early.
+- That the code is replaced when a party loses its last grant.
+- Crashes, disk faults, simultaneous requests and the largest reservation.
