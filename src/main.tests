@@ -419,6 +419,7 @@ test "no sequence of requests breaks a rule or causes a panic" (seed: request_se
 }
 
 test "nobody without the right can tell that a document has changed" {
+  set_time_limit(5m)
   two_worlds.run(with_server, worlds => {
     trip = desk.set_up_trip()
     _ = worlds.secretly(
