@@ -1,16 +1,7 @@
 # Notes
 
 ## Open questions for the owner
-SPEC.md is a short brief. This is what the service does where it is silent.
-
-- **Should those who stay keep their lookup code after a split?** They don't. Whoever moved knows the old code, and could go on watching the others with it, so both reservations get new codes.
-- **How long do the stages last?** Changes stop when the flight arrives. Seats, contacts and documents are hidden 72 hours later, and names, flights and fares 90 days after arrival.
-- **Does a companion keep a grant over a traveler who is split away?** Yes, since every grant follows its passenger. If the two have fallen out, staff have to revoke it as well.
-- **Does a partner get rights just by operating a flight?** No, staff record them, even for a flight that replaces another airline's.
-- **Does the old agency keep anything after a transfer, such as fares for its books?** No.
-- **Can a flight that's over be replaced or retimed?** Yes, since missed flights and delays are reported late. Its grants then go by the new arrival, even if they had faded.
-- **Should the code also change when a party's rights fade out, or when it loses just one of its travelers?** It doesn't. The service never tells a party the code, and staff can replace one that was passed on.
-- **When should old reservations be erased?** They never are. Staff can still read them after all rights have ended.
+None.
 
 ## Rules that must always hold
 1. After a split, an old lookup code never reveals travelers who moved to the other reservation.
@@ -34,3 +25,11 @@ SPEC.md is a short brief. This is what the service does where it is silent.
 - A flight's carrier can't be changed. Staff record another flight, and reroute to it.
 - A code has 12 characters, and is read without regard to case, spaces or hyphens. An address may make 600 lookups a minute.
 - A retried write gets its first reply, whose code may since have been replaced.
+- After a split, those who stay get a new lookup code too, since whoever moved knows the old one.
+- The code doesn't change when a party's rights fade out, or when it loses its grants on one traveler and keeps others. The service never tells a party the code, and staff can replace one that was passed on.
+- A party's changes stop when the flight arrives. Seats, contacts and documents are hidden 72 hours later, and names, flights and fares 90 days after arrival.
+- A flight that's over can be replaced or retimed. Its grants then go by the new arrival, even if they had faded.
+- A companion keeps a grant over a traveler who is split away, until staff revoke it.
+- A partner gets no rights just by operating a flight, even one that replaces another airline's. Staff record them.
+- After a transfer, the old agency keeps nothing of the reservation, not even its fares.
+- Reservations are never erased. Staff can still read them after all rights have ended.
