@@ -108,6 +108,11 @@ pub fn pairings(reply: Reply) -> Text {
   shown.passengers.flat_map(person => person.flights.map(leg => "{person.id}/{leg.id}")).join(" ")
 }
 
+// The travelers that a reply shows, in order, such as "ann bo".
+pub fn travelers_in(reply: Reply) -> Text {
+  json.decode<ReservationView>(reply.body).passengers.map(person => person.id).join(" ")
+}
+
 pub fn code_of(path: Str) -> Text { staff().get(path).text_at("code") }
 
 pub fn look_up(code: Str) -> Reply {
