@@ -30,6 +30,18 @@ pub fn change_details(
     rights_now(viewer, old traveler, segment, times)?.document == :change
   }
 
+  // Staff get the change that they ask for, whoever the traveler is.
+  claim if viewer is :staff {
+    succeeds
+      and traveler.contact == (wanted.contact else old traveler.contact)
+      and traveler.document == (wanted.document else old traveler.document)
+  }
+
+  // To anyone else, a traveler who has no flights isn't there.
+  claim if viewer is not :staff and (old traveler).segments.is_empty() {
+    fails error.Error { status: 404, .. }
+  }
+
   // Nothing else changes.
   claim traveler.id == old traveler.id
     and traveler.name == old traveler.name

@@ -529,6 +529,7 @@ type Step =
   | revoke(Outsider, Person)
   | split(Person, Person)
   | reroute(Person, Leg, FewLegs)
+  | cancel_trip(Person)  // Drawn reroutes seldom remove all of someone's flights.
   | transfer(Person, Bool)
   | change_document(Outsider, Person)
   | pause(Pause)
@@ -588,6 +589,9 @@ fn Comparison.apply(edit self, step: Step) {
       reply = staff().post("{@path(person)}/reroute", body.finish())
       expect reply.status() == if @expected.reroute(person, leg, onto) { 200 } else { 409 }
     }
+    :cancel_trip(person) => {
+      for leg in @expected.legs(person) { @apply(:reroute(person, leg, [])) }
+    }
     :transfer(person, to_rival) => {
       agency: Outsider = if to_rival { :rival } else { :globe }
       expect desk.transfer(@path(person), agency.id).status() == 200
@@ -615,6 +619,25 @@ fn Comparison.apply(edit self, step: Step) {
 fn expect_shows(reply: Reply, expected: List<Text>) {
   shown = pairings(reply).words().map(word => "{word}").sorted()
   expect shown.join(" ") == if expected.is_empty() { "404" } else { expected.sorted().join(" ") }
+  if reply.status() == 200 {
+    people = Person.all.filter(person => expected.any(seen => seen.starts_with("{person}/")))
+    expect travelers_in(reply) == people.map(person => person.name).join(" ")
+  }
+}
+
+fn Comparison.check_staff_views(self) {
+  listed = staff().get("/reservations")
+  expect listed.int_at("reservations.size") == @paths.size
+  for home, path in @paths {
+    (people, reply) = (@expected.seen_by_staff(home), staff().get(path))
+    expect travelers_in(reply) == people.map(person => person.name).join(" ")
+    expect listed.int_at("reservations.{home}.passengers.size") == people.size
+    for at, person in people {
+      expect listed.text_at("reservations.{home}.passengers.{at}.id") == person.name
+      expect reply.contains("{person}-contact") and reply.contains("{person}-document")
+      expect reply.int_at("passengers.{at}.flights.size") == @expected.legs(person).size
+    }
+  }
 }
 
 fn Comparison.check_views(self) {
@@ -646,6 +669,7 @@ test "every view and code agrees with a plain model, whatever happens" (steps: S
       }
 
       both.check_views()
+      both.check_staff_views()
     }
   })
 }

@@ -155,6 +155,11 @@ pub fn Model.seen_by_code(self, home: Int) -> List<Text> {
     .map(((person, leg)) => "{person}/{leg.id}")
 }
 
+// Staff see everyone, in the order that they were booked.
+pub fn Model.seen_by_staff(self, home: Int) -> List<Person> {
+  Person.all.filter(person => @home(person) == home)
+}
+
 pub fn Model.sees_document(self, party: Outsider, person: Person) -> Bool {
   @grants_within(3, party).any(held => held.person == person and held.has_document)
 }

@@ -72,6 +72,22 @@ spec fn is_fair(
         and any leg in shown.flights { leg.rights.document is not :hidden }))
 }
 
+// Whether the traveler is shown with their details and each of their flights, if they have any.
+spec fn is_complete(shown: PassengerView, traveler: Passenger) -> Bool {
+  shown.id == traveler.id
+    and shown.name == traveler.name
+    and shown.contact == traveler.contact
+    and shown.document == traveler.document
+    and shown.flights.size == traveler.segments.size
+    and every at, leg in shown.flights { leg.id == traveler.segments[at].flight }
+}
+
+// The same for everyone on the reservation, in its order.
+spec fn shows_everyone(shown: [PassengerView], booked: Reservation) -> Bool {
+  shown.size == booked.passengers.size
+    and every at, traveler in booked.passengers { is_complete(shown[at], traveler) }
+}
+
 fn of_segment(
   viewer: Viewer,
   traveler: Passenger,
@@ -124,6 +140,17 @@ pub fn of_reservation(
     }
   }
 
+  claim if viewer is :staff {
+    result is some(whole) and shows_everyone(whole.passengers, booked)
+  }
+
+  // Nobody else learns of a traveler who has no flights.
+  claim if viewer is not :staff and result is some(whole) {
+    every shown in whole.passengers {
+      any traveler in booked.passengers { traveler.id == shown.id and traveler.segments.size > 0 }
+    }
+  }
+
   passengers = of_passengers(viewer, booked, times)
   if passengers.is_empty() { none } else { ReservationView { id, passengers } }
 }
@@ -140,6 +167,8 @@ fn grants_of(booked: Reservation) -> List<GrantView> {
 }
 
 pub fn for_staff(id: Str, code: Str, booked: Reservation, times: Timetable) -> StaffView {
+  claim shows_everyone(result.passengers, booked)
+
   StaffView {
     id,
     code,
