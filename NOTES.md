@@ -11,6 +11,8 @@ None.
 5. A grant stays with its passengers and flights through splits and reroutes, and never spreads to others.
 6. An agency that has been replaced has no way back in, not even by the lookup code.
 7. Once my flight is over, others' rights to it only shrink as time passes, and in the end they're gone.
+8. Staff see every reservation and every traveler on it, with or without flights.
+9. Nobody but staff sees or changes a traveler who has no flights.
 
 ## Other rules
 - Passengers and flights are known by the ids that staff give them, compared exactly. One person under two ids counts as two.
@@ -20,7 +22,7 @@ None.
 - A contact or a document belongs to the passenger, so a right to it on any one of their flights is enough.
 - A hidden part looks the same as one that was never set.
 - A reroute clears the seat, and moves the fare to the first replacement. Seats aren't checked against each other, nor connections against their times.
-- A passenger whose flights have all been removed stays on the reservation, and only staff see them.
+- A passenger whose flights have all been removed keeps their place on the reservation. Staff see them with `"flights": []`, and can change their contact and document, or split them off.
 - A transfer covers one reservation, and not those that were split from it. A direct booking can be transferred, and its new agency starts with no grants.
 - A flight's carrier can't be changed. Staff record another flight, and reroute to it.
 - A code has 12 characters, and is read without regard to case, spaces or hyphens. An address may make 600 lookups a minute.

@@ -88,6 +88,7 @@ Proved, for calls that don't panic, and trusting the store:
 - Rerouting a traveler replaces just that flight. Each pairing then has the grants of the one that it came from, except that partners' may be dropped.
 - A party's rights on a pairing never exceed its grant there, and a code's never exceed the itinerary. Both fade no later than the table says, and time alone never gives one back.
 - A view shows a name, contact, document, seat or fare only within those rights, and an edit changes one of the last four only within them.
+- Staff's view of a reservation has every traveler, in order, with their details and any flights, and staff's edit of a contact or a document sets just what was sent. Nobody else can see or edit a traveler who has no flights.
 - After a transfer, the new agency is the only one that the reservation recognizes.
 
 Checked on every change, as the server runs: no pairing is in two reservations, and only staff change flights, parties, codes, bookings and grants.
@@ -96,6 +97,6 @@ Only tested, by examples and by comparing the whole server with a plain model:
 
 - Sign-in, and that each route applies the proved functions to the right caller, passengers and flight times, and saves their results.
 - Which pairings a grant or a revocation covers, and which of a partner's grants survive a reroute.
-- That views show everything that they should, and that the later stages don't come early.
+- That staff's list has every reservation, that views show everything else that they should, and that the later stages don't come early.
 - That the code is replaced when a party loses its last grant.
 - Crashes, disk faults, simultaneous requests and the largest reservation.

@@ -15,19 +15,23 @@ fn permit(is_allowed: Bool) {
   }
 }
 
-// A passenger's own details take a right on any one of their flights.
+// Anyone but staff needs a right on one of a passenger's flights to change their own details.
 pub fn change_details(
   edit traveler: Passenger,
   wanted: DetailsEdit,
   viewer: Viewer,
   times: Timetable,
 ) {
-  claim traveler.contact == old traveler.contact or any segment in (old traveler).segments {
-    rights_now(viewer, old traveler, segment, times)?.contact == :change
+  claim if viewer is not :staff and traveler.contact != old traveler.contact {
+    any segment in (old traveler).segments {
+      rights_now(viewer, old traveler, segment, times)?.contact == :change
+    }
   }
 
-  claim traveler.document == old traveler.document or any segment in (old traveler).segments {
-    rights_now(viewer, old traveler, segment, times)?.document == :change
+  claim if viewer is not :staff and traveler.document != old traveler.document {
+    any segment in (old traveler).segments {
+      rights_now(viewer, old traveler, segment, times)?.document == :change
+    }
   }
 
   // Staff get the change that they ask for, whoever the traveler is.
@@ -47,10 +51,13 @@ pub fn change_details(
     and traveler.name == old traveler.name
     and identical(traveler.segments, old traveler.segments)
 
-  held = traveler.segments.filter_map(segment => rights_now(viewer, traveler, segment, times))
-  if held.is_empty() { fail error.not_found() }
-  permit(wanted.contact is none or held.any(rights => rights.contact is :change))
-  permit(wanted.document is none or held.any(rights => rights.document is :change))
+  if viewer is not :staff {
+    held = traveler.segments.filter_map(segment => rights_now(viewer, traveler, segment, times))
+    if held.is_empty() { fail error.not_found() }
+    permit(wanted.contact is none or held.any(rights => rights.contact is :change))
+    permit(wanted.document is none or held.any(rights => rights.document is :change))
+  }
+
   if wanted.contact is some(contact) { traveler.contact = contact }
   if wanted.document is some(document) { traveler.document = document }
 }

@@ -51,7 +51,8 @@ spec fn is_fair_segment(
     and (shown.fare is none or (rights.fare is not :hidden and shown.fare == segment.fare))
 }
 
-// The same for a passenger, whose own details take a right on at least one of their flights.
+// The same for a passenger. Anyone but staff needs a right on at least one of their flights to see
+// them, or their own details.
 spec fn is_fair(
   shown: PassengerView,
   viewer: Viewer,
@@ -60,16 +61,16 @@ spec fn is_fair(
 ) -> Bool {
   shown.id == traveler.id
     and shown.name == traveler.name
-    and shown.flights.size > 0
+    and (viewer is :staff or shown.flights.size > 0)
     and (every leg in shown.flights {
       any segment in traveler.segments { is_fair_segment(leg, viewer, traveler, segment, times) }
     })
     and (shown.contact is none
       or (shown.contact == traveler.contact
-        and any leg in shown.flights { leg.rights.contact is not :hidden }))
+        and (viewer is :staff or any leg in shown.flights { leg.rights.contact is not :hidden })))
     and (shown.document is none
       or (shown.document == traveler.document
-        and any leg in shown.flights { leg.rights.document is not :hidden }))
+        and (viewer is :staff or any leg in shown.flights { leg.rights.document is not :hidden })))
 }
 
 // Whether the traveler is shown with their details and each of their flights, if they have any.
@@ -109,11 +110,13 @@ fn of_segment(
 
 fn of_passenger(viewer: Viewer, traveler: Passenger, times: Timetable) -> PassengerView? {
   claim if result is some(shown) { is_fair(shown, viewer, traveler, times) }
+  claim if viewer is :staff { result is some(shown) and is_complete(shown, traveler) }
 
   flights = traveler.segments.filter_map(segment => of_segment(viewer, traveler, segment, times))
-  if flights.is_empty() { return none }
-  sees_contact = flights.any(leg => leg.rights.contact is not :hidden)
-  sees_document = flights.any(leg => leg.rights.document is not :hidden)
+  is_staff = viewer is :staff  // Their rights don't come from a flight, and there may be none.
+  if flights.is_empty() and not is_staff { return none }
+  sees_contact = is_staff or flights.any(leg => leg.rights.contact is not :hidden)
+  sees_document = is_staff or flights.any(leg => leg.rights.document is not :hidden)
   PassengerView {
     id: traveler.id,
     name: traveler.name,
@@ -124,6 +127,8 @@ fn of_passenger(viewer: Viewer, traveler: Passenger, times: Timetable) -> Passen
 }
 
 fn of_passengers(viewer: Viewer, booked: Reservation, times: Timetable) -> List<PassengerView> {
+  claim if viewer is :staff { shows_everyone(result, booked) }
+
   booked.passengers.filter_map(traveler => of_passenger(viewer, traveler, times))
 }
 
@@ -152,7 +157,8 @@ pub fn of_reservation(
   }
 
   passengers = of_passengers(viewer, booked, times)
-  if passengers.is_empty() { none } else { ReservationView { id, passengers } }
+  if passengers.is_empty() and viewer is not :staff { return none }
+  ReservationView { id, passengers }
 }
 
 fn grants_of(booked: Reservation) -> List<GrantView> {
