@@ -237,6 +237,54 @@ test "the code is replaced when a party's last grant is revoked, and not before"
   })
 }
 
+// Books Ann and Bo on LH1 and LH2, and grants all four pairings to acme. Returns the path.
+fn grant_four_pairings() -> Text {
+  desk.record_flights(["LH1", "LH2"])
+  _ = desk.register("acme", "employer")
+  path = desk.path_of(desk.book(["ann", "bo"].map(id => traveler(id, ["LH1", "LH2"]))))
+  expect desk.grant(path, "acme", ["ann", "bo"], ["LH1", "LH2"], Rights {}).int_at("grants.size")
+    == 4
+  path
+}
+
+test "a revocation with a mistyped name or a body is refused, and changes nothing" {
+  with_server(() => {
+    path = grant_four_pairings()
+    before = staff().get(path).body
+    for (query, body) in [
+      ("?passengers=ann", ""),
+      ("?passenger=ann&flights=LH1", ""),
+      ("?Passenger=ann", ""),
+      ("??passenger=ann", ""),
+      ("?passenger%3Dann", ""),
+      ("?ann", ""),
+      ("?=ann", ""),
+      ("", `{"passenger": "ann"}`),
+      ("?passenger=ann", `{"flight": "LH1"}`),
+      ("", `{}`),
+      ("", " "),
+    ] {
+      refused = staff().call("DELETE", "{path}/grants/acme{query}", body)
+      expect refused.status() == 400
+      expect refused.text_at("error") == "bad_request"
+      expect staff().get(path).body == before
+    }
+  })
+}
+
+test "a revocation takes the one pairing that it names, or all if it names none" {
+  with_server(() => {
+    path = grant_four_pairings()
+    code = code_of(path)
+    narrow = staff().delete("{path}/grants/acme?passenger=ann&flight=LH1")
+    expect narrow.status() == 200
+    expect narrow.int_at("grants.size") == 3 and narrow.text_at("code") == code
+    whole = staff().delete("{path}/grants/acme")
+    expect whole.status() == 200
+    expect whole.int_at("grants.size") == 0 and whole.text_at("code") != code
+  })
+}
+
 test "guessing at codes is slowed down" {
   with_server(() => {
     for i in 0..600 { expect look_up("GUESS{i}").status() == 404 }
