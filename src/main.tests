@@ -10,6 +10,7 @@ import ./flight { Flight }
 import ./model { Leg, Model, Outsider, Person }
 import ./rights { Rights }
 import ./samples
+import ./view { StaffView }
 
 with scenarios
 
@@ -282,6 +283,52 @@ test "a revocation takes the one pairing that it names, or all if it names none"
     whole = staff().delete("{path}/grants/acme")
     expect whole.status() == 200
     expect whole.int_at("grants.size") == 0 and whole.text_at("code") != code
+  })
+}
+
+// One name and value in a revocation's query.
+type Term = passenger(Person) | flight(Bool) | misspelled(Char) | other(Text)
+
+fn Term.pair(self) -> (Text, Text) {
+  match self {
+    :passenger(person) => ("passenger", "{person}")
+    :flight(is_first) => ("flight", if is_first { "LH1" } else { "LH2" })
+    :misspelled(extra) => ("passenger{extra}", "ann")
+    :other(name) => (name, "ann")
+  }
+}
+
+type Terms = List<Term> where it.size <= 3
+
+test "whatever a revocation sends, it takes just what that names, or nothing" (
+  terms: Terms,
+  body: Text?,
+) {
+  set_time_limit(120s)
+  with_server(() => {
+    path = grant_four_pairings()
+    before = json.decode<StaffView>(staff().get(path).body)
+    (pairs, sent) = (terms.map(term => term.pair()), body else "")
+    query = pairs.map(((name, value)) => "{name.percent_encode()}={value}").join("&")
+    reply = staff().call("DELETE", "{path}/grants/acme?{query}", sent)
+    after = json.decode<StaffView>(staff().get(path).body)
+
+    names = pairs.map(pair => pair.0)
+    is_understood = sent.is_empty()
+      and names.all(name => name is "passenger" | "flight")
+      and Set.of(names).size == names.size
+    kept = before.grants.filter(held => pairs.any(((name, value)) => {
+      value != if name == "passenger" { held.passenger } else { held.flight }
+    }))
+
+    if is_understood and kept != before.grants {
+      expect reply.status() == 200
+      expect after.grants == kept
+      expect (after.code != before.code) == kept.is_empty()
+    } else {
+      expect reply.status() == if is_understood { 409 } else { 400 }
+      expect after == before
+    }
   })
 }
 
