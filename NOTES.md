@@ -13,12 +13,14 @@ None.
 7. Once my flight is over, others' rights to it only shrink as time passes, and in the end they're gone.
 8. Staff see every reservation and every traveler on it, with or without flights.
 9. Nobody but staff sees or changes a traveler who has no flights.
+10. A revocation never takes more than was asked for.
 
 ## Other rules
 - Passengers and flights are known by the ids that staff give them, compared exactly. One person under two ids counts as two.
 - A companion is a party with a key of their own, and needn't be a passenger on the reservation.
 - A new grant replaces the party's earlier one on the same pairings, and leaves its others alone.
 - A grant, revocation, split or reroute that names something that isn't there is refused whole.
+- Even `{}` or a space counts as a revocation's body. One over 64 KiB is refused with the server's usual 413.
 - A contact or a document belongs to the passenger, so a right to it on any one of their flights is enough.
 - A hidden part looks the same as one that was never set.
 - A reroute clears the seat, and moves the fare to the first replacement. Seats aren't checked against each other, nor connections against their times.

@@ -61,7 +61,7 @@ Bodies are JSON, and `?` marks an optional field. A write can be retried safely 
 | `POST`, `DELETE /parties/:id/key` | Replaces or revokes the key |
 | `POST /reservations` | `agency?`, `passengers`, each with `id`, `name`, `contact?`, `document?`, `flights` |
 | `POST /reservations/:id/grants` | `party`, `passengers`, `flights`, `rights` |
-| `DELETE /reservations/:id/grants/:party` | In the query, `passenger?` and `flight?` |
+| `DELETE /reservations/:id/grants/:party` | In the query, `passenger?` and `flight?`. With neither, it revokes all of the party's grants on the reservation. Any other name, or a body that isn't empty, is a 400 |
 | `POST /reservations/:id/split` | `passengers` who move. The reply has `stayed` and `moved` |
 | `POST /reservations/:id/reroute` | `flight`, `replacements` (`[]` just removes it), `passengers?` |
 | `POST /reservations/:id/transfer` | `agency` |

@@ -571,6 +571,7 @@ fn set_up_customer(name: Str) -> Customer {
     _ = desk.grant(path, party.name, people, [first, second], desk.everything)
   }
 
+  _ = staff().delete("{path}/grants/{employer.name}?passenger={people[2]}&flight={first}")
   _ = desk.reroute(path, second, [third])
   _ = desk.split(path, [people[1], people[2]])
   _ = agency.patch(

@@ -1,6 +1,7 @@
 // Staff record what a party may see or change, and take it away.
 import error
 import json { Json }
+import url
 import server/http { Request, Response, Staff }
 import server/verbs { Verbs }
 import ../bookings
@@ -33,7 +34,26 @@ fn grant(staff: Staff<Text>, request: Request, id: Id, new: NewGrant) -> Respons
 data Only { passenger: Id?, flight: Id? }
 Only is http.Query { null_is_none = false }
 
-fn revoke(staff: Staff<Text>, request: Request, id: Id, party: Id, only: Only) -> Response {
+// The library ignores a body or a query's name that a route doesn't read. Here either was probably
+// meant to narrow the revocation, which would take too much without it.
+fn refuse_unread_input(request: Request, body: http.Body) {
+  error.check(body.bytes.is_empty(), "A revocation takes no body. Narrow it in the query.")
+  (_, query) = request.target().cut('?')
+  error.check(
+    url.parse_query(query else "").all(param => param.name is "passenger" | "flight"),
+    "A revocation's query takes no names but passenger and flight.",
+  )
+}
+
+fn revoke(
+  staff: Staff<Text>,
+  request: Request,
+  id: Id,
+  party: Id,
+  only: Only,
+  body: http.Body,
+) -> Response {
+  refuse_unread_input(request, body)
   database.write(request, staff, (state, tx) => {
     var booked = error.found(state.reservations.get(id))
     holder =
