@@ -86,6 +86,7 @@ Proved, for calls that don't panic, and trusting the store:
 - Dividing a reservation puts each traveler on exactly one side, with flights and grants unchanged, and every valid division succeeds. No reservation lists a pairing twice.
 - A partner never holds a grant on a traveler's trip in which it has no flight.
 - Rerouting a traveler replaces just that flight. Each pairing then has the grants of the one that it came from, except that partners' may be dropped.
+- Revoking takes a party's grants on just the passenger and flight given, or on all where none is given, and leaves every other grant.
 - A party's rights on a pairing never exceed its grant there, and a code's never exceed the itinerary. Both fade no later than the table says, and time alone never gives one back.
 - A view shows a name, contact, document, seat or fare only within those rights, and an edit changes one of the last four only within them.
 - Staff's view of a reservation has every traveler, in order, with their details and any flights, and staff's edit of a contact or a document sets just what was sent. Nobody else can see or edit a traveler who has no flights.
@@ -96,7 +97,8 @@ Checked on every change, as the server runs: no pairing is in two reservations, 
 Only tested, by examples and by comparing the whole server with a plain model:
 
 - Sign-in, and that each route applies the proved functions to the right caller, passengers and flight times, and saves their results.
-- Which pairings a grant or a revocation covers, and which of a partner's grants survive a reroute.
+- That a revocation's query is read correctly, and that a mistyped one is refused.
+- Which pairings a grant covers, and which of a partner's grants survive a reroute.
 - That staff's list has every reservation, that views show everything else that they should, and that the later stages don't come early.
 - That the code is replaced when a party loses its last grant.
 - Crashes, disk faults, simultaneous requests and the largest reservation.

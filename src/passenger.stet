@@ -96,8 +96,21 @@ pub fn Passenger.grant(edit self, holder: Holder, flights: [Id], rights: Rights)
   }
 }
 
+// Whether `now` is the trip `was` without the holder's grant on that flight, or on all, and with
+// every other grant.
+pub spec fn is_revoked(now: [Segment], was: [Segment], holder: Holder, only_flight: Id?) -> Bool {
+  now.size == was.size and every at, segment in was {
+    now[at].flight == segment.flight and every party: Holder {
+      is_named = party == holder and (only_flight is none or only_flight == segment.flight)
+      now[at].grants.get(party) == if is_named { none } else { segment.grants.get(party) }
+    }
+  }
+}
+
 // Revokes the holder's grant on one flight, or on all. Returns false if there was none.
 pub fn Passenger.revoke(edit self, holder: Holder, only_flight: Id?) -> Bool {
+  claim is_revoked(@segments, old @segments, holder, only_flight)
+
   var was_held = false
   for edit segment in @segments {
     if only_flight is some(flight) and flight != segment.flight { continue }

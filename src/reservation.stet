@@ -2,7 +2,7 @@
 import server/store
 import ./ids { Id }
 import ./party { Kind }
-import ./passenger { Passenger, Replacement }
+import ./passenger { Passenger, Replacement, is_revoked }
 import ./refusal
 import ./rights { Holder, Rights }
 
@@ -108,6 +108,16 @@ pub fn Reservation.grant(
 }
 
 pub fn Reservation.revoke(edit self, holder: Holder, only_passenger: Id?, only_flight: Id?) {
+  // It takes all that was asked for, and nothing from another traveler, flight or party.
+  claim @passengers.size == old @passengers.size
+  claim every at, was in old @passengers {
+    if only_passenger is none or only_passenger == was.id {
+      is_revoked(@passengers[at].segments, was.segments, holder, only_flight)
+    } else {
+      identical(@passengers[at], was)
+    }
+  }
+
   var was_held = false
   for edit traveler in @passengers {
     if only_passenger is some(id) and id != traveler.id { continue }
