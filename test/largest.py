@@ -92,11 +92,21 @@ try:
     call(404, "GET", path, key=agency)
     call(200, "POST", f"{path}/reroute", {"flight": FLIGHTS[0], "replacements": ["spare"]})
     call(404, "GET", path, key=partner)
+    call(400, "DELETE", f"{path}/grants/{COMPANIONS[0]}", "x" * (65_536 - 2))
+    narrow = f"{path}/grants/{COMPANIONS[0]}?passenger={PASSENGERS[-1]}&flight={FLIGHTS[-1]}"
+    assert len(call(200, "DELETE", narrow)["grants"]) == 99 * 16 * 15 - 1
     code = call(200, "DELETE", f"{path}/grants/{COMPANIONS[0]}")["code"]
     sides = call(201, "POST", f"{path}/split", {"passengers": PASSENGERS[:49]})
     assert [count_pairings(sides[side]) for side in ["moved", "stayed"]] == [49 * 16, 50 * 16]
     call(404, "POST", "/lookup", {"code": code}, key=None)
     assert len(call(200, "GET", "/reservations", key=rival)["reservations"]) == 2
+
+    for flight in FLIGHTS[1:] + ["spare"]:
+        emptied = call(200, "POST", f"{path}/reroute", {"flight": flight, "replacements": []})
+    assert [passenger["id"] for passenger in emptied["passengers"]] == PASSENGERS[49:]
+    assert count_pairings(emptied) == 0
+    call(204, "PATCH", last, {"document": None})
+    call(404, "GET", path, key=rival)
 
     for group in range(98):
         call(201, "POST", "/reservations", booking([f"g{group}-{i}" for i in range(99)]))
