@@ -88,7 +88,7 @@ Proved, for calls that don't panic, and trusting the store:
 - Rerouting a traveler replaces just that flight. Each pairing then has the grants of the one that it came from, except that partners' may be dropped.
 - Revoking takes a party's grants on just the passenger and flight given, or on all where none is given, and leaves every other grant.
 - A party's rights on a pairing never exceed its grant there, and a code's never exceed the itinerary. Both fade no later than the table says, and time alone never gives one back.
-- A view shows a name, contact, document, seat or fare only within those rights, and an edit changes one of the last four only within them.
+- Their views show a name, contact, document, seat or fare only within those rights, and a party's edit changes one of the last four only within them.
 - Staff's view of a reservation has every traveler, in order, with their details and any flights, and staff's edit of a contact or a document sets just what was sent. Nobody else can see or edit a traveler who has no flights.
 - After a transfer, the new agency is the only one that the reservation recognizes.
 
