@@ -83,8 +83,60 @@ fn may_hold(holder: Holder, trip: [Segment]) -> Bool {
   trip.any(segment => segment.carrier == airline)
 }
 
+// Whether two travelers differ only in their trips.
+pub spec fn has_same_details(now: Passenger, was: Passenger) -> Bool {
+  now.id == was.id
+    and now.name == was.name
+    and now.contact == was.contact
+    and now.document == was.document
+}
+
+// Whether two travelers differ only in their grants.
+pub spec fn has_same_booking(now: Passenger, was: Passenger) -> Bool {
+  has_same_details(now, was)
+    and now.segments.size == was.segments.size
+    and every at, segment in was.segments {
+      kept = now.segments[at]
+      kept.flight == segment.flight
+        and kept.carrier == segment.carrier
+        and kept.seat == segment.seat
+        and kept.fare == segment.fare
+    }
+}
+
+// Whether `now` is `was` with just these rights for the holder on these flights, and no other
+// change.
+pub spec fn is_granted(
+  now: Passenger,
+  was: Passenger,
+  holder: Holder,
+  flights: [Id],
+  rights: Rights,
+) -> Bool {
+  has_same_booking(now, was) and every at, segment in was.segments {
+    every party: Holder {
+      is_named = party == holder and flights.has(segment.flight)
+      now.segments[at].grants.get(party)
+        == if is_named { some(rights) } else { segment.grants.get(party) }
+    }
+  }
+}
+
+// A partner has to fly the traveler, and each pairing has to have room for the holder.
+pub spec fn can_grant(traveler: Passenger, holder: Holder, flights: [Id]) -> Bool {
+  (if holder is :partner(airline) {
+    any own in traveler.segments { own.carrier == airline }
+  })
+    and every segment in traveler.segments {
+      if flights.has(segment.flight) { segment.grants.size < 16 or segment.grants.has(holder) }
+    }
+}
+
 // Sets the holder's rights on each of these flights that the passenger is on.
 pub fn Passenger.grant(edit self, holder: Holder, flights: [Id], rights: Rights) {
+  claim succeeds == can_grant(old self, holder, flights)
+  claim if succeeds { is_granted(self, old self, holder, flights, rights) }
+
   if not may_hold(holder, @segments) { fail refusal.partner_not_flying() }
   for edit segment in @segments {
     if not flights.has(segment.flight) { continue }

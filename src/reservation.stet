@@ -2,7 +2,7 @@
 import server/store
 import ./ids { Id }
 import ./party { Kind }
-import ./passenger { Passenger, Replacement, is_revoked }
+import ./passenger { Passenger, Replacement, can_grant, is_granted, is_revoked }
 import ./refusal
 import ./rights { Holder, Rights }
 
@@ -81,8 +81,20 @@ pub fn has_anyone_left(was: Reservation, now: Reservation) -> Bool {
     or not now.holders().has_all(was.holders())
 }
 
+// Whether each of these passengers is on one of these flights, and each flight has one of them.
+spec fn Reservation.books(self, passengers: [Id], flights: [Id]) -> Bool {
+  (every id in passengers {
+    any flight in flights { @has_pairing(id, flight) }
+  })
+    and every flight in flights {
+      any id in passengers { @has_pairing(id, flight) }
+    }
+}
+
 // A name that matches no pairing is probably mistyped, so it's refused and not ignored.
 fn Reservation.check_booked(self, passengers: [Id], flights: [Id]) {
+  claim succeeds == @books(passengers, flights)
+
   is_booked = passengers.all(id => flights.any(flight => @has_pairing(id, flight)))
     and flights.all(flight => passengers.any(id => @has_pairing(id, flight)))
 
@@ -90,7 +102,20 @@ fn Reservation.check_booked(self, passengers: [Id], flights: [Id]) {
 }
 
 pub fn Reservation.has_pairing(self, passenger: Str, flight: Str) -> Bool {
+  claim result == any traveler in @passengers {
+    traveler.id == passenger and any segment in traveler.segments { segment.flight == flight }
+  }
+
   @passengers.any(traveler => traveler.id == passenger and traveler.is_on(flight))
+}
+
+// Whether it has the agency that `was` has, and everyone but these passengers is just as they were.
+spec fn Reservation.changes_only(self, was: Reservation, passengers: [Id]) -> Bool {
+  @agency == was.agency
+    and @passengers.size == was.passengers.size
+    and every at, traveler in was.passengers {
+      passengers.has(traveler.id) or identical(@passengers[at], traveler)
+    }
 }
 
 // Sets the holder's rights on every pairing of one of these passengers with one of these flights.
@@ -101,6 +126,20 @@ pub fn Reservation.grant(
   flights: [Id],
   rights: Rights,
 ) {
+  claim succeeds
+    == ((old self).books(passengers, flights) and every was in old @passengers {
+      if passengers.has(was.id) { can_grant(was, holder, flights) }
+    })
+
+  claim if succeeds {
+    every at, was in old @passengers {
+      if passengers.has(was.id) { is_granted(@passengers[at], was, holder, flights, rights) }
+    }
+  }
+
+  // A grant on my companions never gives anyone a right to me.
+  claim @changes_only(old self, passengers)
+
   @check_booked(passengers, flights)
   for edit traveler in @passengers {
     if passengers.has(traveler.id) { traveler.grant(holder, flights, rights) }
