@@ -148,20 +148,27 @@ pub fn Passenger.grant(edit self, holder: Holder, flights: [Id], rights: Rights)
   }
 }
 
-// Whether `now` is the trip `was` without the holder's grant on that flight, or on all, and with
-// every other grant.
-pub spec fn is_revoked(now: [Segment], was: [Segment], holder: Holder, only_flight: Id?) -> Bool {
-  now.size == was.size and every at, segment in was {
-    now[at].flight == segment.flight and every party: Holder {
+// Whether `now` is `was` without the holder's grant on that flight, or on all, and no other change.
+pub spec fn is_revoked(now: Passenger, was: Passenger, holder: Holder, only_flight: Id?) -> Bool {
+  has_same_booking(now, was) and every at, segment in was.segments {
+    every party: Holder {
       is_named = party == holder and (only_flight is none or only_flight == segment.flight)
-      now[at].grants.get(party) == if is_named { none } else { segment.grants.get(party) }
+      now.segments[at].grants.get(party) == if is_named { none } else { segment.grants.get(party) }
     }
+  }
+}
+
+// Whether the holder has a grant on that flight of the traveler's, or on any.
+pub spec fn has_grant(traveler: Passenger, holder: Holder, only_flight: Id?) -> Bool {
+  any segment in traveler.segments {
+    (only_flight is none or only_flight == segment.flight) and segment.grants.has(holder)
   }
 }
 
 // Revokes the holder's grant on one flight, or on all. Returns false if there was none.
 pub fn Passenger.revoke(edit self, holder: Holder, only_flight: Id?) -> Bool {
-  claim is_revoked(@segments, old @segments, holder, only_flight)
+  claim is_revoked(self, old self, holder, only_flight)
+  claim result == has_grant(old self, holder, only_flight)
 
   var was_held = false
   for edit segment in @segments {

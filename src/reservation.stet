@@ -2,7 +2,7 @@
 import server/store
 import ./ids { Id }
 import ./party { Kind }
-import ./passenger { Passenger, Replacement, can_grant, is_granted, is_revoked }
+import ./passenger { Passenger, Replacement, can_grant, has_grant, is_granted, is_revoked }
 import ./refusal
 import ./rights { Holder, Rights }
 
@@ -57,8 +57,14 @@ pub fn Reservation.party_of(self, holder: Holder) -> Text {
   }
 }
 
+spec fn Reservation.grants_to(self, holder: Holder) -> Bool {
+  any traveler in @passengers { has_grant(traveler, holder, none) }
+}
+
 // Everyone who has a grant on any pairing.
 pub fn Reservation.holders(self) -> Set<Holder> {
+  claim every holder: Holder { result.has(holder) == @grants_to(holder) }
+
   var holders = Set<Holder>()
   for traveler in @passengers {
     for segment in traveler.segments {
@@ -75,6 +81,16 @@ pub fn has_anyone_left(was: Reservation, now: Reservation) -> Bool {
   // Whoever is counted as staying really has.
   claim result or (every traveler in was.passengers { now.has_passenger(traveler.id) })
   claim result or was.agency is none or now.agency == was.agency
+  claim result or every holder: Holder {
+    if was.grants_to(holder) { now.grants_to(holder) }
+  }
+
+  // Travelers don't lose their code for nothing.
+  claim if result {
+    (any traveler in was.passengers { not now.has_passenger(traveler.id) })
+      or (was.agency is not none and now.agency != was.agency)
+      or any holder: Holder { was.grants_to(holder) and not now.grants_to(holder) }
+  }
 
   was.passengers.any(traveler => not now.has_passenger(traveler.id))
     or (was.agency is not none and now.agency != was.agency)
@@ -147,11 +163,15 @@ pub fn Reservation.grant(
 }
 
 pub fn Reservation.revoke(edit self, holder: Holder, only_passenger: Id?, only_flight: Id?) {
+  claim succeeds == any was in old @passengers {
+    (only_passenger is none or only_passenger == was.id) and has_grant(was, holder, only_flight)
+  }
+
   // It takes all that was asked for, and nothing from another traveler, flight or party.
-  claim @passengers.size == old @passengers.size
+  claim @agency == old @agency and @passengers.size == old @passengers.size
   claim every at, was in old @passengers {
     if only_passenger is none or only_passenger == was.id {
-      is_revoked(@passengers[at].segments, was.segments, holder, only_flight)
+      is_revoked(@passengers[at], was, holder, only_flight)
     } else {
       identical(@passengers[at], was)
     }
