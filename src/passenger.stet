@@ -78,6 +78,11 @@ pub fn Passenger.set_fare(edit self, position: Size, take fare: Fare?) {
   @segments[position].fare = fare
 }
 
+// Whether the holder is a partner that operates no flight of this trip.
+spec fn is_absent_partner(holder: Holder, trip: [Segment]) -> Bool {
+  holder is :partner(airline) and every segment in trip { segment.carrier != airline }
+}
+
 fn may_hold(holder: Holder, trip: [Segment]) -> Bool {
   :partner(airline) = holder else return true
   trip.any(segment => segment.carrier == airline)
@@ -91,17 +96,19 @@ pub spec fn has_same_details(now: Passenger, was: Passenger) -> Bool {
     and now.document == was.document
 }
 
-// Whether two travelers differ only in their grants.
-pub spec fn has_same_booking(now: Passenger, was: Passenger) -> Bool {
+// Whether two pairings differ only in their grants.
+spec fn is_same_pairing(now: Segment, was: Segment) -> Bool {
+  now.flight == was.flight
+    and now.carrier == was.carrier
+    and now.seat == was.seat
+    and now.fare == was.fare
+}
+
+// The same for two travelers.
+spec fn has_same_booking(now: Passenger, was: Passenger) -> Bool {
   has_same_details(now, was)
     and now.segments.size == was.segments.size
-    and every at, segment in was.segments {
-      kept = now.segments[at]
-      kept.flight == segment.flight
-        and kept.carrier == segment.carrier
-        and kept.seat == segment.seat
-        and kept.fare == segment.fare
-    }
+    and every at, segment in was.segments { is_same_pairing(now.segments[at], segment) }
 }
 
 // Whether `now` is `was` with just these rights for the holder on these flights, and no other
@@ -124,12 +131,9 @@ pub spec fn is_granted(
 
 // A partner has to fly the traveler, and each pairing has to have room for the holder.
 pub spec fn can_grant(traveler: Passenger, holder: Holder, flights: [Id]) -> Bool {
-  (if holder is :partner(airline) {
-    any own in traveler.segments { own.carrier == airline }
-  })
-    and every segment in traveler.segments {
-      if flights.has(segment.flight) { segment.grants.size < 16 or segment.grants.has(holder) }
-    }
+  not is_absent_partner(holder, traveler.segments) and every segment in traveler.segments {
+    if flights.has(segment.flight) { segment.grants.size < 16 or segment.grants.has(holder) }
+  }
 }
 
 // Sets the holder's rights on each of these flights that the passenger is on.
@@ -138,7 +142,12 @@ pub fn Passenger.grant(edit self, holder: Holder, flights: [Id], rights: Rights)
   claim if succeeds { is_granted(self, old self, holder, flights, rights) }
 
   if not may_hold(holder, @segments) { fail refusal.partner_not_flying() }
-  for edit segment in @segments {
+  for at, edit segment in @segments {
+    invariant has_same_booking(self, old self)
+    invariant every later in at..@segments.size {
+      identical(@segments[later], (old @segments)[later])
+    }
+
     if not flights.has(segment.flight) { continue }
     if segment.grants.size >= max_holders and not segment.grants.has(holder) {
       fail refusal.too_many_grants()
@@ -181,18 +190,30 @@ pub fn Passenger.revoke(edit self, holder: Holder, only_flight: Id?) -> Bool {
 
 pub data Replacement { flight: Id, carrier: CarrierCode }
 
-// Whether a pairing has the same grants as another, except that partners' may be missing.
-spec fn has_grants_of(now: Segment, was: Segment) -> Bool {
-  every holder: Holder {
-    now.grants.get(holder) == was.grants.get(holder)
-      or (holder is :partner(_) and not now.grants.has(holder))
-  }
+// Whether `now` is on the flight `next` with no seat, and has the fare of `was` if it comes first.
+spec fn is_rebooked(now: Segment, was: Segment, next: Replacement, is_first: Bool) -> Bool {
+  now.flight == next.flight
+    and now.carrier == next.carrier
+    and now.seat is none
+    and now.fare == if is_first { was.fare } else { none }
+}
+
+// What the holder's grant on `was` becomes on a flight that replaces it.
+spec fn carried_grant(was: Segment, next: Replacement, holder: Holder) -> Rights? {
+  is_handed_over =
+    holder is :partner(airline) and airline == was.carrier and airline != next.carrier
+  if is_handed_over { none } else { was.grants.get(holder) }
+}
+
+spec fn is_carried(now: Segment, was: Segment, next: Replacement, is_first: Bool) -> Bool {
+  is_rebooked(now, was, next, is_first)
+    and every holder: Holder { now.grants.get(holder) == carried_grant(was, next, holder) }
 }
 
 // The seat doesn't carry over to another aircraft. Nor does what a partner was granted on its own
 // flight carry over to another airline's.
 fn Segment.carried_to(self, next: Replacement, keeps_fare: Bool) -> Segment {
-  claim result.flight == next.flight and has_grants_of(result, self)
+  claim is_carried(result, self, next, keeps_fare)
 
   var grants = copy @grants
   if next.carrier != @carrier { _ = grants.swap_remove(:partner(@carrier)) }
@@ -204,9 +225,17 @@ fn Segment.carried_to(self, next: Replacement, keeps_fare: Bool) -> Segment {
   }
 }
 
-// Whether `now` is the trip `was` with these flights in place of the one at `position`, and each
-// pairing has the grants of the one that it came from.
-spec fn is_rerouted(
+// Whether a pairing of this trip is just as it was, but for the grants of partners that have left.
+spec fn is_kept(now: Segment, was: Segment, trip: [Segment]) -> Bool {
+  is_same_pairing(now, was) and every holder: Holder {
+    now.grants.get(holder)
+      == if is_absent_partner(holder, trip) { none } else { was.grants.get(holder) }
+  }
+}
+
+// Whether `now` is the trip `was` with these flights in place of the one at `position`. This fixes
+// every pairing's seat, fare and grants.
+spec fn is_replaced_at(
   now: [Segment],
   was: [Segment],
   position: Int,
@@ -216,21 +245,55 @@ spec fn is_rerouted(
     and 0 <= position < was.size
     and every at, segment in now {
       if position <= at < position + replacements.size {
-        segment.flight == replacements[at - position].flight
-          and has_grants_of(segment, was[position])
+        next = replacements[at - position]
+        is_rebooked(segment, was[position], next, at == position) and every holder: Holder {
+          segment.grants.get(holder)
+            == if is_absent_partner(holder, now) {
+              none
+            } else {
+              carried_grant(was[position], next, holder)
+            }
+        }
       } else {
-        source = was[if at < position { at } else { at + 1 - replacements.size }]
-        segment.flight == source.flight and has_grants_of(segment, source)
+        is_kept(segment, was[if at < position { at } else { at + 1 - replacements.size }], now)
       }
+    }
+}
+
+pub spec fn is_rerouted(
+  now: Passenger,
+  was: Passenger,
+  flight: Str,
+  replacements: [Replacement],
+) -> Bool {
+  has_same_details(now, was)
+    and was.segments.find_where(segment => segment.flight == flight) is some(position)
+    and is_replaced_at(now.segments, was.segments, position, replacements)
+}
+
+// The traveler has to be on the flight, and each replacement has to be new to the trip, and fit.
+pub spec fn can_reroute(traveler: Passenger, flight: Str, replacements: [Replacement]) -> Bool {
+  (any segment in traveler.segments { segment.flight == flight })
+    and traveler.segments.size - 1 + replacements.size <= 16
+    and every at, next in replacements {
+      (every segment in traveler.segments { segment.flight != next.flight })
+        and every earlier in 0..at { replacements[earlier].flight != next.flight }
     }
 }
 
 // Replaces one flight with any number of others. Its fare goes to just the first, so that it isn't
 // counted twice.
 pub fn Passenger.reroute(edit self, flight: Str, replacements: [Replacement]) {
-  claim if succeeds {
-    (old self).position_of(flight) is some(at)
-      and is_rerouted(@segments, old @segments, at, replacements)
+  claim succeeds == can_reroute(old self, flight, replacements)
+  claim if succeeds { is_rerouted(self, old self, flight, replacements) }
+
+  // Nobody gets a right to one of my flights unless they had it there, or on the one it replaced.
+  claim every segment in @segments {
+    every holder, rights in segment.grants {
+      any was in old @segments {
+        (was.flight == segment.flight or was.flight == flight) and was.grants.get(holder) == rights
+      }
+    }
   }
 
   position = @position_of(flight) else fail refusal.not_booked()
@@ -238,7 +301,22 @@ pub fn Passenger.reroute(edit self, flight: Str, replacements: [Replacement]) {
   var trip = copy @segments
   replaced = trip.remove(position)
   for offset, next in replacements {
-    invariant is_rerouted(trip, @segments, position, replacements[..offset])
+    invariant trip.size == @segments.size - 1 + offset
+    invariant every at in 0..position { identical(trip[at], @segments[at]) }
+    invariant every at in position..position + offset {
+      is_carried(trip[at], replaced, replacements[at - position], at == position)
+    }
+
+    invariant every at in position + offset..trip.size {
+      identical(trip[at], @segments[at + 1 - offset])
+    }
+
+    invariant every at in 0..offset { trip[position + at].flight == replacements[at].flight }
+    invariant every at in position + 1..@segments.size {
+      trip[at - 1 + offset].flight == @segments[at].flight
+    }
+
+    invariant can_reroute(self, flight, replacements[..offset])
 
     if next.flight == flight or trip.any(segment => segment.flight == next.flight) {
       fail refusal.already_booked()
@@ -252,9 +330,7 @@ pub fn Passenger.reroute(edit self, flight: Str, replacements: [Replacement]) {
 
 fn without_former_partners(trip: [Segment]) -> List<Segment> {
   claim result.size == trip.size
-  claim every at, kept in result {
-    kept.flight == trip[at].flight and has_grants_of(kept, trip[at])
-  }
+  claim every at, kept in result { is_kept(kept, trip[at], result) }
 
   claim every kept in result {
     every holder, _ in kept.grants { may_hold(holder, result) }

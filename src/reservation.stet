@@ -2,7 +2,9 @@
 import server/store
 import ./ids { Id }
 import ./party { Kind }
-import ./passenger { Passenger, Replacement, can_grant, has_grant, is_granted, is_revoked }
+import ./passenger {
+  Passenger, Replacement, can_grant, can_reroute, has_grant, is_granted, is_rerouted, is_revoked,
+}
 import ./refusal
 import ./rights { Holder, Rights }
 
@@ -225,11 +227,27 @@ spec fn Reservation.lists(self, traveler: Passenger) -> Bool {
 }
 
 pub fn Reservation.passengers_on(self, flight: Str) -> List<Id> {
+  claim every id: Id { result.has(id) == @has_pairing(id, flight) }
+
   @passengers.filter_map(traveler => if traveler.is_on(flight) { some(traveler.id) } else { none })
 }
 
 // If this fails, some of the passengers may have been rerouted, so don't save the reservation.
 pub fn Reservation.reroute(edit self, passengers: [Id], flight: Id, replacements: [Replacement]) {
+  claim succeeds
+    == ((old self).books(passengers, [flight]) and every was in old @passengers {
+      if passengers.has(was.id) { can_reroute(was, flight, replacements) }
+    })
+
+  claim if succeeds {
+    every at, was in old @passengers {
+      if passengers.has(was.id) { is_rerouted(@passengers[at], was, flight, replacements) }
+    }
+  }
+
+  // Rerouting my companions never touches my flights, my seats or anyone's rights to them.
+  claim @changes_only(old self, passengers)
+
   @check_booked(passengers, [flight])
   for edit traveler in @passengers {
     if passengers.has(traveler.id) { traveler.reroute(flight, replacements) }
