@@ -2,7 +2,7 @@
 // out from the clock, so it needs no job, and follows a flight that's delayed.
 import json { Json }
 import ./passenger { Passenger, Segment }
-import ./rights { Holder, Rights }
+import ./rights { Holder, Level, Rights }
 import ./timetable { Timetable }
 
 pub type Viewer = staff | code_holder | party(Holder)
@@ -14,6 +14,72 @@ const everything = Rights { contact: :change, document: :change, seat: :change, 
 
 // All the travelers on a reservation share its code, so that shows nothing private to one of them.
 const itinerary = Rights { seat: :see }
+
+// Whether the flight arrived at least this long ago.
+spec fn is_over(flight: Str, ago: Duration, times: Timetable) -> Bool {
+  times.flights.get(flight) is some(reported) and reported.arrives + ago <= times.now
+}
+
+// The same for a pairing's flight, or else for all that a partner operates in the trip.
+spec fn is_over_for(
+  viewer: Viewer,
+  traveler: Passenger,
+  segment: Segment,
+  ago: Duration,
+  times: Timetable,
+) -> Bool {
+  is_over(segment.flight, ago, times)
+    or (viewer is :party(:partner(airline)) and every own in traveler.segments {
+      own.carrier != airline or is_over(own.flight, ago, times)
+    })
+}
+
+// This and `due_rights` are README.md's table of stages. They call none of the code that they
+// judge.
+pub spec fn due_stage(
+  viewer: Viewer,
+  traveler: Passenger,
+  segment: Segment,
+  times: Timetable,
+) -> Stage {
+  if is_over_for(viewer, traveler, segment, 2160h, times) { return :ended }
+  if is_over_for(viewer, traveler, segment, 72h, times) { return :records }
+  if is_over_for(viewer, traveler, segment, 0s, times) { :read_only } else { :active }
+}
+
+spec fn at_most_see(level: Level) -> Level {
+  if level is :hidden { :hidden } else { :see }
+}
+
+pub spec fn due_rights(
+  viewer: Viewer,
+  traveler: Passenger,
+  segment: Segment,
+  times: Timetable,
+) -> Rights? {
+  granted = match viewer {
+    :staff => return Rights { contact: :change, document: :change, seat: :change, fare: :change }
+    :code_holder => Rights { contact: :hidden, document: :hidden, seat: :see, fare: :hidden }
+    :party(holder) => try segment.grants.get(holder)
+  }
+
+  match due_stage(viewer, traveler, segment, times) {
+    :active => granted
+    :read_only => Rights {
+      contact: at_most_see(granted.contact),
+      document: at_most_see(granted.document),
+      seat: at_most_see(granted.seat),
+      fare: at_most_see(granted.fare),
+    }
+    :records => Rights {
+      contact: :hidden,
+      document: :hidden,
+      seat: :hidden,
+      fare: at_most_see(granted.fare),
+    }
+    :ended => none
+  }
+}
 
 fn fade(granted: Rights, stage: Stage) -> Rights? {
   match stage {
@@ -41,6 +107,8 @@ fn lasts(
 }
 
 pub fn stage_for(viewer: Viewer, traveler: Passenger, segment: Segment, times: Timetable) -> Stage {
+  claim result == due_stage(viewer, traveler, segment, times)
+
   if lasts(0s, viewer, traveler, segment, times) { return :active }
   if lasts(72h, viewer, traveler, segment, times) { return :read_only }
   if lasts(24h * 90, viewer, traveler, segment, times) { :records } else { :ended }
@@ -61,6 +129,8 @@ pub fn rights_now(
   segment: Segment,
   times: Timetable,
 ) -> Rights? {
+  claim result == due_rights(viewer, traveler, segment, times)
+
   // A party never has more than it was granted on this pairing.
   claim if viewer is :party(holder) and result is some(rights) {
     segment.grants.get(holder) is some(granted) and rights.is_within(granted)
@@ -87,6 +157,14 @@ pub fn rights_now(
       or (holder is :partner(airline) and every own in traveler.segments {
         own.carrier != airline or times.arrival(own.flight) <= times.now
       })
+  }
+
+  // An employer that may see a fare has a full 90 days after the flight to settle it.
+  claim if viewer is :party(:employer(payer))
+      and segment.grants.get(:employer(payer)) is some(given)
+      and given.fare is not :hidden
+      and not is_over(segment.flight, 2160h, times) {
+    result is some(rights) and rights.fare is not :hidden
   }
 
   granted = match viewer {
