@@ -1,6 +1,6 @@
 // What a caller is shown of a reservation. A part that's hidden looks like one that was never set.
 import json { Json }
-import ./access { Stage, Viewer, rights_now }
+import ./access { Stage, Viewer, due_rights, due_stage, rights_now }
 import ./flight { Flight }
 import ./passenger { Fare, Passenger, Segment }
 import ./reservation { Reservation }
@@ -89,6 +89,83 @@ spec fn shows_everyone(shown: [PassengerView], booked: Reservation) -> Bool {
     and every at, traveler in booked.passengers { is_complete(shown[at], traveler) }
 }
 
+pub spec fn visible_segments(viewer: Viewer, traveler: Passenger, times: Timetable) -> [Segment] {
+  traveler.segments.filter(segment => due_rights(viewer, traveler, segment, times) is not none)
+}
+
+pub spec fn is_visible(viewer: Viewer, traveler: Passenger, times: Timetable) -> Bool {
+  viewer is :staff
+    or any segment in traveler.segments { due_rights(viewer, traveler, segment, times) is not none }
+}
+
+pub spec fn visible_passengers(
+  viewer: Viewer,
+  booked: Reservation,
+  times: Timetable,
+) -> [Passenger] {
+  booked.passengers.filter(traveler => is_visible(viewer, traveler, times))
+}
+
+pub spec fn may_see_contact(viewer: Viewer, traveler: Passenger, times: Timetable) -> Bool {
+  viewer is :staff or any segment in traveler.segments {
+    due_rights(viewer, traveler, segment, times) is some(rights) and rights.contact is not :hidden
+  }
+}
+
+pub spec fn may_see_document(viewer: Viewer, traveler: Passenger, times: Timetable) -> Bool {
+  viewer is :staff or any segment in traveler.segments {
+    due_rights(viewer, traveler, segment, times) is some(rights) and rights.document is not :hidden
+  }
+}
+
+// Whether a flight is shown with all that the viewer may see of this pairing, and nothing more.
+pub spec fn is_due_segment(
+  shown: SegmentView,
+  viewer: Viewer,
+  traveler: Passenger,
+  segment: Segment,
+  times: Timetable,
+) -> Bool {
+  shown.id == segment.flight
+    and times.flights.get(segment.flight) == shown.flight
+    and due_stage(viewer, traveler, segment, times) == shown.stage
+    and due_rights(viewer, traveler, segment, times) == shown.rights
+    and shown.seat == (if shown.rights.seat is :hidden { none } else { segment.seat })
+    and shown.fare == (if shown.rights.fare is :hidden { none } else { segment.fare })
+}
+
+// The same for a passenger, whose visible flights are in the trip's order.
+pub spec fn is_due(
+  shown: PassengerView,
+  viewer: Viewer,
+  traveler: Passenger,
+  times: Timetable,
+) -> Bool {
+  visible = visible_segments(viewer, traveler, times)
+  shown.id == traveler.id
+    and shown.name == traveler.name
+    and shown.contact
+      == (if may_see_contact(viewer, traveler, times) { traveler.contact } else { none })
+    and shown.document
+      == (if may_see_document(viewer, traveler, times) { traveler.document } else { none })
+    and shown.flights.size == visible.size
+    and every at, segment in visible {
+      is_due_segment(shown.flights[at], viewer, traveler, segment, times)
+    }
+}
+
+// The same for every visible passenger, in the reservation's order.
+pub spec fn are_due(
+  shown: [PassengerView],
+  viewer: Viewer,
+  booked: Reservation,
+  times: Timetable,
+) -> Bool {
+  visible = visible_passengers(viewer, booked, times)
+  shown.size == visible.size
+    and every at, traveler in visible { is_due(shown[at], viewer, traveler, times) }
+}
+
 fn of_segment(
   viewer: Viewer,
   traveler: Passenger,
@@ -96,6 +173,10 @@ fn of_segment(
   times: Timetable,
 ) -> SegmentView? {
   claim if result is some(shown) { is_fair_segment(shown, viewer, traveler, segment, times) }
+  claim match result {
+    some(shown) => is_due_segment(shown, viewer, traveler, segment, times)
+    none => due_rights(viewer, traveler, segment, times) is none
+  }
 
   rights = try rights_now(viewer, traveler, segment, times)
   SegmentView {
@@ -111,6 +192,8 @@ fn of_segment(
 fn of_passenger(viewer: Viewer, traveler: Passenger, times: Timetable) -> PassengerView? {
   claim if result is some(shown) { is_fair(shown, viewer, traveler, times) }
   claim if viewer is :staff { result is some(shown) and is_complete(shown, traveler) }
+  claim (result is not none) == is_visible(viewer, traveler, times)
+  claim if result is some(shown) { is_due(shown, viewer, traveler, times) }
 
   flights = traveler.segments.filter_map(segment => of_segment(viewer, traveler, segment, times))
   is_staff = viewer is :staff  // Their rights don't come from a flight, and there may be none.
@@ -128,6 +211,7 @@ fn of_passenger(viewer: Viewer, traveler: Passenger, times: Timetable) -> Passen
 
 fn of_passengers(viewer: Viewer, booked: Reservation, times: Timetable) -> List<PassengerView> {
   claim if viewer is :staff { shows_everyone(result, booked) }
+  claim are_due(result, viewer, booked, times)
 
   booked.passengers.filter_map(traveler => of_passenger(viewer, traveler, times))
 }
@@ -139,6 +223,12 @@ pub fn of_reservation(
   booked: Reservation,
   times: Timetable,
 ) -> ReservationView? {
+  claim (result is none)
+    == (viewer is not :staff and visible_passengers(viewer, booked, times).size == 0)
+  claim if result is some(whole) {
+    whole.id == id and are_due(whole.passengers, viewer, booked, times)
+  }
+
   claim if result is some(whole) {
     every shown in whole.passengers {
       any traveler in booked.passengers { is_fair(shown, viewer, traveler, times) }
@@ -174,6 +264,7 @@ fn grants_of(booked: Reservation) -> List<GrantView> {
 
 pub fn for_staff(id: Str, code: Str, booked: Reservation, times: Timetable) -> StaffView {
   claim shows_everyone(result.passengers, booked)
+  claim are_due(result.passengers, :staff, booked, times)
 
   StaffView {
     id,
