@@ -2,9 +2,10 @@
 // null clears it.
 import error
 import json { Json }
-import ./access { Viewer, rights_now }
-import ./passenger { Fare, Line, Passenger, Seat }
+import ./access { Viewer, due_rights, rights_now }
+import ./passenger { Fare, Line, Passenger, Seat, Segment, has_same_details }
 import ./timetable { Timetable }
+import ./view { is_visible }
 
 pub data DetailsEdit is Json { contact: Line??, document: Line?? }
 pub data SegmentEdit is Json { seat: Seat??, fare: Fare?? }
@@ -15,6 +16,25 @@ fn permit(is_allowed: Bool) {
   }
 }
 
+spec fn may_change_details(
+  traveler: Passenger,
+  wanted: DetailsEdit,
+  viewer: Viewer,
+  times: Timetable,
+) -> Bool {
+  may_change_contact = any segment in traveler.segments {
+    due_rights(viewer, traveler, segment, times)?.contact == :change
+  }
+
+  may_change_document = any segment in traveler.segments {
+    due_rights(viewer, traveler, segment, times)?.document == :change
+  }
+
+  viewer is :staff
+    or ((wanted.contact is none or may_change_contact)
+      and (wanted.document is none or may_change_document))
+}
+
 // Anyone but staff needs a right on one of a passenger's flights to change their own details.
 pub fn change_details(
   edit traveler: Passenger,
@@ -22,6 +42,17 @@ pub fn change_details(
   viewer: Viewer,
   times: Timetable,
 ) {
+  claim if not is_visible(viewer, old traveler, times) {
+    fails error.Error { status: 404, .. }
+  } else if not may_change_details(old traveler, wanted, viewer, times) {
+    fails error.Error { status: 403, .. }
+  } else {
+    succeeds
+      and traveler.contact == (wanted.contact else old traveler.contact)
+      and traveler.document == (wanted.document else old traveler.document)
+  }
+
+  claim if fails { identical(traveler, old traveler) }
   claim if viewer is not :staff and traveler.contact != old traveler.contact {
     any segment in (old traveler).segments {
       rights_now(viewer, old traveler, segment, times)?.contact == :change
@@ -62,6 +93,21 @@ pub fn change_details(
   if wanted.document is some(document) { traveler.document = document }
 }
 
+// Whether `now` is `was` with this seat or fare on that flight, and no other change.
+spec fn is_edited(now: Passenger, was: Passenger, flight: Str, wanted: SegmentEdit) -> Bool {
+  has_same_details(now, was)
+    and now.segments.size == was.segments.size
+    and every at, segment in was.segments {
+      edited = Segment {
+        ..segment,
+        seat: wanted.seat else segment.seat,
+        fare: wanted.fare else segment.fare,
+      }
+
+      identical(now.segments[at], if segment.flight == flight { edited } else { segment })
+    }
+}
+
 pub fn change_segment(
   edit traveler: Passenger,
   flight: Str,
@@ -69,6 +115,30 @@ pub fn change_segment(
   viewer: Viewer,
   times: Timetable,
 ) {
+  // A flight that the viewer can't see gets the same status as one that isn't booked.
+  claim if every segment in (old traveler).segments {
+    segment.flight != flight or due_rights(viewer, old traveler, segment, times) is none
+  } {
+    fails error.Error { status: 404, .. }
+  }
+
+  claim every segment in (old traveler).segments {
+    if segment.flight == flight and due_rights(viewer, old traveler, segment, times) is some(due) {
+      if (wanted.seat is none or due.seat is :change)
+          and (wanted.fare is none or due.fare is :change) {
+        succeeds
+      } else {
+        fails error.Error { status: 403, .. }
+      }
+    }
+  }
+
+  claim if succeeds {
+    is_edited(traveler, old traveler, flight, wanted)
+  } else {
+    identical(traveler, old traveler)
+  }
+
   claim traveler.contact == old traveler.contact and traveler.document == old traveler.document
   claim traveler.segments.size == old traveler.segments.size
   claim every at, was in (old traveler).segments {
