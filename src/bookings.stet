@@ -11,7 +11,7 @@ import ./reservation { Reservation, has_anyone_left }
 import ./sign_in { staff_role }
 import ./state { State }
 import ./timetable { Timetable }
-import ./view { ReservationView, StaffView }
+import ./view { ReservationView, StaffView, are_due, visible_passengers }
 
 pub fn carrier_of(state: State, flight: Str) -> CarrierCode {
   (state.flights.get(flight) else fail refusal.unknown_flight()).carrier
@@ -26,6 +26,13 @@ pub fn check_agency(state: State, party: Str) {
 }
 
 pub fn timetable_of(state: State, booked: Reservation, now: Moment) -> Timetable {
+  // Rights fade by each flight's latest report.
+  claim result.now == now
+  claim every id, reported in result.flights { state.flights.row(id) == reported }
+  claim every traveler in booked.passengers {
+    every segment in traveler.segments { result.flights.has(segment.flight) }
+  }
+
   var times = Timetable { flights: Map(), now }
   for traveler in booked.passengers {
     for segment in traveler.segments {
@@ -40,6 +47,12 @@ pub fn timetable_of(state: State, booked: Reservation, now: Moment) -> Timetable
 
 // Saves a reservation, with a new lookup code if it needs one.
 pub fn save(edit state: State, id: Str, take booked: Reservation) {
+  claim if succeeds {
+    state.reservations.row(id) is some(saved)
+      and identical(saved, old booked)
+      and state.reservations.differs_only_at((old state).reservations, id)
+  }
+
   if state.reservations.has_conflict(id, booked) { fail refusal.already_booked() }
   keeps_code = state.reservations.get(id) is some(was) and not has_anyone_left(was, booked)
   state.reservations.put(id, booked)
@@ -53,6 +66,14 @@ pub fn staff_view(state: State, _staff: Staff<Text>, id: Str, now: Moment) -> St
 }
 
 pub fn viewer_for(state: State, caller: SignedIn<Text>, booked: Reservation) -> Viewer? {
+  claim (result == :staff) == (caller.role >= 1)
+  claim result != :code_holder
+
+  // A party is only ever taken for itself.
+  claim if result is some(:party(holder)) {
+    sign_in.party_id(caller.id) is some(party) and booked.party_of(holder) == party
+  }
+
   if caller.role >= staff_role { return :staff }
   id = try sign_in.party_id(caller.id)
   registered = state.parties.get(id) else panic("a party is never removed")
@@ -66,6 +87,15 @@ pub fn view_for(
   booked: Reservation,
   now: Moment,
 ) -> ReservationView? {
+  claim if viewer_for(state, caller, booked) is none { result is none }
+  claim if viewer_for(state, caller, booked) is some(asker)
+      and timetable_of(state, booked, now) returns times {
+    match result {
+      some(whole) => whole.id == id and are_due(whole.passengers, asker, booked, times)
+      none => asker is not :staff and visible_passengers(asker, booked, times).size == 0
+    }
+  }
+
   viewer = try viewer_for(state, caller, booked)
   view.of_reservation(viewer, id, booked, timetable_of(state, booked, now))
 }
@@ -76,6 +106,16 @@ pub fn view_by_code(state: State, code: Str, now: Moment) -> ReservationView? {
     codes.opened_by(state, code) is some(opened)
       and state.reservations.row(opened) is some(stored)
       and every shown in whole.passengers { stored.has_passenger(shown.id) }
+  }
+
+  // It shows just a code's part of that reservation, and all of that part.
+  claim if codes.opened_by(state, code) is some(opened)
+      and state.reservations.row(opened) is some(stored)
+      and timetable_of(state, stored, now) returns times {
+    match result {
+      some(whole) => are_due(whole.passengers, :code_holder, stored, times)
+      none => visible_passengers(:code_holder, stored, times).size == 0
+    }
   }
 
   id = try codes.opened_by(state, code)
@@ -109,6 +149,28 @@ pub fn split(edit state: State, id: Str, moving: [Id], new_id: Str) {
       if (old state).issued_codes.row(code) is not none {
         codes.opened_by(state, code) != id and codes.opened_by(state, code) != new_id
       }
+    }
+  }
+
+  // Both sides are saved, so no traveler is lost, or left on both.
+  claim if succeeds {
+    (old state).reservations.row(id) is some(was)
+      and state.reservations.row(id) is some(stayed)
+      and state.reservations.row(new_id) is some(went)
+      and every traveler in was.passengers {
+        if moving.has(traveler.id) {
+          went.lists(traveler) and not stayed.has_passenger(traveler.id)
+        } else {
+          stayed.lists(traveler) and not went.has_passenger(traveler.id)
+        }
+      }
+  }
+
+  claim if succeeds {
+    every other: Text {
+      other == id
+        or other == new_id
+        or identical(state.reservations.row(other), (old state).reservations.row(other))
     }
   }
 

@@ -32,6 +32,10 @@ pub fn Reservation.add_passenger(edit self, take traveler: Passenger) {
 }
 
 pub fn Reservation.replace_passenger(edit self, take traveler: Passenger) {
+  claim if succeeds {
+    @lists(old traveler) and @changes_only(old self, [(old traveler).id])
+  }
+
   position =
     @passengers.find_where(listed => listed.id == traveler.id) else fail refusal.not_booked()
   @passengers[position] = traveler
@@ -222,7 +226,7 @@ pub fn Reservation.split_off(edit self, moving: [Id]) -> Reservation {
   Reservation { agency: @agency, passengers: moved }
 }
 
-spec fn Reservation.lists(self, traveler: Passenger) -> Bool {
+pub spec fn Reservation.lists(self, traveler: Passenger) -> Bool {
   any listed in @passengers { identical(listed, traveler) }
 }
 
