@@ -281,11 +281,29 @@ pub spec fn can_reroute(traveler: Passenger, flight: Str, replacements: [Replace
     }
 }
 
+// Whether each flight of `now`, with its carrier, is one of these replacements or one that `was`
+// has.
+pub spec fn has_only_flights_of(
+  now: Passenger,
+  was: Passenger,
+  replacements: [Replacement],
+) -> Bool {
+  every segment in now.segments {
+    (any kept in was.segments {
+      kept.flight == segment.flight and kept.carrier == segment.carrier
+    })
+      or any next in replacements {
+        next.flight == segment.flight and next.carrier == segment.carrier
+      }
+  }
+}
+
 // Replaces one flight with any number of others. Its fare goes to just the first, so that it isn't
 // counted twice.
 pub fn Passenger.reroute(edit self, flight: Str, replacements: [Replacement]) {
   claim succeeds == can_reroute(old self, flight, replacements)
   claim if succeeds { is_rerouted(self, old self, flight, replacements) }
+  claim has_only_flights_of(self, old self, replacements)
 
   // Nobody gets a right to one of my flights unless they had it there, or on the one it replaced.
   claim every segment in @segments {

@@ -3,7 +3,8 @@ import server/store
 import ./ids { Id }
 import ./party { Kind }
 import ./passenger {
-  Passenger, Replacement, can_grant, can_reroute, has_grant, is_granted, is_rerouted, is_revoked,
+  Passenger, Replacement, can_grant, can_reroute, has_grant, has_only_flights_of, is_granted,
+  is_rerouted, is_revoked,
 }
 import ./refusal
 import ./rights { Holder, Rights }
@@ -248,6 +249,8 @@ pub fn Reservation.reroute(edit self, passengers: [Id], flight: Id, replacements
       if passengers.has(was.id) { is_rerouted(@passengers[at], was, flight, replacements) }
     }
   }
+
+  claim every at, was in old @passengers { has_only_flights_of(@passengers[at], was, replacements) }
 
   // Rerouting my companions never touches my flights, my seats or anyone's rights to them.
   claim @changes_only(old self, passengers)

@@ -5,7 +5,7 @@ import server/store
 import ./flight { Flight }
 import ./ids { Id }
 import ./party { Party }
-import ./passenger { Line, Segment }
+import ./passenger { Line, Passenger, Segment }
 import ./reservation { Reservation, has_anyone_left }
 import ./sign_in { staff_role }
 
@@ -62,6 +62,24 @@ fn has_new_code(before: State, after: State, reservation: Str) -> Bool {
   after.issued_codes.has(code) and not before.issued_codes.has(code)
 }
 
+// Whether each pairing is on a recorded flight, and has its carrier. Every claim about partners
+// reads the pairing's copy of that.
+spec fn State.has_true_carriers(self) -> Bool {
+  every id: Text {
+    if @reservations.row(id) is some(booked) { @records_trips_of(booked) }
+  }
+}
+
+pub spec fn State.records_trips_of(self, booked: Reservation) -> Bool {
+  every traveler in booked.passengers { @records_trip_of(traveler) }
+}
+
+pub spec fn State.records_trip_of(self, traveler: Passenger) -> Bool {
+  every segment in traveler.segments { @flights.row(segment.flight)?.carrier == segment.carrier }
+}
+
+pub proof fn new_state_has_true_carriers() { claim State {}.has_true_carriers() }
+
 pub State is saved_state.Stored {
   // A key may be revoked after its request has begun.
   fn check_caller(self, user: saved_state.AppUser, _now: Moment) {
@@ -115,5 +133,9 @@ pub State is saved_state.Stored {
     kept_leavers_out =
       tx.keeps_rule("a reservation that anyone leaves gets a new code", leavers_are_out)
     proved require kept_leavers_out
+
+    if not tx.skips_proof {
+      proved require if before.has_true_carriers() { after.has_true_carriers() }
+    }
   }
 }

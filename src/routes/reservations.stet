@@ -24,6 +24,8 @@ type NewPassengers = List<NewPassenger> where 1 <= it.size <= max_passengers
 data NewReservation is Json { agency: Id?, passengers: NewPassengers }
 
 fn NewPassenger.to_passenger(self, state: State) -> Passenger {
+  claim if succeeds { state.records_trip_of(result) }
+
   var traveler = Passenger(@id, @name)
   traveler.contact = @contact
   traveler.document = @document
@@ -38,7 +40,12 @@ fn book(staff: Staff<Text>, request: Request, new: NewReservation) -> Response {
   database.write(request, staff, (state, tx) => {
     if new.agency is some(agency) { bookings.check_agency(state, agency) }
     var booked = Reservation(new.agency)
-    for listed in new.passengers { booked.add_passenger(listed.to_passenger(state)) }
+    for listed in new.passengers {
+      invariant state.records_trips_of(booked)
+
+      booked.add_passenger(listed.to_passenger(state))
+    }
+
     id = tx.new_id()
     bookings.save(edit state, id, booked)
     http.json_of(201, bookings.staff_view(state, staff, id, tx.now))
@@ -72,16 +79,21 @@ fn split(staff: Staff<Text>, request: Request, id: Id, wanted: Split) -> Respons
 // With no replacements, the flight is just removed. With no passengers, it's for everyone on it.
 data Reroute is Json { flight: Id, replacements: List<Id>, passengers: PassengerIds? }
 
+fn Reroute.apply_to(self, edit booked: Reservation, state: State) {
+  claim if state.records_trips_of(old booked) { state.records_trips_of(booked) }
+
+  replacements =
+    @replacements.map(flight => Replacement { flight, carrier: bookings.carrier_of(state, flight) })
+
+  prove every next in replacements { state.flights.row(next.flight)?.carrier == next.carrier }
+  passengers: List<Id> = @passengers else booked.passengers_on(@flight)
+  booked.reroute(passengers, @flight, replacements)
+}
+
 fn reroute(staff: Staff<Text>, request: Request, id: Id, wanted: Reroute) -> Response {
   database.write(request, staff, (state, tx) => {
     var booked = error.found(state.reservations.get(id))
-    replacements = wanted.replacements.map(flight => Replacement {
-      flight,
-      carrier: bookings.carrier_of(state, flight),
-    })
-
-    passengers: List<Id> = wanted.passengers else booked.passengers_on(wanted.flight)
-    booked.reroute(passengers, wanted.flight, replacements)
+    wanted.apply_to(edit booked, state)
     bookings.save(edit state, id, booked)
     http.json_of(200, bookings.staff_view(state, staff, id, tx.now))
   })
