@@ -10,13 +10,15 @@ import ./view { is_visible }
 pub data DetailsEdit is Json { contact: Line??, document: Line?? }
 pub data SegmentEdit is Json { seat: Seat??, fare: Fare?? }
 
-fn permit(is_allowed: Bool) {
-  if not is_allowed {
-    fail error.forbidden("You may not change that now.", code: "not_allowed")
-  }
+pub fn not_allowed() -> error.Error {
+  error.forbidden("You may not change that now.", code: "not_allowed")
 }
 
-spec fn may_change_details(
+fn permit(is_allowed: Bool) {
+  if not is_allowed { fail not_allowed() }
+}
+
+pub spec fn may_change_details(
   traveler: Passenger,
   wanted: DetailsEdit,
   viewer: Viewer,

@@ -7,6 +7,7 @@ import system
 import server/config
 import server/http
 import server/saved_state
+import ./privacy
 import ./routes/flights
 import ./routes/grants
 import ./routes/parties
