@@ -1,10 +1,15 @@
 // Takes each step on both the server and the plain model, and compares what every caller then sees.
-import json
+import json { Json }
 import server/scenarios { Reply, TestClient, day, kill, start, wait }
-import ./desk { code_of, look_up, pairings, staff, traveler, travelers_in }
-import ./model { Leg, Model, Outsider, Person }
+import ./desk { code_of, look_up, staff, traveler }
+import ./edits { DetailsEdit, SegmentEdit }
+import ./model { Caller, Leg, Model, Outsider, Person }
+import ./passenger { Fare, Line, Seat }
 import ./rights { Rights }
+import ./view { GrantView, ReservationView, StaffView }
 
+pub type People = List<Person> where 1 <= it.size <= 3
+pub type Legs = List<Leg> where 1 <= it.size <= 3
 pub type FewLegs = List<Leg> where it.size <= 2
 
 pub table Pause | days: Int {
@@ -13,85 +18,169 @@ pub table Pause | days: Int {
   long          | 89
 }
 
-pub type Step =
-  | grant(Outsider, Person, Leg, Bool)
-  | revoke(Outsider, Person)
-  | split(Person, Person)
-  | reroute(Person, Leg, FewLegs)
+// What an edit sends for one part.
+pub type Sent = value | null | left_out
+
+fn field<T: Owned>(sent: Sent, take value: T) -> T?? {
+  match sent {
+    :value => some(some(value))
+    :null => some(none)
+    :left_out => none
+  }
+}
+
+// A request about one reservation. An edit that has no party is staff's.
+pub type Action =
+  | grant(Outsider, People, Legs, Rights)
+  | revoke(Outsider, Person?, Leg?)
+  | split(People)
+  | reroute(People?, Leg, FewLegs)
   | cancel_trip(Person)  // Drawn reroutes seldom remove all of someone's flights.
-  | transfer(Person, Bool)
-  | change_document(Outsider, Person)
+  | transfer(Outsider)
+  | edit_details(Outsider?, Person, Sent, Sent)
+  | edit_pairing(Outsider?, Person, Leg, Sent, Sent)
+
+pub type Step =
+  | act(u8, Action)  // The reservation's number wraps around.
   | pause(Pause)
   | crash
 
 // The server, and the model that it should agree with.
 pub type Comparison {
-  expected: Model = Model(),
+  pub readonly expected: Model = Model(),
   clients: List<TestClient>,  // by Outsider
-  paths: List<Text>,          // by the model's number for the reservation
+  ids: List<Text> = [],       // by the model's number for the reservation
+  not_found: Text,            // the body for a reservation that was never made
   retired_codes: List<Text> = [],
+  edit_count: Int = 0,  // so that each edit sends new values
 }
 
-// Everyone starts with every grant that they may hold, so that each step has some to carry.
+// Everyone starts with every grant that they may hold, and every pairing with a seat and a fare, so
+// that each step has some to carry.
 pub fn Comparison.new() -> Comparison {
   desk.record_flights(Leg.all.map(leg => leg.id))
-  clients = Outsider.all.map(party => desk.register(party.id, party.kind))
-  travelers =
-    Person.all.map(person => traveler(person.name, Model().legs(person).map(leg => "{leg.id}")))
-  var both = Comparison { clients, paths: [desk.path_of(desk.book_through("globe", travelers))] }
-  for party in Outsider.all {
-    for person in Person.all {
-      for leg in Model().legs(person) { both.apply(:grant(party, person, leg, true)) }
+  var both = Comparison {
+    clients: Outsider.all.map(party => desk.register(party.id, party.kind)),
+    not_found: staff().get("/reservations/missing").body,
+  }
+
+  trips: List<(Person, List<Leg>)> = [
+    (:ann, [:home_1, :lh_2]),
+    (:bo, [:lh_2, :ua_3, :home_95]),
+    (:cy, [:home_1]),
+  ]
+  both.book(:globe, trips)
+  for (person, legs) in trips {
+    for party in Outsider.all { both.act(0, :grant(party, [person], legs, desk.everything)) }
+    for leg in legs {
+      both.act(0, :edit_pairing(none, person, leg, :value, :value))
     }
   }
 
   both
 }
 
-fn Comparison.path(self, person: Person) -> Text { @paths[@expected.home(person)] }
+fn Comparison.path(self, home: Int) -> Text { "/reservations/{@ids[home]}" }
+
+fn Comparison.client(self, party: Outsider?) -> TestClient {
+  if party is some(outsider) { @clients[Int(outsider)] } else { staff() }
+}
+
+fn caller_for(party: Outsider?) -> Caller {
+  if party is some(outsider) { :party(outsider) } else { :staff }
+}
+
+fn names(people: [Person]) -> List<Text> { people.map(person => "{person}") }
+fn flight_ids(legs: [Leg]) -> List<Text> { legs.map(leg => "{leg.id}") }
+
+// A refusal has the same body whatever it hides.
+fn Comparison.check_status(self, reply: Reply, status: Int) {
+  expect reply.status() == status
+  if status == 404 { expect reply.body == @not_found }
+
+  if status == 403 {
+    expect reply.body == `{"error":"not_allowed","message":"You may not change that now."}`
+  }
+}
+
+fn Comparison.book(edit self, agency: Outsider?, trips: [(Person, List<Leg>)]) {
+  travelers = trips.map(((person, legs)) => traveler(person.name, flight_ids(legs)))
+  reply = if agency is some(party) {
+    desk.book_through(party.id, travelers)
+  } else {
+    desk.book(travelers)
+  }
+
+  expect reply.status() == if @expected.book(agency, trips) { 201 } else { 409 }
+  if reply.status() == 201 { @ids.push(reply.text_at("id")) }
+}
+
+fn Comparison.act(edit self, home: Int, action: Action) {
+  path = @path(home)
+  match action {
+    :grant(party, people, legs, rights) => {
+      reply = desk.grant(path, party.id, names(people), flight_ids(legs), rights)
+      is_valid = @expected.grant(home, party, people, legs, rights)
+      @check_staff_reply(home, reply, is_valid)
+    }
+    :revoke(party, person, leg) => {
+      var terms = List<Text>()
+      if person is some(only) { terms.push("passenger={only}") }
+      if leg is some(only) { terms.push("flight={only.id}") }
+      reply = staff().delete("{path}/grants/{party.id}?{terms.join("&")}")
+      is_valid = @expected.revoke(home, party, person, leg)
+      @check_staff_reply(home, reply, is_valid)
+    }
+    :split(people) => {
+      reply = desk.split(path, names(people))
+      expect reply.status() == if @expected.split(home, people) { 201 } else { 409 }
+      if reply.status() == 201 {
+        @ids.push(reply.text_at("moved.id"))
+        @check_staff_view(home, reply.json_at("stayed"))
+        @check_staff_view(@ids.size - 1, reply.json_at("moved"))
+      }
+    }
+    :reroute(people, leg, onto) => {
+      var body = json.object().put("flight", leg.id).put("replacements", flight_ids(onto))
+      if people is some(named) { body = body.put("passengers", names(named)) }
+      reply = staff().post("{path}/reroute", body.finish())
+      is_valid = @expected.reroute(home, people, leg, onto)
+      @check_staff_reply(home, reply, is_valid)
+    }
+    :cancel_trip(person) => {
+      for leg in @expected.legs(home, person) { @act(home, :reroute([person], leg, [])) }
+    }
+    :transfer(party) => {
+      is_valid = @expected.transfer(home, party)
+      @check_staff_reply(home, desk.transfer(path, party.id), is_valid)
+    }
+    :edit_details(party, person, contact, document) => {
+      @edit_count += 1
+      wanted = DetailsEdit {
+        contact: field(contact, Line("contact {@edit_count}")),
+        document: field(document, Line("document {@edit_count}")),
+      }
+
+      reply = @client(party).patch("{path}/passengers/{person}", json.encode(wanted))
+      @check_status(reply, @expected.edit_details(home, caller_for(party), person, wanted))
+    }
+    :edit_pairing(party, person, leg, seat, fare) => {
+      @edit_count += 1
+      wanted = SegmentEdit {
+        seat: field(seat, Seat("{@edit_count}A")),
+        fare: field(fare, Fare { amount: @edit_count, currency: "EUR" }),
+      }
+
+      target = "{path}/passengers/{person}/flights/{leg.id}"
+      reply = @client(party).patch(target, json.encode(wanted))
+      @check_status(reply, @expected.edit_pairing(home, caller_for(party), person, leg, wanted))
+    }
+  }
+}
 
 fn Comparison.apply(edit self, step: Step) {
   match step {
-    :grant(party, person, leg, has_document) => {
-      given = Rights { document: if has_document { :change } else { :hidden } }
-      reply = desk.grant(@path(person), party.id, [person.name], [leg.id], given)
-      expect reply.status()
-        == if @expected.grant(party, person, leg, has_document) { 200 } else { 409 }
-    }
-    :revoke(party, person) => {
-      reply = staff().delete("{@path(person)}/grants/{party.id}?passenger={person}")
-      expect reply.status() == if @expected.revoke(party, person) { 200 } else { 409 }
-    }
-    :split(first, second) => {
-      reply = desk.split(@path(first), [first.name, second.name])
-      is_split = @expected.split(@expected.home(first), [first, second])
-      expect reply.status() == if is_split { 201 } else { 409 }
-      if is_split { @paths.push("/reservations/{reply.text_at("moved.id")}") }
-    }
-    :reroute(person, leg, onto) => {
-      body = json.object()
-        .put("flight", leg.id)
-        .put("replacements", onto.map(new => "{new.id}"))
-        .put("passengers", List.filled(1, "{person}"))
-      reply = staff().post("{@path(person)}/reroute", body.finish())
-      expect reply.status() == if @expected.reroute(person, leg, onto) { 200 } else { 409 }
-    }
-    :cancel_trip(person) => {
-      for leg in @expected.legs(person) { @apply(:reroute(person, leg, [])) }
-    }
-    :transfer(person, to_rival) => {
-      agency: Outsider = if to_rival { :rival } else { :globe }
-      expect desk.transfer(@path(person), agency.id).status() == 200
-      @expected.transfer(@expected.home(person), agency)
-    }
-    :change_document(party, person) => {
-      body = json.object().put("document", "new-{person}-document").finish()
-      reply = @clients[Int(party)].patch("{@path(person)}/passengers/{person}", body)
-      is_visible =
-        @expected.seen_by(party, @expected.home(person)).any(seen => seen.starts_with(person.name))
-      refusal = if is_visible { 403 } else { 404 }
-      expect reply.status() == if @expected.changes_document(party, person) { 204 } else { refusal }
-    }
+    :act(number, action) => @act(Int(number) % @ids.size, action)
     :pause(length) => {
       wait(day * length.days)
       @expected.today += length.days
@@ -103,54 +192,75 @@ fn Comparison.apply(edit self, step: Step) {
   }
 }
 
-fn expect_shows(reply: Reply, expected: List<Text>) {
-  shown = pairings(reply).words().map(word => "{word}").sorted()
-  expect shown.join(" ") == if expected.is_empty() { "404" } else { expected.sorted().join(" ") }
-  if reply.status() == 200 {
-    people = Person.all.filter(person => expected.any(seen => seen.starts_with("{person}/")))
-    expect travelers_in(reply) == people.map(person => person.name).join(" ")
-  }
+fn Comparison.check_staff_reply(self, home: Int, reply: Reply, is_valid: Bool) {
+  expect reply.status() == if is_valid { 200 } else { 409 }
+  if is_valid { @check_staff_view(home, reply.body) }
 }
 
-fn Comparison.check_staff_views(self) {
-  listed = staff().get("/reservations")
-  expect listed.int_at("reservations.size") == @paths.size
-  for home, path in @paths {
-    (people, reply) = (@expected.seen_by_staff(home), staff().get(path))
-    expect travelers_in(reply) == people.map(person => person.name).join(" ")
-    expect listed.int_at("reservations.{home}.passengers.size") == people.size
-    for at, person in people {
-      expect listed.text_at("reservations.{home}.passengers.{at}.id") == person.name
-      expect reply.contains("{person}-contact") and reply.contains("{person}-document")
-      expect reply.int_at("passengers.{at}.flights.size") == @expected.legs(person).size
-    }
+fn in_order(grants: [GrantView]) -> List<Text> { grants.map(held => json.encode(held)).sorted() }
+
+fn Comparison.check_staff_view(self, home: Int, body: Str) {
+  shown = json.decode<StaffView>(body)
+  expect shown.id == @ids[home]
+  expect shown.agency == @expected.agencies[home].map(agency => "{agency.id}")
+  expect shown.passengers == @expected.view(home, :staff)
+  expect in_order(shown.grants) == in_order(@expected.grants_on(home))
+}
+
+// This compares whole bodies, so that nothing more can be in them.
+fn Comparison.check_view(self, home: Int, caller: Caller, reply: Reply) {
+  passengers = @expected.view(home, caller)
+  if passengers.is_empty() { return @check_status(reply, 404) }
+  expect reply.status() == 200
+  expect reply.body == json.encode(ReservationView { id: @ids[home], passengers })
+}
+
+data Named { id: Text, name: Text }
+data Summary is Json { id: Text, passengers: List<Named> }
+
+// Reads the list two at a time. A `next` on its last page would give a hidden reservation away.
+fn Comparison.check_list(self, party: Outsider?) {
+  var left = List<Summary>(), cursor = ""
+  for home, id in @ids {
+    passengers =
+      @expected.view(home, caller_for(party)).map(shown => Named { id: shown.id, name: shown.name })
+    if not passengers.is_empty() { left.push(Summary { id, passengers }) }
   }
+
+  while left.size > 2 {
+    page = @client(party).get("/reservations?limit=2&from={cursor}")
+    expect page.json_at("reservations") == json.encode(left[..2])
+    cursor = page.text_at("next")
+    left.remove_range(0, 2)
+  }
+
+  last = @client(party).get("/reservations?limit=2&from={cursor}")
+  expect last.body == json.object().put("reservations", left).finish()
 }
 
 fn Comparison.check_views(self) {
-  for code in @retired_codes { expect look_up(code).status() == 404 }
-  for home, path in @paths {
-    expect_shows(look_up(code_of(path)), @expected.seen_by_code(home))
+  for code in @retired_codes { @check_status(look_up(code), 404) }
+  for home in 0..@ids.size {
+    whole = staff().get(@path(home))
+    @check_staff_view(home, whole.body)
+    @check_view(home, :code, look_up(whole.text_at("code")))
     for party in Outsider.all {
-      reply = @clients[Int(party)].get(path)
-      expect_shows(reply, @expected.seen_by(party, home))
-      for person in Person.all {
-        is_shown = @expected.home(person) == home and @expected.sees_document(party, person)
-        expect reply.contains("{person}-document") == is_shown
-      }
+      @check_view(home, :party(party), @client(party).get(@path(home)))
     }
   }
+
+  @check_list(none)
+  for party in Outsider.all { @check_list(party) }
 }
 
 pub fn Comparison.take_step(edit self, step: Step) {
-  (earlier, codes) = (@expected, @paths.map(path => code_of(path)))
+  (earlier, codes) = (@expected, List.filled_by(@ids.size, home => code_of(@path(home))))
   @apply(step)
   for home, code in codes {
     is_kept = @expected.insiders(home).has_all(earlier.insiders(home))
-    expect (code_of(@paths[home]) == code) == is_kept
+    expect (code_of(@path(home)) == code) == is_kept
     if not is_kept { @retired_codes.push(code) }
   }
 
   @check_views()
-  @check_staff_views()
 }

@@ -1,5 +1,11 @@
 // A slow, plain model of the service, written from README.md. It keeps flat lists of pairings and
-// grants, and calls nothing of the server's. main.tests compares the two.
+// grants, and uses the server's records but none of its code. comparison.tests compares the two.
+import ./access { Stage }
+import ./edits { DetailsEdit, SegmentEdit }
+import ./passenger { Fare }
+import ./rights { Level, Rights }
+import ./samples
+import ./view { GrantView, PassengerView, SegmentView }
 
 pub type Person = ann | bo | cy
 
@@ -20,150 +26,299 @@ pub table Outsider | id: Str  | kind: Str {
   ua               | "UA"     | "partner"
 }
 
-// Grants differ only in whether they let the party change the passenger's document.
-data Grant { party: Outsider, person: Person, leg: Leg, has_document: Bool }
+pub type Caller = staff | code | party(Outsider)
 
-// Reservations are numbered from 0, in the order that they were made.
+// A `home` is a reservation. They're numbered from 0, in the order that they were made.
+data Place { home: Int, person: Person, contact: Text?, document: Text? }
+data Pairing { home: Int, person: Person, leg: Leg, seat: Text? = none, fare: Fare? = none }
+data Grant { home: Int, person: Person, leg: Leg, party: Outsider, rights: Rights }
+
 pub type Model {
-  pub readonly agencies: List<Outsider> = [:globe],  // by reservation
-  homes: List<Int> = [0, 0, 0],                      // each person's reservation
-  pairings: List<(Person, Leg)> = [
-    (:ann, :home_1),
-    (:ann, :lh_2),
-    (:bo, :lh_2),
-    (:bo, :ua_3),
-    (:bo, :home_95),
-    (:cy, :home_1),
-  ],
+  pub readonly agencies: List<Outsider?> = [],  // by reservation
+  places: List<Place> = [],                     // in the order booked
+  pairings: List<Pairing> = [],                 // in each trip's order
   grants: List<Grant> = [],
   pub today: Int = 0,
 }
 
 pub fn Model.new() -> Model { Model {} }
 
-pub fn Model.home(self, person: Person) -> Int { @homes[Int(person)] }
-
-pub fn Model.legs(self, person: Person) -> List<Leg> {
-  Leg.all.filter(leg => @pairings.has((person, leg)))
+pub fn Model.people(self, home: Int) -> List<Person> {
+  @places.filter(place => place.home == home).map(place => place.person)
 }
 
-fn Model.may_hold(self, party: Outsider, person: Person) -> Bool {
+fn Model.trip(self, home: Int, person: Person) -> List<Pairing> {
+  @pairings.filter(pairing => pairing.home == home and pairing.person == person)
+}
+
+pub fn Model.legs(self, home: Int, person: Person) -> List<Leg> {
+  @trip(home, person).map(pairing => pairing.leg)
+}
+
+fn Model.is_booked(self, person: Person, leg: Leg) -> Bool {
+  @pairings.any(pairing => pairing.person == person and pairing.leg == leg)
+}
+
+// Whether none of these flights is repeated, or is already the person's on any reservation.
+fn Model.are_free(self, person: Person, legs: [Leg]) -> Bool {
+  Set.of(legs).size == legs.size and not legs.any(leg => @is_booked(person, leg))
+}
+
+fn Model.may_hold(self, home: Int, party: Outsider, person: Person) -> Bool {
   match party.kind {
-    "agency" => @agencies[@home(person)] == party
-    "partner" => @legs(person).any(leg => leg.carrier == party.id)
+    "agency" => @agencies[home] == party
+    "partner" => @legs(home, person).any(leg => leg.carrier == party.id)
     else => true
   }
 }
 
-// This and the next three return whether the server should accept the request.
-pub fn Model.grant(
-  edit self,
-  party: Outsider,
-  person: Person,
-  leg: Leg,
-  has_document: Bool,
-) -> Bool {
-  if not @pairings.has((person, leg)) or not @may_hold(party, person) { return false }
-  @grants.retain(held => (held.party, held.person, held.leg) != (party, person, leg))
-  @grants.push(Grant { party, person, leg, has_document })
+// This and the next five return whether the server should accept the request.
+pub fn Model.book(edit self, agency: Outsider?, trips: [(Person, List<Leg>)]) -> Bool {
+  is_valid = (agency?.kind else "agency") == "agency"
+    and Set.of(trips.map(trip => trip.0)).size == trips.size
+    and trips.all(((person, legs)) => @are_free(person, legs))
+
+  if not is_valid { return false }
+  home = @agencies.size
+  @agencies.push(agency)
+  for (person, legs) in trips {
+    @places.push(Place { home, person, contact: "{person}-contact", document: "{person}-document" })
+    for leg in legs { @pairings.push(Pairing { home, person, leg }) }
+  }
+
   true
 }
 
-pub fn Model.revoke(edit self, party: Outsider, person: Person) -> Bool {
+pub fn Model.grant(
+  edit self,
+  home: Int,
+  party: Outsider,
+  people: [Person],
+  legs: [Leg],
+  rights: Rights,
+) -> Bool {
+  named = @pairings.filter(
+    pairing => pairing.home == home and people.has(pairing.person) and legs.has(pairing.leg)
+  )
+  is_valid = Set.of(named.map(pairing => pairing.person)) == Set.of(people)
+    and Set.of(named.map(pairing => pairing.leg)) == Set.of(legs)
+    and people.all(person => @may_hold(home, party, person))
+
+  if not is_valid { return false }
+  for Pairing { person, leg, .. } in named {
+    @grants.retain(held => (held.party, held.person, held.leg) != (party, person, leg))
+    @grants.push(Grant { home, person, leg, party, rights })
+  }
+
+  true
+}
+
+pub fn Model.revoke(edit self, home: Int, party: Outsider, person: Person?, leg: Leg?) -> Bool {
   count = @grants.size
-  @grants.retain(held => (held.party, held.person) != (party, person))
+  @grants.retain(held => {
+    (held.home, held.party, held.person, held.leg)
+      != (home, party, person else held.person, leg else held.leg)
+  })
+
   @grants.size < count
 }
 
 pub fn Model.split(edit self, from: Int, moving: [Person]) -> Bool {
-  here = Person.all.filter(person => @home(person) == from)
+  here = @people(from)
   if not moving.all(person => here.has(person)) or here.all(person => moving.has(person)) {
     return false
   }
 
-  for person in moving { @homes[Int(person)] = @agencies.size }
+  to = @agencies.size
   @agencies.push(@agencies[from])
+  for edit place in @places {
+    if place.home == from and moving.has(place.person) { place.home = to }
+  }
+
+  for edit pairing in @pairings {
+    if pairing.home == from and moving.has(pairing.person) { pairing.home = to }
+  }
+
+  for edit held in @grants {
+    if held.home == from and moving.has(held.person) { held.home = to }
+  }
+
   true
 }
 
-pub fn Model.reroute(edit self, person: Person, leg: Leg, onto: [Leg]) -> Bool {
-  is_repeat = onto.any(new => @pairings.has((person, new)) or onto.count(other => other == new) > 1)
-  if is_repeat or not @pairings.has((person, leg)) { return false }
+pub fn Model.transfer(edit self, home: Int, to: Outsider) -> Bool {
+  if to.kind != "agency" { return false }
+  from = @agencies[home]
+  for edit held in @grants {
+    if held.home == home and from == held.party { held.party = to }
+  }
+
+  @agencies[home] = to
+  true
+}
+
+pub fn Model.reroute(edit self, home: Int, named: List<Person>?, leg: Leg, onto: [Leg]) -> Bool {
+  aboard = @people(home).filter(person => @legs(home, person).has(leg))
+  people = named else aboard
+  if people.is_empty() or not people.all(person => aboard.has(person) and @are_free(person, onto)) {
+    return false
+  }
+
+  for person in Set.of(people) { @reroute_person(person, leg, onto) }
+  @grants = @grants.filter(
+    held => @is_booked(held.person, held.leg) and @may_hold(held.home, held.party, held.person)
+  )
+  true
+}
+
+fn Model.reroute_person(edit self, person: Person, leg: Leg, onto: [Leg]) {
+  at = @pairings.find_where(pairing => pairing.person == person and pairing.leg == leg)
+    else panic("they're aboard")
+  Pairing { home, fare, .. } = @pairings.remove(at)
   carried = @grants.filter(held => held.person == person and held.leg == leg)
-  @pairings.retain(pairing => pairing != (person, leg))
-  for new in onto {
-    @pairings.push((person, new))
+  for offset, new in onto {
+    @pairings.insert(at + offset, Pairing { home, person, leg: new })
+    if offset == 0 { @pairings[at].fare = fare }
     for held in carried {
       if held.party.id != leg.carrier or held.party.id == new.carrier {
         @grants.push(Grant { ..held, leg: new })
       }
     }
   }
-
-  @grants = @grants.filter(
-    held => @pairings.has((held.person, held.leg)) and @may_hold(held.party, held.person)
-  )
-  true
 }
 
-pub fn Model.transfer(edit self, home: Int, to: Outsider) {
-  @grants = @grants.map(held => {
-    if @home(held.person) == home and held.party == @agencies[home] {
-      Grant { ..held, party: to }
-    } else {
-      held
-    }
-  })
+// This and the next return the status that the server should send.
+pub fn Model.edit_details(
+  edit self,
+  home: Int,
+  caller: Caller,
+  person: Person,
+  wanted: DetailsEdit,
+) -> Int {
+  if not @view(home, caller).any(shown => shown.id == person.name) { return 404 }
+  held = @trip(home, person).filter_map(pairing => @rights(caller, pairing))
+  is_allowed = (wanted.contact is none or held.any(rights => rights.contact is :change))
+    and (wanted.document is none or held.any(rights => rights.document is :change))
 
-  @agencies[home] = to
+  if caller is not :staff and not is_allowed { return 403 }
+  for edit place in @places {
+    if (place.home, place.person) != (home, person) { continue }
+    if wanted.contact is some(contact) { place.contact = contact }
+    if wanted.document is some(document) { place.document = document }
+  }
+
+  204
+}
+
+pub fn Model.edit_pairing(
+  edit self,
+  home: Int,
+  caller: Caller,
+  person: Person,
+  leg: Leg,
+  wanted: SegmentEdit,
+) -> Int {
+  at = @pairings.find_where(it => (it.home, it.person, it.leg) == (home, person, leg))
+    else return 404
+  held = @rights(caller, @pairings[at]) else return 404
+  if wanted.seat is not none and held.seat is not :change { return 403 }
+  if wanted.fare is not none and held.fare is not :change { return 403 }
+  if wanted.seat is some(seat) { @pairings[at].seat = seat }
+  if wanted.fare is some(fare) { @pairings[at].fare = fare }
+  204
 }
 
 // Everyone who has a place on a reservation. Its code should change when one of them goes.
 pub fn Model.insiders(self, home: Int) -> Set<Text> {
   var names = Set<Text>()
-  names.add("managed by {@agencies[home]}")
-  for person in Person.all {
-    if @home(person) == home { names.add(person.name) }
-  }
-
-  for held in @grants {
-    if @home(held.person) == home { names.add(held.party.id) }
-  }
-
+  if @agencies[home] is some(agency) { names.add("managed by {agency}") }
+  for person in @people(home) { names.add(person.name) }
+  for held in @grants_on(home) { names.add(held.party) }
   names
 }
 
-// The party's grants whose flights, and a partner's own, have been over for fewer days than this.
-fn Model.grants_within(self, days: Int, party: Outsider) -> List<Grant> {
-  @grants.filter(held => {
-    recent = @legs(held.person).filter(leg => @today < leg.arrival_day + days)
-    held.party == party
-      and recent.has(held.leg)
-      and (party.kind != "partner" or recent.any(leg => leg.carrier == party.id))
+pub fn Model.grants_on(self, home: Int) -> List<GrantView> {
+  @grants.filter(held => held.home == home).map(held => GrantView {
+    party: held.party.id,
+    passenger: held.person.name,
+    flight: held.leg.id,
+    rights: held.rights,
   })
 }
 
-pub fn Model.seen_by(self, party: Outsider, home: Int) -> List<Text> {
-  @grants_within(90, party)
-    .filter(held => @home(held.person) == home)
-    .map(held => "{held.person}/{held.leg.id}")
+fn Model.stage(self, caller: Caller, pairing: Pairing) -> Stage {
+  var arrival = pairing.leg.arrival_day
+  if caller is :party(party) and party.kind == "partner" {
+    own = @legs(pairing.home, pairing.person).filter(leg => leg.carrier == party.id)
+    last = own.map(leg => leg.arrival_day).max() else panic("a partner with a grant has a flight")
+    arrival = min(arrival, last)
+  }
+
+  days = @today - arrival
+  if days < 0 {
+    :active
+  } else if days < 3 {
+    :read_only
+  } else if days < 90 {
+    :records
+  } else {
+    :ended
+  }
 }
 
-pub fn Model.seen_by_code(self, home: Int) -> List<Text> {
-  @pairings
-    .filter(((person, leg)) => @home(person) == home and @today < leg.arrival_day + 90)
-    .map(((person, leg)) => "{person}/{leg.id}")
+fn Model.rights(self, caller: Caller, pairing: Pairing) -> Rights? {
+  given = match caller {
+    :staff => return Rights { contact: :change, document: :change, seat: :change, fare: :change }
+    :code => Rights { seat: :see }
+    :party(party) => {
+      key = (party, pairing.person, pairing.leg)
+      (try @grants.first_where(held => (held.party, held.person, held.leg) == key)).rights
+    }
+  }
+
+  (most_private, most_fare): (Level, Level) = match @stage(caller, pairing) {
+    :active => (:change, :change)
+    :read_only => (:see, :see)
+    :records => (:hidden, :see)
+    :ended => return none
+  }
+
+  Rights {
+    contact: lower(given.contact, most_private),
+    document: lower(given.document, most_private),
+    seat: lower(given.seat, most_private),
+    fare: lower(given.fare, most_fare),
+  }
 }
 
-// Staff see everyone, in the order that they were booked.
-pub fn Model.seen_by_staff(self, home: Int) -> List<Person> {
-  Person.all.filter(person => @home(person) == home)
+fn lower(one: Level, other: Level) -> Level { Level.all[min(Int(one), Int(other))] }
+
+fn Model.view_of_pairing(self, caller: Caller, pairing: Pairing) -> SegmentView? {
+  rights = try @rights(caller, pairing)
+  SegmentView {
+    id: pairing.leg.id,
+    flight: samples.flight(pairing.leg.id),
+    seat: if rights.seat is :hidden { none } else { pairing.seat },
+    fare: if rights.fare is :hidden { none } else { pairing.fare },
+    stage: @stage(caller, pairing),
+    rights,
+  }
 }
 
-pub fn Model.sees_document(self, party: Outsider, person: Person) -> Bool {
-  @grants_within(3, party).any(held => held.person == person and held.has_document)
-}
+// All that the caller should be shown of a reservation.
+pub fn Model.view(self, home: Int, caller: Caller) -> List<PassengerView> {
+  var shown = List<PassengerView>()
+  for Place { person, contact, document, .. } in @places.filter(place => place.home == home) {
+    flights = @trip(home, person).filter_map(pairing => @view_of_pairing(caller, pairing))
+    var whole = PassengerView { id: person.name, name: "{person}-name", contact, document, flights }
+    if caller is not :staff {
+      if flights.is_empty() { continue }
+      if flights.all(leg => leg.rights.contact is :hidden) { whole.contact = none }
+      if flights.all(leg => leg.rights.document is :hidden) { whole.document = none }
+    }
 
-pub fn Model.changes_document(self, party: Outsider, person: Person) -> Bool {
-  @grants_within(0, party).any(held => held.person == person and held.has_document)
+    shown.push(whole)
+  }
+
+  shown
 }
