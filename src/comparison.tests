@@ -11,6 +11,8 @@ import ./view { GrantView, ReservationView, StaffView }
 pub type People = List<Person> where 1 <= it.size <= 3
 pub type Legs = List<Leg> where 1 <= it.size <= 3
 pub type FewLegs = List<Leg> where it.size <= 2
+pub type Trips = List<(Person, Legs)> where 1 <= it.size <= 3
+pub type DaysFromNow = Int where -91 <= it <= 91
 
 pub table Pause | days: Int {
   short         | 1
@@ -37,11 +39,14 @@ pub type Action =
   | reroute(People?, Leg, FewLegs)
   | cancel_trip(Person)  // Drawn reroutes seldom remove all of someone's flights.
   | transfer(Outsider)
+  | replace_code
   | edit_details(Outsider?, Person, Sent, Sent)
   | edit_pairing(Outsider?, Person, Leg, Sent, Sent)
 
 pub type Step =
   | act(u8, Action)  // The reservation's number wraps around.
+  | book(Outsider?, Trips)
+  | retime(Leg, DaysFromNow)
   | pause(Pause)
   | crash
 
@@ -154,6 +159,7 @@ fn Comparison.act(edit self, home: Int, action: Action) {
       is_valid = @expected.transfer(home, party)
       @check_staff_reply(home, desk.transfer(path, party.id), is_valid)
     }
+    :replace_code => @check_staff_reply(home, staff().post("{path}/code", ""), true)
     :edit_details(party, person, contact, document) => {
       @edit_count += 1
       wanted = DetailsEdit {
@@ -181,6 +187,11 @@ fn Comparison.act(edit self, home: Int, action: Action) {
 fn Comparison.apply(edit self, step: Step) {
   match step {
     :act(number, action) => @act(Int(number) % @ids.size, action)
+    :book(agency, trips) => @book(agency, trips.map(((person, legs)) => (person, copy legs[..])))
+    :retime(leg, days) => {
+      @expected.arrival_days[Int(leg)] = @expected.today + days
+      expect desk.put_flight(leg.id, @expected.flight(leg)).status() == 200
+    }
     :pause(length) => {
       wait(day * length.days)
       @expected.today += length.days
@@ -257,7 +268,8 @@ pub fn Comparison.take_step(edit self, step: Step) {
   (earlier, codes) = (@expected, List.filled_by(@ids.size, home => code_of(@path(home))))
   @apply(step)
   for home, code in codes {
-    is_kept = @expected.insiders(home).has_all(earlier.insiders(home))
+    was_asked = step is :act(number, :replace_code) and Int(number) % codes.size == home
+    is_kept = not was_asked and @expected.insiders(home).has_all(earlier.insiders(home))
     expect (code_of(@path(home)) == code) == is_kept
     if not is_kept { @retired_codes.push(code) }
   }

@@ -2,6 +2,7 @@
 // grants, and uses the server's records but none of its code. comparison.tests compares the two.
 import ./access { Stage }
 import ./edits { DetailsEdit, SegmentEdit }
+import ./flight { Flight }
 import ./passenger { Fare }
 import ./rights { Level, Rights }
 import ./samples
@@ -38,6 +39,7 @@ pub type Model {
   places: List<Place> = [],                     // in the order booked
   pairings: List<Pairing> = [],                 // in each trip's order
   grants: List<Grant> = [],
+  pub arrival_days: List<Int> = Leg.all.map(leg => leg.arrival_day),  // by Leg, as last reported
   pub today: Int = 0,
 }
 
@@ -246,11 +248,17 @@ pub fn Model.grants_on(self, home: Int) -> List<GrantView> {
   })
 }
 
+pub fn Model.flight(self, leg: Leg) -> Flight {
+  arrives = samples.today + 24h * @arrival_days[Int(leg)]
+  Flight { ..samples.flight(leg.id), departs: arrives - 8h, arrives }
+}
+
 fn Model.stage(self, caller: Caller, pairing: Pairing) -> Stage {
-  var arrival = pairing.leg.arrival_day
+  var arrival = @arrival_days[Int(pairing.leg)]
   if caller is :party(party) and party.kind == "partner" {
     own = @legs(pairing.home, pairing.person).filter(leg => leg.carrier == party.id)
-    last = own.map(leg => leg.arrival_day).max() else panic("a partner with a grant has a flight")
+    last = own.map(leg => @arrival_days[Int(leg)]).max()
+      else panic("a partner with a grant has a flight")
     arrival = min(arrival, last)
   }
 
@@ -297,7 +305,7 @@ fn Model.view_of_pairing(self, caller: Caller, pairing: Pairing) -> SegmentView?
   rights = try @rights(caller, pairing)
   SegmentView {
     id: pairing.leg.id,
-    flight: samples.flight(pairing.leg.id),
+    flight: @flight(pairing.leg),
     seat: if rights.seat is :hidden { none } else { pairing.seat },
     fare: if rights.fare is :hidden { none } else { pairing.fare },
     stage: @stage(caller, pairing),
