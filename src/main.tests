@@ -1,5 +1,6 @@
 // These tests run the real server on a simulated network, disk and clock.
 import json
+import random
 import tasks
 import server/access_test { Customer }
 import server/request_search
@@ -8,6 +9,7 @@ import server/two_worlds
 import ./comparison { Comparison, Step }
 import ./desk { code_of, look_up, pairings, staff, traveler, travelers_in }
 import ./flight { Flight }
+import ./likely
 import ./model { Person }
 import ./rights { Rights }
 import ./samples
@@ -744,5 +746,16 @@ test "every view and code agrees with a plain model, whatever happens" (steps: S
   with_server(() => {
     var both = Comparison()
     for step in steps { both.take_step(step) }
+  })
+}
+
+test "long runs of likely steps agree with the plain model" (seed: u64) {
+  set_time_limit(5m)
+  with_server(() => {
+    var both = Comparison(), rng = random.new(seed)
+    for _ in 0..40 {
+      both.take_step(likely.next_step(edit rng, both.expected))
+      wait(10s)  // This keeps the checks' lookups under their rate limit.
+    }
   })
 }

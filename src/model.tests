@@ -57,7 +57,7 @@ pub fn Model.legs(self, home: Int, person: Person) -> List<Leg> {
   @trip(home, person).map(pairing => pairing.leg)
 }
 
-fn Model.is_booked(self, person: Person, leg: Leg) -> Bool {
+pub fn Model.is_booked(self, person: Person, leg: Leg) -> Bool {
   @pairings.any(pairing => pairing.person == person and pairing.leg == leg)
 }
 
