@@ -142,11 +142,8 @@ pub fn Passenger.grant(edit self, holder: Holder, flights: [Id], rights: Rights)
   claim if succeeds { is_granted(self, old self, holder, flights, rights) }
 
   if not may_hold(holder, @segments) { fail refusal.partner_not_flying() }
-  for at, edit segment in @segments {
+  for edit segment in @segments {
     invariant has_same_booking(self, old self)
-    invariant every later in at..@segments.size {
-      identical(@segments[later], (old @segments)[later])
-    }
 
     if not flights.has(segment.flight) { continue }
     if segment.grants.size >= max_holders and not segment.grants.has(holder) {

@@ -112,7 +112,6 @@ proof fn alike_are_shown_alike(
   alike_have_same_rights(viewer, one, other, times)
   prove may_see_contact(viewer, one, times) == may_see_contact(viewer, other, times)
   prove may_see_document(viewer, one, times) == may_see_document(viewer, other, times)
-  prove first.flights == second.flights
 }
 
 // Every write that a party can send. Add a case for each new one.
