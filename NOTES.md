@@ -35,5 +35,6 @@ None.
 - A flight that's over can be replaced or retimed. Its grants then go by the new arrival, even if they had faded.
 - A companion keeps a grant over a traveler who is split away, until staff revoke it.
 - A partner gets no rights just by operating a flight, even one that replaces another airline's. Staff record them.
+- A partner's rights on a trip fade with the last flight that it operates, even one on which it has no grant. So it may work out when that flight arrived.
 - After a transfer, the old agency keeps nothing of the reservation, not even its fares.
 - Reservations are never erased. Staff can still read them after all rights have ended.

@@ -80,25 +80,40 @@ An error is `{"error": CODE, "message": …}`. What a caller may not see is a 40
 
 ## What's proved, and what isn't
 
-Proved, for calls that don't panic, and trusting the store:
+The proofs are for calls that don't panic, and trust the store.
 
-- No code from before a split opens either side of it, and a code shows only travelers on the reservation that it opens. No route brings back an old code, or keeps the code of a reservation that a traveler or its agency has left.
-- Dividing a reservation puts each traveler on exactly one side, with flights and grants unchanged, and every valid division succeeds. No reservation lists a pairing twice.
-- A partner never holds a grant on a traveler's trip in which it has no flight.
-- Rerouting a traveler replaces just that flight. Each pairing then has the grants of the one that it came from, except that partners' may be dropped.
-- Revoking takes a party's grants on just the passenger and flight given, or on all where none is given, and leaves every other grant.
-- A party's rights on a pairing never exceed its grant there, and a code's never exceed the itinerary. Both fade no later than the table says, and time alone never gives one back.
-- Their views show a name, contact, document, seat or fare only within those rights, and a party's edit changes one of the last four only within them.
-- Staff's view of a reservation has every traveler, in order, with their details and any flights, and staff's edit of a contact or a document sets just what was sent. Nobody else can see or edit a traveler who has no flights.
+**Proved of every route** (src/state.stet):
+
+- No old code is brought back. A reservation gets a new code when a traveler or its agency leaves, or a party loses its last grant.
+- No reservation or flight is removed, and no flight changes its carrier.
+- Every pairing is on a recorded flight, under that flight's carrier, if that was so before the change. Data that's already saved isn't checked for it.
+- No reservation lists a pairing twice, and a partner never holds a grant on a traveler's trip in which it has no flight.
+
+**Proved of staff's changes.** These stop at the function that changes one reservation, except that a split is followed into the store. Each of the first four is also proved to accept just the requests that are valid for that reservation.
+
+- A grant sets the party's rights on just the pairings that it names, and changes nothing else.
+- Revoking takes a party's grants on just the passenger and flight given, or on all where none is given, and changes nothing else.
+- A reroute replaces just that flight, for just those passengers. The new flights have no seat, and the first has the fare. Every grant stays or carries over, except a partner's on a trip that it has left, or from its own flight to another airline's. Those never do.
+- A split puts each traveler on exactly one side, with flights and grants unchanged. Both sides are saved, no other reservation changes, and no code from before it opens either side.
 - After a transfer, the new agency is the only one that the reservation recognizes.
 
-Checked on every change, as the server runs: no pairing is in two reservations, and only staff change flights, parties, codes, bookings and grants.
+**Proved of views and edits.** A view's proof runs from a signed-in caller and a reservation, or from a code, to the record that's sent as JSON. An edit's covers the function that changes one traveler.
 
-Only tested, by examples and by comparing the whole server with a plain model:
+- A party is never taken for staff or for another party.
+- Rights on a pairing are exactly what the table leaves of the grant, or of a code's itinerary. They fade neither early nor late, and time alone never gives one back.
+- A view has all the travelers, flights, contacts, documents, seats and fares that those rights allow, in order, and no others. It goes by each flight's latest report. A code shows only the reservation that it opens.
+- An edit is accepted just when those rights allow all of it, and sets just what was sent. A refused one changes nothing.
+- Staff see every traveler on a reservation, and can change their details. Nobody else can see or edit a traveler who has no flights.
+- Given the same flight times, a hidden part, flight or traveler, or another party's grant, makes no difference to a view or to an edit's refusal (src/privacy.stet). The exception is a partner's own flights in a trip, which set when its rights fade even if it has no grant on them.
 
-- Sign-in, and that each route applies the proved functions to the right caller, passengers and flight times, and saves their results.
-- That a revocation's query is read correctly, and that a mistyped one is refused.
-- Which pairings a grant covers, and which of a partner's grants survive a reroute.
-- That staff's list has every reservation, that views show everything else that they should, and that the later stages don't come early.
-- That the code is replaced when a party loses its last grant.
+**Checked on every change, as the server runs:** no pairing is in two reservations, and only staff change flights, parties, codes, bookings and grants.
+
+**Only tested:**
+
+- Sign-in, and that each route reads its request correctly, passes it to the proved functions, and saves and sends their results. That includes refusing a mistyped revocation.
+- That a valid booking is accepted, that a current code opens its reservation, and that the code stays while nobody leaves.
+- Everyone's list of reservations, and the agency, code and grants in staff's view.
+- That no route's reply, a list included, gives a party a hidden contact, document, seat, fare, traveler, flight or grant. Each is tried in two runs of the server that differ only in that secret. How long a reply takes isn't compared.
 - Crashes, disk faults, simultaneous requests and the largest reservation.
+
+Besides examples, the tests compare the whole server with a plain model (src/model.tests). They draw bookings, grants of any rights, revocations, splits, reroutes, transfers, retimed flights, new codes, edits, waits and crashes, and compare every caller's views and list after each.
