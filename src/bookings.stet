@@ -60,6 +60,11 @@ pub fn save(edit state: State, id: Str, take booked: Reservation) {
 }
 
 pub fn staff_view(state: State, _staff: Staff<Text>, id: Str, now: Moment) -> StaffView {
+  claim if state.reservations.row(id) is some(stored)
+      and timetable_of(state, stored, now) returns times {
+    succeeds and are_due(result.passengers, :staff, stored, times)
+  }
+
   booked = error.found(state.reservations.get(id))
   code = state.current_codes.get(id) else panic("a reservation is saved with a code")
   view.for_staff(id, code, booked, timetable_of(state, booked, now))
@@ -72,6 +77,11 @@ pub fn viewer_for(state: State, caller: SignedIn<Text>, booked: Reservation) -> 
   // A party is only ever taken for itself.
   claim if result is some(:party(holder)) {
     sign_in.party_id(caller.id) is some(party) and booked.party_of(holder) == party
+  }
+
+  // The only party that's turned away is an agency that doesn't manage the reservation.
+  claim if result is none and sign_in.party_id(caller.id) is some(party) {
+    state.parties.row(party)?.kind == :agency and booked.agency != party
   }
 
   if caller.role >= staff_role { return :staff }
