@@ -1,53 +1,11 @@
 #!/usr/bin/env python3
 """Takes the largest reservation that the limits allow through every route of the built server."""
-import json
-import os
-import subprocess
-import time
-import urllib.error
-import urllib.request
-import uuid
+from service import call, record_flight, register, start
 
-STAFF = "a-long-token-for-the-desk"
 PASSENGERS = [f"p{i}".ljust(64, "_") for i in range(99)]
 FLIGHTS = [f"f{i}".ljust(64, "_") for i in range(16)]
 COMPANIONS = [f"c{i}".ljust(64, "_") for i in range(14)]
 EVERYTHING = dict.fromkeys(["contact", "document", "seat", "fare"], "change")
-
-
-def start():
-    settings = {**os.environ, "STAFF_TOKENS": f"desk:{STAFF}"}
-    process = subprocess.Popen([os.environ["PROGRAM"]], env=settings, stdout=subprocess.PIPE)
-    assert process.stdout.readline(), "the server didn't start"
-    return process
-
-
-def call(status, method, path, body=None, key=STAFF):
-    headers = {"content-type": "application/json", "idempotency-key": str(uuid.uuid4())}
-    if key:
-        headers["authorization"] = f"Bearer {key}"
-    data = None if body is None else json.dumps(body).encode()
-    request = urllib.request.Request(os.environ["URL"] + path, data, headers, method=method)
-    began = time.monotonic()
-    try:
-        reply = urllib.request.urlopen(request, timeout=60)
-    except urllib.error.HTTPError as refusal:
-        reply = refusal
-    text = reply.read()
-    print(f"{time.monotonic() - began:.3f} s, {len(text)} bytes: {method} {path[:70]}")
-    assert reply.status == status, (method, path, reply.status, text[:200])
-    return json.loads(text) if text else None
-
-
-def record_flight(flight, carrier):
-    call(201, "PUT", f"/flights/{flight}", {
-        "carrier": carrier, "number": "400", "origin": "FRA", "destination": "JFK",
-        "departs": "9999-12-31T10:00:00Z", "arrives": "9999-12-31T18:00:00Z",
-    })
-
-
-def register(party, kind):
-    return call(201, "POST", "/parties", {"id": party, "kind": kind})["key"]
 
 
 def booking(passengers):
