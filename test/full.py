@@ -1,0 +1,61 @@
+#!/usr/bin/env python3
+"""Fills the built server's memory, and checks that staff can still shut people out."""
+import itertools
+
+from service import call, record_flight, register, send, start
+
+FLIGHTS = [f"f{i}" for i in range(16)]
+FAMILY, TRIP = ["ann", "bo", "cy"], FLIGHTS[:2]
+numbers = itertools.count()
+
+
+def booking(passengers, flights):
+    listed = [{"id": passenger, "name": passenger, "flights": flights} for passenger in passengers]
+    return {"agency": "globe", "passengers": listed}
+
+
+def add_until_refused(add):
+    for _ in range(50_000):
+        status, text = add(f"n{next(numbers)}")
+        if status == 507:
+            return
+        assert status == 201, (status, text)
+    raise AssertionError("memory never filled")
+
+
+def add_group(name):
+    return send("POST", "/reservations", booking([f"{name}-{i}" for i in range(20)], FLIGHTS))
+
+
+def add_traveler(name):
+    return send("POST", "/reservations", booking([name], FLIGHTS))
+
+
+def when_full(expected, method, path, body=None):
+    for add in [add_group, add_traveler]:
+        add_until_refused(add)  # The last change may have made room.
+    return call(expected, method, path, body)
+
+
+def check_retired(code):
+    call(404, "POST", "/lookup", {"code": code}, key=None)
+
+
+server = start(STET_MEMORY="256M")
+try:
+    record_flight(FLIGHTS[0], "LH")
+    for flight in FLIGHTS[1:]:
+        record_flight(flight, "ZZ")
+    agency, rival = register("globe", "agency"), register("rival", "agency")
+    partner, employer = register("LH", "partner"), register("acme", "employer")
+    path = "/reservations/" + call(201, "POST", "/reservations", booking(FAMILY, TRIP))["id"]
+    for party in ["globe", "LH", "acme"]:
+        grant = {"party": party, "passengers": FAMILY, "flights": TRIP, "rights": {}}
+        code = call(200, "POST", f"{path}/grants", grant)["code"]
+
+    when_full(200, "POST", f"{path}/code")
+    check_retired(code)
+    when_full(200, "POST", f"{path}/transfer", {"agency": "rival"})
+    call(404, "GET", path, key=agency)
+finally:
+    server.kill()
