@@ -2,7 +2,7 @@
 """Fills the built server's memory, and checks that staff can still shut people out."""
 import itertools
 
-from service import call, record_flight, register, send, start
+from service import call, flight_of, record_flight, register, send, start
 
 FLIGHTS = [f"f{i}" for i in range(16)]
 FAMILY, TRIP = ["ann", "bo", "cy"], FLIGHTS[:2]
@@ -31,8 +31,16 @@ def add_traveler(name):
     return send("POST", "/reservations", booking([name], FLIGHTS))
 
 
+def add_flight(name):
+    return send("PUT", f"/flights/{name}", flight_of("ZZ"))
+
+
+def add_party(name):
+    return send("POST", "/parties", {"id": name, "kind": "companion"})
+
+
 def when_full(expected, method, path, body=None):
-    for add in [add_group, add_traveler]:
+    for add in [add_group, add_traveler, add_flight, add_party]:
         add_until_refused(add)  # The last change may have made room.
     return call(expected, method, path, body)
 
@@ -57,5 +65,21 @@ try:
     check_retired(code)
     when_full(200, "POST", f"{path}/transfer", {"agency": "rival"})
     call(404, "GET", path, key=agency)
+    longer = {"flight": FLIGHTS[0], "replacements": FLIGHTS[2:4]}
+    code = when_full(200, "POST", f"{path}/reroute", longer)["code"]
+    call(404, "GET", path, key=partner)
+    when_full(201, "POST", f"{path}/split", {"passengers": ["cy"]})
+    check_retired(code)
+
+    when_full(200, "DELETE", f"{path}/grants/acme?passenger=ann")
+    assert [shown["id"] for shown in call(200, "GET", path, key=employer)["passengers"]] == ["bo"]
+    when_full(200, "DELETE", f"{path}/grants/acme")
+    call(404, "GET", path, key=employer)
+
+    new_key = when_full(200, "POST", "/parties/rival/key")["key"]
+    call(401, "GET", path, key=rival)
+    call(200, "GET", path, key=new_key)
+    when_full(204, "DELETE", "/parties/rival/key")
+    call(401, "GET", path, key=new_key)
 finally:
     server.kill()

@@ -38,11 +38,15 @@ def call(expected, method, path, body=None, key=STAFF):
     return json.loads(text) if text else None
 
 
-def record_flight(flight, carrier):
-    call(201, "PUT", f"/flights/{flight}", {
+def flight_of(carrier):
+    return {
         "carrier": carrier, "number": "400", "origin": "FRA", "destination": "JFK",
         "departs": "9999-12-31T10:00:00Z", "arrives": "9999-12-31T18:00:00Z",
-    })
+    }
+
+
+def record_flight(flight, carrier):
+    call(201, "PUT", f"/flights/{flight}", flight_of(carrier))
 
 
 def register(party, kind):
