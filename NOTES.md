@@ -37,4 +37,5 @@ None.
 - A partner gets no rights just by operating a flight, even one that replaces another airline's. Staff record them.
 - A partner's rights on a trip fade with the last flight that it operates, even one on which it has no grant. So it may work out when that flight arrived.
 - After a transfer, the old agency keeps nothing of the reservation, not even its fares.
+- Once 70% of its memory is used, the server refuses new reservations, flights and parties with a 507. The rest is kept for changes to those that it has, so that staff can still shut someone out.
 - Reservations are never erased. Staff can still read them after all rights have ended.

@@ -60,6 +60,7 @@ try:
     for party in ["globe", "LH", "acme"]:
         grant = {"party": party, "passengers": FAMILY, "flights": TRIP, "rights": {}}
         code = call(200, "POST", f"{path}/grants", grant)["code"]
+    first_reply = send("POST", "/reservations", booking(["di"], TRIP), retry_key="di")
 
     when_full(200, "POST", f"{path}/code")
     check_retired(code)
@@ -81,5 +82,10 @@ try:
     call(200, "GET", path, key=new_key)
     when_full(204, "DELETE", "/parties/rival/key")
     call(401, "GET", path, key=new_key)
+
+    # A 507 here would tell staff that a booking that was saved hadn't been.
+    add_until_refused(add_traveler)
+    retried = send("POST", "/reservations", booking(["di"], TRIP), retry_key="di")
+    assert retried == first_reply and retried[0] == 201, retried
 finally:
     server.kill()

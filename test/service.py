@@ -17,8 +17,9 @@ def start(**more_settings):
     return process
 
 
-def send(method, path, body=None, key=STAFF):
-    headers = {"content-type": "application/json", "idempotency-key": str(uuid.uuid4())}
+def send(method, path, body=None, key=STAFF, retry_key=None):
+    retry_key = retry_key or str(uuid.uuid4())
+    headers = {"content-type": "application/json", "idempotency-key": retry_key}
     if key:
         headers["authorization"] = f"Bearer {key}"
     data = None if body is None else json.dumps(body).encode()

@@ -4,6 +4,7 @@ import server/http { Request, Response, Staff }
 import server/verbs { Verbs }
 import ../flight { Flight }
 import ../ids { Id }
+import ../room
 import ../state { database }
 
 pub fn add_routes(edit router: http.Router<Text>) {
@@ -12,8 +13,10 @@ pub fn add_routes(edit router: http.Router<Text>) {
 }
 
 fn record(staff: Staff<Text>, request: Request, id: Id, reported: Flight) -> Response {
+  space = room.measure()
   database.write(request, staff, (state, _) => {
     known = state.flights.get(id)
+    if known is none { space.check() }
     if known is some(was) and was.carrier != reported.carrier {
       fail error.conflict("Record a new flight, and reroute to it.", code: "carrier_is_fixed")
     }

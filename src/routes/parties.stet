@@ -7,6 +7,7 @@ import server/http { Request, Response, SignedIn, Staff }
 import server/verbs { Verbs }
 import ../ids { CarrierCode, Id }
 import ../party { Kind, Party }
+import ../room
 import ../sign_in
 import ../state { database }
 
@@ -24,11 +25,13 @@ fn register(staff: Staff<Text>, request: Request, new: Identity) -> Response {
     _ = error.check_field("id", CarrierCode.of(new.id), "must be the partner's code, such as LH")
   }
 
+  space = room.measure()
   database.write(request, staff, (state, _) => {
     if state.parties.has(new.id) {
       fail error.conflict("That id is in use.", code: "party_exists")
     }
 
+    space.check()
     key = auth.new_token()
     state.parties.insert(new.id, Party { kind: new.kind, key_hash: codec.hex(key.hash) })
     http.json_of(201, new).with_token("key", key)

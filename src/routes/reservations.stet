@@ -8,6 +8,7 @@ import ../codes
 import ../ids { Id }
 import ../passenger { FlightIds, Line, Passenger, Replacement }
 import ../reservation { PassengerIds, Reservation, max_passengers }
+import ../room
 import ../state { State, database }
 import ../view { StaffView }
 
@@ -37,7 +38,9 @@ fn NewPassenger.to_passenger(self, state: State) -> Passenger {
 }
 
 fn book(staff: Staff<Text>, request: Request, new: NewReservation) -> Response {
+  space = room.measure()
   database.write(request, staff, (state, tx) => {
+    space.check()
     if new.agency is some(agency) { bookings.check_agency(state, agency) }
     var booked = Reservation(new.agency)
     for listed in new.passengers {
