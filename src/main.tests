@@ -156,6 +156,17 @@ test "a caller's list has only what they may see, a page at a time" {
   })
 }
 
+test "a member of staff isn't taken for a party, whatever their name" {
+  name = each("acme", "party:acme", "party:nobody")
+  tokens = json.object().put("a-long-token-for-the-desk", name).finish()
+  scenarios.run(main, settings: ["STAFF_TOKENS={tokens}"], () => {
+    _ = desk.set_up_trip()
+    _ = desk.book([traveler("di", ["ZZ1"])])
+    expect staff().get("/reservations").int_at("reservations.size") == 2
+    expect staff().get("/me").status() == 404
+  })
+}
+
 test "rights fade in stages, counted from the latest reported arrival" {
   with_server(() => {
     trip = desk.set_up_trip()
