@@ -76,16 +76,16 @@ pub fn viewer_for(state: State, caller: SignedIn<Text>, booked: Reservation) -> 
 
   // A party is only ever taken for itself.
   claim if result is some(:party(holder)) {
-    sign_in.party_id(caller.id) is some(party) and booked.party_of(holder) == party
+    sign_in.party_id(caller) is some(party) and booked.party_of(holder) == party
   }
 
   // The only party that's turned away is an agency that doesn't manage the reservation.
-  claim if result is none and sign_in.party_id(caller.id) is some(party) {
+  claim if result is none and sign_in.party_id(caller) is some(party) {
     state.parties.row(party)?.kind == :agency and booked.agency != party
   }
 
   if caller.role >= staff_role { return :staff }
-  id = try sign_in.party_id(caller.id)
+  id = try sign_in.party_id(caller)
   registered = state.parties.get(id) else panic("a party is never removed")
   :party(try booked.holder_for(id, registered.kind))
 }

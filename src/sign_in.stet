@@ -24,4 +24,9 @@ pub fn identify(staff: config.Tokens, request: http.SignInRequest) -> auth.SignI
 }
 
 // Returns none if the caller isn't a party.
-pub fn party_id(caller_id: Str) -> Id? { Id.of(try caller_id.strip_prefix(party_prefix)) }
+pub fn party_id(caller: http.SignedIn<Text>) -> Id? {
+  claim if caller.role >= 1 { result is none }
+  claim if result is some(party) { caller.id == "party:" + party }
+
+  Id.of(try caller.id.strip_prefix(party_prefix))
+}

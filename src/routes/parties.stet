@@ -57,6 +57,6 @@ fn revoke_key(staff: Staff<Text>, request: Request, id: Id) -> Response {
 }
 
 fn show_caller(caller: SignedIn<Text>) -> Identity {
-  id = error.found(sign_in.party_id(caller.id))
+  id = error.found(sign_in.party_id(caller))
   Identity { id, kind: error.found(database.state().parties.get(id)).kind }
 }

@@ -54,7 +54,7 @@ fn summarize(
 fn list(caller: SignedIn<Text>, request: Request, wanted: Wanted) -> Listing {
   now = Clock.now()
   database.read(request, state => {
-    page = if sign_in.party_id(caller.id) is some(party) {
+    page = if sign_in.party_id(caller) is some(party) {
       state.reservations
         .all_with_key(it => it.party, party)
         .page(wanted.from, wanted.limit, (id, booked) => summarize(state, caller, id, booked, now))
