@@ -28,5 +28,6 @@ pub fn party_id(caller: http.SignedIn<Text>) -> Id? {
   claim if caller.role >= 1 { result is none }
   claim if result is some(party) { caller.id == "party:" + party }
 
+  if caller.role >= staff_role { return none }
   Id.of(try caller.id.strip_prefix(party_prefix))
 }
