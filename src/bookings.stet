@@ -3,9 +3,9 @@ import error
 import server/http { SignedIn, Staff }
 import ./access { Viewer }
 import ./codes
+import ./edits { Edit }
 import ./ids { CarrierCode, Id }
 import ./party { Kind }
-import ./passenger { Passenger }
 import ./refusal
 import ./reservation { Reservation, has_anyone_left }
 import ./sign_in { staff_role }
@@ -138,13 +138,13 @@ pub fn edit_passenger(
   caller: SignedIn<Text>,
   id: Str,
   passenger: Str,
+  sent: Edit,
   now: Moment,
-  change: fn(edit Passenger, Viewer, Timetable) fails error.Error,
 ) {
   var booked = error.found(state.reservations.get(id))
   var traveler = copy error.found(booked.passengers.first_where(listed => listed.id == passenger))
   viewer = error.found(viewer_for(state, caller, booked))
-  change(edit traveler, viewer, timetable_of(state, booked, now))
+  edits.apply(edit traveler, sent, viewer, timetable_of(state, booked, now))
   booked.replace_passenger(traveler)
   save(edit state, id, booked)
 }

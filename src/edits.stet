@@ -10,6 +10,16 @@ import ./view { is_visible }
 pub data DetailsEdit is Json { contact: Line??, document: Line?? }
 pub data SegmentEdit is Json { seat: Seat??, fare: Fare?? }
 
+// Every write that a party can send.
+pub type Edit = details(DetailsEdit) | segment(flight: Text, wanted: SegmentEdit)
+
+pub fn apply(edit traveler: Passenger, sent: Edit, viewer: Viewer, times: Timetable) {
+  match sent {
+    :details(wanted) => change_details(edit traveler, wanted, viewer, times)
+    :segment(flight, wanted) => change_segment(edit traveler, flight, wanted, viewer, times)
+  }
+}
+
 pub fn not_allowed() -> error.Error {
   error.forbidden("You may not change that now.", code: "not_allowed")
 }

@@ -2,7 +2,7 @@
 // refused. Nothing calls this code.
 import error
 import ./access { Viewer, due_rights, due_stage }
-import ./edits { DetailsEdit, SegmentEdit }
+import ./edits { Edit }
 import ./passenger { Passenger, Segment }
 import ./reservation { Reservation }
 import ./timetable { Timetable }
@@ -114,9 +114,6 @@ proof fn alike_are_shown_alike(
   prove may_see_document(viewer, one, times) == may_see_document(viewer, other, times)
 }
 
-// Every write that a party can send. Add a case for each new one.
-pub type Edit = details(DetailsEdit) | segment(flight: Text, wanted: SegmentEdit)
-
 type Verdict = accepted | forbidden | not_found
 
 spec fn due_verdict(viewer: Viewer, sent: Edit, traveler: Passenger, times: Timetable) -> Verdict {
@@ -149,13 +146,7 @@ fn refusal_of(
     :not_found => result is some(refusal) and identical(refusal, error.not_found())
   }
 
-  match sent {
-    :details(wanted) => edits.change_details(edit traveler, wanted, viewer, times)
-    :segment(flight, wanted) => edits.change_segment(edit traveler, flight, wanted, viewer, times)
-  } catch refusal {
-    return refusal
-  }
-
+  edits.apply(edit traveler, sent, viewer, times) catch refusal { return refusal }
   none
 }
 

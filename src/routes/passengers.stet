@@ -20,15 +20,7 @@ fn change_details(
   wanted: DetailsEdit,
 ) -> Response {
   database.write(request, caller, (state, tx) => {
-    bookings.edit_passenger(
-      edit state,
-      caller,
-      id,
-      passenger,
-      tx.now,
-      (traveler, viewer, times) => { edits.change_details(edit traveler, wanted, viewer, times) },
-    )
-
+    bookings.edit_passenger(edit state, caller, id, passenger, :details(wanted), tx.now)
     http.empty(204)
   })
 }
@@ -42,17 +34,7 @@ fn change_segment(
   wanted: SegmentEdit,
 ) -> Response {
   database.write(request, caller, (state, tx) => {
-    bookings.edit_passenger(
-      edit state,
-      caller,
-      id,
-      passenger,
-      tx.now,
-      (traveler, viewer, times) => {
-        edits.change_segment(edit traveler, flight, wanted, viewer, times)
-      },
-    )
-
+    bookings.edit_passenger(edit state, caller, id, passenger, :segment(flight, wanted), tx.now)
     http.empty(204)
   })
 }
