@@ -212,6 +212,16 @@ test "a party changes only the parts that it may, and a refused edit changes not
   })
 }
 
+test "a party that may change nothing can't make the server write its reservation to disk" {
+  with_server(() => {
+    trip = desk.set_up_trip()
+    set_disk_fault(:full, optional: true)  // so that any write is a 507
+    for target in ["ann", "ann/flights/LH9"] {
+      expect trip.employer.patch("{trip.path}/passengers/{target}", `{}`).status() == 204
+    }
+  })
+}
+
 test "only staff can change a flight that's over" {
   with_server(() => {
     trip = desk.set_up_trip()
