@@ -141,6 +141,17 @@ pub fn edit_passenger(
   sent: Edit,
   now: Moment,
 ) {
+  // Nothing is written for a caller who has no right to change this traveler now.
+  claim before save(_, _, _) {
+    (old state).reservations.row(id) is some(stored)
+      and viewer_for(old state, caller, stored) is some(asker)
+      and if timetable_of(old state, stored, now) returns times {
+        any listed in stored.passengers {
+          listed.id == passenger and edits.may_change_anything(listed, asker, times)
+        }
+      }
+  }
+
   var booked = error.found(state.reservations.get(id))
   var traveler = copy error.found(booked.passengers.first_where(listed => listed.id == passenger))
   viewer = error.found(viewer_for(state, caller, booked))

@@ -4,6 +4,7 @@ import error
 import json { Json }
 import ./access { Viewer, due_rights, rights_now }
 import ./passenger { Fare, Line, Passenger, Seat, Segment, has_same_details }
+import ./rights { Rights }
 import ./timetable { Timetable }
 import ./view { is_visible }
 
@@ -17,6 +18,13 @@ pub fn apply(edit traveler: Passenger, sent: Edit, viewer: Viewer, times: Timeta
   match sent {
     :details(wanted) => change_details(edit traveler, wanted, viewer, times)
     :segment(flight, wanted) => change_segment(edit traveler, flight, wanted, viewer, times)
+  }
+}
+
+pub spec fn may_change_anything(traveler: Passenger, viewer: Viewer, times: Timetable) -> Bool {
+  viewer is :staff or any segment in traveler.segments {
+    due_rights(viewer, traveler, segment, times) is some(due)
+      and not due.is_within(Rights { contact: :see, document: :see, seat: :see, fare: :see })
   }
 }
 
