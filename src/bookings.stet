@@ -153,9 +153,11 @@ pub fn edit_passenger(
   }
 
   var booked = error.found(state.reservations.get(id))
-  var traveler = copy error.found(booked.passengers.first_where(listed => listed.id == passenger))
+  was = error.found(booked.passengers.first_where(listed => listed.id == passenger))
   viewer = error.found(viewer_for(state, caller, booked))
+  var traveler = copy was
   edits.apply(edit traveler, sent, viewer, timetable_of(state, booked, now))
+  if traveler == was { return }  // Saving would write the whole reservation again.
   booked.replace_passenger(traveler)
   save(edit state, id, booked)
 }
