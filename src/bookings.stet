@@ -152,6 +152,13 @@ pub fn edit_passenger(
       }
   }
 
+  // Refusing a hidden traveler takes the timetable, so skipping it for a missing one would tell the
+  // two apart by the time that the reply takes.
+  claim if (old state).reservations.row(id) is some(stored)
+      and viewer_for(old state, caller, stored) is not none {
+    timetable_of called
+  }
+
   var booked = error.found(state.reservations.get(id))
   was = error.found(booked.passengers.first_where(listed => listed.id == passenger))
   viewer = error.found(viewer_for(state, caller, booked))
