@@ -160,10 +160,11 @@ pub fn edit_passenger(
   }
 
   var booked = error.found(state.reservations.get(id))
-  was = error.found(booked.passengers.first_where(listed => listed.id == passenger))
   viewer = error.found(viewer_for(state, caller, booked))
+  timetable = timetable_of(state, booked, now)
+  was = error.found(booked.passengers.first_where(listed => listed.id == passenger))
   var traveler = copy was
-  edits.apply(edit traveler, sent, viewer, timetable_of(state, booked, now))
+  edits.apply(edit traveler, sent, viewer, timetable)
   if traveler == was { return }  // Saving would write the whole reservation again.
   booked.replace_passenger(traveler)
   save(edit state, id, booked)
