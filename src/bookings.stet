@@ -141,6 +141,25 @@ pub fn edit_passenger(
   sent: Edit,
   now: Moment,
 ) {
+  // An edit that's accepted is saved, and touches no other traveler or reservation.
+  claim if succeeds {
+    (old state).reservations.row(id) is some(stored)
+      and state.reservations.row(id) is some(saved)
+      and saved.agency == stored.agency
+      and saved.passengers.size == stored.passengers.size
+      and every at, listed in stored.passengers {
+        if listed.id == passenger {
+          edits.has_sent(saved.passengers[at], sent)
+        } else {
+          identical(saved.passengers[at], listed)
+        }
+      }
+  }
+
+  claim if succeeds {
+    state.reservations.differs_only_at((old state).reservations, id)
+  }
+
   // Nothing is written for a caller who has no right to change this traveler now.
   claim before save(_, _, _) {
     (old state).reservations.row(id) is some(stored)
@@ -195,6 +214,13 @@ pub fn split(edit state: State, id: Str, moving: [Id], new_id: Str) {
           stayed.lists(traveler) and not went.has_passenger(traveler.id)
         }
       }
+  }
+
+  // An agency's grants go to whoever manages the reservation, so a split mustn't change that.
+  claim if succeeds {
+    (old state).reservations.row(id) is some(was)
+      and state.reservations.row(id)?.agency == was.agency
+      and state.reservations.row(new_id)?.agency == was.agency
   }
 
   claim if succeeds {

@@ -20,6 +20,9 @@ expect normalize(" abcd-2345 wxyz") == "ABCD2345WXYZ"
 
 // Gives a reservation a code that none has ever had, in place of its last one.
 pub fn issue(edit state: State, reservation: Str) {
+  claim state.current_codes.row(reservation) is some(issued)
+    and opened_by(state, issued) == reservation
+
   var code = random_code()
   while state.issued_codes.has(code) { code = random_code() }
   state.issued_codes.insert(code, reservation)
@@ -28,6 +31,8 @@ pub fn issue(edit state: State, reservation: Str) {
 
 // The id of the reservation that this code opens.
 pub fn opened_by(state: State, code: Str) -> Text? {
+  claim if result is some(opened) { state.current_codes.row(opened) == code }
+
   reservation = try state.issued_codes.get(code)
   if state.current_codes.get(reservation) == code { reservation } else { none }
 }

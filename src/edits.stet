@@ -21,6 +21,19 @@ pub fn apply(edit traveler: Passenger, sent: Edit, viewer: Viewer, times: Timeta
   }
 }
 
+// Whether the traveler has each value that the edit sends.
+pub spec fn has_sent(traveler: Passenger, sent: Edit) -> Bool {
+  match sent {
+    :details(wanted) => traveler.contact == (wanted.contact else traveler.contact)
+      and traveler.document == (wanted.document else traveler.document)
+    :segment(flight, wanted) => any segment in traveler.segments {
+      segment.flight == flight
+        and segment.seat == (wanted.seat else segment.seat)
+        and segment.fare == (wanted.fare else segment.fare)
+    }
+  }
+}
+
 pub spec fn may_change_anything(traveler: Passenger, viewer: Viewer, times: Timetable) -> Bool {
   viewer is :staff or any segment in traveler.segments {
     due_rights(viewer, traveler, segment, times) is some(due)
