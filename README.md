@@ -10,7 +10,7 @@ Staff record flights, reservations and grants, and report splits, reroutes and t
     export STAFF=$(python3 -c 'import secrets; print(secrets.token_hex(24))')
     STAFF_TOKENS=desk:$STAFF tmp/main &
 
-`STAFF_TOKENS` lists `name:token` pairs, with commas between them. `HOST` and `PORT` default to 127.0.0.1 and 8080, and `DATA`, the folder that it saves to, to data/. To deploy it, put TLS in front, and set `HOSTS` to its names.
+`STAFF_TOKENS` lists `name:token` pairs, with commas between them. `HOST` and `PORT` default to 127.0.0.1 and 8080, and `DATA`, the folder that it saves to, to data/. To deploy it, put a proxy with TLS in front, set `HOSTS` to its names, and set `STET_BEHIND_PROXY=https`. Without that, all travelers share one address's limit on lookups. The data is held in memory, which `STET_MEMORY` limits.
 
 This books two travelers, lets a partner see one of them, and splits her off:
 

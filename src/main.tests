@@ -363,6 +363,20 @@ test "guessing at codes is slowed down" {
   })
 }
 
+test "behind a proxy, someone who guesses at codes doesn't lock the travelers out" {
+  scenarios.run(main, settings: [desk.staff_setting, "STET_BEHIND_PROXY=https"], () => {
+    body = json.object().put("code", code_of(desk.set_up_trip().path)).finish()
+    guesser = anonymous().with_header("x-forwarded-for", "203.0.113.1")
+    ann = anonymous().with_header("x-forwarded-for", "198.51.100.1")
+    for _ in 0..600 {
+      expect guesser.post("/lookup", `{"code":"GUESS"}`).status() == 404
+    }
+
+    expect guesser.post("/lookup", body).status() == 429
+    expect ann.post("/lookup", body).status() == 200
+  })
+}
+
 test "a split retires the old code, and each grant follows its passenger" {
   with_server(() => {
     trip = desk.set_up_trip()
