@@ -1,7 +1,10 @@
 # Notes
 
 ## Open questions for the owner
-None.
+1. Should a reroute refuse `"passengers": null`, or a query such as `?passenger=ann`? Today either reroutes everyone on the flight, and with no replacements that can't be undone. A revocation refuses such slips with a 400.
+2. Should a flight's id be closed once its rights have ended, or its number and airports be fixed? Today an id that's used again next year counts as a retimed flight, so last year's parties see its passengers' documents again.
+3. Should a partner's faded rights come back when a reroute gives it a later flight in that trip? Today its grants on the traveler's other flights do, with no new grant from staff. The alternative is to count only its own flights on which it has a grant.
+4. How much traffic and history should it hold? A party's list passes over all of its ended reservations, which took 0.4 s for 300,000, and memory fills in the end. The alternative is to archive them. Nor is there a limit on a party's rate of requests.
 
 ## Rules that must always hold
 1. After a split, an old lookup code never reveals travelers who moved to the other reservation.
@@ -28,7 +31,9 @@ None.
 - A transfer covers one reservation, and not those that were split from it. A direct booking can be transferred, and its new agency starts with no grants.
 - A flight's carrier can't be changed. Staff record another flight, and reroute to it.
 - A code has 12 characters, and is read without regard to case, spaces or hyphens. An address may make 600 lookups a minute.
-- A retried write gets its first reply, whose code may since have been replaced.
+- For a day, a retried write gets its first reply, whose code may since have been replaced. It gets 409 `already_done` instead if that reply had a party's key, or was over 1 MiB (2,000 bytes once memory is half full).
+- A caller may use 100,000 idempotency keys a day. After that, a write with a new one gets 429, even from staff.
+- An empty edit, `{}`, is accepted from anyone who can see its traveler or flight.
 - After a split, those who stay get a new lookup code too, since whoever moved knows the old one.
 - The code doesn't change when a party's rights fade out, or when it loses its grants on one traveler and keeps others. The service never tells a party the code, and staff can replace one that was passed on.
 - A party's changes stop when the flight arrives. Seats, contacts and documents are hidden 72 hours later, and names, flights and fares 90 days after arrival.

@@ -17,14 +17,14 @@ This books two travelers, lets a partner see one of them, and splits her off:
     staff() { curl -s -H "Authorization: Bearer $STAFF" -X "$1" "127.0.0.1:8080$2" --json "$3"; }
     field() { python3 -c "import json, sys; print(json.load(sys.stdin)['$1'])"; }
 
-    staff PUT /flights/LH400-0310 '{"carrier": "LH", "number": "400", "origin": "FRA", "destination": "JFK",
+    staff PUT /flights/LH400-20400310 '{"carrier": "LH", "number": "400", "origin": "FRA", "destination": "JFK",
       "departs": "2040-03-10T10:00:00Z", "arrives": "2040-03-10T18:00:00Z"}'
     KEY=$(staff POST /parties '{"id": "LH", "kind": "partner"}' | field key)
     BOOKED=$(staff POST /reservations '{"passengers": [
-      {"id": "ann", "name": "Ann Lee", "document": "P1234567", "flights": ["LH400-0310"]},
-      {"id": "bo", "name": "Bo Lee", "flights": ["LH400-0310"]}]}')
+      {"id": "ann", "name": "Ann Lee", "document": "P1234567", "flights": ["LH400-20400310"]},
+      {"id": "bo", "name": "Bo Lee", "flights": ["LH400-20400310"]}]}')
     ID=$(echo "$BOOKED" | field id) CODE=$(echo "$BOOKED" | field code)
-    staff POST /reservations/$ID/grants '{"party": "LH", "passengers": ["ann"], "flights": ["LH400-0310"],
+    staff POST /reservations/$ID/grants '{"party": "LH", "passengers": ["ann"], "flights": ["LH400-20400310"],
       "rights": {"document": "see", "seat": "change"}}'
     staff POST /reservations/$ID/split '{"passengers": ["ann"]}'
 
@@ -56,7 +56,7 @@ Bodies are JSON, and `?` marks an optional field. A write can be retried safely 
 
 | For staff | Input |
 |-|-|
-| `PUT /flights/:id` | `carrier`, `number`, `origin`, `destination`, `departs`, `arrives`. Send it again for a delay |
+| `PUT /flights/:id` | `carrier`, `number`, `origin`, `destination`, `departs`, `arrives`. Send it again for a delay, and never use its id for another flight |
 | `POST /parties` | `id`, `kind` (`agency`, `employer`, `companion` or `partner`). A partner's id is its carrier code. The key is shown once |
 | `POST`, `DELETE /parties/:id/key` | Replaces or revokes the key |
 | `POST /reservations` | `agency?`, `passengers`, each with `id`, `name`, `contact?`, `document?`, `flights` |
@@ -89,20 +89,22 @@ The proofs are for calls that don't panic, and trust the store.
 - Every pairing is on a recorded flight, under that flight's carrier, if that was so before the change. Data that's already saved isn't checked for it.
 - No reservation lists a pairing twice, and a partner never holds a grant on a traveler's trip in which it has no flight.
 
-**Proved of staff's changes.** These stop at the function that changes one reservation, except that a split is followed into the store. Each of the first four is also proved to accept just the requests that are valid for that reservation.
+**Proved of staff's changes.** These stop at the function that changes one reservation, except that a split that succeeds is followed into the store. For each of the first four, that function is also proved to accept just the requests that are valid for that reservation.
 
 - A grant sets the party's rights on just the pairings that it names, and changes nothing else.
 - Revoking takes a party's grants on just the passenger and flight given, or on all where none is given, and changes nothing else.
 - A reroute replaces just that flight, for just those passengers. The new flights have no seat, and the first has the fare. Every grant stays or carries over, except a partner's on a trip that it has left, or from its own flight to another airline's. Those never do.
-- A split puts each traveler on exactly one side, with flights and grants unchanged. Both sides are saved, no other reservation changes, and no code from before it opens either side.
+- A split puts each traveler on exactly one side, with flights and grants unchanged. Both sides are saved under the same agency as before, no other reservation changes, and no code from before it opens either side.
 - After a transfer, the new agency is the only one that the reservation recognizes.
+- A code opens its reservation when it's issued, and only a reservation's current code ever opens it.
 
-**Proved of views and edits.** A view's proof runs from a signed-in caller and a reservation, or from a code, to the record that's sent as JSON. An edit's covers the function that changes one traveler.
+**Proved of views and edits.** A view's proof runs from a signed-in caller and a reservation, or from a code, to the record that's sent as JSON. An edit's covers the function that changes one traveler, and what's said below about saving.
 
-- A party is never taken for staff or for another party.
+- Once signed in, a party is never taken for staff or for another party, nor staff for a party.
 - Rights on a pairing are exactly what the table leaves of the grant, or of a code's itinerary. They fade neither early nor late, and time alone never gives one back.
 - A view has all the travelers, flights, contacts, documents, seats and fares that those rights allow, in order, and no others. It goes by each flight's latest report. A code shows only the reservation that it opens.
 - An edit is accepted just when those rights allow all of it, and sets just what was sent. A refused one changes nothing.
+- An accepted edit's values are saved, and no other traveler or reservation changes. An edit saves no reservation unless its caller may change something of that traveler's.
 - Staff see every traveler on a reservation, and can change their details. Nobody else can see or edit a traveler who has no flights.
 - Given the same flight times, a hidden part, flight or traveler, or another party's grant, makes no difference to a view or to an edit's refusal (src/privacy.stet). The exception is a partner's own flights in a trip, which set when its rights fade even if it has no grant on them.
 
@@ -111,9 +113,10 @@ The proofs are for calls that don't panic, and trust the store.
 **Only tested:**
 
 - Sign-in, and that each route reads its request correctly, passes it to the proved functions, and saves and sends their results. That includes refusing a mistyped revocation.
-- That a valid booking is accepted, that a current code opens its reservation, and that the code stays while nobody leaves.
+- That a valid booking is accepted, and that a code stays, and goes on working, while nobody leaves.
 - Everyone's list of reservations, and the agency, code and grants in staff's view.
 - That no route's reply, a list included, gives a party a hidden contact, document, seat, fare, traveler, flight or grant. Each is tried in two runs of the server that differ only in that secret. How long a reply takes isn't compared.
+- That staff can still shut people out once new reservations, flights and parties have filled memory. Other changes can use up that room, and a full disk isn't covered.
 - Crashes, disk faults, simultaneous requests and the largest reservation.
 
 Besides examples, the tests compare the whole server with a plain model (src/model.tests). They draw bookings, grants of any rights, revocations, splits, reroutes, transfers, retimed flights, new codes, edits, waits and crashes, and compare every caller's views and list after each.
