@@ -487,6 +487,92 @@ test "when a missed flight is replaced, its grants apply in full to the new one"
   })
 }
 
+// Books Ann and Bo on LH1 through globe, and returns the reservation's path and that agency.
+fn book_pair() -> (Text, TestClient) {
+  desk.record_flights(["LH1"])
+  agency = desk.register("globe", "agency")
+  (desk.path_of(desk.book_through("globe", ["ann", "bo"].map(id => traveler(id, ["LH1"])))), agency)
+}
+
+// The body of a reroute that removes LH1, with these members added.
+fn removal(members: [Text]) -> Text {
+  `{"flight":"LH1","replacements":[]` + members.map(member => ",{member}").join("") + "}"
+}
+
+test "a reroute with a query or null passengers is refused, and changes nobody" {
+  with_server(() => {
+    (path, _) = book_pair()
+    before = staff().get(path).body
+    for (query, body) in [
+      ("?passenger=ann", removal([])),
+      ("?passengers=ann", removal([])),
+      ("", removal([`"passengers":null`])),
+    ] {
+      expect staff().post("{path}/reroute{query}", body).status() == 400
+      expect staff().get(path).body == before
+    }
+
+    expect pairings(staff().post("{path}/reroute", removal([`"passengers":["ann"]`]))) == "bo/LH1"
+    everyone = staff().post("{path}/reroute?", removal([]))
+    expect everyone.status() == 200 and pairings(everyone) == ""
+  })
+}
+
+test "every other write but a revocation refuses a query too, and takes a bare ?" {
+  with_server(() => {
+    (path, _) = book_pair()
+    (_, employer) = (desk.register("orbit", "agency"), desk.register("acme", "employer"))
+    new_grant = `{"party":"globe","passengers":["ann","bo"],"flights":["LH1"],"rights":{}}`
+    writes: List<(Text, Text, Text, Int)> = [
+      ("POST", "{path}/grants", new_grant, 200),
+      ("POST", "{path}/transfer", `{"agency":"orbit"}`, 200),
+      ("POST", "{path}/code", "", 200),
+      ("PATCH", "{path}/passengers/bo", `{"contact":"555-0100"}`, 204),
+      ("PATCH", "{path}/passengers/bo/flights/LH1", `{"seat":"12A"}`, 204),
+      ("PUT", "/flights/LH1", json.encode(Flight { ..samples.flight("LH2"), number: "1" }), 200),
+      ("POST", "{path}/split", `{"passengers":["ann"]}`, 201),
+      ("POST", "/reservations", `{"passengers":[` + traveler("cy", ["LH1"]) + "]}", 201),
+      ("POST", "/reservations/missing/code", "", 404),
+      ("POST", "/parties", `{"id":"LH","kind":"partner"}`, 201),
+      ("POST", "/parties", `{"id":"LH","kind":"partner"}`, 409),
+      ("POST", "/parties/globe/key", "", 200),
+      ("DELETE", "/parties/acme/key", "", 204),
+    ]
+
+    for (method, target, body, status) in writes {
+      (before, slip) = (staff().get(path).body, "{target}?passenger=ann")
+      expect staff().call(method, slip, body).status() == 400
+      expect anonymous().call(method, slip, body).status() == 401
+      expect employer.call(method, slip, body).status() == if method == "PATCH" { 400 } else { 403 }
+      expect staff().get(path).body == before
+      expect staff().call(method, "{target}?", body).status() == status
+    }
+  })
+}
+
+test "a query is refused after the caller's role, and before a retry's stored reply" {
+  with_server(() => {
+    (path, agency) = book_pair()
+    _ = desk.register("orbit", "agency")
+    (clerk, body) = (staff().with_header("idempotency-key", "transfer-1"), `{"agency":"orbit"}`)
+    expect agency.post("{path}/transfer?passenger=ann", body).status() == 403
+    for _ in 0..2 {
+      expect clerk.post("{path}/transfer?passenger=ann", body).status() == 400
+      expect clerk.post("{path}/transfer", body).status() == 200
+    }
+  })
+}
+
+test "reads ignore a query that they don't know" {
+  with_server(() => {
+    (path, agency) = book_pair()
+    expect staff().get("{path}?x=1").body == staff().get(path).body
+    for target in ["/reservations", "/me"] { expect agency.get("{target}?x=1").status() == 200 }
+    typed = json.object().put("code", code_of(path)).finish()
+    expect pairings(anonymous().post("/lookup?x=1", typed)) == "ann/LH1 bo/LH1"
+  })
+}
+
 const ann_without_flights =
   `{"id":"ann","name":"ann-name","contact":"ann-contact","document":"ann-document","flights":[]}`
 
