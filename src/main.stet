@@ -17,6 +17,11 @@ import ./routes/views
 import ./sign_in { staff_role }
 import ./state { database }
 
+// No route saves anything while ignoring a query, which may have been meant to narrow the change.
+claim before saved_state.Database.write(_, request, _, _) inside http.run_route {
+  request.target().cut('?').1 is none | some("") or grants.refuse_unread_input returned _
+}
+
 fn add_routes(edit router: http.Router<Text>) {
   flights.add_routes(edit router)
   parties.add_routes(edit router)

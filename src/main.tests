@@ -518,6 +518,34 @@ test "a reroute with a query or null passengers is refused, and changes nobody" 
   })
 }
 
+// A member by which staff may try to say whom a reroute is for, and the `pairings` of the reply.
+table Narrowing | member: Str            | outcome: Str {
+  ann           | `"passengers":["ann"]` | "bo/LH1"
+  bo            | `"passengers":["bo"]`  | "ann/LH1"
+  stranger      | `"passengers":["cy"]`  | "409"
+  null          | `"passengers":null`    | "400"
+  empty         | `"passengers":[]`      | "400"
+  not_a_list    | `"passengers":"ann"`   | "400"
+  misspelled    | `"passenger":["ann"]`  | "400"
+}
+
+test "whatever a reroute sends, it changes just the travelers that it names, or nobody" {
+  set_time_limit(120s)
+  tries = List.filled_by(each(1, 2), _ => each(Narrowing.all))
+  body = removal(tries.map(narrowing => "{narrowing.member}"))
+  with_server(() => {
+    (path, _) = book_pair()
+    before = staff().get(path).body
+    for query in ["passenger=bo", "passenger%3Dbo", "x=", "bo", "=bo", "&", "?", "%20"] {
+      expect staff().post("{path}/reroute?{query}", body).status() == 400
+    }
+
+    reply = staff().post("{path}/reroute", body)
+    expect pairings(reply) == if tries is [only] { only.outcome } else { "400" }
+    expect staff().get(path).body == if reply.status() == 200 { reply.body } else { before }
+  })
+}
+
 test "every other write but a revocation refuses a query too, and takes a bare ?" {
   with_server(() => {
     (path, _) = book_pair()
