@@ -4,6 +4,7 @@ import server/http { Request, Response, Staff }
 import server/verbs { Verbs }
 import ../flight { Flight }
 import ../ids { Id }
+import ../query
 import ../room
 import ../state { database }
 
@@ -13,6 +14,7 @@ pub fn add_routes(edit router: http.Router<Text>) {
 }
 
 fn record(staff: Staff<Text>, request: Request, id: Id, reported: Flight) -> Response {
+  query.refuse(request)
   space = room.measure()
   database.write(request, staff, (state, _) => {
     known = state.flights.get(id)

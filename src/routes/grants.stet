@@ -7,6 +7,7 @@ import server/verbs { Verbs }
 import ../bookings
 import ../ids { Id }
 import ../passenger { FlightIds }
+import ../query
 import ../refusal
 import ../reservation { PassengerIds }
 import ../rights { Rights }
@@ -20,6 +21,7 @@ pub fn add_routes(edit router: http.Router<Text>) {
 data NewGrant is Json { party: Id, passengers: PassengerIds, flights: FlightIds, rights: Rights }
 
 fn grant(staff: Staff<Text>, request: Request, id: Id, new: NewGrant) -> Response {
+  query.refuse(request)
   database.write(request, staff, (state, tx) => {
     var booked = error.found(state.reservations.get(id))
     holder = booked.holder_for(new.party, bookings.kind_of(state, new.party))
@@ -38,9 +40,9 @@ Only is http.Query { null_is_none = false }
 // meant to narrow the revocation, which would take too much without it.
 fn refuse_unread_input(request: Request, body: http.Body) {
   error.check(body.bytes.is_empty(), "A revocation takes no body. Narrow it in the query.")
-  (_, query) = request.target().cut('?')
+  (_, sent) = request.target().cut('?')
   error.check(
-    url.parse_query(query else "").all(param => param.name is "passenger" | "flight"),
+    url.parse_query(sent else "").all(param => param.name is "passenger" | "flight"),
     "A revocation's query takes no names but passenger and flight.",
   )
 }

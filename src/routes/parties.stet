@@ -7,6 +7,7 @@ import server/http { Request, Response, SignedIn, Staff }
 import server/verbs { Verbs }
 import ../ids { CarrierCode, Id }
 import ../party { Kind, Party }
+import ../query
 import ../room
 import ../sign_in
 import ../state { database }
@@ -21,6 +22,7 @@ pub fn add_routes(edit router: http.Router<Text>) {
 data Identity is Json { id: Id, kind: Kind }
 
 fn register(staff: Staff<Text>, request: Request, new: Identity) -> Response {
+  query.refuse(request)
   if new.kind is :partner {
     _ = error.check_field("id", CarrierCode.of(new.id), "must be the partner's code, such as LH")
   }
@@ -39,6 +41,7 @@ fn register(staff: Staff<Text>, request: Request, new: Identity) -> Response {
 }
 
 fn replace_key(staff: Staff<Text>, request: Request, id: Id) -> Response {
+  query.refuse(request)
   database.write(request, staff, (state, _) => {
     key = auth.new_token()
     if not state.parties.update(id, party => { party.key_hash = codec.hex(key.hash) }) {
@@ -50,6 +53,7 @@ fn replace_key(staff: Staff<Text>, request: Request, id: Id) -> Response {
 }
 
 fn revoke_key(staff: Staff<Text>, request: Request, id: Id) -> Response {
+  query.refuse(request)
   database.write(request, staff, (state, _) => {
     if not state.parties.update(id, party => { party.key_hash = none }) { fail error.not_found() }
     http.empty(204)

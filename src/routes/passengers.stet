@@ -5,6 +5,7 @@ import server/verbs { Verbs }
 import ../bookings
 import ../edits { DetailsEdit, SegmentEdit }
 import ../ids { Id }
+import ../query
 import ../state { database }
 
 pub fn add_routes(edit router: http.Router<Text>) {
@@ -19,6 +20,7 @@ fn change_details(
   passenger: Id,
   wanted: DetailsEdit,
 ) -> Response {
+  query.refuse(request)
   database.write(request, caller, (state, tx) => {
     bookings.edit_passenger(edit state, caller, id, passenger, :details(wanted), tx.now)
     http.empty(204)
@@ -33,6 +35,7 @@ fn change_segment(
   flight: Id,
   wanted: SegmentEdit,
 ) -> Response {
+  query.refuse(request)
   database.write(request, caller, (state, tx) => {
     bookings.edit_passenger(edit state, caller, id, passenger, :segment(flight, wanted), tx.now)
     http.empty(204)

@@ -7,6 +7,7 @@ import ../bookings
 import ../codes
 import ../ids { Id }
 import ../passenger { FlightIds, Line, Passenger, Replacement }
+import ../query
 import ../reservation { PassengerIds, Reservation, max_passengers }
 import ../room
 import ../state { State, database }
@@ -38,6 +39,7 @@ fn NewPassenger.to_passenger(self, state: State) -> Passenger {
 }
 
 fn book(staff: Staff<Text>, request: Request, new: NewReservation) -> Response {
+  query.refuse(request)
   space = room.measure()
   database.write(request, staff, (state, tx) => {
     space.check()
@@ -57,6 +59,7 @@ fn book(staff: Staff<Text>, request: Request, new: NewReservation) -> Response {
 
 // For a code that has been lost or has leaked.
 fn replace_code(staff: Staff<Text>, request: Request, id: Id) -> Response {
+  query.refuse(request)
   database.write(request, staff, (state, tx) => {
     if not state.reservations.has(id) { fail error.not_found() }
     codes.issue(edit state, id)
@@ -68,6 +71,7 @@ data Split is Json { passengers: PassengerIds }
 data BothSides is Json { stayed: StaffView, moved: StaffView }
 
 fn split(staff: Staff<Text>, request: Request, id: Id, wanted: Split) -> Response {
+  query.refuse(request)
   database.write(request, staff, (state, tx) => {
     new_id = tx.new_id()
 
@@ -79,8 +83,10 @@ fn split(staff: Staff<Text>, request: Request, id: Id, wanted: Split) -> Respons
   })
 }
 
-// With no replacements, the flight is just removed. With no passengers, it's for everyone on it.
-data Reroute is Json { flight: Id, replacements: List<Id>, passengers: PassengerIds? }
+// With no replacements, the flight is just removed. It's for everyone on it only if `passengers` is
+// left out, since a null may be a slip.
+data Reroute { flight: Id, replacements: List<Id>, passengers: PassengerIds? }
+Reroute is Json { null_is_none = false }
 
 fn Reroute.apply_to(self, edit booked: Reservation, state: State) {
   claim if state.records_trips_of(old booked) { state.records_trips_of(booked) }
@@ -94,6 +100,7 @@ fn Reroute.apply_to(self, edit booked: Reservation, state: State) {
 }
 
 fn reroute(staff: Staff<Text>, request: Request, id: Id, wanted: Reroute) -> Response {
+  query.refuse(request)
   database.write(request, staff, (state, tx) => {
     var booked = error.found(state.reservations.get(id))
     wanted.apply_to(edit booked, state)
@@ -105,6 +112,7 @@ fn reroute(staff: Staff<Text>, request: Request, id: Id, wanted: Reroute) -> Res
 data Transfer is Json { agency: Id }
 
 fn transfer(staff: Staff<Text>, request: Request, id: Id, wanted: Transfer) -> Response {
+  query.refuse(request)
   database.write(request, staff, (state, tx) => {
     var booked = error.found(state.reservations.get(id))
     bookings.check_agency(state, wanted.agency)

@@ -1,0 +1,10 @@
+// The library ignores a query that a route doesn't read. One that's sent with a write was probably
+// meant to narrow it, and the write would change too much without it.
+import error
+import server/http { Request }
+
+// Call this before a write that takes no query. A bare `?` counts as none.
+pub fn refuse(request: Request) {
+  (_, sent) = request.target().cut('?')
+  error.check(sent is none | some(""), "This route takes no query.")
+}
