@@ -601,6 +601,86 @@ test "reads ignore a query that they don't know" {
   })
 }
 
+// A flight of LH's that arrives this long from now.
+fn arriving_in(time_left: Duration) -> Flight {
+  arrives = Clock.now() + time_left
+  Flight { ..samples.flight("LH1"), departs: arrives - 8h, arrives }
+}
+
+// Books Ann on OLD, which arrived 100 days ago, and grants acme the right to change her document.
+// Returns the reservation's path and that employer.
+fn book_old_flight() -> (Text, TestClient) {
+  expect desk.put_flight("OLD", arriving_in(day * -100)).status() == 201
+  employer = desk.register("acme", "employer")
+  path = desk.path_of(desk.book([traveler("ann", ["OLD"])]))
+  expect desk.grant(path, "acme", ["ann"], ["OLD"], Rights { document: :change }).status() == 200
+  (path, employer)
+}
+
+test "using an old flight's id again is refused, and gives nobody a right back" {
+  with_server(() => {
+    (path, employer) = book_old_flight()
+    for restarts in [false, true] {
+      if restarts {
+        kill()
+        start([])
+      }
+
+      refused = desk.put_flight("OLD", arriving_in(day))
+      expect employer.get(path).status() == 404
+      expect employer.patch("{path}/passengers/ann", `{"document":"P1234567"}`).status() == 404
+      expect look_up(code_of(path)).status() == 404
+      expect refused.status() == 409 and refused.text_at("error") == "flight_closed"
+    }
+  })
+}
+
+test "a flight closes 72 hours after it arrives, to all but a report that changes nothing" {
+  with_server(() => {
+    closed = arriving_in(-73h - 123us)
+    expect desk.put_flight("OLD", closed).status() == 201
+    kill()
+    start([])
+    for (changed, code) in [
+      (Flight { ..closed, destination: "BOS" }, "flight_closed"),
+      (Flight { ..closed, origin: "MUC" }, "flight_closed"),
+      (Flight { ..closed, number: "2" }, "flight_closed"),
+      (Flight { ..closed, departs: closed.departs - 1h }, "flight_closed"),
+      (Flight { ..closed, carrier: "UA" }, "carrier_is_fixed"),
+    ] {
+      refused = desk.put_flight("OLD", changed)
+      expect refused.status() == 409 and refused.text_at("error") == code
+      expect desk.put_flight("OLD", closed).status() == 200
+    }
+
+    expect desk.put_flight("LATE", arriving_in(-71h)).status() == 201
+    expect desk.put_flight("LATE", arriving_in(day)).status() == 200
+  })
+}
+
+test "a mistyped year can't close a flight that's still to fly" {
+  with_server(() => {
+    code = code_of(book_pair().0)
+    refused = desk.put_flight("LH1", arriving_in(day * -365))
+    expect refused.status() == 409 and refused.text_at("error") == "flight_closed"
+    expect look_up(code).text_at("passengers.0.flights.0.stage") == "active"
+    expect desk.put_flight("LH1", arriving_in(-1h)).status() == 200
+    expect look_up(code).text_at("passengers.0.flights.0.stage") == "read_only"
+  })
+}
+
+test "staff correct a closed flight by rerouting to another, and its grants carry" {
+  with_server(() => {
+    (path, employer) = book_old_flight()
+    expect desk.put_flight("NEW", arriving_in(day)).status() == 201
+    expect desk.reroute(path, "OLD", ["NEW"]).status() == 200
+    shown = employer.get(path)
+    expect pairings(shown) == "ann/NEW"
+    expect shown.text_at("passengers.0.document") == "ann-document"
+    expect shown.text_at("passengers.0.flights.0.stage") == "active"
+  })
+}
+
 const ann_without_flights =
   `{"id":"ann","name":"ann-name","contact":"ann-contact","document":"ann-document","flights":[]}`
 
