@@ -191,3 +191,23 @@ pub proof fn rights_only_shrink(
     if left is some(rights) { had is some(most) and rights.is_within(most) }
   }
 }
+
+// A report that `State.rules` allows changes no right on a closed flight, though a partner's rights
+// on one also depend on its other flights.
+pub proof fn reports_change_no_closed_rights(
+  viewer: Viewer,
+  traveler: Passenger,
+  segment: Segment,
+  known: Timetable,
+  reported: Timetable,
+) {
+  require known.now == reported.now, is_over(segment.flight, 72h, known)
+  require every flight: Text {
+    if is_over(flight, 72h, known) or is_over(flight, 72h, reported) {
+      reported.flights.get(flight) == known.flights.get(flight)
+    }
+  }
+
+  claim due_rights(viewer, traveler, segment, reported)
+    == due_rights(viewer, traveler, segment, known)
+}

@@ -189,8 +189,9 @@ fn Comparison.apply(edit self, step: Step) {
     :act(number, action) => @act(Int(number) % @ids.size, action)
     :book(agency, trips) => @book(agency, trips.map(((person, legs)) => (person, copy legs[..])))
     :retime(leg, days) => {
-      @expected.arrival_days[Int(leg)] = @expected.today + days
-      expect desk.put_flight(leg.id, @expected.flight(leg)).status() == 200
+      arrival_day = @expected.today + days
+      reply = desk.put_flight(leg.id, leg.flight(arrival_day))
+      expect reply.status() == if @expected.retime(leg, arrival_day) { 200 } else { 409 }
     }
     :pause(length) => {
       wait(day * length.days)

@@ -1,7 +1,7 @@
 // Chooses steps that suit the model as it stands. Generated steps know nothing of it, so many name
 // something that isn't there, and few runs of them get far.
 import random { Rng }
-import ./comparison { Action, Pause, Sent, Step }
+import ./comparison { Action, DaysFromNow, Pause, Sent, Step }
 import ./model { Leg, Model, Outsider, Person }
 import ./rights { Level, Rights }
 
@@ -58,6 +58,10 @@ fn next_action(edit rng: Rng, now: Model, home: Int) -> Action {
   }
 }
 
+// With a pause, these reach the days on either side of each change of stage. The last three are too
+// long ago for a report to be accepted.
+const retimings: List<DaysFromNow> = [91, 4, 1, 0, -1, -2, -3, -89, -90]
+
 pub fn next_step(edit rng: Rng, now: Model) -> Step {
   match rng.below(30) {
     0..=1 => {
@@ -66,8 +70,7 @@ pub fn next_step(edit rng: Rng, now: Model) -> Step {
       agency = some_of(edit rng, [Outsider.globe, :rival], Outsider.all)[0]
       :book(maybe(edit rng, agency), people.map(person => (person, comparison.Legs(legs))))
     }
-    // These include the days on either side of each change of stage.
-    2..=5 => :retime(one_of(edit rng, Leg.all), one_of(edit rng, [91, 4, 1, 0, -2, -3, -89, -90]))
+    2..=5 => :retime(one_of(edit rng, Leg.all), one_of(edit rng, retimings))
     6..=7 => :pause(one_of(edit rng, [Pause.short, :short, :short, :medium, :medium, :long]))
     8 => :crash
     else => {

@@ -601,11 +601,7 @@ test "reads ignore a query that they don't know" {
   })
 }
 
-// A flight of LH's that arrives this long from now.
-fn arriving_in(time_left: Duration) -> Flight {
-  arrives = Clock.now() + time_left
-  Flight { ..samples.flight("LH1"), departs: arrives - 8h, arrives }
-}
+fn arriving_in(time_left: Duration) -> Flight { samples.flight_arriving(Clock.now() + time_left) }
 
 // Books Ann on OLD, which arrived 100 days ago, and grants acme the right to change her document.
 // Returns the reservation's path and that employer.

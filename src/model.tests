@@ -39,7 +39,7 @@ pub type Model {
   places: List<Place> = [],                     // in the order booked
   pairings: List<Pairing> = [],                 // in each trip's order
   grants: List<Grant> = [],
-  pub arrival_days: List<Int> = Leg.all.map(leg => leg.arrival_day),  // by Leg, as last reported
+  arrival_days: List<Int> = Leg.all.map(leg => leg.arrival_day),  // by Leg, as last reported
   pub today: Int = 0,
 }
 
@@ -74,7 +74,7 @@ fn Model.may_hold(self, home: Int, party: Outsider, person: Person) -> Bool {
   }
 }
 
-// This and the next five return whether the server should accept the request.
+// This and the next six return whether the server should accept the request.
 pub fn Model.book(edit self, agency: Outsider?, trips: [(Person, List<Leg>)]) -> Bool {
   is_valid = (agency?.kind else "agency") == "agency"
     and Set.of(trips.map(trip => trip.0)).size == trips.size
@@ -156,6 +156,13 @@ pub fn Model.transfer(edit self, home: Int, to: Outsider) -> Bool {
   }
 
   @agencies[home] = to
+  true
+}
+
+pub fn Model.retime(edit self, leg: Leg, arrival_day: Int) -> Bool {
+  stored = @arrival_days[Int(leg)]
+  if arrival_day != stored and @today - min(stored, arrival_day) >= 3 { return false }
+  @arrival_days[Int(leg)] = arrival_day
   true
 }
 
@@ -248,9 +255,9 @@ pub fn Model.grants_on(self, home: Int) -> List<GrantView> {
   })
 }
 
-pub fn Model.flight(self, leg: Leg) -> Flight {
-  arrives = samples.today + 24h * @arrival_days[Int(leg)]
-  Flight { ..samples.flight(leg.id), departs: arrives - 8h, arrives }
+pub fn Leg.flight(self, arrival_day: Int) -> Flight {
+  arrives = samples.today + 24h * arrival_day
+  Flight { ..samples.flight(@id), departs: arrives - 8h, arrives }
 }
 
 fn Model.stage(self, caller: Caller, pairing: Pairing) -> Stage {
@@ -305,7 +312,7 @@ fn Model.view_of_pairing(self, caller: Caller, pairing: Pairing) -> SegmentView?
   rights = try @rights(caller, pairing)
   SegmentView {
     id: pairing.leg.id,
-    flight: @flight(pairing.leg),
+    flight: pairing.leg.flight(@arrival_days[Int(pairing.leg)]),
     seat: if rights.seat is :hidden { none } else { pairing.seat },
     fare: if rights.fare is :hidden { none } else { pairing.fare },
     stage: @stage(caller, pairing),

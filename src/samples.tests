@@ -20,6 +20,11 @@ pub fn flight(id: Str) -> Flight {
   }
 }
 
+// A flight of LH's.
+pub fn flight_arriving(arrives: Moment) -> Flight {
+  Flight { ..flight("LH1"), departs: arrives - 8h, arrives }
+}
+
 // A reservation that the agency "globe" manages, with each passenger on their flights.
 pub fn reservation(trips: [(Id, List<Id>)]) -> Reservation {
   var booked = Reservation("globe")

@@ -115,6 +115,18 @@ pub State is saved_state.Stored {
       tx.keeps_rule("a flight is never removed, and keeps its carrier", carrier_is_fixed)
     proved require kept_carrier
 
+    // Rights fade by a flight's arrival, so moving an old one would give them back.
+    closed_is_final = flights.all_old_rows(before.flights, was => tx.now < was.arrives + 72h)
+    kept_closed = tx.keeps_rule("a closed flight never changes", closed_is_final)
+    proved require kept_closed
+
+    stays_open = flights.all_changes(before.flights, (_, was, now) => {
+      was is none or (now is some(reported) and tx.now < reported.arrives + 72h)
+    })
+
+    kept_open = tx.keeps_rule("only time closes a recorded flight", stays_open)
+    proved require kept_open
+
     codes_are_new = issued_codes.all_old_rows(before.issued_codes, _ => false)
       and current_codes.all_changes(
         before.current_codes,

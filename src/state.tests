@@ -3,8 +3,12 @@
 import ./rights { Rights }
 import ./samples
 
+fn arrived(ago: Duration) -> Flight { samples.flight_arriving(samples.today - ago) }
+
 fn saved() -> State {
   var state = State {}
+  state.flights.put("closed", arrived(72h))
+  state.flights.put("closing", arrived(72h - 1ms))
   state.flights.put("LH1", samples.flight("LH1"))
   var booked = samples.reservation([("ann", ["LH1"]), ("bo", ["LH1"])])
   booked.grant(:partner("LH"), ["ann"], ["LH1"], Rights { seat: :change })
@@ -43,6 +47,18 @@ test "a flight is never removed, and keeps its carrier" {
   expect staff_may(state => state.flights.put("LH1", samples.flight("LH2")))
   expect not staff_may(state => state.flights.put("LH1", samples.flight("UA1")))
   expect not staff_may(state => state.flights.remove("LH1"))
+}
+
+test "a closed flight never changes" {
+  expect staff_may(state => state.flights.put("closing", arrived(0s)))
+  expect not staff_may(state => state.flights.put("closed", arrived(0s)))
+  expect staff_may(state => state.flights.put("closed", arrived(72h)))
+}
+
+test "only time closes a recorded flight" {
+  expect staff_may(state => state.flights.put("LH1", arrived(72h - 1ms)))
+  expect not staff_may(state => state.flights.put("LH1", arrived(72h)))
+  expect staff_may(state => state.flights.put("new", arrived(72h)))
 }
 
 test "only staff change flights, parties and codes" {
