@@ -5,6 +5,14 @@ pub fn unknown_flight() -> Error {
   conflict("That flight hasn't been recorded.", code: "unknown_flight")
 }
 
+pub fn carrier_is_fixed() -> Error {
+  conflict("Record a new flight, and reroute to it.", code: "carrier_is_fixed")
+}
+
+pub fn flight_closed() -> Error {
+  conflict("The recorded or the reported arrival was 72 hours ago or more.", code: "flight_closed")
+}
+
 pub fn already_booked() -> Error {
   conflict("A passenger is already booked on that flight.", code: "already_booked")
 }

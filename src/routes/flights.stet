@@ -1,5 +1,4 @@
 // Staff record flights, and report their new times.
-import error
 import server/http { Request, Response, Staff }
 import server/verbs { Verbs }
 import ../flight { Flight }
@@ -16,13 +15,9 @@ pub fn add_routes(edit router: http.Router<Text>) {
 fn record(staff: Staff<Text>, request: Request, id: Id, reported: Flight) -> Response {
   query.refuse(request)
   space = room.measure()
-  database.write(request, staff, (state, _) => {
+  database.write(request, staff, (state, tx) => {
     known = state.flights.get(id)
-    if known is none { space.check() }
-    if known is some(was) and was.carrier != reported.carrier {
-      fail error.conflict("Record a new flight, and reroute to it.", code: "carrier_is_fixed")
-    }
-
+    if known is some(was) { was.check_report(reported, tx.now) } else { space.check() }
     state.flights.put(id, reported)
     http.json_of(if known is none { 201 } else { 200 }, reported)
   })
