@@ -1,10 +1,7 @@
 # Notes
 
 ## Open questions for the owner
-1. Should a reroute refuse `"passengers": null`, or a query such as `?passenger=ann`? Today either reroutes everyone on the flight, and with no replacements that can't be undone. A revocation refuses such slips with a 400.
-2. Should a flight's id be closed once its rights have ended, or its number and airports be fixed? Today an id that's used again next year counts as a retimed flight, so last year's parties see its passengers' documents again.
-3. Should a partner's faded rights come back when a reroute gives it a later flight in that trip? Today its grants on the traveler's other flights do, with no new grant from staff. The alternative is to count only its own flights on which it has a grant.
-4. How much traffic and history should it hold? A party's list passes over all of its ended reservations, which took 0.4 s for 300,000, and memory fills in the end. The alternative is to archive them. Nor is there a limit on a party's rate of requests.
+None.
 
 ## Rules that must always hold
 1. After a split, an old lookup code never reveals travelers who moved to the other reservation.
@@ -43,4 +40,3 @@
 - A partner's rights on a trip fade with the last flight that it operates, even one on which it has no grant. So it may work out when that flight arrived.
 - After a transfer, the old agency keeps nothing of the reservation, not even its fares.
 - Once 70% of its memory is used, the server refuses new reservations, flights and parties with a 507. The rest is kept for changes to those that it has, so that staff can still shut someone out.
-- Reservations are never erased. Staff can still read them after all rights have ended.

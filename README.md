@@ -12,6 +12,8 @@ Staff record flights, reservations and grants, and report splits, reroutes and t
 
 `STAFF_TOKENS` lists `name:token` pairs, with commas between them. `HOST` and `PORT` default to 127.0.0.1 and 8080, and `DATA`, the folder that it saves to, to data/. To deploy it, put a proxy with TLS in front, set `HOSTS` to its names, and set `STET_BEHIND_PROXY=https`. Without that, all travelers share one address's limit on lookups. The data is held in memory, which `STET_MEMORY` limits.
 
+Reservations are kept for good, with no archive, so memory fills and a party's list slows as history grows. There's no limit on a party's rate of requests.
+
 This books two travelers, lets a partner see one of them, and splits her off:
 
     staff() { curl -s -H "Authorization: Bearer $STAFF" -X "$1" "127.0.0.1:8080$2" --json "$3"; }
@@ -46,7 +48,7 @@ Rights on each pairing, a code's included, fade from the flight's latest reporte
 
 - **A split** moves whole passengers, with their flights and grants. Both sides get new codes.
 - **A reroute** carries a flight's grants to its replacements. What a partner has on its own flight carries only to flights that it operates.
-- **A partner** can hold grants only on travelers that it carries, and loses them with its last flight in a traveler's trip. Its rights on their other flights fade no later than those on its own last one.
+- **A partner** can hold grants only on travelers that it carries, and loses them with its last flight in a traveler's trip. Its rights on their other flights fade no later than those on its own last one. If a reroute gives it a later flight in that trip, its faded rights come back, as far as each flight's own arrival allows. Grants that it lost with its last flight never come back.
 - **A transfer** passes the agency's grants to the new agency. Only the agency that manages a reservation can hold grants on it.
 - **The code is replaced** whenever someone who may know it leaves: a traveler, the agency, or a party that loses its last grant. Only staff are shown codes, and they pass new ones on.
 

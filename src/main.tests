@@ -487,6 +487,40 @@ test "when a missed flight is replaced, its grants apply in full to the new one"
   })
 }
 
+test "a later flight brings back a partner's faded rights, as far as each flight's arrival allows" {
+  with_server(() => {
+    expect desk.put_flight("OUT", arriving_in(day * -10)).status() == 201
+    expect desk.put_flight("HOME2", arriving_in(day)).status() == 201
+    for id in ["BACK", "HOME"] {
+      expect desk.put_flight(id, Flight { ..arriving_in(day), carrier: "XX" }).status() == 201
+    }
+
+    partner = desk.register("LH", "partner")
+    path = desk.path_of(desk.book([traveler("cy", ["OUT", "BACK", "HOME"])]))
+    expect desk.grant(path, "LH", ["cy"], ["OUT", "BACK"], Rights { document: :see }).status()
+      == 200
+    faded = partner.get(path)
+    expect [0, 1].map(i => faded.text_at("passengers.0.flights.{i}.stage"))
+      == ["records", "records"]
+    expect not faded.contains("cy-document")
+
+    expect desk.reroute(path, "HOME", ["HOME2"]).status() == 200
+    back = partner.get(path)
+    expect pairings(back) == "cy/OUT cy/BACK"
+    expect [0, 1].map(i => back.text_at("passengers.0.flights.{i}.stage")) == ["records", "active"]
+    expect back.text_at("passengers.0.document") == "cy-document"
+  })
+}
+
+test "grants that a partner lost with its last flight don't come back with another" {
+  with_server(() => {
+    trip = desk.set_up_trip()
+    expect desk.reroute(trip.path, "LH9", ["ZZ9"]).status() == 200
+    expect desk.reroute(trip.path, "ZZ9", ["LH9"]).status() == 200
+    expect trip.partner.get(trip.path).status() == 404
+  })
+}
+
 // Books Ann and Bo on LH1 through globe, and returns the reservation's path and that agency.
 fn book_pair() -> (Text, TestClient) {
   desk.record_flights(["LH1"])
