@@ -1,6 +1,6 @@
 #!/usr/bin/env python3
 """Takes the largest reservation that the limits allow through every route of the built server."""
-from service import call, record_flight, register, start
+from service import call, flight_of, record_flight, register, start
 
 PASSENGERS = [f"p{i}".ljust(64, "_") for i in range(99)]
 FLIGHTS = [f"f{i}".ljust(64, "_") for i in range(16)]
@@ -35,6 +35,12 @@ try:
         full = call(200, "POST", f"{path}/grants", grant)
     assert len(full["grants"]) == 99 * 16 * 16
 
+    removal = {"flight": FLIGHTS[0], "replacements": []}
+    call(400, "POST", f"{path}/reroute?" + "x&" * 16_000, removal)
+    call(400, "POST", f"{path}/reroute", {**removal, "passengers": None})
+    long_ago = {"departs": "0001-01-01T10:00:00Z", "arrives": "0001-01-01T18:00:00Z"}
+    call(409, "PUT", f"/flights/{FLIGHTS[0]}", {**flight_of("LH"), **long_ago})
+
     server.kill()
     server.wait()
     server = start()
@@ -45,6 +51,7 @@ try:
     call(204, "PATCH", last, {"contact": "new"}, key=agency)
     call(204, "PATCH", f"{last}/flights/{FLIGHTS[-1]}", {"seat": "1A"}, key=partner)
 
+    call(200, "PUT", f"/flights/{FLIGHTS[0]}", {**flight_of("LH"), "number": "401"})
     call(200, "POST", f"{path}/code")
     call(200, "POST", f"{path}/transfer", {"agency": "rival"})
     call(404, "GET", path, key=agency)
