@@ -14,6 +14,8 @@ None.
 8. Staff see every reservation and every traveler on it, with or without flights.
 9. Nobody but staff sees or changes a traveler who has no flights.
 10. A revocation never takes more than was asked for.
+11. A reroute never changes a traveler whom staff tried to leave out, and a refused request changes nothing.
+12. Once a flight has been over for 72 hours, no report changes it, and so none gives back a right on it.
 
 ## Other rules
 - Passengers and flights are known by the ids that staff give them, compared exactly. One person under two ids counts as two.
@@ -26,7 +28,9 @@ None.
 - A reroute clears the seat, and moves the fare to the first replacement. Seats aren't checked against each other, nor connections against their times.
 - A passenger whose flights have all been removed keeps their place on the reservation. Staff see them with `"flights": []`, and can change their contact and document, or split them off.
 - A transfer covers one reservation, and not those that were split from it. A direct booking can be transferred, and its new agency starts with no grants.
-- A flight's carrier can't be changed. Staff record another flight, and reroute to it.
+- A flight's carrier can't be changed. Staff record another flight, and reroute to it. Its 409, `carrier_is_fixed`, comes before `flight_closed`.
+- A report that changes nothing gets 200, even for a closed flight.
+- A flight that was recorded too far ahead, as with next year's date, can't be given its true arrival once that's 72 hours old. Its rights stay active until staff correct it by a reroute.
 - A code has 12 characters, and is read without regard to case, spaces or hyphens. An address may make 600 lookups a minute.
 - For a day, a retried write gets its first reply, whose code may since have been replaced. It gets 409 `already_done` instead if that reply had a party's key, or was over 1 MiB (2,000 bytes once memory is half full).
 - A caller may use 100,000 idempotency keys a day. After that, a write with a new one gets 429, even from staff.
@@ -34,7 +38,7 @@ None.
 - After a split, those who stay get a new lookup code too, since whoever moved knows the old one.
 - The code doesn't change when a party's rights fade out, or when it loses its grants on one traveler and keeps others. The service never tells a party the code, and staff can replace one that was passed on.
 - A party's changes stop when the flight arrives. Seats, contacts and documents are hidden 72 hours later, and names, flights and fares 90 days after arrival.
-- A flight that's over can be replaced or retimed. Its grants then go by the new arrival, even if they had faded.
+- A flight that's over can be replaced, or retimed until it closes. Its grants then go by the new arrival, even if they had faded.
 - A companion keeps a grant over a traveler who is split away, until staff revoke it.
 - A partner gets no rights just by operating a flight, even one that replaces another airline's. Staff record them.
 - A partner's rights on a trip fade with the last flight that it operates, even one on which it has no grant. So it may work out when that flight arrived.

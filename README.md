@@ -46,6 +46,7 @@ Rights on each pairing, a code's included, fade from the flight's latest reporte
 | `records` | 90 days after | the name, the flight, and the fare if it was granted |
 | `ended` | | nothing |
 
+- **A flight closes** 72 hours after its arrival, by the server's clock. A report that would change it then gets 409 `flight_closed`, and so does one that would move a recorded flight's arrival that far back. A new id can have any times, so staff correct a closed flight by recording another and rerouting to it. Until a flight closes, an id that's used again counts as a retiming.
 - **A split** moves whole passengers, with their flights and grants. Both sides get new codes.
 - **A reroute** carries a flight's grants to its replacements. What a partner has on its own flight carries only to flights that it operates.
 - **A partner** can hold grants only on travelers that it carries, and loses them with its last flight in a traveler's trip. Its rights on their other flights fade no later than those on its own last one. If a reroute gives it a later flight in that trip, its faded rights come back, as far as each flight's own arrival allows. Grants that it lost with its last flight never come back.
@@ -54,7 +55,7 @@ Rights on each pairing, a code's included, fade from the flight's latest reporte
 
 ## Routes
 
-Bodies are JSON, and `?` marks an optional field. A write can be retried safely with an `idempotency-key` header.
+Bodies are JSON, and `?` marks an optional field. A write can be retried safely with an `idempotency-key` header. Every write but a revocation answers 400 if it's sent a query, once its caller is let in. A bare `?` counts as no query.
 
 | For staff | Input |
 |-|-|
@@ -65,7 +66,7 @@ Bodies are JSON, and `?` marks an optional field. A write can be retried safely 
 | `POST /reservations/:id/grants` | `party`, `passengers`, `flights`, `rights` |
 | `DELETE /reservations/:id/grants/:party` | In the query, `passenger?` and `flight?`. With neither, it revokes all of the party's grants on the reservation. Any other name, or a body that isn't empty, is a 400 |
 | `POST /reservations/:id/split` | `passengers` who move. The reply has `stayed` and `moved` |
-| `POST /reservations/:id/reroute` | `flight`, `replacements` (`[]` just removes it), `passengers?` |
+| `POST /reservations/:id/reroute` | `flight`, `replacements` (`[]` just removes it), `passengers?`. Left out, that's everyone on the flight in this reservation. A null is a 400 |
 | `POST /reservations/:id/transfer` | `agency` |
 | `POST /reservations/:id/code` | Replaces a code that has leaked |
 
@@ -78,20 +79,22 @@ Bodies are JSON, and `?` marks an optional field. A write can be retried safely 
 
 `GET /me` tells a party who it is. Anyone may call `GET /healthz`, and `POST /lookup` with a `code`.
 
-An error is `{"error": CODE, "message": …}`. What a caller may not see is a 404, what they see but may not change is a 403, and a conflict with what's stored is a 409 (src/refusal.stet lists those about reservations). A reservation holds up to 99 passengers, a passenger 16 flights, and a pairing 16 grants.
+An error is `{"error": CODE, "message": …}`. What a caller may not see is a 404, what they see but may not change is a 403, and a conflict with what's stored is a 409 (src/refusal.stet lists those about flights and reservations). A reservation holds up to 99 passengers, a passenger 16 flights, and a pairing 16 grants.
 
 ## What's proved, and what isn't
 
 The proofs are for calls that don't panic, and trust the store.
 
-**Proved of every route** (src/state.stet):
+**Proved of every route** (src/state.stet and src/main.stet):
 
 - No old code is brought back. A reservation gets a new code when a traveler or its agency leaves, or a party loses its last grant.
 - No reservation or flight is removed, and no flight changes its carrier.
+- A closed flight never changes, and no report closes a recorded one. So no report changes anyone's rights on a closed flight (src/access.stet).
+- No route but a revocation reaches `database.write`, by which they all save, if it was sent a query.
 - Every pairing is on a recorded flight, under that flight's carrier, if that was so before the change. Data that's already saved isn't checked for it.
 - No reservation lists a pairing twice, and a partner never holds a grant on a traveler's trip in which it has no flight.
 
-**Proved of staff's changes.** These stop at the function that changes one reservation, except that a split that succeeds is followed into the store. For each of the first four, that function is also proved to accept just the requests that are valid for that reservation.
+**Proved of staff's changes.** These stop at the function that changes one reservation or checks one report, except that a split that succeeds is followed into the store. For each of the first four, that function is also proved to accept just the requests that are valid for that reservation.
 
 - A grant sets the party's rights on just the pairings that it names, and changes nothing else.
 - Revoking takes a party's grants on just the passenger and flight given, or on all where none is given, and changes nothing else.
@@ -99,6 +102,7 @@ The proofs are for calls that don't panic, and trust the store.
 - A split puts each traveler on exactly one side, with flights and grants unchanged. Both sides are saved under the same agency as before, no other reservation changes, and no code from before it opens either side.
 - After a transfer, the new agency is the only one that the reservation recognizes.
 - A code opens its reservation when it's issued, and only a reservation's current code ever opens it.
+- The check on a flight's report accepts one that changes nothing, and any that keeps the carrier while neither arrival is 72 hours old.
 
 **Proved of views and edits.** A view's proof runs from a signed-in caller and a reservation, or from a code, to the record that's sent as JSON. An edit's covers the function that changes one traveler, and what's said below about saving.
 
@@ -114,7 +118,7 @@ The proofs are for calls that don't panic, and trust the store.
 
 **Only tested:**
 
-- Sign-in, and that each route reads its request correctly, passes it to the proved functions, and saves and sends their results. That includes refusing a mistyped revocation.
+- Sign-in, and that each route reads its request correctly, passes it to the proved functions, and saves and sends their results. That includes refusing a mistyped revocation or a reroute's mistyped body, and which error a query or a refused report gets.
 - That a valid booking is accepted, and that a code stays, and goes on working, while nobody leaves.
 - Everyone's list of reservations, and the agency, code and grants in staff's view.
 - That no route's reply, a list included, gives a party a hidden contact, document, seat, fare, traveler, flight or grant. Each is tried in two runs of the server that differ only in that secret. How long a reply takes isn't compared.
