@@ -16,21 +16,29 @@ None.
 10. A revocation never takes more than was asked for.
 11. A reroute never changes a traveler whom staff tried to leave out, and a refused request changes nothing.
 12. Once a flight has been over for 72 hours, no report changes it, and so none gives back a right on it.
+13. Nobody is ever added to a cancelled flight. Cancelling is final, and no report changes that flight.
+14. A flight's reroute moves everyone that staff asked for or nobody, even across a crash, and changes no one else.
+15. A flight's list tells a party nothing that its own views of the reservations don't.
 
 ## Other rules
 - Passengers and flights are known by the ids that staff give them, compared exactly. One person under two ids counts as two.
 - A companion is a party with a key of their own, and needn't be a passenger on the reservation.
 - A new grant replaces the party's earlier one on the same pairings, and leaves its others alone.
 - A grant, revocation, split or reroute that names something that isn't there is refused whole.
-- Even `{}` or a space counts as a revocation's body. One over 64 KiB is refused with the server's usual 413.
+- Even `{}` or a space counts as a revocation's or a cancellation's body. One over 64 KiB is refused with the server's usual 413.
 - A contact or a document belongs to the passenger, so a right to it on any one of their flights is enough.
 - A hidden part looks the same as one that was never set.
 - A reroute clears the seat, and moves the fare to the first replacement. Seats aren't checked against each other, nor connections against their times.
 - A passenger whose flights have all been removed keeps their place on the reservation. Staff see them with `"flights": []`, and can change their contact and document, or split them off.
 - A transfer covers one reservation, and not those that were split from it. A direct booking can be transferred, and its new agency starts with no grants.
-- A flight's carrier can't be changed. Staff record another flight, and reroute to it. Its 409, `carrier_is_fixed`, comes before `flight_closed`.
-- A report that changes nothing gets 200, even for a closed flight.
+- A flight's carrier can't be changed. Staff record another flight, and reroute to it. Its 409, `carrier_is_fixed`, comes before `flight_closed`, and that before `flight_cancelled`.
+- A report that changes nothing gets 200, even for a closed or a cancelled flight.
 - A flight that was recorded too far ahead, as with next year's date, can't be given its true arrival once that's 72 hours old. Its rights stay active until staff correct it by a reroute.
+- Rights on a cancelled flight fade from the arrival that was last reported, as if it had flown.
+- A flight's list says `cancelled` once, beside `flight`. Its entries don't repeat it, and nor does the reply to a report.
+- In either kind of reroute, an unrecorded replacement is refused before a cancelled one, wherever each is listed. A booking is refused for the first bad flight that it lists.
+- A traveler who is named twice in a flight's reroute moves once. Its body may have 1 MiB, as a booking's may.
+- A traveler who is blocked for both reasons is listed as `too_many_flights`, as their own reroute would be. Replacing a flight with itself, or naming a replacement twice, blocks everyone.
 - A code has 12 characters, and is read without regard to case, spaces or hyphens. An address may make 600 lookups a minute.
 - For a day, a retried write gets its first reply, whose code may since have been replaced. It gets 409 `already_done` instead if that reply had a party's key, or was over 1 MiB (2,000 bytes once memory is half full).
 - A caller may use 100,000 idempotency keys a day. After that, a write with a new one gets 429, even from staff.
@@ -43,4 +51,4 @@ None.
 - A partner gets no rights just by operating a flight, even one that replaces another airline's. Staff record them.
 - A partner's rights on a trip fade with the last flight that it operates, even one on which it has no grant. So it may work out when that flight arrived.
 - After a transfer, the old agency keeps nothing of the reservation, not even its fares.
-- Once 70% of its memory is used, the server refuses new reservations, flights and parties with a 507. The rest is kept for changes to those that it has, so that staff can still shut someone out.
+- Once 70% of its memory is used, the server refuses new reservations, flights and parties with a 507. The rest is kept for changes to those that it has, so that staff can still shut someone out, cancel a flight or reroute it.
