@@ -3,6 +3,7 @@ import json { Json }
 import server/scenarios { Reply, TestClient, day, kill, start, wait }
 import ./desk { code_of, look_up, staff, traveler }
 import ./edits { DetailsEdit, SegmentEdit }
+import ./manifest { Entry, Manifest }
 import ./model { Caller, Leg, Model, Outsider, Person }
 import ./passenger { Fare, Line, Seat }
 import ./rights { Rights }
@@ -250,6 +251,40 @@ fn Comparison.check_list(self, party: Outsider?) {
   expect last.body == json.object().put("reservations", left).finish()
 }
 
+// A flight's list has what the caller's views of all the reservations have of that flight.
+fn Comparison.check_manifest(self, party: Outsider?, leg: Leg, reply: Reply) {
+  var passengers = List<Entry>()
+  for person in Person.all {
+    home = @expected.home_of(person, leg) else continue
+    whole = @expected.view(home, caller_for(party))
+    shown = whole.first_where(listed => listed.id == person.name) else continue
+    pairing = shown.flights.first_where(listed => listed.id == leg.id) else continue
+    passengers.push(Entry {
+      reservation: @ids[home],
+      id: shown.id,
+      name: shown.name,
+      contact: shown.contact,
+      document: shown.document,
+      seat: pairing.seat,
+      fare: pairing.fare,
+      stage: pairing.stage,
+      rights: pairing.rights,
+    })
+  }
+
+  if passengers.is_empty() and party is not none { return @check_status(reply, 404) }
+  expect reply.status() == 200
+  expect reply.body
+    == json.encode(Manifest { id: leg.id, flight: @expected.flight(leg), passengers })
+}
+
+fn Comparison.check_lists(self, party: Outsider?) {
+  @check_list(party)
+  for leg in Leg.all {
+    @check_manifest(party, leg, @client(party).get("/flights/{leg.id}"))
+  }
+}
+
 fn Comparison.check_views(self) {
   for code in @retired_codes { @check_status(look_up(code), 404) }
   for home in 0..@ids.size {
@@ -261,8 +296,8 @@ fn Comparison.check_views(self) {
     }
   }
 
-  @check_list(none)
-  for party in Outsider.all { @check_list(party) }
+  @check_lists(none)
+  for party in Outsider.all { @check_lists(party) }
 }
 
 pub fn Comparison.take_step(edit self, step: Step) {

@@ -2,6 +2,7 @@
 import json
 import server/scenarios { Reply, TestClient, anonymous, as_user }
 import ./flight { Flight }
+import ./manifest { Manifest }
 import ./rights { Rights }
 import ./samples
 import ./view { ReservationView }
@@ -111,6 +112,13 @@ pub fn pairings(reply: Reply) -> Text {
 // The travelers that a reply shows, in order, such as "ann bo".
 pub fn travelers_in(reply: Reply) -> Text {
   json.decode<ReservationView>(reply.body).passengers.map(person => person.id).join(" ")
+}
+
+// Whom the client's list for a flight has, such as "ann bo", or its status if it was refused.
+pub fn aboard(client: TestClient, flight: Str) -> Text {
+  reply = client.get("/flights/{flight}")
+  if reply.status() >= 400 { return "{reply.status()}" }
+  json.decode<Manifest>(reply.body).passengers.map(entry => entry.id).join(" ")
 }
 
 pub fn code_of(path: Str) -> Text { staff().get(path).text_at("code") }

@@ -7,7 +7,7 @@ import server/request_search
 import server/scenarios { Reply, TestClient, anonymous, day, kill, set_disk_fault, start, wait }
 import server/two_worlds
 import ./comparison { Comparison, Step }
-import ./desk { code_of, look_up, pairings, staff, traveler, travelers_in }
+import ./desk { aboard, code_of, look_up, pairings, staff, traveler, travelers_in }
 import ./flight { Flight }
 import ./likely
 import ./model { Person }
@@ -163,6 +163,7 @@ test "a member of staff isn't taken for a party, whatever their name" {
     _ = desk.set_up_trip()
     _ = desk.book([traveler("di", ["ZZ1"])])
     expect staff().get("/reservations").int_at("reservations.size") == 2
+    expect aboard(staff(), "ZZ1") == "ann bo di"
     expect staff().get("/me").status() == 404
   })
 }
@@ -629,6 +630,7 @@ test "reads ignore a query that they don't know" {
   with_server(() => {
     (path, agency) = book_pair()
     expect staff().get("{path}?x=1").body == staff().get(path).body
+    expect staff().get("/flights/LH1?x=1").body == staff().get("/flights/LH1").body
     for target in ["/reservations", "/me"] { expect agency.get("{target}?x=1").status() == 200 }
     typed = json.object().put("code", code_of(path)).finish()
     expect pairings(anonymous().post("/lookup?x=1", typed)) == "ann/LH1 bo/LH1"
@@ -816,6 +818,80 @@ test "a transfer gives the new agency just what the old one had, and shuts the o
   })
 }
 
+test "a flight's list has just the travelers and the parts that the caller's views have" {
+  with_server(() => {
+    desk.record_flights(["LH1", "LH2", "LH3"])
+    (employer, partner) = (desk.register("acme", "employer"), desk.register("LH", "partner"))
+    path = desk.path_of(desk.book(["cy", "ann"].map(id => traveler(id, ["LH1", "LH2"]))))
+    _ = desk.book([traveler("bo", ["LH1"])])
+    _ = desk.book([traveler("di", ["LH2"])])
+    _ = staff().patch("{path}/passengers/ann/flights/LH1", `{"seat":"1A"}`)
+    _ = desk.grant(path, "acme", ["ann"], ["LH1"], Rights { seat: :see })
+    _ = desk.grant(path, "acme", ["ann"], ["LH2"], Rights { document: :see })
+    _ = desk.grant(path, "acme", ["cy"], ["LH2"], Rights {})
+    expect aboard(staff(), "LH1") == "ann bo cy"
+
+    moved = desk.split(path, ["ann"]).text_at("moved.id")
+    entry = json.object()
+      .put("reservation", moved)
+      .put("id", "ann")
+      .put("name", "ann-name")
+      .put("document", "ann-document")
+      .put("seat", "1A")
+      .put("stage", "active")
+      .put("rights", Rights { seat: :see })
+    expect employer.get("/flights/LH1").body
+      == `{"id":"LH1","flight":`
+        + json.encode(samples.flight("LH1"))
+        + `,"passengers":[`
+        + entry.finish()
+        + "]}"
+
+    expect aboard(partner, "LH1") == "404"
+    expect partner.get("/flights/LH1").body == partner.get("/flights/NOPE").body
+    expect aboard(anonymous(), "LH1") == "401"
+    expect aboard(staff(), "NOPE") == "404"
+    expect staff().get("/flights/LH3").json_at("passengers") == "[]"
+  })
+}
+
+test "a flight's list is in byte order, whichever reservations its travelers are on" {
+  with_server(() => {
+    desk.record_flights(["LH1"])
+    for ids in [["b", "_", "a9"], ["a10", "Z", "a"]] {
+      _ = desk.book(ids.map(id => traveler(id, ["LH1"])))
+    }
+
+    expect aboard(staff(), "LH1") == "Z _ a a10 a9 b"
+  })
+}
+
+// Books Ann, with a fare, on RECENT, which arrived 73 hours ago, and on OLD, which arrived 91 days
+// ago. Returns an employer that was granted her document and fare on both.
+fn book_past_flights() -> TestClient {
+  expect desk.put_flight("RECENT", arriving_in(-73h)).status() == 201
+  expect desk.put_flight("OLD", arriving_in(day * -91)).status() == 201
+  employer = desk.register("acme", "employer")
+  path = desk.path_of(desk.book([traveler("ann", ["RECENT", "OLD"])]))
+  fare = `{"fare":{"amount":100,"currency":"EUR"}}`
+  expect staff().patch("{path}/passengers/ann/flights/RECENT", fare).status() == 204
+  rights = Rights { document: :see, fare: :see }
+  expect desk.grant(path, "acme", ["ann"], ["RECENT", "OLD"], rights).status() == 200
+  employer
+}
+
+test "a flight's list fades as the views do" {
+  with_server(() => {
+    employer = book_past_flights()
+    recent = employer.get("/flights/RECENT")
+    expect recent.text_at("passengers.0.stage") == "records"
+    expect recent.int_at("passengers.0.fare.amount") == 100
+    expect not recent.contains("ann-document")
+    expect aboard(employer, "OLD") == "404"
+    expect staff().get("/flights/OLD").text_at("passengers.0.stage") == "ended"
+  })
+}
+
 // One agency's business, taken through every route so that the generated tests can copy it. It
 // lists no `leavers`, since the access test wants those to have had the use of a staff route. The
 // scenes above and the model below test each way of losing access.
@@ -848,7 +924,7 @@ fn set_up_customer(name: Str) -> Customer {
   Customer {
     people: [agency, employer],
     staff: [staff()],
-    staff_only: ["/flights/*", "/parties/*", "POST DELETE /reservations/*"],
+    staff_only: ["PUT POST /flights/*", "/parties/*", "POST DELETE /reservations/*"],
   }
 }
 

@@ -61,6 +61,10 @@ pub fn Model.is_booked(self, person: Person, leg: Leg) -> Bool {
   @pairings.any(pairing => pairing.person == person and pairing.leg == leg)
 }
 
+pub fn Model.home_of(self, person: Person, leg: Leg) -> Int? {
+  @pairings.first_where(pairing => pairing.person == person and pairing.leg == leg)?.home
+}
+
 // Whether none of these flights is repeated, or is already the person's on any reservation.
 fn Model.are_free(self, person: Person, legs: [Leg]) -> Bool {
   Set.of(legs).size == legs.size and not legs.any(leg => @is_booked(person, leg))
@@ -260,6 +264,8 @@ pub fn Leg.flight(self, arrival_day: Int) -> Flight {
   Flight { ..samples.flight(@id), departs: arrives - 8h, arrives }
 }
 
+pub fn Model.flight(self, leg: Leg) -> Flight { leg.flight(@arrival_days[Int(leg)]) }
+
 fn Model.stage(self, caller: Caller, pairing: Pairing) -> Stage {
   var arrival = @arrival_days[Int(pairing.leg)]
   if caller is :party(party) and party.kind == "partner" {
@@ -312,7 +318,7 @@ fn Model.view_of_pairing(self, caller: Caller, pairing: Pairing) -> SegmentView?
   rights = try @rights(caller, pairing)
   SegmentView {
     id: pairing.leg.id,
-    flight: pairing.leg.flight(@arrival_days[Int(pairing.leg)]),
+    flight: @flight(pairing.leg),
     seat: if rights.seat is :hidden { none } else { pairing.seat },
     fare: if rights.fare is :hidden { none } else { pairing.fare },
     stage: @stage(caller, pairing),

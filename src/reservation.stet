@@ -82,6 +82,19 @@ pub fn Reservation.holders(self) -> Set<Holder> {
   holders
 }
 
+// Each flight that anyone is on, with everyone who has a grant on it.
+pub fn Reservation.holders_by_flight(self) -> Map<Text, Set<Holder>> {
+  var flights = Map<Text, Set<Holder>>()
+  for traveler in @passengers {
+    for segment in traveler.segments {
+      edit holders = flights.get_or_insert(segment.flight, Set())
+      for holder, _ in segment.grants { holders.add(holder) }
+    }
+  }
+
+  flights
+}
+
 // Whether a traveler or a party has lost their place on the reservation. Any of them may have been
 // told its lookup code.
 pub fn has_anyone_left(was: Reservation, now: Reservation) -> Bool {

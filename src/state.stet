@@ -30,11 +30,24 @@ PartyIndexes is store.Indexes<Text, Party> {
   }
 }
 
-pub data ReservationIndexes { pairing: store.Index<(Text, Text)>, party: store.Index<Text> }
+pub data ReservationIndexes {
+  pairing: store.Index<(Text, Text)>,
+  party: store.Index<Text>,
+  flight: store.Index<Text>,
+  grant: store.Index<(Text, Text)>,  // a party, and a flight on which it has a grant
+}
 
 ReservationIndexes is store.Indexes<Text, Reservation> {
   fn add_keys(edit self, _id: Text, booked: Reservation) {
-    for holder in booked.holders() { @party.add(booked.party_of(holder)) }
+    for flight, holders in booked.holders_by_flight() {
+      @flight.add(flight)
+      for holder in holders {
+        party = booked.party_of(holder)
+        @party.add(party)
+        @grant.add((party, flight))
+      }
+    }
+
     for traveler in booked.passengers {
       for segment in traveler.segments {
         // The store refuses any change that would put a pairing in two reservations.

@@ -1,4 +1,4 @@
-// Each caller's view. A reservation that the caller can see nothing of gets 404.
+// Each caller's view. A reservation or a flight that the caller can see nothing of gets 404.
 import error
 import json { Json }
 import server/http { Anyone, MaybeStaff, Request, Response, SignedIn }
@@ -7,6 +7,7 @@ import server/verbs { Verbs }
 import ../bookings
 import ../codes
 import ../ids { Id }
+import ../manifest { Manifest }
 import ../reservation { Reservation }
 import ../sign_in
 import ../state { State, database }
@@ -15,6 +16,7 @@ import ../view { ReservationView }
 pub fn add_routes(edit router: http.Router<Text>) {
   router.read("GET /reservations", list)
   router.read("GET /reservations/:id", show)
+  router.read("GET /flights/:id", show_flight)
   router.read("POST /lookup", look_up)  // A POST keeps the code out of URLs, and so out of logs.
 }
 
@@ -28,6 +30,11 @@ fn show(asker: MaybeStaff<Text>, request: Request, id: Id) -> Response {
     booked = error.found(state.reservations.get(id))
     http.json_of(200, error.found(bookings.view_for(state, asker.caller, id, booked, now)))
   })
+}
+
+fn show_flight(caller: SignedIn<Text>, request: Request, id: Id) -> Manifest {
+  now = Clock.now()
+  error.found(database.read(request, state => manifest.of_flight(state, caller, id, now)))
 }
 
 type PageSize = Int where 1 <= it <= 100
