@@ -6,7 +6,7 @@ fn rights_after(holder: Holder, elapsed: Duration) -> List<Rights?> {
   booked.grant(holder, ["ann"], ["ZZ1", "LH2", "ZZ200"], everything)
   ann = booked.passengers[0]
   flights = Map.of(ann.segments, segment => ("{segment.flight}", samples.flight(segment.flight)))
-  times = Timetable { flights, now: today + elapsed }
+  times = Timetable { flights, cancelled: Set(), now: today + elapsed }
   ann.segments.map(segment => rights_now(:party(holder), ann, segment, times))
 }
 

@@ -29,16 +29,21 @@ pub fn timetable_of(state: State, booked: Reservation, now: Moment) -> Timetable
   // Rights fade by each flight's latest report.
   claim result.now == now
   claim every id, reported in result.flights { state.flights.row(id) == reported }
+  claim every id, _ in result.flights {
+    result.cancelled.has(id) == (state.cancellations.row(id) is not none)
+  }
+
   claim every traveler in booked.passengers {
     every segment in traveler.segments { result.flights.has(segment.flight) }
   }
 
-  var times = Timetable { flights: Map(), now }
+  var times = Timetable { flights: Map(), cancelled: Set(), now }
   for traveler in booked.passengers {
     for segment in traveler.segments {
       if times.flights.has(segment.flight) { continue }
       times.flights[segment.flight] =
         state.flights.get(segment.flight) else panic("a booked flight is never removed")
+      if state.cancellations.has(segment.flight) { times.cancelled.add(segment.flight) }
     }
   }
 

@@ -19,6 +19,8 @@ pub fn put_flight(id: Str, reported: Flight) -> Reply {
   staff().put("/flights/{id}", json.encode(reported))
 }
 
+pub fn cancel(flight: Str) -> Reply { staff().post("/flights/{flight}/cancel", "") }
+
 // The client who signs in with the key in this reply.
 pub fn key_holder(id: Str, issued: Reply) -> TestClient {
   as_user(id).with_header("authorization", "Bearer {issued.text_at("key")}")

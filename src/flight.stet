@@ -18,7 +18,7 @@ pub data Flight is Json {
   arrives: Moment,
 } where departs < arrives, "must arrive after it departs"
 
-fn Flight.is_closed(self, now: Moment) -> Bool { now >= @arrives + 72h }
+pub fn Flight.is_closed(self, now: Moment) -> Bool { now >= @arrives + 72h }
 
 // Fails unless the report may replace this flight. A report can't show whether it's a delay or
 // another flight under the same id, so it's taken for a delay only until the flight closes.

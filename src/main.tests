@@ -595,6 +595,7 @@ test "every other write but a revocation refuses a query too, and takes a bare ?
       ("PUT", "/flights/LH1", json.encode(Flight { ..samples.flight("LH2"), number: "1" }), 200),
       ("POST", "{path}/split", `{"passengers":["ann"]}`, 201),
       ("POST", "/reservations", `{"passengers":[` + traveler("cy", ["LH1"]) + "]}", 201),
+      ("POST", "/flights/LH1/cancel", "", 200),
       ("POST", "/reservations/missing/code", "", 404),
       ("POST", "/parties", `{"id":"LH","kind":"partner"}`, 201),
       ("POST", "/parties", `{"id":"LH","kind":"partner"}`, 409),
@@ -892,6 +893,59 @@ test "a flight's list fades as the views do" {
   })
 }
 
+test "cancelling a flight marks it in every view, and changes nothing else" {
+  with_server(() => {
+    desk.record_flights(["LH1", "LH2"])
+    employer = desk.register("acme", "employer")
+    path = desk.path_of(desk.book(["ann", "bo"].map(id => traveler(id, ["LH1", "LH2"]))))
+    _ = desk.grant(path, "acme", ["ann", "bo"], ["LH1", "LH2"], Rights { seat: :change })
+    (before, code) = (staff().get(path).body, code_of(path))
+    expect employer.post("/flights/LH1/cancel", "").status() == 403
+    expect anonymous().post("/flights/LH1/cancel", "").status() == 401
+    expect staff().post("/flights/LH1/cancel?passenger=ann", "").status() == 400
+    for body in [`{}`, " ", "null"] {
+      expect staff().post("/flights/LH1/cancel", body).status() == 400
+    }
+
+    expect desk.cancel("NOPE").status() == 404
+    expect staff().get(path).body == before
+    expect not before.contains("cancelled")
+      and not staff().get("/flights/LH1").contains("cancelled")
+
+    for _ in 0..2 {
+      cancelled = desk.cancel("LH1")
+      expect cancelled.status() == 200 and cancelled.body == staff().get("/flights/LH1").body
+      expect cancelled.json_at("cancelled") == "true" and cancelled.body.count("cancelled") == 1
+    }
+
+    expect staff().get(path).body.replace(`"cancelled":true,`, "") == before
+    for shown in [staff().get(path), employer.get(path), look_up(code)] {
+      for i in 0..2 {
+        expect shown.json_at("passengers.{i}.flights.0.cancelled") == "true"
+      }
+
+      expect shown.body.count("cancelled") == 2
+    }
+
+    expect employer.patch("{path}/passengers/ann/flights/LH1", `{"seat":"1A"}`).status() == 204
+    expect desk.split(path, ["bo"]).status() == 201
+    expect aboard(employer, "LH1") == "ann bo"
+  })
+}
+
+test "a closed flight can't be cancelled, but a cancellation can always be repeated" {
+  with_server(() => {
+    _ = book_past_flights()
+    refused = desk.cancel("RECENT")
+    expect refused.status() == 409 and refused.text_at("error") == "flight_closed"
+
+    expect desk.put_flight("LATE", arriving_in(-71h)).status() == 201
+    expect desk.cancel("LATE").json_at("passengers") == "[]"
+    wait(2h)
+    expect desk.cancel("LATE").status() == 200
+  })
+}
+
 // One agency's business, taken through every route so that the generated tests can copy it. It
 // lists no `leavers`, since the access test wants those to have had the use of a staff route. The
 // scenes above and the model below test each way of losing access.
@@ -920,6 +974,7 @@ fn set_up_customer(name: Str) -> Customer {
     "{path}/passengers/{people[0]}/flights/{first}",
     `{"seat":"1A","fare":{"amount":100,"currency":"EUR"}}`,
   )
+  _ = desk.cancel(second)
   _ = agency.post("/lookup", json.object().put("code", code_of(path)).finish())
   Customer {
     people: [agency, employer],
@@ -1071,6 +1126,7 @@ test "a party whose rights have faded can't tell that a contact, a document or a
     expect trip.partner.post("{trip.path}/reroute", `{"flight":"LH9","replacements":[]}`).status()
       == 403
     expect trip.partner.delete("{trip.path}/grants/LH").status() == 403
+    expect trip.partner.post("/flights/LH9/cancel", "").status() == 403
   })
 }
 

@@ -23,7 +23,8 @@ pub data Entry {
   rights: Rights,
 }
 
-pub data Manifest is Json { id: Text, flight: Flight, passengers: List<Entry> }
+pub data Manifest { id: Text, flight: Flight, cancelled: Bool = false, passengers: List<Entry> }
+pub Manifest is Json { omits_defaults = true }
 
 fn entry_for(reservation: Str, shown: PassengerView, flight: Str) -> Entry? {
   leg = try shown.flights.first_where(listed => listed.id == flight)
@@ -61,5 +62,10 @@ pub fn of_flight(state: State, caller: SignedIn<Text>, flight: Str, now: Moment)
 
   if passengers.is_empty() and caller.role < staff_role { return none }
   passengers.sort_by(entry => entry.id[..])
-  Manifest { id: flight, flight: try state.flights.get(flight), passengers }
+  Manifest {
+    id: flight,
+    flight: try state.flights.get(flight),
+    cancelled: state.cancellations.has(flight),
+    passengers,
+  }
 }

@@ -11,6 +11,7 @@ import ./sign_in { staff_role }
 
 pub type State {
   pub flights: store.Table<Text, Flight> = store.Table(),
+  pub cancellations: store.Table<Text, Moment> = store.Table(),  // when each flight was cancelled
   pub parties: store.Table<Text, Party, store.InMemory, PartyIndexes> = store.Table(),
   pub reservations: store.Table<Text, Reservation, store.InMemory, ReservationIndexes> =
     store.Table(),
@@ -102,10 +103,11 @@ pub State is saved_state.Stored {
 
   fn rules(before: State, after: State, edit tx: Tx) {
     // A new table won't compile until it's listed here.
-    State { flights, parties, reservations, current_codes, issued_codes } = after
+    State { flights, cancellations, parties, reservations, current_codes, issued_codes } = after
 
     only_staff = tx.role >= staff_role
       or (flights.all_changes(before.flights, (_, _, _) => false)
+        and cancellations.all_changes(before.cancellations, (_, _, _) => false)
         and parties.all_changes(before.parties, (_, _, _) => false)
         and current_codes.all_changes(before.current_codes, (_, _, _) => false))
 
@@ -139,6 +141,14 @@ pub State is saved_state.Stored {
 
     kept_open = tx.keeps_rule("only time closes a recorded flight", stays_open)
     proved require kept_open
+
+    cancels_open_flights = cancellations.all_changes(before.cancellations, (id, was, _) => {
+      was is none and flights.get(id) is some(reported) and tx.now < reported.arrives + 72h
+    })
+
+    kept_cancellations =
+      tx.keeps_rule("only an open flight is cancelled, and that's final", cancels_open_flights)
+    proved require kept_cancellations
 
     codes_are_new = issued_codes.all_old_rows(before.issued_codes, _ => false)
       and current_codes.all_changes(

@@ -10,6 +10,8 @@ fn saved() -> State {
   state.flights.put("closed", arrived(72h))
   state.flights.put("closing", arrived(72h - 1ms))
   state.flights.put("LH1", samples.flight("LH1"))
+  state.flights.put("LH5", samples.flight("LH5"))
+  state.cancellations.put("LH5", samples.today)
   var booked = samples.reservation([("ann", ["LH1"]), ("bo", ["LH1"])])
   booked.grant(:partner("LH"), ["ann"], ["LH1"], Rights { seat: :change })
   state.reservations.put("r1", booked)
@@ -61,8 +63,16 @@ test "only time closes a recorded flight" {
   expect staff_may(state => state.flights.put("new", arrived(72h)))
 }
 
+test "only an open flight is cancelled, and that's final" {
+  expect staff_may(state => state.cancellations.put("closing", samples.today))
+  expect not staff_may(state => state.cancellations.put("closed", samples.today))
+  expect not staff_may(state => state.cancellations.put("unrecorded", samples.today))
+  expect not staff_may(state => state.cancellations.remove("LH5"))
+}
+
 test "only staff change flights, parties and codes" {
   expect not party_may("LH", state => state.give_code("NEW"))
+  expect not party_may("LH", state => state.cancellations.put("LH1", samples.today))
   agency = Party { kind: :agency, key_hash: none }
   expect staff_may(state => state.parties.put("rival", agency))
   expect not party_may("LH", state => state.parties.put("rival", agency))

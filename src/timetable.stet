@@ -1,7 +1,7 @@
 // One reservation's flights, as they stand at one moment.
 import ./flight { Flight }
 
-pub data Timetable { flights: Map<Text, Flight>, now: Moment }
+pub data Timetable { flights: Map<Text, Flight>, cancelled: Set<Text>, now: Moment }
 
 pub fn Timetable.flight(self, id: Str) -> read Flight {
   @flights.get(id) else panic("the timetable is for another reservation")

@@ -7,14 +7,17 @@ import ./reservation { Reservation }
 import ./rights { Rights }
 import ./timetable { Timetable }
 
-pub data SegmentView is Json {
+pub data SegmentView {
   id: Text,
   flight: Flight,
   seat: Text?,
   fare: Fare?,
   stage: Stage,
+  cancelled: Bool = false,
   rights: Rights,
 }
+
+pub SegmentView is Json { omits_defaults = true }
 
 pub data PassengerView is Json {
   id: Text,
@@ -128,6 +131,7 @@ pub spec fn is_due_segment(
 ) -> Bool {
   shown.id == segment.flight
     and times.flights.get(segment.flight) == shown.flight
+    and times.cancelled.has(segment.flight) == shown.cancelled
     and due_stage(viewer, traveler, segment, times) == shown.stage
     and due_rights(viewer, traveler, segment, times) == shown.rights
     and shown.seat == (if shown.rights.seat is :hidden { none } else { segment.seat })
@@ -185,6 +189,7 @@ fn of_segment(
     seat: if rights.seat is :hidden { none } else { segment.seat },
     fare: if rights.fare is :hidden { none } else { segment.fare },
     stage: access.stage_for(viewer, traveler, segment, times),
+    cancelled: times.cancelled.has(segment.flight),
     rights,
   }
 }
