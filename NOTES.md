@@ -36,7 +36,7 @@ None.
 - A flight that was recorded too far ahead, as with next year's date, can't be given its true arrival once that's 72 hours old. Its rights stay active until staff correct it by a reroute.
 - Rights on a cancelled flight fade from the arrival that was last reported, as if it had flown.
 - A flight's list says `cancelled` once, beside `flight`. Its entries don't repeat it, and nor does the reply to a report.
-- In either kind of reroute, an unrecorded replacement is refused before a cancelled one, wherever each is listed. A booking is refused for the first bad flight that it lists.
+- Among a reroute's replacements, or one traveler's flights in a booking, an unrecorded flight is refused before a cancelled one, wherever each is listed.
 - A traveler who is named twice in a flight's reroute moves once. Its body may have 1 MiB, as a booking's may.
 - A traveler who is blocked for both reasons is listed as `too_many_flights`, as their own reroute would be. Replacing a flight with itself, or naming a replacement twice, blocks everyone.
 - A code has 12 characters, and is read without regard to case, spaces or hyphens. An address may make 600 lookups a minute.

@@ -6,6 +6,7 @@ import ./codes
 import ./edits { Edit }
 import ./ids { CarrierCode, Id }
 import ./party { Kind }
+import ./passenger { Replacement }
 import ./refusal
 import ./reservation { Reservation, has_anyone_left }
 import ./sign_in { staff_role }
@@ -13,8 +14,15 @@ import ./state { State }
 import ./timetable { Timetable }
 import ./view { ReservationView, StaffView, are_due, visible_passengers }
 
-pub fn carrier_of(state: State, flight: Str) -> CarrierCode {
+fn carrier_of(state: State, flight: Str) -> CarrierCode {
   (state.flights.get(flight) else fail refusal.unknown_flight()).carrier
+}
+
+// The flights with their carriers, if travelers may be added to all of them.
+pub fn bookable(state: State, flights: [Id]) -> List<Replacement> {
+  found = flights.map(flight => Replacement { flight, carrier: carrier_of(state, flight) })
+  if flights.any(flight => state.cancellations.has(flight)) { fail refusal.flight_cancelled() }
+  found
 }
 
 pub fn kind_of(state: State, party: Str) -> Kind {

@@ -48,6 +48,7 @@ pub type Step =
   | act(u8, Action)  // The reservation's number wraps around.
   | book(Outsider?, Trips)
   | retime(Leg, DaysFromNow)
+  | cancel(Leg)
   | pause(Pause)
   | crash
 
@@ -194,6 +195,14 @@ fn Comparison.apply(edit self, step: Step) {
       reply = desk.put_flight(leg.id, leg.flight(arrival_day))
       expect reply.status() == if @expected.retime(leg, arrival_day) { 200 } else { 409 }
     }
+    :cancel(leg) => {
+      reply = desk.cancel(leg.id)
+      if @expected.cancel(leg) {
+        @check_manifest(none, leg, reply)
+      } else {
+        @check_status(reply, 409)
+      }
+    }
     :pause(length) => {
       wait(day * length.days)
       @expected.today += length.days
@@ -274,8 +283,8 @@ fn Comparison.check_manifest(self, party: Outsider?, leg: Leg, reply: Reply) {
 
   if passengers.is_empty() and party is not none { return @check_status(reply, 404) }
   expect reply.status() == 200
-  expect reply.body
-    == json.encode(Manifest { id: leg.id, flight: @expected.flight(leg), passengers })
+  (flight, cancelled) = (@expected.flight(leg), @expected.cancelled.has(leg))
+  expect reply.body == json.encode(Manifest { id: leg.id, flight, cancelled, passengers })
 }
 
 fn Comparison.check_lists(self, party: Outsider?) {

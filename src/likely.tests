@@ -63,7 +63,7 @@ fn next_action(edit rng: Rng, now: Model, home: Int) -> Action {
 const retimings: List<DaysFromNow> = [91, 4, 1, 0, -1, -2, -3, -89, -90]
 
 pub fn next_step(edit rng: Rng, now: Model) -> Step {
-  match rng.below(30) {
+  match rng.below(31) {
     0..=1 => {
       people = some_of(edit rng, Person.all, Person.all)
       legs = some_of(edit rng, free_legs(now, people), Leg.all)
@@ -73,6 +73,7 @@ pub fn next_step(edit rng: Rng, now: Model) -> Step {
     2..=5 => :retime(one_of(edit rng, Leg.all), one_of(edit rng, retimings))
     6..=7 => :pause(one_of(edit rng, [Pause.short, :short, :short, :medium, :medium, :long]))
     8 => :crash
+    9 => :cancel(one_of(edit rng, Leg.all))
     else => {
       home = rng.below(now.agencies.size)
       :act(u8(home), next_action(edit rng, now, home))

@@ -946,6 +946,62 @@ test "a closed flight can't be cancelled, but a cancellation can always be repea
   })
 }
 
+fn conflict_in(reply: Reply) -> Text {
+  expect reply.status() == 409
+  reply.text_at("error")
+}
+
+test "nobody is booked or rerouted onto a cancelled flight, and no report changes it" {
+  with_server(() => {
+    desk.record_flights(["LH1", "LH2", "LH3"])
+    path = desk.path_of(desk.book([traveler("ann", ["LH2"])]))
+    (planned, before) = (samples.flight("LH1"), staff().get(path).body)
+    expect desk.cancel("LH1").status() == 200
+    for restarts in [false, true] {
+      if restarts {
+        kill()
+        start([])
+      }
+
+      expect conflict_in(desk.book([traveler("bo", ["LH3", "LH1"])])) == "flight_cancelled"
+      expect conflict_in(desk.reroute(path, "LH2", ["LH1"])) == "flight_cancelled"
+      expect conflict_in(desk.reroute(path, "LH2", ["LH1", "NOPE"])) == "unknown_flight"
+      for (changed, code) in [
+        (Flight { ..planned, arrives: planned.arrives + 1h }, "flight_cancelled"),
+        (Flight { ..planned, carrier: "UA" }, "carrier_is_fixed"),
+        (arriving_in(-73h), "flight_closed"),
+      ] {
+        expect conflict_in(desk.put_flight("LH1", changed)) == code
+      }
+
+      expect desk.put_flight("LH1", planned).status() == 200
+      expect staff().get("/flights/LH1").json_at("cancelled") == "true"
+      expect aboard(staff(), "LH1") == "" and staff().get(path).body == before
+    }
+  })
+}
+
+test "those who book a flight as it's cancelled are refused, or are on the cancellation's list" {
+  with_server(() => {
+    desk.record_flights(["LH1", "LH2"])
+    path = desk.path_of(desk.book([traveler("bo", ["LH2"])]))
+    replies = simulate(only: [], () => tasks.map_index(3, i => match i {
+      0 => desk.book([traveler("ann", ["LH1"])])
+      1 => desk.reroute(path, "LH2", ["LH1"])
+      else => desk.cancel("LH1")
+    }))
+
+    expect replies[2].body == staff().get("/flights/LH1").body
+    for i, name in ["ann-name", "bo-name"] {
+      if replies[2].contains(name) {
+        expect replies[i].status() == [201, 200][i]
+      } else {
+        expect conflict_in(replies[i]) == "flight_cancelled"
+      }
+    }
+  })
+}
+
 // One agency's business, taken through every route so that the generated tests can copy it. It
 // lists no `leavers`, since the access test wants those to have had the use of a staff route. The
 // scenes above and the model below test each way of losing access.

@@ -40,6 +40,7 @@ pub type Model {
   pairings: List<Pairing> = [],                 // in each trip's order
   grants: List<Grant> = [],
   arrival_days: List<Int> = Leg.all.map(leg => leg.arrival_day),  // by Leg, as last reported
+  pub readonly cancelled: Set<Leg> = Set(),
   pub today: Int = 0,
 }
 
@@ -70,6 +71,8 @@ fn Model.are_free(self, person: Person, legs: [Leg]) -> Bool {
   Set.of(legs).size == legs.size and not legs.any(leg => @is_booked(person, leg))
 }
 
+pub fn Model.has_cancelled(self, legs: [Leg]) -> Bool { legs.any(leg => @cancelled.has(leg)) }
+
 fn Model.may_hold(self, home: Int, party: Outsider, person: Person) -> Bool {
   match party.kind {
     "agency" => @agencies[home] == party
@@ -78,11 +81,12 @@ fn Model.may_hold(self, home: Int, party: Outsider, person: Person) -> Bool {
   }
 }
 
-// This and the next six return whether the server should accept the request.
+// This and the next seven return whether the server should accept the request.
 pub fn Model.book(edit self, agency: Outsider?, trips: [(Person, List<Leg>)]) -> Bool {
   is_valid = (agency?.kind else "agency") == "agency"
     and Set.of(trips.map(trip => trip.0)).size == trips.size
     and trips.all(((person, legs)) => @are_free(person, legs))
+    and not trips.any(((_, legs)) => @has_cancelled(legs))
 
   if not is_valid { return false }
   home = @agencies.size
@@ -166,11 +170,18 @@ pub fn Model.transfer(edit self, home: Int, to: Outsider) -> Bool {
 pub fn Model.retime(edit self, leg: Leg, arrival_day: Int) -> Bool {
   stored = @arrival_days[Int(leg)]
   if arrival_day != stored and @today - min(stored, arrival_day) >= 3 { return false }
+  if arrival_day != stored and @cancelled.has(leg) { return false }
   @arrival_days[Int(leg)] = arrival_day
   true
 }
 
+pub fn Model.cancel(edit self, leg: Leg) -> Bool {
+  if @today - @arrival_days[Int(leg)] < 3 { @cancelled.add(leg) }
+  @cancelled.has(leg)
+}
+
 pub fn Model.reroute(edit self, home: Int, named: List<Person>?, leg: Leg, onto: [Leg]) -> Bool {
+  if @has_cancelled(onto) { return false }
   aboard = @people(home).filter(person => @legs(home, person).has(leg))
   people = named else aboard
   if people.is_empty() or not people.all(person => aboard.has(person) and @are_free(person, onto)) {
@@ -322,6 +333,7 @@ fn Model.view_of_pairing(self, caller: Caller, pairing: Pairing) -> SegmentView?
     seat: if rights.seat is :hidden { none } else { pairing.seat },
     fare: if rights.fare is :hidden { none } else { pairing.fare },
     stage: @stage(caller, pairing),
+    cancelled: @cancelled.has(pairing.leg),
     rights,
   }
 }

@@ -13,6 +13,10 @@ pub fn flight_closed() -> Error {
   conflict("The recorded or the reported arrival was 72 hours ago or more.", code: "flight_closed")
 }
 
+pub fn flight_cancelled() -> Error {
+  conflict("That flight has been cancelled.", code: "flight_cancelled")
+}
+
 pub fn already_booked() -> Error {
   conflict("A passenger is already booked on that flight.", code: "already_booked")
 }

@@ -58,6 +58,11 @@ ReservationIndexes is store.Indexes<Text, Reservation> {
   }
 }
 
+// Whether any reservation has this pairing.
+pub fn State.is_booked(self, passenger: Str, flight: Str) -> Bool {
+  @reservations.count_by(it => it.pairing, (passenger, flight)) > 0
+}
+
 // The parts of a reservation that no grant lets a party change.
 data Outline { agency: Id?, names: List<(Id, Line)>, pairings: List<(Id, Segment)> }
 
@@ -149,6 +154,21 @@ pub State is saved_state.Stored {
     kept_cancellations =
       tx.keeps_rule("only an open flight is cancelled, and that's final", cancels_open_flights)
     proved require kept_cancellations
+
+    cancelled_is_final =
+      flights.all_changes(before.flights, (id, _, _) => not cancellations.has(id))
+    kept_cancelled = tx.keeps_rule("a cancelled flight never changes", cancelled_is_final)
+    proved require kept_cancelled
+
+    // A split moves pairings to a new reservation, so this looks for each in all the old ones.
+    adds_nobody = reservations.all_changes(before.reservations, (_, _, now) => {
+      booked = now else return true
+      booked.passengers.all(traveler => traveler.segments.all(segment => {
+        not cancellations.has(segment.flight) or before.is_booked(traveler.id, segment.flight)
+      }))
+    })
+
+    tx.guard_rule("nobody is added to a cancelled flight", adds_nobody)
 
     codes_are_new = issued_codes.all_old_rows(before.issued_codes, _ => false)
       and current_codes.all_changes(

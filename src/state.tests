@@ -12,7 +12,7 @@ fn saved() -> State {
   state.flights.put("LH1", samples.flight("LH1"))
   state.flights.put("LH5", samples.flight("LH5"))
   state.cancellations.put("LH5", samples.today)
-  var booked = samples.reservation([("ann", ["LH1"]), ("bo", ["LH1"])])
+  var booked = samples.reservation([("ann", ["LH1"]), ("bo", ["LH1", "LH5"])])
   booked.grant(:partner("LH"), ["ann"], ["LH1"], Rights { seat: :change })
   state.reservations.put("r1", booked)
   state.give_code("OLD")
@@ -68,6 +68,27 @@ test "only an open flight is cancelled, and that's final" {
   expect not staff_may(state => state.cancellations.put("closed", samples.today))
   expect not staff_may(state => state.cancellations.put("unrecorded", samples.today))
   expect not staff_may(state => state.cancellations.remove("LH5"))
+}
+
+test "a cancelled flight never changes" {
+  expect staff_may(state => state.flights.put("LH5", samples.flight("LH5")))
+  expect not staff_may(state => state.flights.put("LH5", samples.flight("LH6")))
+}
+
+test "nobody is added to a cancelled flight, though those on it can change reservations" {
+  (id, flight, is_fine) = each(
+    (Id("cy"), Id("LH5"), false),
+    ("ann", "LH5", false),
+    ("cy", "LH1", true),
+    ("bo", "LH5", true),
+  )
+  expect is_fine == staff_may(state => {
+    state.reservations.put("r1", samples.reservation([("di", ["LH1"])]))
+    state.give_code("NEW")
+    state.reservations.put("r2", samples.reservation([(id, [flight])]))
+    state.issued_codes.put("OTHER", "r2")
+    state.current_codes.put("r2", "OTHER")
+  })
 }
 
 test "only staff change flights, parties and codes" {

@@ -21,7 +21,12 @@ fn record(staff: Staff<Text>, request: Request, id: Id, reported: Flight) -> Res
   space = room.measure()
   database.write(request, staff, (state, tx) => {
     known = state.flights.get(id)
-    if known is some(was) { was.check_report(reported, tx.now) } else { space.check() }
+    if known is some(was) {
+      was.check_report(reported, state.cancellations.has(id), tx.now)
+    } else {
+      space.check()
+    }
+
     state.flights.put(id, reported)
     http.json_of(if known is none { 201 } else { 200 }, reported)
   })

@@ -6,7 +6,7 @@ import server/verbs { Verbs }
 import ../bookings
 import ../codes
 import ../ids { Id }
-import ../passenger { FlightIds, Line, Passenger, Replacement }
+import ../passenger { FlightIds, Line, Passenger }
 import ../query
 import ../reservation { PassengerIds, Reservation, max_passengers }
 import ../room
@@ -31,9 +31,7 @@ fn NewPassenger.to_passenger(self, state: State) -> Passenger {
   var traveler = Passenger(@id, @name)
   traveler.contact = @contact
   traveler.document = @document
-  for flight in @flights {
-    traveler.add_flight(flight, bookings.carrier_of(state, flight))
-  }
+  for next in bookings.bookable(state, @flights) { traveler.add_flight(next.flight, next.carrier) }
 
   traveler
 }
@@ -91,9 +89,7 @@ Reroute is Json { null_is_none = false }
 fn Reroute.apply_to(self, edit booked: Reservation, state: State) {
   claim if state.records_trips_of(old booked) { state.records_trips_of(booked) }
 
-  replacements =
-    @replacements.map(flight => Replacement { flight, carrier: bookings.carrier_of(state, flight) })
-
+  replacements = bookings.bookable(state, @replacements)
   prove every next in replacements { state.flights.row(next.flight)?.carrier == next.carrier }
   passengers: List<Id> = @passengers else booked.passengers_on(@flight)
   booked.reroute(passengers, @flight, replacements)
