@@ -140,6 +140,13 @@ pub fn reroute(path: Str, flight: Str, replacements: List<Text>) -> Reply {
   )
 }
 
+// With no names, it's for everyone on the flight.
+pub fn reroute_flight(flight: Str, replacements: List<Text>, named: List<Text>? = none) -> Reply {
+  var body = json.object().put("replacements", replacements)
+  if named is some(passengers) { body = body.put("passengers", passengers) }
+  staff().post("/flights/{flight}/reroute", body.finish())
+}
+
 pub fn transfer(path: Str, agency: Str) -> Reply {
   staff().post("{path}/transfer", json.object().put("agency", agency).finish())
 }

@@ -47,7 +47,7 @@ fn reservations_to_read(state: State, caller: SignedIn<Text>, flight: Str) -> Li
   if sign_in.party_id(caller) is some(party) {
     state.reservations.all_with_key(it => it.grant, (party, flight)).keys()
   } else {
-    state.reservations.all_with_key(it => it.flight, flight).keys()
+    state.reservations_on(flight)
   }
 }
 
@@ -55,8 +55,7 @@ fn reservations_to_read(state: State, caller: SignedIn<Text>, flight: Str) -> Li
 pub fn of_flight(state: State, caller: SignedIn<Text>, flight: Str, now: Moment) -> Manifest? {
   var passengers = List<Entry>()
   for id in reservations_to_read(state, caller, flight) {
-    booked = state.reservations.get(id) else panic("an index lists only rows that exist")
-    whole = bookings.view_for(state, caller, id, booked, now) else continue
+    whole = bookings.view_for(state, caller, id, state.indexed_reservation(id), now) else continue
     passengers.append(whole.passengers.filter_map(shown => entry_for(id, shown, flight)))
   }
 

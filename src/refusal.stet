@@ -45,6 +45,10 @@ pub fn not_booked() -> Error {
   conflict("This reservation doesn't have those passengers on those flights.", code: "not_booked")
 }
 
+pub fn not_on_flight() -> Error {
+  conflict("That flight doesn't have those passengers, or has none.", code: "not_booked")
+}
+
 pub fn partner_not_flying() -> Error {
   conflict("That partner operates none of a passenger's flights.", code: "partner_not_flying")
 }

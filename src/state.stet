@@ -63,6 +63,15 @@ pub fn State.is_booked(self, passenger: Str, flight: Str) -> Bool {
   @reservations.count_by(it => it.pairing, (passenger, flight)) > 0
 }
 
+// The ids of the reservations that have anyone on this flight, in order.
+pub fn State.reservations_on(self, flight: Str) -> List<Text> {
+  @reservations.all_with_key(it => it.flight, flight).keys()
+}
+
+pub fn State.indexed_reservation(self, id: Str) -> Reservation {
+  @reservations.get(id) else panic("an index lists only rows that exist")
+}
+
 // The parts of a reservation that no grant lets a party change.
 data Outline { agency: Id?, names: List<(Id, Line)>, pairings: List<(Id, Segment)> }
 

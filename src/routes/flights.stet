@@ -1,8 +1,11 @@
-// Staff record flights, report their new times, and cancel them.
+// Staff record flights, report their new times, cancel them and move their travelers.
 import error
+import json { Json }
 import server/http { Request, Response, Staff }
 import server/verbs { Verbs }
+import ../bookings
 import ../flight { Flight }
+import ../flight_reroute { Blocked, Moved, Plan }
 import ../ids { Id }
 import ../manifest
 import ../query
@@ -14,6 +17,10 @@ pub fn add_routes(edit router: http.Router<Text>) {
   // allow(mass-assignment): staff report every field of a flight.
   router.write("PUT /flights/:id", record)
   router.write("POST /flights/:id/cancel", cancel)
+  router.with(
+    http.Options { max_body: 1 << 20 },
+    group => group.write("POST /flights/:id/reroute", reroute),
+  )
 }
 
 fn record(staff: Staff<Text>, request: Request, id: Id, reported: Flight) -> Response {
@@ -45,5 +52,30 @@ fn cancel(staff: Staff<Text>, request: Request, id: Id, body: http.Body) -> Resp
 
     listed = manifest.of_flight(state, http.caller_of_staff(staff), id, tx.now)
     http.json_of(200, listed else panic("staff have a list of every recorded flight"))
+  })
+}
+
+type Names = List<Id> where it.size >= 1
+
+// It's for everyone on the flight only if `passengers` is left out, since a null may be a slip.
+data Reroute { replacements: List<Id>, passengers: Names? }
+Reroute is Json { null_is_none = false }
+
+data Rerouted is Json { reservations: List<Moved> }
+data BlockedError is Json { error: Text, message: Text, blocked: List<Blocked> }
+
+fn reroute(staff: Staff<Text>, request: Request, id: Id, wanted: Reroute) -> Response {
+  query.refuse(request)
+  database.write(request, staff, (state, _) => {
+    if not state.flights.has(id) { fail error.not_found() }
+    replacements = bookings.bookable(state, wanted.replacements)
+    plan = Plan { flight: id, replacements, named: wanted.passengers.map(ids => Set.of(ids)) }
+    blocked = plan.find_blocked(state)
+    if not blocked.is_empty() {
+      message = "Some passengers can't be rerouted, so none were."
+      return http.json(409, json.encode(BlockedError { error: "blocked", message, blocked }))
+    }
+
+    http.json_of(200, Rerouted { reservations: plan.carry_out(edit state) })
   })
 }
