@@ -3,6 +3,8 @@ import json { Json }
 import server/scenarios { Reply, TestClient, day, kill, start, wait }
 import ./desk { code_of, look_up, staff, traveler }
 import ./edits { DetailsEdit, SegmentEdit }
+import ./flight_reroute { Blocked, Moved }
+import ./ids { Id }
 import ./manifest { Entry, Manifest }
 import ./model { Caller, Leg, Model, Outsider, Person }
 import ./passenger { Fare, Line, Seat }
@@ -49,6 +51,7 @@ pub type Step =
   | book(Outsider?, Trips)
   | retime(Leg, DaysFromNow)
   | cancel(Leg)
+  | reroute_flight(People?, Leg, FewLegs)
   | pause(Pause)
   | crash
 
@@ -186,6 +189,37 @@ fn Comparison.act(edit self, home: Int, action: Action) {
   }
 }
 
+fn Comparison.codes(self) -> List<Text> { List.filled_by(@ids.size, home => code_of(@path(home))) }
+
+fn Comparison.reroute_flight(edit self, named: List<Person>?, leg: Leg, onto: [Leg]) {
+  old_codes = @codes()
+  reply = desk.reroute_flight(leg.id, flight_ids(onto), named.map(people => names(people)))
+  outcome = @expected.reroute_flight(leg, named, onto)
+  expect reply.status() == if outcome is :moved(_) { 200 } else { 409 }
+  match outcome {
+    :refused(code) => expect reply.text_at("error") == code
+    :blocked(people) => {
+      blocked = people.map(person => Blocked {
+        reservation: @ids[@expected.home_of(person, leg) else panic("they're aboard")],
+        passenger: person.name,
+        reason: "already_booked",  // Five flights are never too many.
+      })
+
+      expect reply.json_at("blocked") == json.encode(blocked)
+    }
+    :moved(groups) => {
+      codes = @codes()
+      moved = groups.map(((home, people)) => Moved {
+        id: @ids[home],
+        passengers: people.map(person => Id(person.name)),
+        new_code: if codes[home] == old_codes[home] { none } else { codes[home] },
+      })
+
+      expect reply.body == json.object().put("reservations", moved).finish()
+    }
+  }
+}
+
 fn Comparison.apply(edit self, step: Step) {
   match step {
     :act(number, action) => @act(Int(number) % @ids.size, action)
@@ -203,6 +237,7 @@ fn Comparison.apply(edit self, step: Step) {
         @check_status(reply, 409)
       }
     }
+    :reroute_flight(people, leg, onto) => @reroute_flight(people, leg, onto)
     :pause(length) => {
       wait(day * length.days)
       @expected.today += length.days
@@ -310,7 +345,7 @@ fn Comparison.check_views(self) {
 }
 
 pub fn Comparison.take_step(edit self, step: Step) {
-  (earlier, codes) = (@expected, List.filled_by(@ids.size, home => code_of(@path(home))))
+  (earlier, codes) = (@expected, @codes())
   @apply(step)
   for home, code in codes {
     was_asked = step is :act(number, :replace_code) and Int(number) % codes.size == home

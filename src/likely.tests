@@ -63,7 +63,7 @@ fn next_action(edit rng: Rng, now: Model, home: Int) -> Action {
 const retimings: List<DaysFromNow> = [91, 4, 1, 0, -1, -2, -3, -89, -90]
 
 pub fn next_step(edit rng: Rng, now: Model) -> Step {
-  match rng.below(31) {
+  match rng.below(35) {
     0..=1 => {
       people = some_of(edit rng, Person.all, Person.all)
       legs = some_of(edit rng, free_legs(now, people), Leg.all)
@@ -74,6 +74,14 @@ pub fn next_step(edit rng: Rng, now: Model) -> Step {
     6..=7 => :pause(one_of(edit rng, [Pause.short, :short, :short, :medium, :medium, :long]))
     8 => :crash
     9 => :cancel(one_of(edit rng, Leg.all))
+    10..=13 => {
+      leg = one_of(edit rng, Leg.all)
+      aboard = Person.all.filter(person => now.is_booked(person, leg))
+      named = some_of(edit rng, aboard, Person.all)
+      var onto = some_of(edit rng, free_legs(now, named), Leg.all)
+      onto.truncate(rng.below(3))
+      :reroute_flight(if rng.chance(0.5) { some(named) } else { none }, leg, onto)
+    }
     else => {
       home = rng.below(now.agencies.size)
       :act(u8(home), next_action(edit rng, now, home))

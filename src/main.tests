@@ -1142,6 +1142,46 @@ test "a full flight is shared among others, by more names than a reservation hol
   })
 }
 
+test "whatever fails, a flight's reroute moves everyone or nobody, and a retry doesn't repeat it" {
+  with_server(() => {
+    trip = desk.set_up_trip()
+    desk.record_flights(["UA1"])
+    _ = desk.book([traveler("di", ["LH9"])])
+    (old_code, clerk) = (code_of(trip.path), staff().with_header("idempotency-key", "move-1"))
+    first = simulate(() => clerk.post("/flights/LH9/reroute", `{"replacements":["UA1"]}`))
+
+    is_moved = aboard(staff(), "UA1") != ""
+    expect ["LH9", "UA1"].map(flight => aboard(staff(), flight))
+      == if is_moved { ["", "ann di"] } else { ["ann di", ""] }
+    expect look_up(old_code).status() == if is_moved { 404 } else { 200 }
+    if first.end is :status(200) { expect is_moved }
+
+    retry = clerk.post("/flights/LH9/reroute", `{"replacements":["UA1"]}`)
+    expect retry.int_at("reservations.size") == 2
+    expect retry.text_at("reservations.0.new_code") == code_of(trip.path)
+    expect aboard(staff(), "UA1") == "ann di"
+  })
+}
+
+test "a flight's reroute that races a split and a booking moves everyone or nobody" {
+  with_server(() => {
+    (path, _) = book_pair()
+    desk.record_flights(["LH2"])
+    replies = simulate(only: [], () => tasks.map_index(3, i => match i {
+      0 => desk.reroute_flight("LH1", ["LH2"])
+      1 => desk.book([traveler("bo", ["LH2"])])
+      else => desk.split(path, ["bo"])
+    }))
+
+    is_moved = replies[0].status() == 200
+    expect replies[2].status() == 201
+    expect replies[1].status() == if is_moved { 409 } else { 201 }
+    if not is_moved { expect conflict_in(replies[0]) == "blocked" }
+    expect ["LH1", "LH2"].map(flight => aboard(staff(), flight))
+      == if is_moved { ["", "ann bo"] } else { ["ann bo", "bo"] }
+  })
+}
+
 // One agency's business, taken through every route so that the generated tests can copy it. It
 // lists no `leavers`, since the access test wants those to have had the use of a staff route. The
 // scenes above and the model below test each way of losing access.

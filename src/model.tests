@@ -29,6 +29,9 @@ pub table Outsider | id: Str  | kind: Str {
 
 pub type Caller = staff | code | party(Outsider)
 
+// How a flight's reroute ends. Those who moved are listed by reservation.
+pub type Outcome = moved(List<(Int, List<Person>)>) | blocked(List<Person>) | refused(Text)
+
 // A `home` is a reservation. They're numbered from 0, in the order that they were made.
 data Place { home: Int, person: Person, contact: Text?, document: Text? }
 data Pairing { home: Int, person: Person, leg: Leg, seat: Text? = none, fare: Fare? = none }
@@ -193,6 +196,26 @@ pub fn Model.reroute(edit self, home: Int, named: List<Person>?, leg: Leg, onto:
     held => @is_booked(held.person, held.leg) and @may_hold(held.home, held.party, held.person)
   )
   true
+}
+
+// A flight's reroute is one reroute for each reservation, unless any traveler's own is refused.
+pub fn Model.reroute_flight(edit self, leg: Leg, named: List<Person>?, onto: [Leg]) -> Outcome {
+  if @has_cancelled(onto) { return :refused("flight_cancelled") }
+  people = Person.all.filter(person => named?.has(person) else @is_booked(person, leg))
+  if people.is_empty() or not people.all(person => @is_booked(person, leg)) {
+    return :refused("not_booked")
+  }
+
+  stuck = people.filter(person => not @are_free(person, onto))
+  if not stuck.is_empty() { return :blocked(stuck) }
+  groups = List
+    .filled_by(
+      @agencies.size,
+      home => (home, people.filter(person => @home_of(person, leg) == home)),
+    )
+    .filter(((_, group)) => not group.is_empty())
+  for (home, group) in groups { expect @reroute(home, group, leg, onto) }
+  :moved(groups)
 }
 
 fn Model.reroute_person(edit self, person: Person, leg: Leg, onto: [Leg]) {
