@@ -1,5 +1,5 @@
 #!/usr/bin/env python3
-"""Fills the built server's memory, and checks that staff can still shut people out."""
+"""Fills the built server's memory, and checks that staff can still shut people out or move them."""
 import itertools
 
 from service import call, flight_of, record_flight, register, send, start
@@ -52,7 +52,7 @@ def check_retired(code):
 server = start(STET_MEMORY="256M")
 try:
     record_flight(FLIGHTS[0], "LH")
-    for flight in FLIGHTS[1:]:
+    for flight in FLIGHTS[1:] + ["tour"]:
         record_flight(flight, "ZZ")
     agency, rival = register("globe", "agency"), register("rival", "agency")
     partner, employer = register("LH", "partner"), register("acme", "employer")
@@ -60,6 +60,8 @@ try:
     for party in ["globe", "LH", "acme"]:
         grant = {"party": party, "passengers": FAMILY, "flights": TRIP, "rights": {}}
         code = call(200, "POST", f"{path}/grants", grant)["code"]
+    for i in range(425):
+        assert send("POST", "/reservations", booking([f"t{i}", f"u{i}"], ["tour"]))[0] == 201
     first_reply = send("POST", "/reservations", booking(["di"], TRIP), retry_key="di")
 
     when_full(200, "POST", f"{path}/code")
@@ -71,6 +73,10 @@ try:
     call(404, "GET", path, key=partner)
     when_full(201, "POST", f"{path}/split", {"passengers": ["cy"]})
     check_retired(code)
+
+    when_full(200, "POST", "/flights/tour/cancel")
+    moved = when_full(200, "POST", "/flights/tour/reroute", {"replacements": FLIGHTS[:2]})
+    assert len(moved["reservations"]) == 425
 
     when_full(200, "DELETE", f"{path}/grants/acme?passenger=ann")
     assert [shown["id"] for shown in call(200, "GET", path, key=employer)["passengers"]] == ["bo"]

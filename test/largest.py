@@ -21,7 +21,7 @@ def count_pairings(view):
 server = start()
 try:
     record_flight(FLIGHTS[0], "LH")
-    for flight in FLIGHTS[1:] + ["spare"]:
+    for flight in FLIGHTS[1:] + ["extra", "spare"]:
         record_flight(flight, "ZZ")
     agency, rival = register("globe", "agency"), register("rival", "agency")
     partner = register("LH", "partner")
@@ -55,8 +55,13 @@ try:
     call(200, "POST", f"{path}/code")
     call(200, "POST", f"{path}/transfer", {"agency": "rival"})
     call(404, "GET", path, key=agency)
-    call(200, "POST", f"{path}/reroute", {"flight": FLIGHTS[0], "replacements": ["spare"]})
+    assert len(call(200, "GET", f"/flights/{FLIGHTS[0]}", key=partner)["passengers"]) == 99
+    call(200, "POST", f"{path}/reroute", {"flight": FLIGHTS[0], "replacements": ["extra"]})
     call(404, "GET", path, key=partner)
+    assert len(call(200, "POST", "/flights/extra/cancel")["passengers"]) == 99
+    refused = call(409, "POST", "/flights/extra/reroute", {"replacements": ["spare", FLIGHTS[0]]})
+    assert [stuck["reason"] for stuck in refused["blocked"]] == ["too_many_flights"] * 99
+    call(200, "POST", "/flights/extra/reroute", {"replacements": ["spare"]})
     call(400, "DELETE", f"{path}/grants/{COMPANIONS[0]}", "x" * (65_536 - 2))
     narrow = f"{path}/grants/{COMPANIONS[0]}?passenger={PASSENGERS[-1]}&flight={FLIGHTS[-1]}"
     assert len(call(200, "DELETE", narrow)["grants"]) == 99 * 16 * 15 - 1

@@ -17,8 +17,10 @@ pub fn add_routes(edit router: http.Router<Text>) {
   // allow(mass-assignment): staff report every field of a flight.
   router.write("PUT /flights/:id", record)
   router.write("POST /flights/:id/cancel", cancel)
+
+  // It's all one change, and on a full flight with many grants that can outlast the usual second.
   router.with(
-    http.Options { max_body: 1 << 20 },
+    http.Options { max_body: 1 << 20, cpu: 10s },
     group => group.write("POST /flights/:id/reroute", reroute),
   )
 }
