@@ -10,7 +10,7 @@ import ./passenger { Replacement }
 import ./refusal
 import ./reservation { Reservation, has_anyone_left }
 import ./sign_in { staff_role }
-import ./state { State }
+import ./state { State, has_new_code }
 import ./timetable { Timetable }
 import ./view { ReservationView, StaffView, are_due, visible_passengers }
 
@@ -20,6 +20,16 @@ fn carrier_of(state: State, flight: Str) -> CarrierCode {
 
 // The flights with their carriers, if travelers may be added to all of them.
 pub fn bookable(state: State, flights: [Id]) -> List<Replacement> {
+  claim succeeds == every flight in flights {
+    state.flights.has(flight) and not state.cancellations.has(flight)
+  }
+
+  claim if succeeds {
+    result.size == flights.size and every at, next in result {
+      next.flight == flights[at] and state.flights.row(next.flight)?.carrier == next.carrier
+    }
+  }
+
   found = flights.map(flight => Replacement { flight, carrier: carrier_of(state, flight) })
   if flights.any(flight => state.cancellations.has(flight)) { fail refusal.flight_cancelled() }
   found
@@ -37,8 +47,8 @@ pub fn timetable_of(state: State, booked: Reservation, now: Moment) -> Timetable
   // Rights fade by each flight's latest report.
   claim result.now == now
   claim every id, reported in result.flights { state.flights.row(id) == reported }
-  claim every id, _ in result.flights {
-    result.cancelled.has(id) == (state.cancellations.row(id) is not none)
+  claim every id: Text {
+    result.cancelled.has(id) == (result.flights.has(id) and state.cancellations.has(id))
   }
 
   claim every traveler in booked.passengers {
@@ -65,6 +75,17 @@ pub fn save(edit state: State, id: Str, take booked: Reservation) {
       and identical(saved, old booked)
       and state.reservations.differs_only_at((old state).reservations, id)
   }
+
+  claim if succeeds {
+    if (old state).reservations.row(id) is some(was) and not has_anyone_left(was, old booked) {
+      identical(state.current_codes, (old state).current_codes)
+    } else {
+      has_new_code(old state, state, id)
+        and state.current_codes.differs_only_at((old state).current_codes, id)
+    }
+  }
+
+  claim state.keeps_codes_of(old state)
 
   if state.reservations.has_conflict(id, booked) { fail refusal.already_booked() }
   keeps_code = state.reservations.get(id) is some(was) and not has_anyone_left(was, booked)

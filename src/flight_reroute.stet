@@ -2,9 +2,10 @@
 import json { Json }
 import ./bookings
 import ./ids { Id }
-import ./passenger { Passenger, Replacement }
+import ./passenger { Passenger, Replacement, has_only_flights_of, is_rerouted }
 import ./refusal
-import ./state { State }
+import ./reservation { Reservation, has_anyone_left }
+import ./state { State, has_new_code }
 
 // With no names, it's for everyone on the flight.
 pub data Plan { flight: Id, replacements: List<Replacement>, named: Set<Id>? }
@@ -46,28 +47,87 @@ pub fn Plan.find_blocked(self, state: State) -> List<Blocked> {
   blocked.sorted_by(stuck => stuck.passenger[..])
 }
 
+spec fn Plan.is_for(self, traveler: Passenger) -> Bool {
+  (any segment in traveler.segments { segment.flight == @flight })
+    and if @named is some(named) { named.has(traveler.id) }
+}
+
+// Whether `now` is `was` with everyone whom the plan is for rerouted, and no other change.
+spec fn Plan.is_applied(self, now: Reservation, was: Reservation) -> Bool {
+  now.agency == was.agency
+    and now.passengers.size == was.passengers.size
+    and every at, traveler in was.passengers {
+      has_only_flights_of(now.passengers[at], traveler, @replacements)
+        and if @is_for(traveler) {
+          is_rerouted(now.passengers[at], traveler, @flight, @replacements)
+        } else {
+          identical(now.passengers[at], traveler)
+        }
+    }
+}
+
+// The same in the store, where a reservation gets a new code just when someone has left it.
+spec fn Plan.is_saved(self, after: State, before: State, id: Str) -> Bool {
+  was = before.reservations.row(id) else return is_untouched(after, before, id)
+  after.reservations.row(id) is some(now)
+    and @is_applied(now, was)
+    and if has_anyone_left(was, now) {
+      has_new_code(before, after, id)
+    } else {
+      after.current_codes.row(id) == before.current_codes.row(id)
+    }
+}
+
+spec fn is_untouched(after: State, before: State, id: Str) -> Bool {
+  identical(after.reservations.row(id), before.reservations.row(id))
+    and after.current_codes.row(id) == before.current_codes.row(id)
+}
+
+// Returns none if the plan is for nobody on this reservation.
+fn Plan.apply_to(self, edit state: State, id: Str) -> Moved? {
+  claim if succeeds { @is_saved(state, old state, id) }
+  claim if succeeds {
+    every other: Text { other == id or is_untouched(state, old state, other) }
+  }
+
+  claim state.keeps_codes_of(old state)
+
+  var booked = state.indexed_reservation(id)
+  moving = booked.passengers.filter(traveler => @moves(traveler)).map(traveler => traveler.id)
+  prove every traveler in booked.passengers { moving.has(traveler.id) == @is_for(traveler) }
+  if moving.is_empty() { return none }
+  spec was = booked
+  booked.reroute(moving, @flight, @replacements)
+  prove @is_applied(booked, was)
+  old_code = state.current_codes.get(id)
+  bookings.save(edit state, id, booked)
+  code = state.current_codes.get(id)
+  Moved { id, passengers: moving.sorted(), new_code: if code == old_code { none } else { code } }
+}
+
 // Returns the reservations that changed, in order. If this fails, some may have been rerouted, so
 // don't save the state.
 pub fn Plan.carry_out(self, edit state: State) -> List<Moved> {
-  var changed = List<Moved>()
-  for id in state.reservations_on(@flight) {
-    var booked = state.indexed_reservation(id)
-    moving = booked.passengers.filter_map(traveler => if @moves(traveler) {
-      some(traveler.id)
-    } else {
-      none
-    })
+  // Everyone who was asked for is moved, in whichever reservation, and nobody else changes.
+  claim if succeeds {
+    every id: Text { @is_saved(state, old state, id) }
+  }
 
-    if moving.is_empty() { continue }
-    booked.reroute(moving, @flight, @replacements)
-    old_code = state.current_codes.get(id)
-    bookings.save(edit state, id, booked)
-    code = state.current_codes.get(id)
-    changed.push(Moved {
-      id,
-      passengers: moving.sorted(),
-      new_code: if code == old_code { none } else { code },
-    })
+  claim state.keeps_codes_of(old state)
+
+  var changed = List<Moved>()
+  ids = state.reservations_on(@flight)
+  for done, id in ids {
+    invariant state.keeps_codes_of(old state)
+    invariant every other: Text {
+      if ids[..done].has(other) {
+        @is_saved(state, old state, other)
+      } else {
+        is_untouched(state, old state, other)
+      }
+    }
+
+    if @apply_to(edit state, id) is some(moved) { changed.push(moved) }
   }
 
   changed

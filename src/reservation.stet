@@ -3,8 +3,8 @@ import server/store
 import ./ids { Id }
 import ./party { Kind }
 import ./passenger {
-  Passenger, Replacement, can_grant, can_reroute, has_grant, has_only_flights_of, is_granted,
-  is_rerouted, is_revoked,
+  Passenger, Replacement, Segment, can_grant, can_reroute, has_grant, has_only_flights_of,
+  is_granted, is_rerouted, is_revoked,
 }
 import ./refusal
 import ./rights { Holder, Rights }
@@ -82,17 +82,73 @@ pub fn Reservation.holders(self) -> Set<Holder> {
   holders
 }
 
+pub spec fn Reservation.has_flight(self, flight: Str) -> Bool {
+  any traveler in @passengers {
+    any segment in traveler.segments { segment.flight == flight }
+  }
+}
+
+pub spec fn Reservation.grants_on(self, flight: Str, holder: Holder) -> Bool {
+  any traveler in @passengers { grants_on(traveler.segments, flight, holder) }
+}
+
+spec fn grants_on(trip: [Segment], flight: Str, holder: Holder) -> Bool {
+  any segment in trip { segment.flight == flight and segment.grants.has(holder) }
+}
+
 // Each flight that anyone is on, with everyone who has a grant on it.
 pub fn Reservation.holders_by_flight(self) -> Map<Text, Set<Holder>> {
+  claim every flight: Text { result.has(flight) == @has_flight(flight) }
+  claim every flight: Text, holder: Holder {
+    is_noted(result, flight, holder) == @grants_on(flight, holder)
+  }
+
   var flights = Map<Text, Set<Holder>>()
-  for traveler in @passengers {
-    for segment in traveler.segments {
-      edit holders = flights.get_or_insert(segment.flight, Set())
-      for holder, _ in segment.grants { holders.add(holder) }
+  for done, traveler in @passengers {
+    invariant every flight: Text, holder: Holder {
+      is_noted(flights, flight, holder)
+        == any earlier in @passengers[..done] { grants_on(earlier.segments, flight, holder) }
+    }
+
+    spec before = flights
+    for at, segment in traveler.segments {
+      invariant every flight: Text, holder: Holder {
+        is_noted(flights, flight, holder)
+          == (is_noted(before, flight, holder)
+            or grants_on(traveler.segments[..at], flight, holder))
+      }
+
+      note_holders(edit flights, segment)
     }
   }
 
   flights
+}
+
+fn note_holders(edit flights: Map<Text, Set<Holder>>, segment: Segment) {
+  claim every flight: Text {
+    flights.has(flight) == ((old flights).has(flight) or flight == segment.flight)
+  }
+
+  claim every flight: Text, holder: Holder {
+    is_noted(flights, flight, holder)
+      == (is_noted(old flights, flight, holder)
+        or (flight == segment.flight and segment.grants.has(holder)))
+  }
+
+  add_holders(edit flights.get_or_insert(segment.flight, Set()), segment)
+}
+
+fn add_holders(edit holders: Set<Holder>, segment: Segment) {
+  claim every holder: Holder {
+    holders.has(holder) == ((old holders).has(holder) or segment.grants.has(holder))
+  }
+
+  for holder, _ in segment.grants { holders.add(holder) }
+}
+
+spec fn is_noted(flights: Map<Text, Set<Holder>>, flight: Text, holder: Holder) -> Bool {
+  flights.get(flight) is some(holders) and holders.has(holder)
 }
 
 // Whether a traveler or a party has lost their place on the reservation. Any of them may have been
@@ -146,7 +202,7 @@ pub fn Reservation.has_pairing(self, passenger: Str, flight: Str) -> Bool {
 }
 
 // Whether it has the agency that `was` has, and everyone but these passengers is just as they were.
-spec fn Reservation.changes_only(self, was: Reservation, passengers: [Id]) -> Bool {
+pub spec fn Reservation.changes_only(self, was: Reservation, passengers: [Id]) -> Bool {
   @agency == was.agency
     and @passengers.size == was.passengers.size
     and every at, traveler in was.passengers {

@@ -7,6 +7,7 @@ import ./ids { Id }
 import ./party { Party }
 import ./passenger { Line, Passenger, Segment }
 import ./reservation { Reservation, has_anyone_left }
+import ./rights { Holder }
 import ./sign_in { staff_role }
 
 pub type State {
@@ -40,20 +41,82 @@ pub data ReservationIndexes {
 
 ReservationIndexes is store.Indexes<Text, Reservation> {
   fn add_keys(edit self, _id: Text, booked: Reservation) {
-    for flight, holders in booked.holders_by_flight() {
-      @flight.add(flight)
-      for holder in holders {
-        party = booked.party_of(holder)
-        @party.add(party)
-        @grant.add((party, flight))
-      }
+    claim every flight: Text {
+      @flight.has(flight) == ((old @flight).has(flight) or booked.has_flight(flight))
     }
 
-    for traveler in booked.passengers {
-      for segment in traveler.segments {
-        // The store refuses any change that would put a pairing in two reservations.
-        @pairing.add_unique((traveler.id, segment.flight))
+    claim every passenger: Text, flight: Text {
+      @pairing.has((passenger, flight))
+        == ((old @pairing).has((passenger, flight)) or booked.has_pairing(passenger, flight))
+    }
+
+    claim every holder: Holder, flight: Text {
+      if booked.grants_on(flight, holder) { @grant.has((booked.party_of(holder), flight)) }
+    }
+
+    flights = booked.holders_by_flight()
+    for flight, holders in flights {
+      invariant identical(@pairing, old @pairing)
+      invariant every key: Text {
+        @flight.has(key) == ((old @flight).has(key) or (flights.has(key) and not _rest.has(key)))
       }
+
+      invariant every key, held in flights {
+        _rest.has(key) or every holder in held { @grant.has((booked.party_of(holder), key)) }
+      }
+
+      @flight.add(flight)
+      add_holders(edit @party, edit @grant, booked, flight, holders)
+    }
+
+    add_pairings(edit @pairing, booked)
+  }
+}
+
+fn add_holders(
+  edit parties: store.Index<Text>,
+  edit grants: store.Index<(Text, Text)>,
+  booked: Reservation,
+  flight: Text,
+  holders: Set<Holder>,
+) {
+  claim every holder in holders { grants.has((booked.party_of(holder), flight)) }
+  claim every key: (Text, Text) {
+    if (old grants).has(key) { grants.has(key) }
+  }
+
+  for holder in holders {
+    party = booked.party_of(holder)
+    parties.add(party)
+    grants.add((party, flight))
+  }
+}
+
+fn add_pairings(edit pairings: store.Index<(Text, Text)>, booked: Reservation) {
+  claim every passenger: Text, flight: Text {
+    pairings.has((passenger, flight))
+      == ((old pairings).has((passenger, flight)) or booked.has_pairing(passenger, flight))
+  }
+
+  for done, traveler in booked.passengers {
+    invariant every passenger: Text, flight: Text {
+      pairings.has((passenger, flight))
+        == ((old pairings).has((passenger, flight)) or any earlier in booked.passengers[..done] {
+          earlier.id == passenger and any leg in earlier.segments { leg.flight == flight }
+        })
+    }
+
+    spec before = pairings
+    for at, segment in traveler.segments {
+      invariant every passenger: Text, flight: Text {
+        pairings.has((passenger, flight))
+          == (before.has((passenger, flight))
+            or (traveler.id == passenger
+              and any leg in traveler.segments[..at] { leg.flight == flight }))
+      }
+
+      // The store refuses any change that would put a pairing in two reservations.
+      pairings.add_unique((traveler.id, segment.flight))
     }
   }
 }
@@ -65,6 +128,14 @@ pub fn State.is_booked(self, passenger: Str, flight: Str) -> Bool {
 
 // The ids of the reservations that have anyone on this flight, in order.
 pub fn State.reservations_on(self, flight: Str) -> List<Text> {
+  claim every id: Text {
+    result.has(id) == (@reservations.row(id) is some(booked) and booked.has_flight(flight))
+  }
+
+  claim every at in 0..result.size {
+    every earlier in 0..at { result[earlier] < result[at] }
+  }
+
   @reservations.all_with_key(it => it.flight, flight).keys()
 }
 
@@ -85,14 +156,21 @@ fn outline(booked: Reservation) -> Outline {
   }
 }
 
-fn has_new_code(before: State, after: State, reservation: Str) -> Bool {
+pub fn has_new_code(before: State, after: State, reservation: Str) -> Bool {
   code = after.current_codes.get(reservation) else return false
   after.issued_codes.has(code) and not before.issued_codes.has(code)
 }
 
+pub spec fn State.keeps_codes_of(self, before: State) -> Bool {
+  every code: Text {
+    before.issued_codes.row(code) is none
+      or @issued_codes.row(code) == before.issued_codes.row(code)
+  }
+}
+
 // Whether each pairing is on a recorded flight, and has its carrier. Every claim about partners
 // reads the pairing's copy of that.
-spec fn State.has_true_carriers(self) -> Bool {
+pub spec fn State.has_true_carriers(self) -> Bool {
   every id: Text {
     if @reservations.row(id) is some(booked) { @records_trips_of(booked) }
   }
@@ -165,7 +243,7 @@ pub State is saved_state.Stored {
     proved require kept_cancellations
 
     cancelled_is_final =
-      flights.all_changes(before.flights, (id, _, _) => not cancellations.has(id))
+      flights.all_changes(before.flights, (id, was, _) => was is none or not cancellations.has(id))
     kept_cancelled = tx.keeps_rule("a cancelled flight never changes", cancelled_is_final)
     proved require kept_cancelled
 

@@ -31,7 +31,11 @@ fn NewPassenger.to_passenger(self, state: State) -> Passenger {
   var traveler = Passenger(@id, @name)
   traveler.contact = @contact
   traveler.document = @document
-  for next in bookings.bookable(state, @flights) { traveler.add_flight(next.flight, next.carrier) }
+  for next in bookings.bookable(state, @flights) {
+    invariant state.records_trip_of(traveler)
+
+    traveler.add_flight(next.flight, next.carrier)
+  }
 
   traveler
 }
