@@ -2,7 +2,7 @@
 import json { Json }
 import ./bookings
 import ./ids { Id }
-import ./passenger { Passenger, Replacement, has_only_flights_of, is_rerouted }
+import ./passenger { Passenger, Replacement, can_reroute, has_only_flights_of, is_rerouted }
 import ./refusal
 import ./reservation { Reservation, has_anyone_left }
 import ./state { State, has_new_code }
@@ -17,8 +17,16 @@ fn Plan.moves(self, traveler: Passenger) -> Bool {
   traveler.is_on(@flight) and (@named?.has(traveler.id) else true)
 }
 
+// Whether the replacements fit the traveler's trip, and no reservation has them on one already.
+spec fn Plan.fits(self, state: State, traveler: Passenger) -> Bool {
+  can_reroute(traveler, @flight, @replacements)
+    and every next in @replacements { not state.has_pairing(traveler.id, next.flight) }
+}
+
 // Fails as the traveler's own reroute would.
 fn Plan.check_alone(self, state: State, take traveler: Passenger) {
+  claim succeeds == @fits(state, old traveler)
+
   traveler.reroute(@flight, @replacements)
   if @replacements.any(next => state.is_booked(traveler.id, next.flight)) {
     fail refusal.already_booked()
@@ -28,9 +36,18 @@ fn Plan.check_alone(self, state: State, take traveler: Passenger) {
 // Fails unless someone is to move, and everyone who is named is on the flight. Returns those who
 // can't move, in order.
 pub fn Plan.find_blocked(self, state: State) -> List<Blocked> {
+  // Nobody who is named is passed over for not being on the flight.
+  claim if succeeds and @named is some(named) {
+    every passenger in named { state.has_pairing(passenger, @flight) }
+  }
+
   var found = Set<Id>(), blocked = List<Blocked>()
   for id in state.reservations_on(@flight) {
+    invariant every passenger in found { state.has_pairing(passenger, @flight) }
+
     for traveler in state.indexed_reservation(id).passengers {
+      invariant every passenger in found { state.has_pairing(passenger, @flight) }
+
       if not @moves(traveler) { continue }
       found.add(traveler.id)
       @check_alone(state, traveler) catch refused {
@@ -88,6 +105,12 @@ fn Plan.apply_to(self, edit state: State, id: Str) -> Moved? {
   claim if succeeds { @is_saved(state, old state, id) }
   claim if succeeds {
     every other: Text { other == id or is_untouched(state, old state, other) }
+  }
+
+  // Staff are told of a code just when it's been replaced.
+  claim if succeeds {
+    code = state.current_codes.row(id)
+    result?.new_code == if code == (old state).current_codes.row(id) { none } else { code }
   }
 
   claim state.keeps_codes_of(old state)

@@ -121,8 +121,15 @@ fn add_pairings(edit pairings: store.Index<(Text, Text)>, booked: Reservation) {
   }
 }
 
-// Whether any reservation has this pairing.
+pub spec fn State.has_pairing(self, passenger: Str, flight: Str) -> Bool {
+  any id: Text {
+    @reservations.row(id) is some(booked) and booked.has_pairing(passenger, flight)
+  }
+}
+
 pub fn State.is_booked(self, passenger: Str, flight: Str) -> Bool {
+  claim result == @has_pairing(passenger, flight)
+
   @reservations.count_by(it => it.pairing, (passenger, flight)) > 0
 }
 
@@ -255,7 +262,8 @@ pub State is saved_state.Stored {
       }))
     })
 
-    tx.guard_rule("nobody is added to a cancelled flight", adds_nobody)
+    kept_nobody_added = tx.keeps_rule("nobody is added to a cancelled flight", adds_nobody)
+    proved require kept_nobody_added
 
     codes_are_new = issued_codes.all_old_rows(before.issued_codes, _ => false)
       and current_codes.all_changes(

@@ -25,14 +25,20 @@ data NewPassenger { id: Id, name: Line, contact: Line?, document: Line?, flights
 type NewPassengers = List<NewPassenger> where 1 <= it.size <= max_passengers
 data NewReservation is Json { agency: Id?, passengers: NewPassengers }
 
+spec fn avoids_cancelled(traveler: Passenger, state: State) -> Bool {
+  every segment in traveler.segments { not state.cancellations.has(segment.flight) }
+}
+
 fn NewPassenger.to_passenger(self, state: State) -> Passenger {
-  claim if succeeds { state.records_trip_of(result) }
+  claim if succeeds {
+    state.records_trip_of(result) and avoids_cancelled(result, state)
+  }
 
   var traveler = Passenger(@id, @name)
   traveler.contact = @contact
   traveler.document = @document
   for next in bookings.bookable(state, @flights) {
-    invariant state.records_trip_of(traveler)
+    invariant state.records_trip_of(traveler) and avoids_cancelled(traveler, state)
 
     traveler.add_flight(next.flight, next.carrier)
   }
@@ -49,6 +55,7 @@ fn book(staff: Staff<Text>, request: Request, new: NewReservation) -> Response {
     var booked = Reservation(new.agency)
     for listed in new.passengers {
       invariant state.records_trips_of(booked)
+      invariant every traveler in booked.passengers { avoids_cancelled(traveler, state) }
 
       booked.add_passenger(listed.to_passenger(state))
     }
