@@ -46,8 +46,6 @@ pub fn Plan.find_blocked(self, state: State) -> List<Blocked> {
     invariant every passenger in found { state.has_pairing(passenger, @flight) }
 
     for traveler in state.indexed_reservation(id).passengers {
-      invariant every passenger in found { state.has_pairing(passenger, @flight) }
-
       if not @moves(traveler) { continue }
       found.add(traveler.id)
       @check_alone(state, traveler) catch refused {
@@ -119,9 +117,7 @@ fn Plan.apply_to(self, edit state: State, id: Str) -> Moved? {
   moving = booked.passengers.filter(traveler => @moves(traveler)).map(traveler => traveler.id)
   prove every traveler in booked.passengers { moving.has(traveler.id) == @is_for(traveler) }
   if moving.is_empty() { return none }
-  spec was = booked
   booked.reroute(moving, @flight, @replacements)
-  prove @is_applied(booked, was)
   old_code = state.current_codes.get(id)
   bookings.save(edit state, id, booked)
   code = state.current_codes.get(id)

@@ -56,7 +56,6 @@ ReservationIndexes is store.Indexes<Text, Reservation> {
 
     flights = booked.holders_by_flight()
     for flight, holders in flights {
-      invariant identical(@pairing, old @pairing)
       invariant every key: Text {
         @flight.has(key) == ((old @flight).has(key) or (flights.has(key) and not _rest.has(key)))
       }

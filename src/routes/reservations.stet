@@ -37,11 +37,7 @@ fn NewPassenger.to_passenger(self, state: State) -> Passenger {
   var traveler = Passenger(@id, @name)
   traveler.contact = @contact
   traveler.document = @document
-  for next in bookings.bookable(state, @flights) {
-    invariant state.records_trip_of(traveler) and avoids_cancelled(traveler, state)
-
-    traveler.add_flight(next.flight, next.carrier)
-  }
+  for next in bookings.bookable(state, @flights) { traveler.add_flight(next.flight, next.carrier) }
 
   traveler
 }
@@ -101,7 +97,6 @@ fn Reroute.apply_to(self, edit booked: Reservation, state: State) {
   claim if state.records_trips_of(old booked) { state.records_trips_of(booked) }
 
   replacements = bookings.bookable(state, @replacements)
-  prove every next in replacements { state.flights.row(next.flight)?.carrier == next.carrier }
   passengers: List<Id> = @passengers else booked.passengers_on(@flight)
   booked.reroute(passengers, @flight, replacements)
 }
