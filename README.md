@@ -2,7 +2,7 @@
 
 An HTTP service that keeps agents', companions' and partner carriers' rights attached to the right passengers and flights as reservations are split and rerouted.
 
-Staff record flights, reservations and grants, and report splits, reroutes and transfers. Agencies, employers, companions and partner airlines (*parties*) sign in with keys, and each gets its own view. Travelers read their itinerary with a lookup code.
+Staff record flights, reservations and grants, and report splits, cancellations, reroutes and transfers. Agencies, employers, companions and partner airlines (*parties*) sign in with keys, and each gets its own view. Travelers read their itinerary with a lookup code.
 
 ## Running it
 
@@ -47,6 +47,7 @@ Rights on each pairing, a code's included, fade from the flight's latest reporte
 | `ended` | | nothing |
 
 - **A flight closes** 72 hours after its arrival, by the server's clock. A report that would change it then gets 409 `flight_closed`, and so does one that would move a recorded flight's arrival that far back. A new id can have any times, so staff correct a closed flight by recording another and rerouting to it. Until a flight closes, an id that's used again counts as a retiming.
+- **A cancelled flight** keeps its travelers, with their seats, fares, grants and codes, until they're rerouted. Its list, and every view of it, has `"cancelled": true`. Booking it, rerouting onto it or changing its report gets 409 `flight_cancelled`. Cancelling is final, and can always be repeated, but a flight that has closed can't be cancelled.
 - **A split** moves whole passengers, with their flights and grants. Both sides get new codes.
 - **A reroute** carries a flight's grants to its replacements. What a partner has on its own flight carries only to flights that it operates.
 - **A partner** can hold grants only on travelers that it carries, and loses them with its last flight in a traveler's trip. Its rights on their other flights fade no later than those on its own last one. If a reroute gives it a later flight in that trip, its faded rights come back, as far as each flight's own arrival allows. Grants that it lost with its last flight never come back.
@@ -60,6 +61,8 @@ Bodies are JSON, and `?` marks an optional field. A write can be retried safely 
 | For staff | Input |
 |-|-|
 | `PUT /flights/:id` | `carrier`, `number`, `origin`, `destination`, `departs`, `arrives`. Send it again for a delay, and never use its id for another flight |
+| `POST /flights/:id/cancel` | Any body is a 400. The reply is the flight's list |
+| `POST /flights/:id/reroute` | `replacements`, `passengers?`. Left out, that's everyone on the flight. A null or `[]` is a 400 |
 | `POST /parties` | `id`, `kind` (`agency`, `employer`, `companion` or `partner`). A partner's id is its carrier code. The key is shown once |
 | `POST`, `DELETE /parties/:id/key` | Replaces or revokes the key |
 | `POST /reservations` | `agency?`, `passengers`, each with `id`, `name`, `contact?`, `document?`, `flights` |
@@ -74,8 +77,19 @@ Bodies are JSON, and `?` marks an optional field. A write can be retried safely 
 |-|-|
 | `GET /reservations` | In the query, `limit?` and `from?`, which is the last page's `next` |
 | `GET /reservations/:id` | |
+| `GET /flights/:id` | |
 | `PATCH /reservations/:id/passengers/:passenger` | `contact?`, `document?`. A null clears one |
 | `PATCH /reservations/:id/passengers/:passenger/flights/:flight` | `seat?`, `fare?` as in `{"amount": 45000, "currency": "EUR"}`, in minor units |
+
+**A flight's list** has `id`, `flight` and `passengers`, unpaged and in byte order of id. Each has `reservation`, `id`, `name`, `contact`, `document`, `seat`, `fare`, `stage` and `rights`, as the caller's view of that reservation gives them. A party that sees nobody on the flight gets 404.
+
+**A flight's reroute** is one reroute for each reservation, all saved together, and works on a cancelled or closed flight too. The reply has `reservations`, in order, each with `id`, the `passengers` who moved, and `new_code` if its code was replaced. Its 409s come in this order:
+
+1. `unknown_flight`, and then `flight_cancelled`, for a replacement.
+2. `not_booked`, if someone who is named isn't on the flight, or nobody is.
+3. `blocked`, if some travelers' own reroutes would be refused. The error's `blocked` lists them all in order, each with `reservation`, `passenger` and `reason` (`already_booked` or `too_many_flights`).
+
+The store saves at most 64 MiB in one change, which is some 30 of the largest reservations. A reroute that needs more gets 413 and moves nobody, so name fewer passengers at a time.
 
 `GET /me` tells a party who it is. Anyone may call `GET /healthz`, and `POST /lookup` with a `code`.
 
@@ -90,39 +104,44 @@ The proofs are for calls that don't panic, and trust the store.
 - No old code is brought back. A reservation gets a new code when a traveler or its agency leaves, or a party loses its last grant.
 - No reservation or flight is removed, and no flight changes its carrier.
 - A closed flight never changes, and no report closes a recorded one. So no report changes anyone's rights on a closed flight (src/access.stet).
+- Nobody is added to a cancelled flight, and its report never changes. A cancellation is never undone, and only a recorded flight that hasn't closed gets one.
 - No route but a revocation reaches `database.write`, by which they all save, if it was sent a query.
 - Every pairing is on a recorded flight, under that flight's carrier, if that was so before the change. Data that's already saved isn't checked for it.
 - No reservation lists a pairing twice, and a partner never holds a grant on a traveler's trip in which it has no flight.
 
-**Proved of staff's changes.** These stop at the function that changes one reservation or checks one report, except that a split that succeeds is followed into the store. For each of the first four, that function is also proved to accept just the requests that are valid for that reservation.
+**Proved of staff's changes.** These stop at the function that changes one reservation or checks one report, except that a split or a flight's reroute that succeeds is followed into the store. For each of the first four, that function is also proved to accept just the requests that are valid for that reservation.
 
 - A grant sets the party's rights on just the pairings that it names, and changes nothing else.
 - Revoking takes a party's grants on just the passenger and flight given, or on all where none is given, and changes nothing else.
 - A reroute replaces just that flight, for just those passengers. The new flights have no seat, and the first has the fare. Every grant stays or carries over, except a partner's on a trip that it has left, or from its own flight to another airline's. Those never do.
 - A split puts each traveler on exactly one side, with flights and grants unchanged. Both sides are saved under the same agency as before, no other reservation changes, and no code from before it opens either side.
+- A flight's reroute that succeeds has rerouted, as above, everyone on the flight that it was for, in every reservation, and has changed no other traveler. A reservation's code is replaced just when a party has lost its last grant there. The check before it fails if someone who is named isn't on the flight.
 - After a transfer, the new agency is the only one that the reservation recognizes.
 - A code opens its reservation when it's issued, and only a reservation's current code ever opens it.
-- The check on a flight's report accepts one that changes nothing, and any that keeps the carrier while neither arrival is 72 hours old.
+- The check on a flight's report accepts one that changes nothing, and any that keeps the carrier while neither arrival is 72 hours old and the flight isn't cancelled.
 
 **Proved of views and edits.** A view's proof runs from a signed-in caller and a reservation, or from a code, to the record that's sent as JSON. An edit's covers the function that changes one traveler, and what's said below about saving.
 
 - Once signed in, a party is never taken for staff or for another party, nor staff for a party.
 - Rights on a pairing are exactly what the table leaves of the grant, or of a code's itinerary. They fade neither early nor late, and time alone never gives one back.
-- A view has all the travelers, flights, contacts, documents, seats and fares that those rights allow, in order, and no others. It goes by each flight's latest report. A code shows only the reservation that it opens.
+- A view has all the travelers, flights, contacts, documents, seats and fares that those rights allow, in order, and no others. It goes by each flight's latest report, and marks just the cancelled ones. A code shows only the reservation that it opens.
+- A flight's list has everyone whom the caller's views have on that flight, and each entry has just what its view does. A party that sees nobody gets no list.
 - An edit is accepted just when those rights allow all of it, and sets just what was sent. A refused one changes nothing.
 - An accepted edit's values are saved, and no other traveler or reservation changes. An edit saves no reservation unless its caller may change something of that traveler's.
 - Staff see every traveler on a reservation, and can change their details. Nobody else can see or edit a traveler who has no flights.
 - Given the same flight times, a hidden part, flight or traveler, or another party's grant, makes no difference to a view or to an edit's refusal (src/privacy.stet). The exception is a partner's own flights in a trip, which set when its rights fade even if it has no grant on them.
 
-**Checked on every change, as the server runs:** no pairing is in two reservations, and only staff change flights, parties, codes, bookings and grants.
+**Checked on every change, as the server runs:** no pairing is in two reservations, and only staff change or cancel flights, or change parties, codes, bookings and grants.
 
 **Only tested:**
 
 - Sign-in, and that each route reads its request correctly, passes it to the proved functions, and saves and sends their results. That includes refusing a mistyped revocation or a reroute's mistyped body, and which error a query or a refused report gets.
 - That a valid booking is accepted, and that a code stays, and goes on working, while nobody leaves.
+- That a valid cancellation or flight's reroute is accepted, whom `blocked` lists, and a reroute's reply. That a reroute that's refused or cut off moves nobody rests on the store, and is tested with crashes and disk faults.
+- That a flight's list is in order, and has nobody twice.
 - Everyone's list of reservations, and the agency, code and grants in staff's view.
-- That no route's reply, a list included, gives a party a hidden contact, document, seat, fare, traveler, flight or grant. Each is tried in two runs of the server that differ only in that secret. How long a reply takes isn't compared.
-- That staff can still shut people out once new reservations, flights and parties have filled memory. Other changes can use up that room, and a full disk isn't covered.
-- Crashes, disk faults, simultaneous requests and the largest reservation.
+- That no route's reply, a list included, gives a party a hidden contact, document, seat, fare, traveler, flight or grant. Each is tried in two runs of the server that differ only in that secret. How long a reply takes isn't compared, though a party's list of a flight reads only the reservations in which it has a grant on that flight.
+- That staff can still shut people out, and cancel or reroute a flight, once new reservations, flights and parties have filled memory. Other changes can use up that room, and a full disk isn't covered.
+- Crashes, disk faults, simultaneous requests, the largest reservation, and a flight of 850 travelers among 20,000 reservations.
 
-Besides examples, the tests compare the whole server with a plain model (src/model.tests). They draw bookings, grants of any rights, revocations, splits, reroutes, transfers, retimed flights, new codes, edits, waits and crashes, and compare every caller's views and list after each.
+Besides examples, the tests compare the whole server with a plain model (src/model.tests). They draw bookings, grants of any rights, revocations, splits, reroutes, transfers, retimed, cancelled and rerouted flights, new codes, edits, waits and crashes, and compare every caller's views and lists after each.
