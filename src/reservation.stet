@@ -202,7 +202,7 @@ pub fn Reservation.has_pairing(self, passenger: Str, flight: Str) -> Bool {
 }
 
 // Whether it has the agency that `was` has, and everyone but these passengers is just as they were.
-pub spec fn Reservation.changes_only(self, was: Reservation, passengers: [Id]) -> Bool {
+spec fn Reservation.changes_only(self, was: Reservation, passengers: [Id]) -> Bool {
   @agency == was.agency
     and @passengers.size == was.passengers.size
     and every at, traveler in was.passengers {

@@ -176,7 +176,7 @@ pub spec fn State.keeps_codes_of(self, before: State) -> Bool {
 
 // Whether each pairing is on a recorded flight, and has its carrier. Every claim about partners
 // reads the pairing's copy of that.
-pub spec fn State.has_true_carriers(self) -> Bool {
+spec fn State.has_true_carriers(self) -> Bool {
   every id: Text {
     if @reservations.row(id) is some(booked) { @records_trips_of(booked) }
   }
