@@ -1,7 +1,8 @@
 # Notes
 
 ## Open questions for the owner
-None.
+- Should a transfer give the old code its day? It gives none, and ends the reservation's earlier codes too, since the replaced agency may know them and rule 6 outranks the ticket. Those travelers get "not found" until staff reach them.
+- Should those who move in a split get a day too? They get none, by rule 1. For its day the old code shows just those who stayed, and whoever moved can use it to see them.
 
 ## Rules that must always hold
 1. After a split, an old lookup code never reveals travelers who moved to the other reservation.
@@ -19,6 +20,8 @@ None.
 13. Nobody is ever added to a cancelled flight. Cancelling is final, and no report changes that flight.
 14. A flight's reroute moves everyone that staff asked for or nobody, even across a crash, and changes no one else.
 15. A flight's list tells a party nothing that its own views of the reservations don't.
+16. No code works once 24 hours have passed since it was replaced, and a code that has been ended never works again.
+17. A lookup never gives away a newer code.
 
 ## Other rules
 - Passengers and flights are known by the ids that staff give them, compared exactly. One person under two ids counts as two.
@@ -44,6 +47,9 @@ None.
 - A caller may use 100,000 idempotency keys a day. After that, a write with a new one gets 429, even from staff.
 - An empty edit, `{}`, is accepted from anyone who can see its traveler or flight.
 - After a split, those who stay get a new lookup code too, since whoever moved knows the old one.
+- A code that's replaced by a reroute, a revocation or a split works for 24 more hours, for whoever has it. So if a party that has lost its grants was told the code, staff replace that by hand as well.
+- A transfer that replaces no agency, as of a direct booking or to the same one, ends no code.
+- An old code's 24 hours are counted to the millisecond. The running server saves their end within seconds, and after that, setting its clock back doesn't revive the code.
 - The code doesn't change when a party's rights fade out, or when it loses its grants on one traveler and keeps others. The service never tells a party the code, and staff can replace one that was passed on.
 - A party's changes stop when the flight arrives. Seats, contacts and documents are hidden 72 hours later, and names, flights and fares 90 days after arrival.
 - A flight that's over can be replaced, or retimed until it closes. Its grants then go by the new arrival, even if they had faded.
