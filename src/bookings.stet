@@ -8,7 +8,7 @@ import ./ids { CarrierCode, Id }
 import ./party { Kind }
 import ./passenger { Replacement }
 import ./refusal
-import ./reservation { Reservation, has_anyone_left }
+import ./reservation { Reservation, has_agency_left, has_anyone_left }
 import ./sign_in { staff_role }
 import ./state { State, has_new_code }
 import ./timetable { Timetable }
@@ -69,7 +69,7 @@ pub fn timetable_of(state: State, booked: Reservation, now: Moment) -> Timetable
 }
 
 // Saves a reservation, with a new lookup code if it needs one.
-pub fn save(edit state: State, id: Str, take booked: Reservation) {
+pub fn save(edit state: State, id: Str, take booked: Reservation, now: Moment) {
   claim if succeeds {
     state.reservations.row(id) is some(saved)
       and identical(saved, old booked)
@@ -88,9 +88,15 @@ pub fn save(edit state: State, id: Str, take booked: Reservation) {
   claim state.keeps_codes_of(old state)
 
   if state.reservations.has_conflict(id, booked) { fail refusal.already_booked() }
-  keeps_code = state.reservations.get(id) is some(was) and not has_anyone_left(was, booked)
+
+  // A replaced agency may know any of the codes so far, and mustn't have even a day's use of them.
+  if state.reservations.get(id) is some(was) and not has_agency_left(was, booked) {
+    if has_anyone_left(was, booked) { codes.renew(edit state, id, now) }
+  } else {
+    codes.reset(edit state, id)
+  }
+
   state.reservations.put(id, booked)
-  if not keeps_code { codes.issue(edit state, id) }
 }
 
 pub fn staff_view(state: State, _staff: Staff<Text>, id: Str, now: Moment) -> StaffView {
@@ -147,13 +153,13 @@ pub fn view_for(
 pub fn view_by_code(state: State, code: Str, now: Moment) -> ReservationView? {
   // A code shows only travelers who are on the reservation that it opens.
   claim if result is some(whole) {
-    codes.opened_by(state, code) is some(opened)
+    codes.opened_by(state, code, now) is some(opened)
       and state.reservations.row(opened) is some(stored)
       and every shown in whole.passengers { stored.has_passenger(shown.id) }
   }
 
   // It shows just a code's part of that reservation, and all of that part.
-  claim if codes.opened_by(state, code) is some(opened)
+  claim if codes.opened_by(state, code, now) is some(opened)
       and state.reservations.row(opened) is some(stored)
       and timetable_of(state, stored, now) returns times {
     match result {
@@ -162,7 +168,7 @@ pub fn view_by_code(state: State, code: Str, now: Moment) -> ReservationView? {
     }
   }
 
-  id = try codes.opened_by(state, code)
+  id = try codes.opened_by(state, code, now)
   booked = state.reservations.get(id) else panic("a reservation is never removed")
   view.of_reservation(:code_holder, id, booked, timetable_of(state, booked, now))
 }
@@ -195,7 +201,7 @@ pub fn edit_passenger(
   }
 
   // Nothing is written for a caller who has no right to change this traveler now.
-  claim before save(_, _, _) {
+  claim before save(_, _, _, _) {
     (old state).reservations.row(id) is some(stored)
       and viewer_for(old state, caller, stored) is some(asker)
       and if timetable_of(old state, stored, now) returns times {
@@ -220,18 +226,18 @@ pub fn edit_passenger(
   edits.apply(edit traveler, sent, viewer, timetable)
   if traveler == was { return }  // Saving would write the whole reservation again.
   booked.replace_passenger(traveler)
-  save(edit state, id, booked)
+  save(edit state, id, booked, now)
 }
 
 // Moves these passengers from the reservation `id` to a new one.
-pub fn split(edit state: State, id: Str, moving: [Id], new_id: Str) {
+pub fn split(edit state: State, id: Str, moving: [Id], new_id: Str, now: Moment) {
   require not state.reservations.has(new_id)
 
-  // No code from before the split opens either side of it.
+  // No code from before the split opens the reservation of those who moved, at any time.
   claim if succeeds {
-    every code: Text {
+    every code: Text, time: Moment {
       if (old state).issued_codes.row(code) is not none {
-        codes.opened_by(state, code) != id and codes.opened_by(state, code) != new_id
+        codes.opened_by(state, code, time) != new_id
       }
     }
   }
@@ -267,6 +273,6 @@ pub fn split(edit state: State, id: Str, moving: [Id], new_id: Str) {
 
   var staying = error.found(state.reservations.get(id))
   moved = staying.split_off(moving)
-  save(edit state, id, staying)  // This comes first, to release the pairings that move.
-  save(edit state, new_id, moved)
+  save(edit state, id, staying, now)  // This comes first, to release the pairings that move.
+  save(edit state, new_id, moved, now)
 }

@@ -18,10 +18,11 @@ pub fn normalize(typed: Str) -> Text { typed.upper_ascii().replace("-", "").repl
 
 expect normalize(" abcd-2345 wxyz") == "ABCD2345WXYZ"
 
-// Gives a reservation a code that none has ever had, in place of its last one.
-pub fn issue(edit state: State, reservation: Str) {
-  claim state.current_codes.row(reservation) is some(issued)
-    and opened_by(state, issued) == reservation
+fn issue(edit state: State, reservation: Str) {
+  claim every now: Moment {
+    state.current_codes.row(reservation) is some(issued)
+      and opened_by(state, issued, now) == reservation
+  }
 
   var code = random_code()
   while state.issued_codes.has(code) { code = random_code() }
@@ -29,10 +30,28 @@ pub fn issue(edit state: State, reservation: Str) {
   state.current_codes.put(reservation, code)
 }
 
+// Gives a reservation a code that none has ever had, and lets its last one work for another day.
+pub fn renew(edit state: State, reservation: Str, now: Moment) {
+  replaced = state.current_codes.get(reservation) else panic("a reservation is saved with a code")
+  state.expiring_codes.insert((reservation, replaced), now + 24h)
+  issue(edit state, reservation)
+}
+
+// Gives a reservation a code that none has ever had, and ends all of its earlier ones at once.
+pub fn reset(edit state: State, reservation: Str) {
+  _ = state.expiring_codes.remove_range(:under(reservation))
+  issue(edit state, reservation)
+}
+
 // The id of the reservation that this code opens.
-pub fn opened_by(state: State, code: Str) -> Text? {
-  claim if result is some(opened) { state.current_codes.row(opened) == code }
+pub fn opened_by(state: State, code: Str, now: Moment) -> Text? {
+  claim if result is some(opened) {
+    state.current_codes.row(opened) == code
+      or (state.expiring_codes.row((opened, code)) is some(end) and now < end)
+  }
 
   reservation = try state.issued_codes.get(code)
-  if state.current_codes.get(reservation) == code { reservation } else { none }
+  if state.current_codes.get(reservation) == code { return reservation }
+  expires = try state.expiring_codes.get((reservation, code))
+  if now < expires { reservation } else { none }
 }

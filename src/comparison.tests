@@ -55,12 +55,16 @@ pub type Step =
   | pause(Pause)
   | crash
 
+// A code that the server has replaced by itself today.
+data OldCode { home: Int, code: Text }
+
 // The server, and the model that it should agree with.
 pub type Comparison {
   pub readonly expected: Model = Model(),
   clients: List<TestClient>,  // by Outsider
   ids: List<Text> = [],       // by the model's number for the reservation
   not_found: Text,            // the body for a reservation that was never made
+  old_codes: List<OldCode> = [],
   retired_codes: List<Text> = [],
   edit_count: Int = 0,  // so that each edit sends new values
 }
@@ -191,6 +195,14 @@ fn Comparison.act(edit self, home: Int, action: Action) {
 
 fn Comparison.codes(self) -> List<Text> { List.filled_by(@ids.size, home => code_of(@path(home))) }
 
+fn Comparison.retire_old_codes(edit self, home: Int) {
+  for replaced in @old_codes {
+    if replaced.home == home { @retired_codes.push(replaced.code) }
+  }
+
+  @old_codes.retain(replaced => replaced.home != home)
+}
+
 fn Comparison.reroute_flight(edit self, named: List<Person>?, leg: Leg, onto: [Leg]) {
   old_codes = @codes()
   reply = desk.reroute_flight(leg.id, flight_ids(onto), named.map(people => names(people)))
@@ -241,6 +253,7 @@ fn Comparison.apply(edit self, step: Step) {
     :pause(length) => {
       wait(day * length.days)
       @expected.today += length.days
+      for home in 0..@ids.size { @retire_old_codes(home) }
     }
     :crash => {
       kill()
@@ -331,6 +344,7 @@ fn Comparison.check_lists(self, party: Outsider?) {
 
 fn Comparison.check_views(self) {
   for code in @retired_codes { @check_status(look_up(code), 404) }
+  for OldCode { home, code } in @old_codes { @check_view(home, :code, look_up(code)) }
   for home in 0..@ids.size {
     whole = staff().get(@path(home))
     @check_staff_view(home, whole.body)
@@ -351,7 +365,9 @@ pub fn Comparison.take_step(edit self, step: Step) {
     was_asked = step is :act(number, :replace_code) and Int(number) % codes.size == home
     is_kept = not was_asked and @expected.insiders(home).has_all(earlier.insiders(home))
     expect (code_of(@path(home)) == code) == is_kept
-    if not is_kept { @retired_codes.push(code) }
+    if not is_kept { @old_codes.push(OldCode { home, code }) }
+    lost_agency = earlier.agencies[home] is some(agency) and @expected.agencies[home] != agency
+    if was_asked or lost_agency { @retire_old_codes(home) }
   }
 
   @check_views()

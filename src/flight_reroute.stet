@@ -99,7 +99,7 @@ spec fn is_untouched(after: State, before: State, id: Str) -> Bool {
 }
 
 // Returns none if the plan is for nobody on this reservation.
-fn Plan.apply_to(self, edit state: State, id: Str) -> Moved? {
+fn Plan.apply_to(self, edit state: State, id: Str, now: Moment) -> Moved? {
   claim if succeeds { @is_saved(state, old state, id) }
   claim if succeeds {
     every other: Text { other == id or is_untouched(state, old state, other) }
@@ -119,14 +119,14 @@ fn Plan.apply_to(self, edit state: State, id: Str) -> Moved? {
   if moving.is_empty() { return none }
   booked.reroute(moving, @flight, @replacements)
   old_code = state.current_codes.get(id)
-  bookings.save(edit state, id, booked)
+  bookings.save(edit state, id, booked, now)
   code = state.current_codes.get(id)
   Moved { id, passengers: moving.sorted(), new_code: if code == old_code { none } else { code } }
 }
 
 // Returns the reservations that changed, in order. If this fails, some may have been rerouted, so
 // don't save the state.
-pub fn Plan.carry_out(self, edit state: State) -> List<Moved> {
+pub fn Plan.carry_out(self, edit state: State, now: Moment) -> List<Moved> {
   // Everyone who was asked for is moved, in whichever reservation, and nobody else changes.
   claim if succeeds {
     every id: Text { @is_saved(state, old state, id) }
@@ -146,7 +146,7 @@ pub fn Plan.carry_out(self, edit state: State) -> List<Moved> {
       }
     }
 
-    if @apply_to(edit state, id) is some(moved) { changed.push(moved) }
+    if @apply_to(edit state, id, now) is some(moved) { changed.push(moved) }
   }
 
   changed

@@ -252,6 +252,13 @@ test "a lookup code shows the itinerary and nothing private, until it's replaced
   })
 }
 
+// Checks that a code shows these pairings now, and then waits a day to see that it's dead.
+fn expect_last_day(code: Str, shown: Str) {
+  expect pairings(look_up(code)) == shown
+  wait(day)
+  expect look_up(code).status() == 404
+}
+
 test "the code is replaced when a party's last grant is revoked, and not before" {
   with_server(() => {
     trip = desk.set_up_trip()
@@ -259,7 +266,7 @@ test "the code is replaced when a party's last grant is revoked, and not before"
     expect staff().delete("{trip.path}/grants/acme?flight=ZZ1").text_at("code") == code
     expect staff().delete("{trip.path}/grants/acme").status() == 200
     expect trip.employer.get(trip.path).status() == 404
-    expect look_up(code).status() == 404
+    expect_last_day(code, "ann/ZZ1 ann/LH9 bo/ZZ1 bo/ZZ9")
   })
 }
 
@@ -384,7 +391,7 @@ test "a split retires the old code, and each grant follows its passenger" {
     old_code = code_of(trip.path)
     sides = desk.split(trip.path, ["ann"])
     moved = "/reservations/{sides.text_at("moved.id")}"
-    expect look_up(old_code).status() == 404
+    expect_last_day(old_code, "bo/ZZ1 bo/ZZ9")
     expect pairings(look_up(sides.text_at("stayed.code"))) == "bo/ZZ1 bo/ZZ9"
     expect pairings(look_up(sides.text_at("moved.code"))) == "ann/ZZ1 ann/LH9"
 
@@ -438,7 +445,8 @@ test "whatever fails, a split is saved whole or not at all, and a retry doesn't 
     listed = staff().get("/reservations")
     is_split = listed.int_at("reservations.size") == 2
     expect listed.body.count("ann-name") == 1 and listed.body.count("bo-name") == 1
-    expect look_up(old_code).status() == if is_split { 404 } else { 200 }
+    expect travelers_in(look_up(old_code)) == if is_split { "bo" } else { "ann bo" }
+    expect (code_of(path) != old_code) == is_split
     if first.end is :status(201) { expect is_split }
 
     retry = clerk.post("{path}/split", `{"passengers":["ann"]}`)
@@ -447,7 +455,7 @@ test "whatever fails, a split is saved whole or not at all, and a retry doesn't 
   })
 }
 
-test "a partner whose last flight is removed can't read, list, edit or use the code" {
+test "a partner whose last flight is removed can't read, list or edit, and the code is replaced" {
   with_server(() => {
     trip = desk.set_up_trip()
     desk.record_flights(["LH10"])
@@ -460,7 +468,7 @@ test "a partner whose last flight is removed can't read, list, edit or use the c
     expect trip.partner.get("/reservations").int_at("reservations.size") == 0
     expect trip.partner.patch("{trip.path}/passengers/ann/flights/ZZ9", `{"seat":"1A"}`).status()
       == 404
-    expect look_up(code).status() == 404
+    expect_last_day(code, "ann/ZZ1 ann/ZZ9 bo/ZZ1 bo/ZZ9")
     expect pairings(trip.employer.get(trip.path)) == "ann/ZZ1 ann/ZZ9"
   })
 }
@@ -1028,7 +1036,7 @@ test "a flight's reroute treats each reservation as its own would, and says whom
         + `"}`
     expect moved.json_at("reservations.1")
       == `{"id":"` + single.text_at("id") + `","passengers":["cy"]}`
-    expect pairings(look_up(couple.text_at("code"))) == "404"
+    expect pairings(look_up(couple.text_at("code"))) == "bo/UA1 bo/UA2 ann/UA1 ann/UA2"
     expect pairings(look_up(single.text_at("code"))) == "cy/UA1 cy/UA2"
 
     shown = staff().get(path)
@@ -1153,7 +1161,9 @@ test "whatever fails, a flight's reroute moves everyone or nobody, and a retry d
     is_moved = aboard(staff(), "UA1") != ""
     expect ["LH9", "UA1"].map(flight => aboard(staff(), flight))
       == if is_moved { ["", "ann di"] } else { ["ann di", ""] }
-    expect look_up(old_code).status() == if is_moved { 404 } else { 200 }
+    expect look_up(old_code).text_at("passengers.0.flights.1.id")
+      == if is_moved { "UA1" } else { "LH9" }
+    expect (code_of(trip.path) != old_code) == is_moved
     if first.end is :status(200) { expect is_moved }
 
     retry = clerk.post("/flights/LH9/reroute", `{"replacements":["UA1"]}`)

@@ -151,6 +151,10 @@ spec fn is_noted(flights: Map<Text, Set<Holder>>, flight: Text, holder: Holder) 
   flights.get(flight) is some(holders) and holders.has(holder)
 }
 
+pub fn has_agency_left(was: Reservation, now: Reservation) -> Bool {
+  was.agency is not none and now.agency != was.agency
+}
+
 // Whether a traveler or a party has lost their place on the reservation. Any of them may have been
 // told its lookup code.
 pub fn has_anyone_left(was: Reservation, now: Reservation) -> Bool {
@@ -169,7 +173,7 @@ pub fn has_anyone_left(was: Reservation, now: Reservation) -> Bool {
   }
 
   was.passengers.any(traveler => not now.has_passenger(traveler.id))
-    or (was.agency is not none and now.agency != was.agency)
+    or has_agency_left(was, now)
     or not now.holders().has_all(was.holders())
 }
 

@@ -18,6 +18,9 @@ pub type State {
     store.Table(),
   pub current_codes: store.Table<Text, Text> = store.Table(),  // each reservation's lookup code
   pub issued_codes: store.Table<Text, Text> = store.Table(),  // every code ever, to its reservation
+
+  // When each replaced code stops working, by reservation and code. One that isn't here is dead.
+  pub expiring_codes: store.Table<(Text, Text), Moment> = store.Table(),
 }
 
 pub State is store.Tables
@@ -201,13 +204,22 @@ pub State is saved_state.Stored {
 
   fn rules(before: State, after: State, edit tx: Tx) {
     // A new table won't compile until it's listed here.
-    State { flights, cancellations, parties, reservations, current_codes, issued_codes } = after
+    State {
+      flights,
+      cancellations,
+      parties,
+      reservations,
+      current_codes,
+      issued_codes,
+      expiring_codes,
+    } = after
 
     only_staff = tx.role >= staff_role
       or (flights.all_changes(before.flights, (_, _, _) => false)
         and cancellations.all_changes(before.cancellations, (_, _, _) => false)
         and parties.all_changes(before.parties, (_, _, _) => false)
-        and current_codes.all_changes(before.current_codes, (_, _, _) => false))
+        and current_codes.all_changes(before.current_codes, (_, _, _) => false)
+        and expiring_codes.all_changes(before.expiring_codes, (_, _, _) => false))
 
     tx.guard_rule("only staff change flights, parties and codes", only_staff)
 

@@ -72,6 +72,9 @@ try:
     code = when_full(200, "POST", f"{path}/reroute", longer)["code"]
     call(404, "GET", path, key=partner)
     when_full(201, "POST", f"{path}/split", {"passengers": ["cy"]})
+    stayed = call(200, "POST", "/lookup", {"code": code}, key=None)["passengers"]
+    assert [shown["id"] for shown in stayed] == ["ann", "bo"]
+    when_full(200, "POST", f"{path}/code")
     check_retired(code)
 
     when_full(200, "POST", "/flights/tour/cancel")

@@ -68,6 +68,8 @@ try:
     code = call(200, "DELETE", f"{path}/grants/{COMPANIONS[0]}")["code"]
     sides = call(201, "POST", f"{path}/split", {"passengers": PASSENGERS[:49]})
     assert [count_pairings(sides[side]) for side in ["moved", "stayed"]] == [49 * 16, 50 * 16]
+    assert count_pairings(call(200, "POST", "/lookup", {"code": code}, key=None)) == 50 * 16
+    call(200, "POST", f"{path}/code")
     call(404, "POST", "/lookup", {"code": code}, key=None)
     assert len(call(200, "GET", "/reservations", key=rival)["reservations"]) == 2
 

@@ -68,7 +68,7 @@ data BlockedError is Json { error: Text, message: Text, blocked: List<Blocked> }
 
 fn reroute(staff: Staff<Text>, request: Request, id: Id, wanted: Reroute) -> Response {
   query.refuse(request)
-  database.write(request, staff, (state, _) => {
+  database.write(request, staff, (state, tx) => {
     if not state.flights.has(id) { fail error.not_found() }
     replacements = bookings.bookable(state, wanted.replacements)
     plan = Plan { flight: id, replacements, named: wanted.passengers.map(ids => Set.of(ids)) }
@@ -78,6 +78,6 @@ fn reroute(staff: Staff<Text>, request: Request, id: Id, wanted: Reroute) -> Res
       return http.json(409, json.encode(BlockedError { error: "blocked", message, blocked }))
     }
 
-    http.json_of(200, Rerouted { reservations: plan.carry_out(edit state) })
+    http.json_of(200, Rerouted { reservations: plan.carry_out(edit state, tx.now) })
   })
 }

@@ -27,7 +27,7 @@ fn grant(staff: Staff<Text>, request: Request, id: Id, new: NewGrant) -> Respons
     holder = booked.holder_for(new.party, bookings.kind_of(state, new.party))
       else fail refusal.other_agency()
     booked.grant(holder, new.passengers, new.flights, new.rights)
-    bookings.save(edit state, id, booked)
+    bookings.save(edit state, id, booked, tx.now)
     http.json_of(200, bookings.staff_view(state, staff, id, tx.now))
   })
 }
@@ -61,7 +61,7 @@ fn revoke(
     holder =
       booked.holder_for(party, bookings.kind_of(state, party)) else fail refusal.no_such_grant()
     booked.revoke(holder, only.passenger, only.flight)
-    bookings.save(edit state, id, booked)
+    bookings.save(edit state, id, booked, tx.now)
     http.json_of(200, bookings.staff_view(state, staff, id, tx.now))
   })
 }

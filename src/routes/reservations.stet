@@ -57,7 +57,7 @@ fn book(staff: Staff<Text>, request: Request, new: NewReservation) -> Response {
     }
 
     id = tx.new_id()
-    bookings.save(edit state, id, booked)
+    bookings.save(edit state, id, booked, tx.now)
     http.json_of(201, bookings.staff_view(state, staff, id, tx.now))
   })
 }
@@ -67,7 +67,7 @@ fn replace_code(staff: Staff<Text>, request: Request, id: Id) -> Response {
   query.refuse(request)
   database.write(request, staff, (state, tx) => {
     if not state.reservations.has(id) { fail error.not_found() }
-    codes.issue(edit state, id)
+    codes.reset(edit state, id)
     http.json_of(200, bookings.staff_view(state, staff, id, tx.now))
   })
 }
@@ -81,7 +81,7 @@ fn split(staff: Staff<Text>, request: Request, id: Id, wanted: Split) -> Respons
     new_id = tx.new_id()
 
     // allow(slow-guard): the test that the id is unused is one lookup by key.
-    bookings.split(edit state, id, wanted.passengers, new_id)
+    bookings.split(edit state, id, wanted.passengers, new_id, tx.now)
     stayed = bookings.staff_view(state, staff, id, tx.now)
     moved = bookings.staff_view(state, staff, new_id, tx.now)
     http.json_of(201, BothSides { stayed, moved })
@@ -106,7 +106,7 @@ fn reroute(staff: Staff<Text>, request: Request, id: Id, wanted: Reroute) -> Res
   database.write(request, staff, (state, tx) => {
     var booked = error.found(state.reservations.get(id))
     wanted.apply_to(edit booked, state)
-    bookings.save(edit state, id, booked)
+    bookings.save(edit state, id, booked, tx.now)
     http.json_of(200, bookings.staff_view(state, staff, id, tx.now))
   })
 }
@@ -119,7 +119,7 @@ fn transfer(staff: Staff<Text>, request: Request, id: Id, wanted: Transfer) -> R
     var booked = error.found(state.reservations.get(id))
     bookings.check_agency(state, wanted.agency)
     booked.transfer(wanted.agency)
-    bookings.save(edit state, id, booked)
+    bookings.save(edit state, id, booked, tx.now)
     http.json_of(200, bookings.staff_view(state, staff, id, tx.now))
   })
 }
