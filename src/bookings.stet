@@ -12,7 +12,7 @@ import ./reservation { Reservation, has_agency_left, has_anyone_left }
 import ./sign_in { staff_role }
 import ./state { State, has_new_code }
 import ./timetable { Timetable }
-import ./view { ReservationView, StaffView, are_due, visible_passengers }
+import ./view { CodeView, ReservationView, StaffView, are_due, visible_passengers }
 
 fn carrier_of(state: State, flight: Str) -> CarrierCode {
   (state.flights.get(flight) else fail refusal.unknown_flight()).carrier
@@ -150,7 +150,7 @@ pub fn view_for(
   view.of_reservation(viewer, id, booked, timetable_of(state, booked, now))
 }
 
-pub fn view_by_code(state: State, code: Str, now: Moment) -> ReservationView? {
+pub fn view_by_code(state: State, code: Str, now: Moment) -> CodeView? {
   // A code shows only travelers who are on the reservation that it opens.
   claim if result is some(whole) {
     codes.opened_by(state, code, now) is some(opened)
@@ -170,7 +170,8 @@ pub fn view_by_code(state: State, code: Str, now: Moment) -> ReservationView? {
 
   id = try codes.opened_by(state, code, now)
   booked = state.reservations.get(id) else panic("a reservation is never removed")
-  view.of_reservation(:code_holder, id, booked, timetable_of(state, booked, now))
+  shown = try view.of_reservation(:code_holder, id, booked, timetable_of(state, booked, now))
+  CodeView { id, code_expires: state.expiring_codes.get((id, code)), passengers: shown.passengers }
 }
 
 pub fn edit_passenger(

@@ -1,10 +1,12 @@
 // An old code's last day, on the real server. F1 and F2 are LH's, U1 is UA's and X1 is XX's.
+import json
 import tasks
 import server/scenarios { TestClient, day, kill, move_clock, start, wait }
 import ./desk { code_of, look_up, pairings, staff, traveler }
 import ./main
 import ./rights { Rights }
 import ./samples
+import ./view { CodeView }
 
 with scenarios
 
@@ -51,6 +53,76 @@ fn restart() {
   start([])
 }
 
+fn expiry_of(code: Str) -> Moment? { json.decode<CodeView>(look_up(code).body).code_expires }
+
+fn set_clock(to: Moment) { move_clock(to - Clock.now().round_down(1ms)) }
+
+const ten_on_10_march = samples.today + 24h * 9 + 1h
+
+// Returns the exact time, which is later by the milliseconds that the request took to arrive.
+fn expiry_at_ten_on_11_march(code: Str) -> Moment {
+  expect look_up(code).text_at("code_expires").starts_with("2027-03-11T10:00:00.")
+  expiry_of(code) else panic("it has the field")
+}
+
+test "an old code shows just what the new one does, and when it expires" {
+  with_couple(couple => {
+    expect not look_up(couple.first_code).contains("code_expires")
+    set_clock(ten_on_10_march)
+    second = couple.leave_lh()
+    ann = "{couple.path}/passengers/ann"
+    ticket = `{"seat":"2C","fare":{"amount":100,"currency":"EUR"}}`
+    expect staff().patch("{ann}/flights/U1", ticket).status() == 204
+    expect staff().patch(ann, `{"document":"P1234567"}`).status() == 204
+
+    (by_old, by_new) = (look_up(couple.first_code), look_up(second))
+    expect pairings(by_new) == "ann/U1 bo/U1"
+    expect by_new.text_at("passengers.0.flights.0.seat") == "2C"
+    expiry = "\"code_expires\":{json.encode(expiry_at_ten_on_11_march(couple.first_code))},"
+    expect by_old.body == by_new.body.replace(`"passengers"`, expiry + `"passengers"`)
+    for secret in ["EUR", "P1234567", couple.first_code, second] {
+      expect not by_old.contains(secret) and not by_new.contains(secret)
+    }
+
+    expect couple.partner.get(couple.path).status() == 404
+  })
+}
+
+test "an old code works to its last second, and no lookup or restart gives it longer" {
+  with_couple(couple => {
+    set_clock(ten_on_10_march)
+    (first, second) = (couple.first_code, couple.leave_lh())
+    typed = "{first[..4]}-{first[4..8]}-{first[8..]}".lower_ascii()
+    expires = expiry_at_ten_on_11_march(first)
+    set_clock(expires - 1s)
+    expect expiry_of(first) == expires and expiry_of(typed) == expires
+    restart()
+    expect expiry_of(first) == expires
+    set_clock(expires)
+    expect are_dead([first, typed])
+    expect expiry_of(second) is none
+  })
+}
+
+test "a flight's reroute gives a day to just the codes that it replaces, and a retry adds none" {
+  with_couple(couple => {
+    single = desk.book([traveler("cy", ["F1"])]).text_at("code")
+    expect desk.cancel("F1").status() == 200
+    (clerk, body) = (staff().with_header("idempotency-key", "1"), `{"replacements":["U1"]}`)
+    set_clock(ten_on_10_march)
+    moved = clerk.post("/flights/F1/reroute", body)
+    expect moved.body.count("new_code") == 1
+    expect moved.text_at("reservations.0.new_code") == code_of(couple.path)
+    expect shown_by([couple.first_code, single]) == ["ann/U1 bo/U1", "cy/U1"]
+    expires = expiry_at_ten_on_11_march(couple.first_code)
+    expect expiry_of(single) is none
+
+    wait(1h)
+    expect clerk.post("/flights/F1/reroute", body).body == moved.body
+    expect expiry_of(couple.first_code) == expires
+  })
+}
+
 test "each old code has its own 24 hours" {
   with_couple(couple => {
     second = couple.leave_lh()
@@ -74,8 +146,10 @@ test "replacing a code by hand ends all the earlier ones, for good" {
     expect are_dead(earlier)
 
     expect desk.reroute(couple.path, "X1", ["F2"]).text_at("code") == by_hand
+    set_clock(ten_on_10_march)
     expect couple.grant_and_leave("LH", "F2", "U1") != by_hand
     expect pairings(look_up(by_hand)) == "ann/U1 bo/U1"
+    _ = expiry_at_ten_on_11_march(by_hand)
     expect are_dead(earlier)
   })
 }

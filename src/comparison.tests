@@ -9,7 +9,7 @@ import ./manifest { Entry, Manifest }
 import ./model { Caller, Leg, Model, Outsider, Person }
 import ./passenger { Fare, Line, Seat }
 import ./rights { Rights }
-import ./view { GrantView, ReservationView, StaffView }
+import ./view { CodeView, GrantView, ReservationView, StaffView }
 
 pub type People = List<Person> where 1 <= it.size <= 3
 pub type Legs = List<Leg> where 1 <= it.size <= 3
@@ -55,8 +55,8 @@ pub type Step =
   | pause(Pause)
   | crash
 
-// A code that the server has replaced by itself today.
-data OldCode { home: Int, code: Text }
+// A code that the server replaced by itself today, in a step that began and ended at these times.
+data OldCode { home: Int, code: Text, began: Moment, ended: Moment }
 
 // The server, and the model that it should agree with.
 pub type Comparison {
@@ -278,11 +278,25 @@ fn Comparison.check_staff_view(self, home: Int, body: Str) {
 }
 
 // This compares whole bodies, so that nothing more can be in them.
-fn Comparison.check_view(self, home: Int, caller: Caller, reply: Reply) {
-  passengers = @expected.view(home, caller)
+fn Comparison.check_view(self, home: Int, party: Outsider) {
+  (passengers, reply) = (@expected.view(home, :party(party)), @client(party).get(@path(home)))
   if passengers.is_empty() { return @check_status(reply, 404) }
   expect reply.status() == 200
   expect reply.body == json.encode(ReservationView { id: @ids[home], passengers })
+}
+
+fn Comparison.check_lookup(self, home: Int, code: Str, replaced: OldCode?) {
+  (passengers, reply) = (@expected.view(home, :code), look_up(code))
+  if passengers.is_empty() { return @check_status(reply, 404) }
+  expect reply.status() == 200
+  code_expires = json.decode<CodeView>(reply.body).code_expires
+  if replaced is some(step) {
+    expect code_expires is some(end) and step.began.round_down(1ms) <= end - day <= step.ended
+  } else {
+    expect code_expires is none
+  }
+
+  expect reply.body == json.encode(CodeView { id: @ids[home], code_expires, passengers })
 }
 
 data Named { id: Text, name: Text }
@@ -344,14 +358,12 @@ fn Comparison.check_lists(self, party: Outsider?) {
 
 fn Comparison.check_views(self) {
   for code in @retired_codes { @check_status(look_up(code), 404) }
-  for OldCode { home, code } in @old_codes { @check_view(home, :code, look_up(code)) }
+  for replaced in @old_codes { @check_lookup(replaced.home, replaced.code, replaced) }
   for home in 0..@ids.size {
     whole = staff().get(@path(home))
     @check_staff_view(home, whole.body)
-    @check_view(home, :code, look_up(whole.text_at("code")))
-    for party in Outsider.all {
-      @check_view(home, :party(party), @client(party).get(@path(home)))
-    }
+    @check_lookup(home, whole.text_at("code"), none)
+    for party in Outsider.all { @check_view(home, party) }
   }
 
   @check_lists(none)
@@ -359,13 +371,14 @@ fn Comparison.check_views(self) {
 }
 
 pub fn Comparison.take_step(edit self, step: Step) {
-  (earlier, codes) = (@expected, @codes())
+  (earlier, codes, began) = (@expected, @codes(), Clock.now())
   @apply(step)
+  ended = Clock.now()
   for home, code in codes {
     was_asked = step is :act(number, :replace_code) and Int(number) % codes.size == home
     is_kept = not was_asked and @expected.insiders(home).has_all(earlier.insiders(home))
     expect (code_of(@path(home)) == code) == is_kept
-    if not is_kept { @old_codes.push(OldCode { home, code }) }
+    if not is_kept { @old_codes.push(OldCode { home, code, began, ended }) }
     lost_agency = earlier.agencies[home] is some(agency) and @expected.agencies[home] != agency
     if was_asked or lost_agency { @retire_old_codes(home) }
   }

@@ -29,6 +29,9 @@ pub data PassengerView is Json {
 
 pub data ReservationView is Json { id: Text, passengers: List<PassengerView> }
 
+// A lookup's reply. Only a code that has been replaced expires.
+pub data CodeView is Json { id: Text, code_expires: Moment?, passengers: List<PassengerView> }
+
 pub data GrantView is Json { party: Text, passenger: Text, flight: Text, rights: Rights }
 
 pub data StaffView is Json {

@@ -11,7 +11,7 @@ import ../manifest { Manifest }
 import ../reservation { Reservation }
 import ../sign_in
 import ../state { State, database }
-import ../view { ReservationView }
+import ../view { CodeView }
 
 pub fn add_routes(edit router: http.Router<Text>) {
   router.read("GET /reservations", list)
@@ -79,7 +79,7 @@ Lookups is http.Limit { rate = rate.Rate { name: "lookups", n: 600, per: 1m } }
 
 data Lookup is Json { code: Text }
 
-fn look_up(_: Anyone<Lookups>, request: Request, typed: Lookup) -> ReservationView {
+fn look_up(_: Anyone<Lookups>, request: Request, typed: Lookup) -> CodeView {
   (code, now) = (codes.normalize(typed.code), Clock.now())
   error.found(database.read(request, state => bookings.view_by_code(state, code, now)))
 }
