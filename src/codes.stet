@@ -1,5 +1,6 @@
 // Lookup codes, which show a reservation's itinerary to anyone who has one.
-import ./state { State }
+import server/jobs
+import ./state { State, database }
 
 // It has no 0, O, 1 or I, which people misread. Its 32 symbols divide a random byte evenly.
 const alphabet = "23456789ABCDEFGHJKLMNPQRSTUVWXYZ"
@@ -41,6 +42,16 @@ pub fn renew(edit state: State, reservation: Str, now: Moment) {
 pub fn reset(edit state: State, reservation: Str) {
   _ = state.expiring_codes.remove_range(:under(reservation))
   issue(edit state, reservation)
+}
+
+// Runs until the server stops. Lookups go by the clock and don't wait for this, but once a code's
+// row is gone, setting the clock back can't revive it.
+pub fn remove_expired() {
+  jobs.when_due(
+    database,
+    state => state.expiring_codes.times(it => it.expires),
+    (state, _, key) => state.expiring_codes.remove(key),
+  )
 }
 
 // The id of the reservation that this code opens.

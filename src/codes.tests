@@ -1,7 +1,7 @@
 // An old code's last day, on the real server. F1 and F2 are LH's, U1 is UA's and X1 is XX's.
 import json
 import tasks
-import server/scenarios { TestClient, day, kill, move_clock, start, wait }
+import server/scenarios { TestClient, day, kill, move_clock, set_disk_fault, start, wait }
 import ./desk { code_of, look_up, pairings, staff, traveler }
 import ./main
 import ./rights { Rights }
@@ -134,6 +134,30 @@ test "each old code has its own 24 hours" {
     expect shown_by(codes) == ["404", trip, trip]
     wait(10h)
     expect shown_by(codes) == ["404", "404", trip]
+  })
+}
+
+test "setting the clock back doesn't revive a code that has expired" {
+  with_couple(couple => {
+    second = couple.leave_lh()
+    wait(10h)
+    _ = couple.grant_and_leave("UA", "U1", "X1")
+    wait(14h)
+    wait(5s)
+    move_clock(-1h)
+    restart()
+    expect shown_by([couple.first_code, second]) == ["404", "ann/X1 bo/X1"]
+  })
+}
+
+test "a code expires on time even if nothing can be saved" {
+  with_couple(couple => {
+    _ = couple.leave_lh()
+    set_disk_fault(:full)
+    wait(day)
+    wait(5s)
+    expect scenarios.stored_rows("expiring_codes").size == 1
+    expect are_dead([couple.first_code])
   })
 }
 

@@ -7,6 +7,7 @@ import system
 import server/config
 import server/http
 import server/saved_state
+import ./codes
 import ./privacy
 import ./routes/flights
 import ./routes/grants
@@ -30,6 +31,7 @@ fn add_routes(edit router: http.Router<Text>) {
   views.add_routes(edit router)
   passengers.add_routes(edit router)
   router.health("/healthz", () => true)
+  router.background(codes.remove_expired)
 }
 
 fn main() {

@@ -20,7 +20,8 @@ pub type State {
   pub issued_codes: store.Table<Text, Text> = store.Table(),  // every code ever, to its reservation
 
   // When each replaced code stops working, by reservation and code. One that isn't here is dead.
-  pub expiring_codes: store.Table<(Text, Text), Moment> = store.Table(),
+  pub expiring_codes: store.Table<(Text, Text), Moment, store.InMemory, ExpiryIndexes> =
+    store.Table(),
 }
 
 pub State is store.Tables
@@ -33,6 +34,12 @@ PartyIndexes is store.Indexes<Text, Party> {
   fn add_keys(edit self, _id: Text, party: Party) {
     if party.key_hash is some(hash) { @key_hash.add_unique(hash) }
   }
+}
+
+pub data ExpiryIndexes { expires: store.Due }
+
+ExpiryIndexes is store.Indexes<(Text, Text), Moment> {
+  fn add_keys(edit self, _key: (Text, Text), expires: Moment) { @expires.add(expires) }
 }
 
 pub data ReservationIndexes {
@@ -219,7 +226,9 @@ pub State is saved_state.Stored {
         and cancellations.all_changes(before.cancellations, (_, _, _) => false)
         and parties.all_changes(before.parties, (_, _, _) => false)
         and current_codes.all_changes(before.current_codes, (_, _, _) => false)
-        and expiring_codes.all_changes(before.expiring_codes, (_, _, _) => false))
+        and expiring_codes.all_changes(before.expiring_codes, (_, was, now) => {
+          now is none and was is some(expires) and expires <= tx.now  // A job clears these away.
+        }))
 
     tx.guard_rule("only staff change flights, parties and codes", only_staff)
 

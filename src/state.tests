@@ -15,14 +15,19 @@ fn saved() -> State {
   var booked = samples.reservation([("ann", ["LH1"]), ("bo", ["LH1", "LH5"])])
   booked.grant(:partner("LH"), ["ann"], ["LH1"], Rights { seat: :change })
   state.reservations.put("r1", booked)
-  state.give_code("OLD")
-  state.give_code("CURRENT")
+  for code in ["OLD", "EXPIRED", "EXPIRING", "CURRENT"] { state.give_code(code) }
+  state.expire_in(0s, "EXPIRED")
+  state.expire_in(1ms, "EXPIRING")
   state
 }
 
 fn State.give_code(edit self, code: Str) {
   @issued_codes.put(code, "r1")
   @current_codes.put("r1", code)
+}
+
+fn State.expire_in(edit self, time_left: Duration, code: Str) {
+  @expiring_codes.put(("r1", code), samples.today + time_left)
 }
 
 fn State.revise(edit self, change: fn(edit Reservation) fails error.Error) {
@@ -94,6 +99,8 @@ test "nobody is added to a cancelled flight, though those on it can change reser
 test "only staff change flights, parties and codes" {
   expect not party_may("LH", state => state.give_code("NEW"))
   expect not party_may("LH", state => state.cancellations.put("LH1", samples.today))
+  expect party_may("LH", state => state.expiring_codes.remove(("r1", "EXPIRED")))
+  expect not party_may("LH", state => state.expiring_codes.remove(("r1", "EXPIRING")))
   agency = Party { kind: :agency, key_hash: none }
   expect staff_may(state => state.parties.put("rival", agency))
   expect not party_may("LH", state => state.parties.put("rival", agency))
