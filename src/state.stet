@@ -6,7 +6,7 @@ import ./flight { Flight }
 import ./ids { Id }
 import ./party { Party }
 import ./passenger { Line, Passenger, Segment }
-import ./reservation { Reservation, has_anyone_left }
+import ./reservation { Reservation, has_agency_left, has_anyone_left }
 import ./rights { Holder }
 import ./sign_in { staff_role }
 
@@ -303,6 +303,23 @@ pub State is saved_state.Stored {
     kept_leavers_out =
       tx.keeps_rule("a reservation that anyone leaves gets a new code", leavers_are_out)
     proved require kept_leavers_out
+
+    has_one_day = expiring_codes.all_changes(before.expiring_codes, ((id, code), was, now) => {
+      expires = now else return true
+      is_replaced = before.current_codes.get(id) == code and has_new_code(before, after, id)
+      was is none and is_replaced and expires == tx.now + 24h
+    })
+
+    kept_one_day = tx.keeps_rule("a code's last day starts only as it's replaced", has_one_day)
+    proved require kept_one_day
+
+    agencies_are_out = reservations.all_changes(before.reservations, (id, was, now) => {
+      (some(earlier), some(booked)) = (was, now) else return true
+      not has_agency_left(earlier, booked) or expiring_codes.count_under(id) == 0
+    })
+
+    kept_agencies_out = tx.keeps_rule("no old code outlasts a replaced agency", agencies_are_out)
+    proved require kept_agencies_out
 
     if not tx.skips_proof {
       proved require if before.has_true_carriers() { after.has_true_carriers() }

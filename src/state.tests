@@ -139,3 +139,23 @@ test "a reservation that anyone leaves gets a new code" {
     state.give_code("NEW")
   })
 }
+
+test "a code's last day starts only as it's replaced" {
+  expect not staff_may(state => state.expire_in(24h, "CURRENT"))
+  (code, time_left) = (each("CURRENT", "EXPIRING", "EXPIRED", "OLD"), each(24h, 24h + 1ms, 23h))
+  is_fine = code == "CURRENT" and time_left == 24h
+  expect is_fine == staff_may(state => {
+    state.give_code("NEW")
+    state.expire_in(time_left, code)
+  })
+}
+
+test "no old code outlasts a replaced agency" {
+  (ends_earlier, gives_day) = (each(true, false), each(true, false))
+  expect (ends_earlier and not gives_day) == staff_may(state => {
+    state.revise(booked => booked.transfer("rival"))
+    state.give_code("NEW")
+    if ends_earlier { state.expiring_codes.clear() }
+    if gives_day { state.expire_in(24h, "CURRENT") }
+  })
+}
