@@ -10,7 +10,7 @@ import ./passenger { Replacement }
 import ./refusal
 import ./reservation { Reservation, has_agency_left, has_anyone_left }
 import ./sign_in { staff_role }
-import ./state { State, has_new_code }
+import ./state { State, has_new_code, has_same_codes, is_renewed, is_reset }
 import ./timetable { Timetable }
 import ./view { CodeView, ReservationView, StaffView, are_due, visible_passengers }
 
@@ -85,6 +85,21 @@ pub fn save(edit state: State, id: Str, take booked: Reservation, now: Moment) {
     }
   }
 
+  // The code that it replaces gets a day, unless the agency has left.
+  claim if succeeds {
+    if (old state).reservations.row(id) is some(was)
+        and (was.agency is none or was.agency == (old booked).agency) {
+      if has_anyone_left(was, old booked) {
+        is_renewed(old state, state, id, now)
+      } else {
+        has_same_codes(old state, state, id)
+      }
+    } else {
+      is_reset(old state, state, id)
+    }
+  }
+
+  claim every other: Text { other == id or has_same_codes(old state, state, other) }
   claim state.keeps_codes_of(old state)
 
   if state.reservations.has_conflict(id, booked) { fail refusal.already_booked() }
@@ -165,6 +180,19 @@ pub fn view_by_code(state: State, code: Str, now: Moment) -> CodeView? {
     match result {
       some(whole) => are_due(whole.passengers, :code_holder, stored, times)
       none => visible_passengers(:code_holder, stored, times).size == 0
+    }
+  }
+
+  // Its other fields are the reservation's id and this code's own end, so it has no newer code.
+  claim if result is some(whole) {
+    state.issued_codes.row(code) == whole.id and whole.code_expires == state.expiry(whole.id, code)
+  }
+
+  // It warns of an end just when the code has been replaced, and that end is still to come.
+  claim if state.has_sound_codes() and result is some(whole) {
+    match whole.code_expires {
+      some(end) => now < end and state.current_codes.row(whole.id) != code
+      none => state.current_codes.row(whole.id) == code
     }
   }
 

@@ -1,6 +1,6 @@
 // Lookup codes, which show a reservation's itinerary to anyone who has one.
 import server/jobs
-import ./state { State, database }
+import ./state { State, database, has_new_code, has_same_codes, is_renewed, is_reset }
 
 // It has no 0, O, 1 or I, which people misread. Its 32 symbols divide a random byte evenly.
 const alphabet = "23456789ABCDEFGHJKLMNPQRSTUVWXYZ"
@@ -25,6 +25,9 @@ fn issue(edit state: State, reservation: Str) {
       and opened_by(state, issued, now) == reservation
   }
 
+  claim has_new_code(old state, state, reservation) and state.keeps_codes_of(old state)
+  claim state.current_codes.differs_only_at((old state).current_codes, reservation)
+
   var code = random_code()
   while state.issued_codes.has(code) { code = random_code() }
   state.issued_codes.insert(code, reservation)
@@ -33,6 +36,14 @@ fn issue(edit state: State, reservation: Str) {
 
 // Gives a reservation a code that none has ever had, and lets its last one work for another day.
 pub fn renew(edit state: State, reservation: Str, now: Moment) {
+  claim is_renewed(old state, state, reservation, now)
+  claim every other: Text {
+    other == reservation or has_same_codes(old state, state, other)
+  }
+
+  claim state.current_codes.differs_only_at((old state).current_codes, reservation)
+  claim state.keeps_codes_of(old state)
+
   replaced = state.current_codes.get(reservation) else panic("a reservation is saved with a code")
   state.expiring_codes.insert((reservation, replaced), now + 24h)
   issue(edit state, reservation)
@@ -40,6 +51,19 @@ pub fn renew(edit state: State, reservation: Str, now: Moment) {
 
 // Gives a reservation a code that none has ever had, and ends all of its earlier ones at once.
 pub fn reset(edit state: State, reservation: Str) {
+  claim is_reset(old state, state, reservation)
+  claim every other: Text {
+    other == reservation or has_same_codes(old state, state, other)
+  }
+
+  claim state.current_codes.differs_only_at((old state).current_codes, reservation)
+  claim state.keeps_codes_of(old state)
+
+  // No code that may have leaked opens it, whatever the clock says.
+  claim every code: Text, time: Moment {
+    if (old state).issued_codes.has(code) { opened_by(state, code, time) != reservation }
+  }
+
   _ = state.expiring_codes.remove_range(:under(reservation))
   issue(edit state, reservation)
 }
@@ -58,11 +82,29 @@ pub fn remove_expired() {
 pub fn opened_by(state: State, code: Str, now: Moment) -> Text? {
   claim if result is some(opened) {
     state.current_codes.row(opened) == code
-      or (state.expiring_codes.row((opened, code)) is some(end) and now < end)
+      or (state.expiry(opened, code) is some(end) and now < end)
+  }
+
+  // An old code has all of its day.
+  claim if state.issued_codes.row(code) is some(id) and state.expiry(id, code) is some(end) {
+    if now < end { result == id }
   }
 
   reservation = try state.issued_codes.get(code)
   if state.current_codes.get(reservation) == code { return reservation }
   expires = try state.expiring_codes.get((reservation, code))
   if now < expires { reservation } else { none }
+}
+
+// Whether a change that's made now leaves no earlier code working at a time when it wouldn't have,
+// and none that it replaces working a day from now or later.
+pub spec fn none_outstays(before: State, after: State, now: Moment) -> Bool {
+  every code: Text, time: Moment {
+    if opened_by(after, code, time) is some(id) {
+      (opened_by(before, code, time) == id or not before.issued_codes.has(code))
+        and (time < now + 24h
+          or after.current_codes.row(id) == code
+          or before.expiry(id, code) is not none)
+    }
+  }
 }

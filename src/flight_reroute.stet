@@ -5,7 +5,7 @@ import ./ids { Id }
 import ./passenger { Passenger, Replacement, can_reroute, has_only_flights_of, is_rerouted }
 import ./refusal
 import ./reservation { Reservation, has_anyone_left }
-import ./state { State, has_new_code }
+import ./state { State, has_same_codes, is_renewed }
 
 // With no names, it's for everyone on the flight.
 pub data Plan { flight: Id, replacements: List<Replacement>, named: Set<Id>? }
@@ -82,25 +82,25 @@ spec fn Plan.is_applied(self, now: Reservation, was: Reservation) -> Bool {
 }
 
 // The same in the store, where a reservation gets a new code just when someone has left it.
-spec fn Plan.is_saved(self, after: State, before: State, id: Str) -> Bool {
+spec fn Plan.is_saved(self, after: State, before: State, id: Str, time: Moment) -> Bool {
   was = before.reservations.row(id) else return is_untouched(after, before, id)
   after.reservations.row(id) is some(now)
     and @is_applied(now, was)
     and if has_anyone_left(was, now) {
-      has_new_code(before, after, id)
+      is_renewed(before, after, id, time)
     } else {
-      after.current_codes.row(id) == before.current_codes.row(id)
+      has_same_codes(before, after, id)
     }
 }
 
 spec fn is_untouched(after: State, before: State, id: Str) -> Bool {
   identical(after.reservations.row(id), before.reservations.row(id))
-    and after.current_codes.row(id) == before.current_codes.row(id)
+    and has_same_codes(before, after, id)
 }
 
 // Returns none if the plan is for nobody on this reservation.
 fn Plan.apply_to(self, edit state: State, id: Str, now: Moment) -> Moved? {
-  claim if succeeds { @is_saved(state, old state, id) }
+  claim if succeeds { @is_saved(state, old state, id, now) }
   claim if succeeds {
     every other: Text { other == id or is_untouched(state, old state, other) }
   }
@@ -129,7 +129,7 @@ fn Plan.apply_to(self, edit state: State, id: Str, now: Moment) -> Moved? {
 pub fn Plan.carry_out(self, edit state: State, now: Moment) -> List<Moved> {
   // Everyone who was asked for is moved, in whichever reservation, and nobody else changes.
   claim if succeeds {
-    every id: Text { @is_saved(state, old state, id) }
+    every id: Text { @is_saved(state, old state, id, now) }
   }
 
   claim state.keeps_codes_of(old state)
@@ -140,7 +140,7 @@ pub fn Plan.carry_out(self, edit state: State, now: Moment) -> List<Moved> {
     invariant state.keeps_codes_of(old state)
     invariant every other: Text {
       if ids[..done].has(other) {
-        @is_saved(state, old state, other)
+        @is_saved(state, old state, other, now)
       } else {
         is_untouched(state, old state, other)
       }
