@@ -223,3 +223,18 @@ test "a leaked code ends even if a reroute and a split replace it at the same ti
     expect pairings(look_up(replies[2].text_at("code"))) == "ann/U1"
   })
 }
+
+// What the last build without old codes saved when it rerouted Ann and Bo from F1 to U1, and when.
+const old_store = embed "../test/old_store/"
+const old_reroute = Moment.from_seconds(1_799_370_395)
+
+test "data from before old codes had a day still opens, and its replaced codes stay dead" {
+  scenarios.run(main.main, autostart: false, settings: [desk.staff_setting], () => {
+    for (name, contents) in old_store { scenarios.write_file("data/{name}", contents) }
+    set_clock(old_reroute + 1m)
+    start([])
+    expect are_dead(["HZ7D2D6MSAGY"])
+    expect pairings(look_up("HRRQTQQFCL3D")) == "ann/U1 bo/U1"
+    expect expiry_of("HRRQTQQFCL3D") is none
+  })
+}

@@ -17,6 +17,7 @@ def book(passenger, flights, parties):
     for party in parties:
         grant = {"party": party, "passengers": [passenger], "flights": flights, "rights": {}}
         assert send("POST", f"{path}/grants", grant)[0] == 200
+    return json.loads(text)["code"]
 
 
 def ids_in(listing):
@@ -34,7 +35,7 @@ try:
         record_flight(flight, "ZZ")
     agency, partner = register("globe", "agency"), register("LH", "partner")
     with ThreadPoolExecutor(16) as pool:
-        list(pool.map(lambda name: book(name, ["full", "home"], ["globe", "LH"]), TRAVELERS))
+        codes = list(pool.map(lambda name: book(name, ["full", "home"], ["globe", "LH"]), TRAVELERS))
         assert aboard("full") == TRAVELERS  # This prints the time to compare the next with.
         list(pool.map(lambda i: book(f"n{i}", ["other"], []), range(20_000 - 850)))
 
@@ -58,5 +59,9 @@ try:
     assert aboard("full") == aboard("first") == []
     assert aboard("second", key=agency) == TRAVELERS
     call(404, "GET", "/flights/home", key=partner)
+    for name, code in list(zip(TRAVELERS, codes))[::2]:  # An address has 600 lookups a minute.
+        shown = json.loads(send("POST", "/lookup", {"code": code}, key=None)[1])
+        assert ids_in(shown) == [name] and "code_expires" in shown
+        assert shown["passengers"][0]["flights"][0]["id"] == "second"
 finally:
     server.kill()
