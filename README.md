@@ -31,7 +31,7 @@ This books two travelers, lets a partner see one of them, and splits her off:
     staff POST /reservations/$ID/split '{"passengers": ["ann"]}'
 
     curl -s 127.0.0.1:8080/reservations -H "Authorization: Bearer $KEY"  # Ann's new reservation
-    curl -s 127.0.0.1:8080/lookup --json "{\"code\": \"$CODE\"}"         # not found
+    curl -s 127.0.0.1:8080/lookup --json "{\"code\": \"$CODE\"}"         # just Bo, for one more day
 
 ## Rights
 
@@ -53,6 +53,7 @@ Rights on each pairing, a code's included, fade from the flight's latest reporte
 - **A partner** can hold grants only on travelers that it carries, and loses them with its last flight in a traveler's trip. Its rights on their other flights fade no later than those on its own last one. If a reroute gives it a later flight in that trip, its faded rights come back, as far as each flight's own arrival allows. Grants that it lost with its last flight never come back.
 - **A transfer** passes the agency's grants to the new agency. Only the agency that manages a reservation can hold grants on it.
 - **The code is replaced** whenever someone who may know it leaves: a traveler, the agency, or a party that loses its last grant. Only staff are shown codes, and they pass new ones on.
+- **An old code works for 24 more hours,** by the server's clock, and nothing extends them. It shows its reservation as that is now, so after a split it shows just those who stayed. Two things give no such day, and end all of the reservation's earlier codes at once: staff replacing the code by hand, and a transfer that replaces an agency.
 
 ## Routes
 
@@ -71,7 +72,7 @@ Bodies are JSON, and `?` marks an optional field. A write can be retried safely 
 | `POST /reservations/:id/split` | `passengers` who move. The reply has `stayed` and `moved` |
 | `POST /reservations/:id/reroute` | `flight`, `replacements` (`[]` just removes it), `passengers?`. Left out, that's everyone on the flight in this reservation. A null is a 400 |
 | `POST /reservations/:id/transfer` | `agency` |
-| `POST /reservations/:id/code` | Replaces a code that has leaked |
+| `POST /reservations/:id/code` | Replaces a code that has leaked, and ends all the earlier ones |
 
 | For staff and parties | Input |
 |-|-|
@@ -91,7 +92,7 @@ Bodies are JSON, and `?` marks an optional field. A write can be retried safely 
 
 The store saves at most 64 MiB in one change, which is some 30 of the largest reservations. A reroute that needs more gets 413 and moves nobody, so name fewer passengers at a time.
 
-`GET /me` tells a party who it is. Anyone may call `GET /healthz`, and `POST /lookup` with a `code`.
+`GET /me` tells a party who it is. Anyone may call `GET /healthz`, and `POST /lookup` with a `code`. An old code's reply has `code_expires` beside `id`, and from that moment the code gets the same 404 as one that was never issued.
 
 An error is `{"error": CODE, "message": …}`. What a caller may not see is a 404, what they see but may not change is a 403, and a conflict with what's stored is a 409 (src/refusal.stet lists those about flights and reservations). A reservation holds up to 99 passengers, a passenger 16 flights, and a pairing 16 grants.
 
@@ -101,7 +102,9 @@ The proofs are for calls that don't panic, and trust the store.
 
 **Proved of every route** (src/state.stet and src/main.stet):
 
-- No old code is brought back. A reservation gets a new code when a traveler or its agency leaves, or a party loses its last grant.
+- No code is issued twice, or made current again. A reservation gets a new code when a traveler or its agency leaves, or a party loses its last grant.
+- A replaced code opens nothing once the clock is 24 hours past its replacement. No change makes a code work for longer, or revives one that was ended.
+- When an agency is replaced, all of that reservation's earlier codes end.
 - No reservation or flight is removed, and no flight changes its carrier.
 - A closed flight never changes, and no report closes a recorded one. So no report changes anyone's rights on a closed flight (src/access.stet).
 - Nobody is added to a cancelled flight, and its report never changes. A cancellation is never undone, and only a recorded flight that hasn't closed gets one.
@@ -114,10 +117,10 @@ The proofs are for calls that don't panic, and trust the store.
 - A grant sets the party's rights on just the pairings that it names, and changes nothing else.
 - Revoking takes a party's grants on just the passenger and flight given, or on all where none is given, and changes nothing else.
 - A reroute replaces just that flight, for just those passengers. The new flights have no seat, and the first has the fare. Every grant stays or carries over, except a partner's on a trip that it has left, or from its own flight to another airline's. Those never do.
-- A split puts each traveler on exactly one side, with flights and grants unchanged. Both sides are saved under the same agency as before, no other reservation changes, and no code from before it opens either side.
-- A flight's reroute that succeeds has rerouted, as above, everyone on the flight that it was for, in every reservation, and has changed no other traveler. A reservation's code is replaced just when a party has lost its last grant there. The check before it fails if someone who is named isn't on the flight.
+- A split puts each traveler on exactly one side, with flights and grants unchanged. Both sides are saved under the same agency as before, no other reservation changes, and no code from before it opens the side that moved.
+- A flight's reroute that succeeds has rerouted, as above, everyone on the flight that it was for, in every reservation, and has changed no other traveler. A reservation's code is replaced just when a party has lost its last grant there, and the old one gets its 24 hours. The check before it fails if someone who is named isn't on the flight.
 - After a transfer, the new agency is the only one that the reservation recognizes.
-- A code opens its reservation when it's issued, and only a reservation's current code ever opens it.
+- A code opens its reservation when it's issued. When saving a change replaces it, and no agency has left, it gets exactly 24 hours, and earlier codes keep their times. Replacing it by hand leaves no earlier code that opens the reservation. Neither touches another reservation's codes.
 - The check on a flight's report accepts one that changes nothing, and any that keeps the carrier while neither arrival is 72 hours old and the flight isn't cancelled.
 
 **Proved of views and edits.** A view's proof runs from a signed-in caller and a reservation, or from a code, to the record that's sent as JSON. An edit's covers the function that changes one traveler, and what's said below about saving.
@@ -125,18 +128,20 @@ The proofs are for calls that don't panic, and trust the store.
 - Once signed in, a party is never taken for staff or for another party, nor staff for a party.
 - Rights on a pairing are exactly what the table leaves of the grant, or of a code's itinerary. They fade neither early nor late, and time alone never gives one back.
 - A view has all the travelers, flights, contacts, documents, seats and fares that those rights allow, in order, and no others. It goes by each flight's latest report, and marks just the cancelled ones. A code shows only the reservation that it opens.
+- Beside that view, a lookup has just the reservation's id and the code's own expiry, so it has no newer code. It has an expiry just when the code has been replaced.
 - A flight's list has everyone whom the caller's views have on that flight, and each entry has just what its view does. A party that sees nobody gets no list.
 - An edit is accepted just when those rights allow all of it, and sets just what was sent. A refused one changes nothing.
 - An accepted edit's values are saved, and no other traveler or reservation changes. An edit saves no reservation unless its caller may change something of that traveler's.
 - Staff see every traveler on a reservation, and can change their details. Nobody else can see or edit a traveler who has no flights.
 - Given the same flight times, a hidden part, flight or traveler, or another party's grant, makes no difference to a view or to an edit's refusal (src/privacy.stet). The exception is a partner's own flights in a trip, which set when its rights fade even if it has no grant on them.
 
-**Checked on every change, as the server runs:** no pairing is in two reservations, and only staff change or cancel flights, or change parties, codes, bookings and grants.
+**Checked on every change, as the server runs:** no pairing is in two reservations, and only staff change or cancel flights, or change parties, codes, bookings and grants. Removing a code that has expired is the exception, since a job does it.
 
 **Only tested:**
 
 - Sign-in, and that each route reads its request correctly, passes it to the proved functions, and saves and sends their results. That includes refusing a mistyped revocation or a reroute's mistyped body, and which error a query or a refused report gets.
 - That a valid booking is accepted, and that a code stays, and goes on working, while nobody leaves.
+- That expired codes are removed, so that setting the clock back revives none, and that codes which an earlier build replaced stay dead (test/old_store is that build's data).
 - That a valid cancellation or flight's reroute is accepted, whom `blocked` lists, and a reroute's reply. That a reroute that's refused or cut off moves nobody rests on the store, and is tested with crashes and disk faults.
 - That a flight's list is in order, and has nobody twice.
 - Everyone's list of reservations, and the agency, code and grants in staff's view.
