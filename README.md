@@ -103,7 +103,7 @@ The proofs are for calls that don't panic, and trust the store.
 **Proved of every route** (src/state.stet and src/main.stet):
 
 - No code is issued twice, or made current again. A reservation gets a new code when a traveler or its agency leaves, or a party loses its last grant.
-- A replaced code opens nothing once the clock is 24 hours past its replacement. No change makes a code work for longer, or revives one that was ended.
+- A replaced code opens nothing once the clock is 24 hours past its replacement. No change makes a code work for longer, or revives one that was ended. Both assume that each saved code was issued, and that no current one has an expiry. Every change keeps that so, but data that's already saved isn't checked for it.
 - When an agency is replaced, all of that reservation's earlier codes end.
 - No reservation or flight is removed, and no flight changes its carrier.
 - A closed flight never changes, and no report closes a recorded one. So no report changes anyone's rights on a closed flight (src/access.stet).
