@@ -174,6 +174,7 @@ pub fn of_flight(state: State, caller: SignedIn<Text>, flight: Str, now: Moment)
   ids = reservations_to_read(state, caller, flight)
   var passengers = List<Entry>()
   for done, id in ids {
+    // So far the list has nothing more than the views, and nothing less.
     invariant every entry in passengers { is_in_view(entry, state, caller, flight, now) }
     invariant every earlier in ids[..done] {
       covers(passengers, state, caller, earlier, flight, now)
