@@ -98,37 +98,41 @@ An error is `{"error": CODE, "message": …}`. What a caller may not see is a 40
 
 ## What's proved, and what isn't
 
-The proofs are for calls that don't panic, and trust the store.
+The proofs are for calls that don't panic, and trust the store. They share three gaps:
+
+- **They go by the server's clock.** Setting it back brings back faded rights, reopens closed flights, and revives an expired code that the server hasn't yet removed.
+- **They trust data that's already saved.** They assume that each saved code was issued, that no current code has an expiry, and that each pairing has its flight's carrier. Every change is proved to keep that so.
+- **They cover the fields that replies have today.** A field that's added later could give away a secret, such as a newer code, and no proof would fail.
 
 **Proved of every route** (src/state.stet and src/main.stet):
 
 - No code is issued twice, or made current again. A reservation gets a new code when a traveler or its agency leaves, or a party loses its last grant.
-- A replaced code opens nothing once the clock is 24 hours past its replacement. No change makes a code work for longer, or revives one that was ended. Both assume that each saved code was issued, and that no current one has an expiry. Every change keeps that so, but data that's already saved isn't checked for it.
+- A replaced code opens nothing once the clock is 24 hours past its replacement. No change makes a code work for longer, or revives one that was ended.
 - When an agency is replaced, all of that reservation's earlier codes end.
 - No reservation or flight is removed, and no flight changes its carrier.
 - A closed flight never changes, and no report closes a recorded one. So no report changes anyone's rights on a closed flight (src/access.stet).
 - Nobody is added to a cancelled flight, and its report never changes. A cancellation is never undone, and only a recorded flight that hasn't closed gets one.
-- No route but a revocation reaches `database.write`, by which they all save, if it was sent a query.
-- Every pairing is on a recorded flight, under that flight's carrier, if that was so before the change. Data that's already saved isn't checked for it.
+- A write that's sent a query saves nothing, unless it's a revocation. This covers routes that save by `database.write`, as all do today.
+- Every pairing is on a recorded flight, under that flight's carrier.
 - No reservation lists a pairing twice, and a partner never holds a grant on a traveler's trip in which it has no flight.
 
-**Proved of staff's changes.** These stop at the function that changes one reservation or checks one report, except that a split or a flight's reroute that succeeds is followed into the store. For each of the first four, that function is also proved to accept just the requests that are valid for that reservation.
+**Proved of staff's changes.** These cover how each change is worked out. That it's then saved is proved for a split, a flight's reroute and codes, and only tested for the rest. A grant, revocation, reroute or split is also proved to pass its reservation's checks just when it's valid there.
 
 - A grant sets the party's rights on just the pairings that it names, and changes nothing else.
 - Revoking takes a party's grants on just the passenger and flight given, or on all where none is given, and changes nothing else.
-- A reroute replaces just that flight, for just those passengers. The new flights have no seat, and the first has the fare. Every grant stays or carries over, except a partner's on a trip that it has left, or from its own flight to another airline's. Those never do.
+- A reroute replaces just that flight, for just those passengers. The new flights have no seat, and the first has the fare. With no replacements, the flight's fare and grants go with it. Otherwise its grants carry over, but never a partner's from its own flight to another airline's. Grants on other flights stay, except that a partner that has left the trip loses them all.
 - A split puts each traveler on exactly one side, with flights and grants unchanged. Both sides are saved under the same agency as before, no other reservation changes, and no code from before it opens the side that moved.
-- A flight's reroute that succeeds has rerouted, as above, everyone on the flight that it was for, in every reservation, and has changed no other traveler. A reservation's code is replaced just when a party has lost its last grant there, and the old one gets its 24 hours. The check before it fails if someone who is named isn't on the flight.
+- A flight's reroute that succeeds has rerouted, as above, everyone on the flight that it was for, in every reservation, and has changed no other traveler. A reservation's code is replaced just when a party has lost its last grant there, and the old one gets its 24 hours. Its check of the names fails if one of them isn't on the flight.
 - After a transfer, the new agency is the only one that the reservation recognizes.
-- A code opens its reservation when it's issued. When saving a change replaces it, and no agency has left, it gets exactly 24 hours, and earlier codes keep their times. Replacing it by hand leaves no earlier code that opens the reservation. Neither touches another reservation's codes.
+- A code opens its reservation when it's issued. When the service replaces it, and no agency has left, it's given exactly 24 hours, and earlier codes keep their times. Replacing it by hand leaves no earlier code that opens the reservation. Neither touches another reservation's codes.
 - The check on a flight's report accepts one that changes nothing, and any that keeps the carrier while neither arrival is 72 hours old and the flight isn't cancelled.
 
-**Proved of views and edits.** A view's proof runs from a signed-in caller and a reservation, or from a code, to the record that's sent as JSON. An edit's covers the function that changes one traveler, and what's said below about saving.
+**Proved of views and edits.** These cover what's put in the view for a signed-in caller or a code, and how an edit changes one traveler.
 
 - Once signed in, a party is never taken for staff or for another party, nor staff for a party.
 - Rights on a pairing are exactly what the table leaves of the grant, or of a code's itinerary. They fade neither early nor late, and time alone never gives one back.
 - A view has all the travelers, flights, contacts, documents, seats and fares that those rights allow, in order, and no others. It goes by each flight's latest report, and marks just the cancelled ones. A code shows only the reservation that it opens.
-- Beside that view, a lookup has just the reservation's id and the code's own expiry, so it has no newer code. It has an expiry just when the code has been replaced.
+- A lookup's `id` is its reservation's, and its `code_expires` is that code's own end, given just when the code has been replaced. So none of its fields gives away a newer code.
 - A flight's list has everyone whom the caller's views have on that flight, and each entry has just what its view does. A party that sees nobody gets no list.
 - An edit is accepted just when those rights allow all of it, and sets just what was sent. A refused one changes nothing.
 - An accepted edit's values are saved, and no other traveler or reservation changes. An edit saves no reservation unless its caller may change something of that traveler's.
@@ -140,7 +144,8 @@ The proofs are for calls that don't panic, and trust the store.
 **Only tested:**
 
 - Sign-in, and that each route reads its request correctly, passes it to the proved functions, and saves and sends their results. That includes refusing a mistyped revocation or a reroute's mistyped body, and which error a query or a refused report gets.
-- That a valid booking is accepted, and that a code stays, and goes on working, while nobody leaves.
+- That a valid booking is accepted, that a code goes on working while nobody leaves, and that only a transfer or a replacement by hand cuts an old code's day short.
+- That a lookup's whole reply, as it's sent, has no code in it.
 - That expired codes are removed, so that setting the clock back revives none, and that codes which an earlier build replaced stay dead (test/old_store is that build's data).
 - That a valid cancellation or flight's reroute is accepted, whom `blocked` lists, and a reroute's reply. That a reroute that's refused or cut off moves nobody rests on the store, and is tested with crashes and disk faults.
 - That a flight's list is in order, and has nobody twice.
