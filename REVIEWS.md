@@ -23,3 +23,32 @@ I saw each of these, and each could hurt someone. They follow from a rule or a g
 7. **Should removing a flight erase its fare?** After `"replacements": []`, Ann's 450 EUR is gone even for staff, and the employer that paid gets 404 at once, and not after 90 days.
 8. **Should fading be final?** Set the clock back two hours, 73 hours after an arrival, and a partner sees the passport again and the flight can be cancelled. An expired code comes back that way too, if a full disk has kept the server from removing it.
 9. **Should the server start on a journal that was cut short after a crash?** It does, with a line in the log. When the cut took a replacement by hand, the leaked code worked again and the new one got 404. After a clean stop, it refuses to start on such a file.
+
+## 2027-01-08, a second review, at 341229e
+
+**No bug found.** I read the code that serves requests, and tried on the built server what the first review doesn't list.
+
+- Repeated, unknown and wrongly typed JSON fields on edits, grants and reroutes, odd paths, keys and cursors, and chunked or cut-off bodies. The log had no code, key or passport.
+- 200 races of a party's edits against a revocation, a transfer, a reroute or the loss of its key. No edit was saved after staff's reply.
+- One idempotency key used by several callers, a forged `X-Forwarded-For` behind a proxy, and paging through splits and a restart.
+- Data from two earlier builds (b2064cc and 5dbb0d6), with 20,000 to 73,000 reservations. Restarts with full memory, four kills while the journal was being rewritten, a journal that can't grow, and a data folder that's linked, removed or replaced.
+- Up to 36 of the largest reservations on one flight. Rerouting 25 took 1 s, and 30 got 413, moving nobody. A party that sent 64 edits at a time didn't hold staff up.
+- An agency with 250,000 faded reservations. Its list took 0.5 s, and up to 15 s with 128 at once, while staff's requests took 0.02 s.
+- An agency that fills the last of 256M with long contacts and documents. Staff could still replace a code, transfer, cancel, and reroute 850 travelers.
+
+### For the owner to decide
+
+I saw each of these too. They follow from the rules as they're written, or from how the store works. The numbers go on from the first review's.
+
+10. **Should a reroute onto a closed flight be accepted?** Mistype the replacement as last year's flight, and it's 200, and the traveler's code and agency get 404 at once. Undo that by rerouting the whole of last year's flight, and last year's traveler moves too. His code worked again, and his employer could again read and change his passport. Staff have to name the passengers when they undo it.
+11. **Should a party's kind be correctable?** Register UA as an `employer` by mistake, and it still sees Ann's passport after its last flight is rerouted away. Registering UA as a partner is then 409 `party_exists`, even with its key revoked, and a partner can have no other id.
+12. **Should staff be able to find a party's grants after a split?** Split Ida off, and revoke her employer on the first reservation, and it still sees her passport. So does an agency after a transfer of the first reservation, and a companion who stayed behind. Only the split's own reply links the two reservations, and `GET /reservations?party=acme` lists them all.
+13. **Should a grant that has faded keep the code alive?** LH has grants on Jo's flight of 100 days ago, and on her return. Reroute the return to UA, and LH's key gets 404, but the code isn't replaced, and shows her new flight.
+14. **Should a partner whose only flight is cancelled still change things?** Before Kim was rerouted, LH could clear her passport number.
+15. **Should there be a record of who changed what?** An agency cleared a passport number. No reply gives the old one, and the log has the route and an alias for the caller, but not the reservation, traveler or field.
+16. **Should a traveler with no flights be able to get one?** After `"replacements": []`, rerouting Bo is 409 `not_booked`, and no route adds a flight. He needs a new reservation, code and grants. Nor can a name be corrected.
+17. **Should a wrong report keep or bring back rights?** A flight arrived 20 hours ago, and I used its id for tomorrow's, to another airport. That was 200, and its traveler was `active` again. A flight that was recorded a year ahead refused its true arrival of 100 hours ago, and the employer still saw the passport.
+18. **Should two travelers get the same seat?** Both were given 1A on one flight.
+19. **Should the limit on idempotency keys stop a shut-out?** After 100,000 keyed writes by one member of staff, replacing a code or revoking a party's key got 429, whose message is just `too_many`. Replacing the code worked with no idempotency key, or for a colleague.
+20. **Should README.md say to raise `STET_MEMORY` before an upgrade?** Data from 5dbb0d6 takes a fifth more memory today. 73,408 reservations went from 168 MB to 201 MB of 256M, and a new code, a transfer and a cancellation each got 507. Revocations worked.
+21. **Should `/healthz` fail when nothing can be saved?** Move the data folder while the server runs, and put a copy in its place. A minute later, replacing a code still got 503, and `/healthz` said `ok`. In two of four tries the first writes succeeded, 18 of them at most, and went to the folder that was moved. A restart on the copy didn't have them, so a code that had been replaced by hand worked again.
