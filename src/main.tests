@@ -1064,6 +1064,60 @@ test "a closed flight can be rerouted, and its grants carry" {
   })
 }
 
+test "undoing a reroute onto last year's flight leaves last year's travelers alone" {
+  with_server(() => {
+    desk.record_flights(["LH30", "LH31"])
+    expect desk.cancel("LH31").status() == 200
+    expect desk.put_flight("OLD", arriving_in(day * -365)).status() == 201
+    employer = desk.register("acme", "employer")
+    hal = desk.path_of(desk.book([traveler("hal", ["OLD"])]))
+    expect desk.grant(hal, "acme", ["hal"], ["OLD"], Rights { document: :change }).status() == 200
+    ann = desk.path_of(desk.book([traveler("ann", ["LH30"])]))
+    expect desk.reroute(ann, "LH30", ["OLD"]).status() == 200
+    before = [hal, ann].map(path => staff().get(path).body)
+
+    choices: List<List<Text>> = [["LH30"], [], ["OLD"]]
+    for replacements in choices {
+      refused = desk.reroute_flight("OLD", replacements)
+      expect employer.get(hal).status() == 404
+      expect conflict_in(refused) == "flight_closed"
+      expect refused.text_at("message").contains("name the passengers")
+    }
+
+    expect conflict_in(desk.reroute_flight("OLD", ["NOPE"])) == "unknown_flight"
+    expect conflict_in(desk.reroute_flight("OLD", ["LH31"])) == "flight_cancelled"
+    expect [hal, ann].map(path => staff().get(path).body) == before
+
+    expect desk.reroute_flight("OLD", ["LH30"], ["ann"]).status() == 200
+    expect aboard(staff(), "LH30") == "ann" and staff().get(hal).body == before[0]
+    expect look_up(code_of(hal)).status() == 404 and employer.get(hal).status() == 404
+  })
+}
+
+test "a flight's reroute needs names once the flight has closed, and a reservation's never does" {
+  with_server(() => {
+    desk.record_flights(["LH30"])
+    for (id, ago) in [("LATE", 71h), ("GONE", 73h), ("OLD", day * 365)] {
+      expect desk.put_flight(id, arriving_in(-ago)).status() == 201
+    }
+
+    _ = desk.book([traveler("bo", ["LATE"])])
+    cy = desk.path_of(desk.book([traveler("cy", ["GONE"])]))
+    (clerk, body) = (staff().with_header("idempotency-key", "1"), `{"replacements":["LH30"]}`)
+    moved = clerk.post("/flights/LATE/reroute", body)
+    expect moved.status() == 200
+    for flight in ["GONE", "OLD"] {
+      expect conflict_in(desk.reroute_flight(flight, ["LH30"])) == "flight_closed"
+    }
+
+    expect pairings(desk.reroute(cy, "GONE", ["LH30"])) == "cy/LH30"
+    expect desk.reroute_flight("LH30", ["OLD"]).status() == 200
+
+    wait(2h)  // LATE closes, and a retry still gets its first reply.
+    expect clerk.post("/flights/LATE/reroute", body).body == moved.body
+  })
+}
+
 test "a flight's reroute lists everyone who blocks it, and moves nobody" {
   with_server(() => {
     others = List.filled_by(15, i => "ZZ{i + 1}")
