@@ -98,6 +98,16 @@ spec fn is_untouched(after: State, before: State, id: Str) -> Bool {
     and has_same_codes(before, after, id)
 }
 
+// Whether everyone on this reservation whom the plan doesn't name is just as they were.
+spec fn Plan.spares_unnamed(self, after: State, before: State, id: Str) -> Bool {
+  was = before.reservations.row(id) else return true
+  after.reservations.row(id) is some(now)
+    and now.passengers.size == was.passengers.size
+    and every at, traveler in was.passengers {
+      (@named is some(named) and named.has(traveler.id)) or identical(now.passengers[at], traveler)
+    }
+}
+
 // Returns none if the plan is for nobody on this reservation.
 fn Plan.apply_to(self, edit state: State, id: Str, now: Moment) -> Moved? {
   claim if succeeds { @is_saved(state, old state, id, now) }
@@ -130,6 +140,13 @@ pub fn Plan.carry_out(self, edit state: State, now: Moment) -> List<Moved> {
   // Everyone who was asked for is moved, in whichever reservation, and nobody else changes.
   claim if succeeds {
     every id: Text { @is_saved(state, old state, id, now) }
+  }
+
+  // Once my flight has closed, its reroute leaves me just as I was, unless staff name me.
+  claim if succeeds
+      and (old state).flights.row(@flight) is some(flown)
+      and flown.arrives + 72h <= now {
+    every id: Text { @spares_unnamed(state, old state, id) }
   }
 
   claim state.keeps_codes_of(old state)

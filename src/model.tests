@@ -201,6 +201,7 @@ pub fn Model.reroute(edit self, home: Int, named: List<Person>?, leg: Leg, onto:
 // A flight's reroute is one reroute for each reservation, unless any traveler's own is refused.
 pub fn Model.reroute_flight(edit self, leg: Leg, named: List<Person>?, onto: [Leg]) -> Outcome {
   if @has_cancelled(onto) { return :refused("flight_cancelled") }
+  if named is none and @today - @arrival_days[Int(leg)] >= 3 { return :refused("flight_closed") }
   people = Person.all.filter(person => named?.has(person) else @is_booked(person, leg))
   if people.is_empty() or not people.all(person => @is_booked(person, leg)) {
     return :refused("not_booked")
