@@ -22,6 +22,7 @@
 15. A flight's list tells a party nothing that its own views of the reservations don't.
 16. No code works once 24 hours have passed since it was replaced, and a code that has been ended never works again.
 17. A lookup never gives away a newer code.
+18. A closed flight's reroute moves nobody whom staff didn't name.
 
 ## Other rules
 - Passengers and flights are known by the ids that staff give them, compared exactly. One person under two ids counts as two.

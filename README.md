@@ -63,7 +63,7 @@ Bodies are JSON, and `?` marks an optional field. A write can be retried safely 
 |-|-|
 | `PUT /flights/:id` | `carrier`, `number`, `origin`, `destination`, `departs`, `arrives`. Send it again for a delay, and never use its id for another flight |
 | `POST /flights/:id/cancel` | Any body is a 400. The reply is the flight's list |
-| `POST /flights/:id/reroute` | `replacements`, `passengers?`. Left out, that's everyone on the flight. A null or `[]` is a 400 |
+| `POST /flights/:id/reroute` | `replacements`, `passengers?`. Left out, that's everyone on the flight, but a closed flight's have to be named. A null or `[]` is a 400 |
 | `POST /parties` | `id`, `kind` (`agency`, `employer`, `companion` or `partner`). A partner's id is its carrier code. The key is shown once |
 | `POST`, `DELETE /parties/:id/key` | Replaces or revokes the key |
 | `POST /reservations` | `agency?`, `passengers`, each with `id`, `name`, `contact?`, `document?`, `flights` |
@@ -87,8 +87,9 @@ Bodies are JSON, and `?` marks an optional field. A write can be retried safely 
 **A flight's reroute** is one reroute for each reservation, all saved together, and works on a cancelled or closed flight too. The reply has `reservations`, in order, each with `id`, the `passengers` who moved, and `new_code` if its code was replaced. Its 409s come in this order:
 
 1. `unknown_flight`, and then `flight_cancelled`, for a replacement.
-2. `not_booked`, if someone who is named isn't on the flight, or nobody is.
-3. `blocked`, if some travelers' own reroutes would be refused. The error's `blocked` lists them all in order, each with `reservation`, `passenger` and `reason` (`already_booked` or `too_many_flights`).
+2. `flight_closed`, if the flight has closed and `passengers` is left out.
+3. `not_booked`, if someone who is named isn't on the flight, or nobody is.
+4. `blocked`, if some travelers' own reroutes would be refused. The error's `blocked` lists them all in order, each with `reservation`, `passenger` and `reason` (`already_booked` or `too_many_flights`).
 
 The store saves at most 64 MiB in one change, which is some 30 of the largest reservations. A reroute that needs more gets 413 and moves nobody, so name fewer passengers at a time.
 
@@ -123,6 +124,7 @@ The proofs are for calls that don't panic, and trust the store. They share three
 - A reroute replaces just that flight, for just those passengers. The new flights have no seat, and the first has the fare. With no replacements, the flight's fare and grants go with it. Otherwise its grants carry over, but never a partner's from its own flight to another airline's. Grants on other flights stay, except that a partner that has left the trip loses them all.
 - A split puts each traveler on exactly one side, with flights and grants unchanged. Both sides are saved under the same agency as before, no other reservation changes, and no code from before it opens the side that moved.
 - A flight's reroute that succeeds has rerouted, as above, everyone on the flight that it was for, in every reservation, and has changed no other traveler. A reservation's code is replaced just when a party has lost its last grant there, and the old one gets its 24 hours. Its check of the names fails if one of them isn't on the flight.
+- A closed flight's reroute changes no traveler who wasn't named. A reservation's own reroute needs no names, even on a closed flight.
 - After a transfer, the new agency is the only one that the reservation recognizes.
 - A code opens its reservation when it's issued. When the service replaces it, and no agency has left, it's given exactly 24 hours, and earlier codes keep their times. Replacing it by hand leaves no earlier code that opens the reservation. Neither touches another reservation's codes.
 - The check on a flight's report accepts one that changes nothing, and any that keeps the carrier while neither arrival is 72 hours old and the flight isn't cancelled.

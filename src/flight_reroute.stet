@@ -7,7 +7,7 @@ import ./refusal
 import ./reservation { Reservation, has_anyone_left }
 import ./state { State, has_same_codes, is_renewed }
 
-// With no names, it's for everyone on the flight.
+// With no names, it's for everyone on the flight, which mustn't have closed.
 pub data Plan { flight: Id, replacements: List<Replacement>, named: Set<Id>? }
 
 pub data Blocked is Json { reservation: Text, passenger: Text, reason: Text }
@@ -137,6 +137,9 @@ fn Plan.apply_to(self, edit state: State, id: Str, now: Moment) -> Moved? {
 // Returns the reservations that changed, in order. If this fails, some may have been rerouted, so
 // don't save the state.
 pub fn Plan.carry_out(self, edit state: State, now: Moment) -> List<Moved> {
+  proved require @named is not none
+    or (state.flights.row(@flight) is some(known) and not known.is_closed(now))
+
   // Everyone who was asked for is moved, in whichever reservation, and nobody else changes.
   claim if succeeds {
     every id: Text { @is_saved(state, old state, id, now) }

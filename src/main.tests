@@ -1053,11 +1053,11 @@ test "a flight's reroute treats each reservation as its own would, and says whom
   })
 }
 
-test "a closed flight can be rerouted, and its grants carry" {
+test "a closed flight's travelers can be rerouted by name, and its grants carry" {
   with_server(() => {
     employer = book_past_flights()
     desk.record_flights(["LH1"])
-    expect desk.reroute_flight("RECENT", ["LH1"]).status() == 200
+    expect desk.reroute_flight("RECENT", ["LH1"], ["ann"]).status() == 200
     listed = employer.get("/flights/LH1")
     expect listed.text_at("passengers.0.stage") == "active"
     expect listed.text_at("passengers.0.document") == "ann-document"

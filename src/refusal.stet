@@ -13,6 +13,10 @@ pub fn flight_closed() -> Error {
   conflict("The recorded or the reported arrival was 72 hours ago or more.", code: "flight_closed")
 }
 
+pub fn names_needed() -> Error {
+  conflict("That flight has closed, so name the passengers to reroute.", code: "flight_closed")
+}
+
 pub fn flight_cancelled() -> Error {
   conflict("That flight has been cancelled.", code: "flight_cancelled")
 }

@@ -69,8 +69,9 @@ data BlockedError is Json { error: Text, message: Text, blocked: List<Blocked> }
 fn reroute(staff: Staff<Text>, request: Request, id: Id, wanted: Reroute) -> Response {
   query.refuse(request)
   database.write(request, staff, (state, tx) => {
-    if not state.flights.has(id) { fail error.not_found() }
+    known = error.found(state.flights.get(id))
     replacements = bookings.bookable(state, wanted.replacements)
+    if known.is_closed(tx.now) and wanted.passengers is none { fail refusal.names_needed() }
     plan = Plan { flight: id, replacements, named: wanted.passengers.map(ids => Set.of(ids)) }
     blocked = plan.find_blocked(state)
     if not blocked.is_empty() {
