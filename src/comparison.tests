@@ -303,22 +303,24 @@ data Named { id: Text, name: Text }
 data Summary is Json { id: Text, passengers: List<Named> }
 
 // Reads the list two at a time. A `next` on its last page would give a hidden reservation away.
-fn Comparison.check_list(self, party: Outsider?) {
+fn Comparison.check_list(self, party: Outsider?, about: Outsider? = none) {
+  query = if about is some(sought) { "party={sought.id}&limit=2" } else { "limit=2" }
   var left = List<Summary>(), cursor = ""
   for home, id in @ids {
+    if about is some(sought) and not @expected.involves(home, sought) { continue }
     passengers =
       @expected.view(home, caller_for(party)).map(shown => Named { id: shown.id, name: shown.name })
     if not passengers.is_empty() { left.push(Summary { id, passengers }) }
   }
 
   while left.size > 2 {
-    page = @client(party).get("/reservations?limit=2&from={cursor}")
+    page = @client(party).get("/reservations?{query}&from={cursor}")
     expect page.json_at("reservations") == json.encode(left[..2])
     cursor = page.text_at("next")
     left.remove_range(0, 2)
   }
 
-  last = @client(party).get("/reservations?limit=2&from={cursor}")
+  last = @client(party).get("/reservations?{query}&from={cursor}")
   expect last.body == json.object().put("reservations", left).finish()
 }
 
@@ -367,7 +369,10 @@ fn Comparison.check_views(self) {
   }
 
   @check_lists(none)
-  for party in Outsider.all { @check_lists(party) }
+  for party in Outsider.all {
+    @check_lists(party)
+    @check_list(none, about: party)
+  }
 }
 
 pub fn Comparison.take_step(edit self, step: Step) {

@@ -285,6 +285,11 @@ pub fn Model.insiders(self, home: Int) -> Set<Text> {
   names
 }
 
+// Whether the party manages the reservation, or has any grant there, however old.
+pub fn Model.involves(self, home: Int, party: Outsider) -> Bool {
+  @agencies[home] == party or @grants.any(held => held.home == home and held.party == party)
+}
+
 pub fn Model.grants_on(self, home: Int) -> List<GrantView> {
   @grants.filter(held => held.home == home).map(held => GrantView {
     party: held.party.id,
