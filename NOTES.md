@@ -3,6 +3,7 @@
 ## Open questions for the owner
 - Should a transfer give the old code its day? It gives none, and ends the reservation's earlier codes too, since the replaced agency may know them and rule 6 outranks the ticket. Those travelers get "not found" until staff reach them.
 - Should those who move in a split get a day too? They get none, by rule 1. For its day the old code shows just those who stayed, and whoever moved can use it to see them.
+- Should a party's own list refuse an unknown name in its query too? It does, since I took the ticket's "this list" to be `GET /reservations`, whoever asks. So a party whose client adds one, as to get past a cache, gets 400.
 
 ## Rules that must always hold
 1. After a split, an old lookup code never reveals travelers who moved to the other reservation.
@@ -23,6 +24,7 @@
 16. No code works once 24 hours have passed since it was replaced, and a code that has been ended never works again.
 17. A lookup never gives away a newer code.
 18. A closed flight's reroute moves nobody whom staff didn't name.
+19. Staff's list for a party misses no reservation that the party can see.
 
 ## Other rules
 - Passengers and flights are known by the ids that staff give them, compared exactly. One person under two ids counts as two.
@@ -35,6 +37,7 @@
 - A reroute clears the seat, and moves the fare to the first replacement. Seats aren't checked against each other, nor connections against their times.
 - A passenger whose flights have all been removed keeps their place on the reservation. Staff see them with `"flights": []`, and can change their contact and document, or split them off.
 - A transfer covers one reservation, and not those that were split from it. A direct booking can be transferred, and its new agency starts with no grants.
+- A list's `party` that's sent twice is a 400, and one that couldn't be an id is `unknown_party`. A `from` is only for the list that gave it.
 - A flight's carrier can't be changed. Staff record another flight, and reroute to it. Its 409, `carrier_is_fixed`, comes before `flight_closed`, and that before `flight_cancelled`.
 - A report that changes nothing gets 200, even for a closed or a cancelled flight.
 - A flight that was recorded too far ahead, as with next year's date, can't be given its true arrival once that's 72 hours old. Its rights stay active until staff correct it by a reroute.

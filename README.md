@@ -76,11 +76,13 @@ Bodies are JSON, and `?` marks an optional field. A write can be retried safely 
 
 | For staff and parties | Input |
 |-|-|
-| `GET /reservations` | In the query, `limit?` and `from?`, which is the last page's `next` |
+| `GET /reservations` | In the query, `limit?`, `from?`, which is the last page's `next`, and from staff alone, `party?`. Any other name is a 400 |
 | `GET /reservations/:id` | |
 | `GET /flights/:id` | |
 | `PATCH /reservations/:id/passengers/:passenger` | `contact?`, `document?`. A null clears one |
 | `PATCH /reservations/:id/passengers/:passenger/flights/:flight` | `seat?`, `fare?` as in `{"amount": 45000, "currency": "EUR"}`, in minor units |
+
+**Staff's list for a party,** as in `GET /reservations?party=acme`, has just the reservations that it manages or holds a grant in, even a faded one. Check it after a revocation or a transfer, since those miss reservations that were split off. An unregistered party is 409 `unknown_party`, and an empty one is a 400.
 
 **A flight's list** has `id`, `flight` and `passengers`, unpaged and in byte order of id. Each has `reservation`, `id`, `name`, `contact`, `document`, `seat`, `fare`, `stage` and `rights`, as the caller's view of that reservation gives them. A party that sees nobody on the flight gets 404.
 
@@ -136,6 +138,7 @@ The proofs are for calls that don't panic, and trust the store. They share three
 - A view has all the travelers, flights, contacts, documents, seats and fares that those rights allow, in order, and no others. It goes by each flight's latest report, and marks just the cancelled ones. A code shows only the reservation that it opens.
 - A lookup's `id` is its reservation's, and its `code_expires` is that code's own end, given just when the code has been replaced. So none of its fields gives away a newer code.
 - A flight's list has everyone whom the caller's views have on that flight, and each entry has just what its view does. A party that sees nobody gets no list.
+- The reservations that are found for staff's list for a party include every one that the party can see. They're just those that an agency manages, or in which another kind of party has a grant. Cutting them into pages is only tested.
 - An edit is accepted just when those rights allow all of it, and sets just what was sent. A refused one changes nothing.
 - An accepted edit's values are saved, and no other traveler or reservation changes. An edit saves no reservation unless its caller may change something of that traveler's.
 - Staff see every traveler on a reservation, and can change their details. Nobody else can see or edit a traveler who has no flights.
@@ -151,7 +154,8 @@ The proofs are for calls that don't panic, and trust the store. They share three
 - That expired codes are removed, so that setting the clock back revives none, and that codes which an earlier build replaced stay dead (test/old_store is that build's data).
 - That a valid cancellation or flight's reroute is accepted, whom `blocked` lists, and a reroute's reply. That a reroute that's refused or cut off moves nobody rests on the store, and is tested with crashes and disk faults.
 - That a flight's list is in order, and has nobody twice.
-- Everyone's list of reservations, and the agency, code and grants in staff's view.
+- Everyone's list of reservations, the queries that it refuses, and staff's list for a party on an earlier build's data (test/old_transfer).
+- The agency, code and grants in staff's view.
 - That no route's reply, a list included, gives a party a hidden contact, document, seat, fare, traveler, flight or grant. Each is tried in two runs of the server that differ only in that secret. How long a reply takes isn't compared, though a party's list of a flight reads only the reservations in which it has a grant on that flight.
 - That staff can still shut people out, and cancel or reroute a flight, once new reservations, flights and parties have filled memory. Other changes can use up that room, and a full disk isn't covered.
 - Crashes, disk faults, simultaneous requests, the largest reservation, and a flight of 850 travelers among 20,000 reservations.

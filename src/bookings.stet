@@ -165,6 +165,30 @@ pub fn view_for(
   view.of_reservation(viewer, id, booked, timetable_of(state, booked, now))
 }
 
+// Staff's list for a party misses no reservation that the party can see.
+pub proof fn staff_find_all_that_is_seen(
+  state: State,
+  caller: SignedIn<Text>,
+  id: Str,
+  now: Moment,
+) {
+  claim if sign_in.party_id(caller) is some(party)
+      and state.parties.row(party) is some(registered)
+      and state.reservations.row(id) is some(booked)
+      and view_for(state, caller, id, booked, now) returns some(_)
+      and state.reservations_of(party, registered.kind).keys() returns ids {
+    ids.has(id)
+  }
+
+  prove if state.reservations.row(id) is some(booked)
+      and view_for(state, caller, id, booked, now) returns some(whole)
+      and viewer_for(state, caller, booked) is some(:party(holder)) {
+    whole.passengers.size > 0
+      and whole.passengers[0].flights.size > 0
+      and booked.grants_on(whole.passengers[0].flights[0].id, holder)
+  }
+}
+
 pub fn view_by_code(state: State, code: Str, now: Moment) -> CodeView? {
   // A code shows only travelers who are on the reservation that it opens.
   claim if result is some(whole) {

@@ -84,13 +84,15 @@ pub data Trip {
   partner: TestClient,
 }
 
-pub fn set_up_trip() -> Trip {
+pub fn set_up_trip() -> Trip { set_up_trip_of(traveler) }
+
+pub fn set_up_trip_of(describe: fn(Str, List<Text>) -> Text) -> Trip {
   record_flights(["ZZ1", "ZZ9", "LH9"])
   (agency, employer) = (register("globe", "agency"), register("acme", "employer"))
   (companion, partner) = (register("cy", "companion"), register("LH", "partner"))
   path = path_of(book_through("globe", [
-    traveler("ann", ["ZZ1", "LH9"]),
-    traveler("bo", ["ZZ1", "ZZ9"]),
+    describe("ann", ["ZZ1", "LH9"]),
+    describe("bo", ["ZZ1", "ZZ9"]),
   ]))
   granted = [
     grant(path, "globe", ["ann", "bo"], ["ZZ1", "ZZ9", "LH9"], everything),

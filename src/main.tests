@@ -636,12 +636,13 @@ test "a query is refused after the caller's role, and before a retry's stored re
   })
 }
 
-test "reads ignore a query that they don't know" {
+test "reads other than the list of reservations ignore a query that they don't know" {
   with_server(() => {
     (path, agency) = book_pair()
     expect staff().get("{path}?x=1").body == staff().get(path).body
     expect staff().get("/flights/LH1?x=1").body == staff().get("/flights/LH1").body
-    for target in ["/reservations", "/me"] { expect agency.get("{target}?x=1").status() == 200 }
+    expect agency.get("/me?x=1").status() == 200
+    expect agency.get("/reservations?x=1").status() == 400
     typed = json.object().put("code", code_of(path)).finish()
     expect pairings(anonymous().post("/lookup?x=1", typed)) == "ann/LH1 bo/LH1"
   })
@@ -1298,10 +1299,15 @@ test "no sequence of requests breaks a rule or causes a panic" (seed: request_se
   request_search.run(with_server, seed, set_up_customer)
 }
 
+// The id serves as the name and the contact too, since two_worlds has room for only so many words.
+fn terse_traveler(id: Str, flights: List<Text>) -> Text {
+  traveler(id, flights).replace("-name", "").replace("-contact", "")
+}
+
 test "nobody without the right can tell that a document has changed" {
   set_time_limit(5m)
   two_worlds.run(with_server, worlds => {
-    trip = desk.set_up_trip()
+    trip = desk.set_up_trip_of(terse_traveler)
     _ = worlds.secretly(
       owner: trip.agency,
       outsiders: [trip.companion, trip.employer, trip.partner, anonymous()],

@@ -98,8 +98,11 @@ test "staff find what an agency manages in data from before they could" {
 
 test "the list refuses a party that's unknown or empty, and a name that it doesn't read" {
   with_parties(parties => {
-    unknown = staff().get("/reservations?party=nobody")
-    expect unknown.status() == 409 and unknown.text_at("error") == "unknown_party"
+    for party in ["nobody", "ACME", "acme%20"] {
+      unknown = staff().get("/reservations?party={party}")
+      expect unknown.status() == 409 and unknown.text_at("error") == "unknown_party"
+    }
+
     for client in [staff(), parties.acme] {
       for query in [
         "party=", "party", "partie=acme", "Party=acme", "party%3Dacme", "?party=acme",

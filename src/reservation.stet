@@ -68,6 +68,22 @@ spec fn Reservation.grants_to(self, holder: Holder) -> Bool {
   any traveler in @passengers { has_grant(traveler, holder, none) }
 }
 
+pub spec fn Reservation.is_same_party(self, holder: Holder, party: Str) -> Bool {
+  match holder {
+    :agency => @agency == party
+    :employer(id) | :companion(id) | :partner(id) => id == party
+  }
+}
+
+pub spec fn Reservation.has_grant_for(self, party: Str) -> Bool {
+  any holder: Holder, flight: Text { @grants_on(flight, holder) and @is_same_party(holder, party) }
+}
+
+// Whether the party manages it or has a grant in it. An agency has grants only where it manages.
+pub spec fn Reservation.involves(self, party: Str, kind: Kind) -> Bool {
+  if kind is :agency { @agency == party } else { @has_grant_for(party) }
+}
+
 // Everyone who has a grant on any pairing.
 pub fn Reservation.holders(self) -> Set<Holder> {
   claim every holder: Holder { result.has(holder) == @grants_to(holder) }

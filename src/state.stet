@@ -5,7 +5,7 @@ import server/store
 import ./codes
 import ./flight { Flight }
 import ./ids { Id }
-import ./party { Party }
+import ./party { Kind, Party }
 import ./passenger { Line, Passenger, Segment }
 import ./reservation { Reservation, has_agency_left, has_anyone_left }
 import ./rights { Holder }
@@ -45,7 +45,8 @@ ExpiryIndexes is store.Indexes<(Text, Text), Moment> {
 
 pub data ReservationIndexes {
   pairing: store.Index<(Text, Text)>,
-  party: store.Index<Text>,
+  party: store.Index<Text>,   // each party that has a grant
+  agency: store.Index<Text>,  // the one that manages it, with or without a grant
   flight: store.Index<Text>,
   grant: store.Index<(Text, Text)>,  // a party, and a flight on which it has a grant
 }
@@ -65,6 +66,15 @@ ReservationIndexes is store.Indexes<Text, Reservation> {
       if booked.grants_on(flight, holder) { @grant.has((booked.party_of(holder), flight)) }
     }
 
+    claim every party: Text {
+      @party.has(party) == ((old @party).has(party) or booked.has_grant_for(party))
+    }
+
+    claim every party: Text {
+      @agency.has(party) == ((old @agency).has(party) or booked.agency == party)
+    }
+
+    if booked.agency is some(agency) { @agency.add(agency) }
     flights = booked.holders_by_flight()
     for flight, holders in flights {
       invariant every key: Text {
@@ -73,6 +83,13 @@ ReservationIndexes is store.Indexes<Text, Reservation> {
 
       invariant every key, held in flights {
         _rest.has(key) or every holder in held { @grant.has((booked.party_of(holder), key)) }
+      }
+
+      invariant every party: Text {
+        @party.has(party)
+          == ((old @party).has(party) or any key, held in flights {
+            not _rest.has(key) and any holder in held { booked.is_same_party(holder, party) }
+          })
       }
 
       @flight.add(flight)
@@ -93,6 +110,11 @@ fn add_holders(
   claim every holder in holders { grants.has((booked.party_of(holder), flight)) }
   claim every key: (Text, Text) {
     if (old grants).has(key) { grants.has(key) }
+  }
+
+  claim every party: Text {
+    parties.has(party)
+      == ((old parties).has(party) or any holder in holders { booked.is_same_party(holder, party) })
   }
 
   for holder in holders {
@@ -154,6 +176,24 @@ pub fn State.reservations_on(self, flight: Str) -> List<Text> {
   }
 
   @reservations.all_with_key(it => it.flight, flight).keys()
+}
+
+pub type IndexedReservations = store.Iter<Text, Reservation, store.InMemory, store.ByIndex<Text>>
+
+// The reservations that a party of this kind manages or has a grant in, even a faded one, in order.
+pub fn State.reservations_of(self, party: Text, kind: Kind) -> IndexedReservations {
+  claim not result.has_started
+  claim if result.keys() returns ids {
+    every id: Text {
+      ids.has(id) == (@reservations.row(id) is some(booked) and booked.involves(party, kind))
+    }
+  }
+
+  if kind is :agency {
+    @reservations.all_with_key(it => it.agency, party)
+  } else {
+    @reservations.all_with_key(it => it.party, party)
+  }
 }
 
 pub fn State.indexed_reservation(self, id: Str) -> Reservation {

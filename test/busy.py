@@ -20,6 +20,14 @@ def book(passenger, flights, parties):
     return json.loads(text)["code"]
 
 
+def count_listed(party):
+    count, cursor = 0, ""
+    while cursor is not None:
+        page = json.loads(send("GET", f"/reservations?party={party}&limit=100&from={cursor}")[1])
+        count, cursor = count + len(page["reservations"]), page.get("next")
+    return count
+
+
 def ids_in(listing):
     return [entry["id"] for entry in listing["passengers"]]
 
@@ -40,6 +48,7 @@ try:
         list(pool.map(lambda i: book(f"n{i}", ["other"], []), range(20_000 - 850)))
 
     assert aboard("full") == aboard("full", key=partner) == TRAVELERS
+    assert (count_listed("globe"), count_listed("LH")) == (20_000, 850)
     call(404, "GET", "/flights/other", key=partner)
     call(404, "GET", "/flights/unrecorded", key=partner)
     assert ids_in(call(200, "POST", "/flights/full/cancel")) == TRAVELERS
@@ -58,6 +67,7 @@ try:
     server = start()
     assert aboard("full") == aboard("first") == []
     assert aboard("second", key=agency) == TRAVELERS
+    assert count_listed("LH") == 0
     call(404, "GET", "/flights/home", key=partner)
     for name, code in list(zip(TRAVELERS, codes))[::2]:  # An address has 600 lookups a minute.
         shown = json.loads(send("POST", "/lookup", {"code": code}, key=None)[1])

@@ -82,11 +82,14 @@ try:
 
     for group in range(98):
         call(201, "POST", "/reservations", booking([f"g{group}-{i}" for i in range(99)]))
-    listed, cursor = 0, ""
-    while cursor is not None:
-        page = call(200, "GET", f"/reservations?limit=100&from={cursor}")
-        listed, cursor = listed + len(page["reservations"]), page.get("next")
-    assert listed == 100
+    for query, count in [("", 100), ("&party=globe", 98), (f"&party={COMPANIONS[1]}", 1)]:
+        listed, cursor = 0, ""
+        while cursor is not None:
+            page = call(200, "GET", f"/reservations?limit=100&from={cursor}{query}")
+            listed, cursor = listed + len(page["reservations"]), page.get("next")
+        assert listed == count
+    call(400, "GET", "/reservations?" + "x&" * 16_000)
+    call(409, "GET", "/reservations?party=" + "x" * 32_000)
 
     server.terminate()
     assert server.wait(30) == 0, "the server didn't stop cleanly"

@@ -1,7 +1,6 @@
 // Staff record what a party may see or change, and take it away.
 import error
 import json { Json }
-import url
 import server/http { Request, Response, Staff }
 import server/verbs { Verbs }
 import ../bookings
@@ -40,9 +39,8 @@ Only is http.Query { null_is_none = false }
 // meant to narrow the revocation, which would take too much without it.
 fn refuse_unread_input(request: Request, body: http.Body) {
   error.check(body.bytes.is_empty(), "A revocation takes no body. Narrow it in the query.")
-  (_, sent) = request.target().cut('?')
   error.check(
-    url.parse_query(sent else "").all(param => param.name is "passenger" | "flight"),
+    query.has_only(request, ["passenger", "flight"]),
     "A revocation's query takes no names but passenger and flight.",
   )
 }

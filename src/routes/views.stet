@@ -8,8 +8,9 @@ import ../bookings
 import ../codes
 import ../ids { Id }
 import ../manifest { Manifest }
+import ../query
 import ../reservation { Reservation }
-import ../sign_in
+import ../sign_in { staff_role }
 import ../state { State, database }
 import ../view { CodeView }
 
@@ -38,7 +39,9 @@ fn show_flight(caller: SignedIn<Text>, request: Request, id: Id) -> Manifest {
 }
 
 type PageSize = Int where 1 <= it <= 100
-data Wanted is http.Query { from: Text = "", limit: PageSize = 50 }
+type Sought = Text where not it.is_empty(), "can't be empty"
+data Wanted { party: Sought?, from: Text = "", limit: PageSize = 50 }
+Wanted is http.Query { null_is_none = false }
 
 data Named { id: Text, name: Text }
 data Summary { id: Text, passengers: List<Named> }
@@ -59,11 +62,20 @@ fn summarize(
 }
 
 fn list(caller: SignedIn<Text>, request: Request, wanted: Wanted) -> Listing {
+  // Ignoring a mistyped `party` would pass everyone's reservations off as that party's.
+  error.check(
+    query.has_only(request, ["party", "limit", "from"]),
+    "This list's query takes no names but party, limit and from.",
+  )
+  error.check(wanted.party is none or caller.role >= staff_role, "Only staff may send party.")
   now = Clock.now()
   database.read(request, state => {
     page = if sign_in.party_id(caller) is some(party) {
       state.reservations
         .all_with_key(it => it.party, party)
+        .page(wanted.from, wanted.limit, (id, booked) => summarize(state, caller, id, booked, now))
+    } else if wanted.party is some(sought) {
+      state.reservations_of(sought, bookings.kind_of(state, sought))
         .page(wanted.from, wanted.limit, (id, booked) => summarize(state, caller, id, booked, now))
     } else {
       state.reservations.all()
