@@ -26,9 +26,13 @@ pub fn key_holder(id: Str, issued: Reply) -> TestClient {
   as_user(id).with_header("authorization", "Bearer {issued.text_at("key")}")
 }
 
-pub fn register(id: Str, kind: Str) -> TestClient {
-  key_holder(id, staff().post("/parties", json.object().put("id", id).put("kind", kind).finish()))
+pub fn post_party(id: Str, kind: Str) -> Reply {
+  staff().post("/parties", json.object().put("id", id).put("kind", kind).finish())
 }
+
+pub fn register(id: Str, kind: Str) -> TestClient { key_holder(id, post_party(id, kind)) }
+
+pub fn revoke_key(id: Str) { expect staff().delete("/parties/{id}/key").status() == 204 }
 
 pub fn record_flights(ids: [Str]) {
   for id in ids { expect put_flight(id, samples.flight(id)).status() == 201 }

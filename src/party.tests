@@ -1,4 +1,5 @@
-// Finding a party's reservations, on the real server.
+// Finding a party's reservations, and correcting its kind, on the real server.
+import tasks
 import server/scenarios { TestClient, anonymous, day, kill, start }
 import ./desk { staff, traveler }
 import ./main
@@ -68,7 +69,7 @@ test "staff find a party's grants after a split, even those that have faded" {
     kill()
     start([])
     expect listed_for("acme") == "hal ida"
-    expect staff().delete("/parties/acme/key").status() == 204
+    desk.revoke_key("acme")
     expect listed_for("acme") == "hal ida"
   })
 }
@@ -124,5 +125,86 @@ test "a party that asks for any party's list gets the same refusal" {
     replies = ["acme", "globe", "nobody"].map(id => parties.acme.get("/reservations?party={id}"))
     expect replies.all(reply => reply.status() == 400 and reply.body == replies[0].body)
     expect anonymous().get("/reservations?party=acme").status() == 401
+  })
+}
+
+fn is_taken(id: Str, kind: Str) -> Bool {
+  reply = desk.post_party(id, kind)
+  reply.status() == 409 and reply.text_at("error") == "party_exists"
+}
+
+fn register_again(id: Str, kind: Str) -> TestClient {
+  reply = desk.post_party(id, kind)
+  expect reply.status() == 201
+  desk.key_holder(id, reply)
+}
+
+test "an airline under the wrong kind becomes a partner once it has no key and no grant" {
+  with_parties(_ => {
+    employer = desk.register("UA", "employer")
+    (ann, hal) = (book_with_grant("UA", ["ann"], "U1"), book_with_grant("UA", ["hal"], "OLD"))
+    expect is_taken("UA", "partner")
+    desk.revoke_key("UA")
+    for path in [ann, hal] {
+      expect is_taken("UA", "partner") and is_taken("UA", "agency")
+      expect staff().delete("{path}/grants/UA").status() == 200
+    }
+
+    expect is_taken("UA", "employer")
+    partner = register_again("UA", "partner")
+    kill()
+    start([])
+    expect employer.get("/me").status() == 401
+    expect partner.get("/me").text_at("kind") == "partner"
+    expect partner.get(ann).status() == 404
+
+    expect desk.grant(ann, "UA", ["ann"], ["U1"], Rights { document: :see }).status() == 200
+    expect partner.get(ann).text_at("passengers.0.document") == "ann-document"
+    expect desk.reroute_flight("U1", ["F1"]).status() == 200
+    expect partner.get(ann).status() == 404
+  })
+}
+
+test "a party keeps its kind while it manages a reservation, or has a key" {
+  with_parties(_ => {
+    path = desk.path_of(desk.book_through("globe", [traveler("ann", ["F1"])]))
+    desk.revoke_key("globe")
+    expect is_taken("globe", "employer")
+    expect desk.reroute(path, "F1", []).status() == 200
+    expect is_taken("globe", "employer")
+    expect desk.transfer(path, "orbit").status() == 200
+    expect desk.post_party("globe", "partner").status() == 400
+    expect register_again("globe", "employer").get("/me").text_at("kind") == "employer"
+    expect is_taken("acme", "companion")
+  })
+}
+
+test "a party that's registered again isn't sent the stored reply to an earlier edit" {
+  with_parties(parties => {
+    path = desk.path_of(desk.book([traveler("ann", ["F1"])]))
+    expect desk.grant(path, "acme", ["ann"], ["F1"], desk.everything).status() == 200
+    (ann, body) = ("{path}/passengers/ann", `{"contact":null}`)
+    expect parties.acme.with_header("idempotency-key", "1").patch(ann, body).status() == 204
+    expect staff().delete("{path}/grants/acme").status() == 200
+    desk.revoke_key("acme")
+    companion = register_again("acme", "companion")
+    expect companion.with_header("idempotency-key", "1").patch(ann, body).status() == 404
+  })
+}
+
+test "a grant that races two corrections never outlasts the kind that it was made for" {
+  with_parties(_ => {
+    path = desk.path_of(desk.book([traveler("ann", ["U1"])]))
+    _ = desk.register("UA", "employer")
+    desk.revoke_key("UA")
+    statuses = simulate(only: [], () => tasks.map_index(3, i => match i {
+      0 => desk.grant(path, "UA", ["ann"], ["U1"], Rights {}).status()
+      else => desk.post_party("UA", "partner").status()
+    }))
+
+    is_partner = statuses.has(201)
+    expect statuses.sorted() == if is_partner { [200, 201, 409] } else { [200, 409, 409] }
+    expect desk.reroute(path, "U1", ["F1"]).status() == 200
+    expect listed_for("UA") == if is_partner { "" } else { "ann" }
   })
 }
