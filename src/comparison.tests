@@ -7,6 +7,7 @@ import ./flight_reroute { Blocked, Moved }
 import ./ids { Id }
 import ./manifest { Entry, Manifest }
 import ./model { Caller, Leg, Model, Outsider, Person }
+import ./party { Kind }
 import ./passenger { Fare, Line, Seat }
 import ./rights { Rights }
 import ./view { CodeView, GrantView, ReservationView, StaffView }
@@ -52,6 +53,8 @@ pub type Step =
   | retime(Leg, DaysFromNow)
   | cancel(Leg)
   | reroute_flight(People?, Leg, FewLegs)
+  | dismiss(Outsider)  // Drawn revocations seldom take all of a party's grants.
+  | register_again(Outsider, Kind)
   | pause(Pause)
   | crash
 
@@ -66,6 +69,7 @@ pub type Comparison {
   not_found: Text,            // the body for a reservation that was never made
   old_codes: List<OldCode> = [],
   retired_codes: List<Text> = [],
+  retired_clients: List<TestClient> = [],
   edit_count: Int = 0,  // so that each edit sends new values
 }
 
@@ -74,7 +78,7 @@ pub type Comparison {
 pub fn Comparison.new() -> Comparison {
   desk.record_flights(Leg.all.map(leg => leg.id))
   var both = Comparison {
-    clients: Outsider.all.map(party => desk.register(party.id, party.kind)),
+    clients: Outsider.all.map(party => desk.register(party.id, party.first_kind.name)),
     not_found: staff().get("/reservations/missing").body,
   }
 
@@ -232,6 +236,21 @@ fn Comparison.reroute_flight(edit self, named: List<Person>?, leg: Leg, onto: [L
   }
 }
 
+// Staff try it while the party's key works, and again once that's revoked. It ends with a new key.
+fn Comparison.register_again(edit self, party: Outsider, kind: Kind) {
+  is_well_formed = kind is not :partner or party is :lh | :ua
+  refusal = if is_well_formed { 409 } else { 400 }
+  expect desk.post_party(party.id, kind.name).status() == refusal
+  desk.revoke_key(party.id)
+  @retired_clients.push(@client(party))
+
+  reply = desk.post_party(party.id, kind.name)
+  is_valid = is_well_formed and @expected.register_again(party, kind)
+  expect reply.status() == if is_valid { 201 } else { refusal }
+  issued = if is_valid { reply } else { staff().post("/parties/{party.id}/key", "") }
+  @clients[Int(party)] = desk.key_holder(party.id, issued)
+}
+
 fn Comparison.apply(edit self, step: Step) {
   match step {
     :act(number, action) => @act(Int(number) % @ids.size, action)
@@ -250,6 +269,10 @@ fn Comparison.apply(edit self, step: Step) {
       }
     }
     :reroute_flight(people, leg, onto) => @reroute_flight(people, leg, onto)
+    :dismiss(party) => {
+      for home in 0..@ids.size { @act(home, :revoke(party, none, none)) }
+    }
+    :register_again(party, kind) => @register_again(party, kind)
     :pause(length) => {
       wait(day * length.days)
       @expected.today += length.days
@@ -359,6 +382,7 @@ fn Comparison.check_lists(self, party: Outsider?) {
 }
 
 fn Comparison.check_views(self) {
+  for client in @retired_clients { expect client.get("/me").status() == 401 }
   for code in @retired_codes { @check_status(look_up(code), 404) }
   for replaced in @old_codes { @check_lookup(replaced.home, replaced.code, replaced) }
   for home in 0..@ids.size {

@@ -3,6 +3,7 @@
 import random { Rng }
 import ./comparison { Action, DaysFromNow, Pause, Sent, Step }
 import ./model { Leg, Model, Outsider, Person }
+import ./party { Kind }
 import ./rights { Level, Rights }
 
 fn one_of<T: Copy>(edit rng: Rng, items: [T]) -> T {
@@ -63,7 +64,7 @@ fn next_action(edit rng: Rng, now: Model, home: Int) -> Action {
 const retimings: List<DaysFromNow> = [91, 4, 1, 0, -1, -2, -3, -89, -90]
 
 pub fn next_step(edit rng: Rng, now: Model) -> Step {
-  match rng.below(35) {
+  match rng.below(39) {
     0..=1 => {
       people = some_of(edit rng, Person.all, Person.all)
       legs = some_of(edit rng, free_legs(now, people), Leg.all)
@@ -81,6 +82,11 @@ pub fn next_step(edit rng: Rng, now: Model) -> Step {
       var onto = some_of(edit rng, free_legs(now, named), Leg.all)
       onto.truncate(rng.below(3))
       :reroute_flight(if rng.chance(0.5) { some(named) } else { none }, leg, onto)
+    }
+    14 => :dismiss(one_of(edit rng, Outsider.all))
+    15..=17 => {
+      idle = Outsider.all.filter(party => not now.involves(0, party))
+      :register_again(some_of(edit rng, idle, Outsider.all)[0], one_of(edit rng, Kind.all))
     }
     else => {
       home = rng.below(now.agencies.size)

@@ -1456,7 +1456,7 @@ test "long runs of likely steps agree with the plain model" (seed: u64) {
   set_time_limit(5m)
   with_server(() => {
     var both = Comparison(), rng = random.new(seed)
-    for _ in 0..40 {
+    for _ in 0..45 {
       both.take_step(likely.next_step(edit rng, both.expected))
       wait(10s)  // This keeps the checks' lookups under their rate limit.
     }

@@ -3,6 +3,7 @@
 import ./access { Stage }
 import ./edits { DetailsEdit, SegmentEdit }
 import ./flight { Flight }
+import ./party { Kind }
 import ./passenger { Fare }
 import ./rights { Level, Rights }
 import ./samples
@@ -18,13 +19,13 @@ pub table Leg | id: Str | carrier: Str | arrival_day: Int {
   home_95     | "ZZ95"  | "ZZ"         | 95
 }
 
-pub table Outsider | id: Str  | kind: Str {
-  globe            | "globe"  | "agency"
-  rival            | "rival"  | "agency"
-  acme             | "acme"   | "employer"
-  friend           | "friend" | "companion"
-  lh               | "LH"     | "partner"
-  ua               | "UA"     | "partner"
+pub table Outsider | id: Str  | first_kind: Kind {
+  globe            | "globe"  | :agency
+  rival            | "rival"  | :agency
+  acme             | "acme"   | :employer
+  friend           | "friend" | :companion
+  lh               | "LH"     | :partner
+  ua               | "UA"     | :partner
 }
 
 pub type Caller = staff | code | party(Outsider)
@@ -42,12 +43,15 @@ pub type Model {
   places: List<Place> = [],                     // in the order booked
   pairings: List<Pairing> = [],                 // in each trip's order
   grants: List<Grant> = [],
-  arrival_days: List<Int> = Leg.all.map(leg => leg.arrival_day),  // by Leg, as last reported
+  arrival_days: List<Int> = Leg.all.map(leg => leg.arrival_day),    // by Leg, as last reported
+  kinds: List<Kind> = Outsider.all.map(party => party.first_kind),  // by Outsider
   pub readonly cancelled: Set<Leg> = Set(),
   pub today: Int = 0,
 }
 
 pub fn Model.new() -> Model { Model {} }
+
+fn Model.kind(self, party: Outsider) -> Kind { @kinds[Int(party)] }
 
 pub fn Model.people(self, home: Int) -> List<Person> {
   @places.filter(place => place.home == home).map(place => place.person)
@@ -77,16 +81,16 @@ fn Model.are_free(self, person: Person, legs: [Leg]) -> Bool {
 pub fn Model.has_cancelled(self, legs: [Leg]) -> Bool { legs.any(leg => @cancelled.has(leg)) }
 
 fn Model.may_hold(self, home: Int, party: Outsider, person: Person) -> Bool {
-  match party.kind {
-    "agency" => @agencies[home] == party
-    "partner" => @legs(home, person).any(leg => leg.carrier == party.id)
+  match @kind(party) {
+    :agency => @agencies[home] == party
+    :partner => @legs(home, person).any(leg => leg.carrier == party.id)
     else => true
   }
 }
 
-// This and the next seven return whether the server should accept the request.
+// This and the next eight return whether the server should accept the request.
 pub fn Model.book(edit self, agency: Outsider?, trips: [(Person, List<Leg>)]) -> Bool {
-  is_valid = (agency?.kind else "agency") == "agency"
+  is_valid = (agency.map(party => @kind(party)) else :agency) is :agency
     and Set.of(trips.map(trip => trip.0)).size == trips.size
     and trips.all(((person, legs)) => @are_free(person, legs))
     and not trips.any(((_, legs)) => @has_cancelled(legs))
@@ -160,13 +164,23 @@ pub fn Model.split(edit self, from: Int, moving: [Person]) -> Bool {
 }
 
 pub fn Model.transfer(edit self, home: Int, to: Outsider) -> Bool {
-  if to.kind != "agency" { return false }
+  if @kind(to) is not :agency { return false }
   from = @agencies[home]
   for edit held in @grants {
     if held.home == home and from == held.party { held.party = to }
   }
 
   @agencies[home] = to
+  true
+}
+
+// The party's key has been revoked.
+pub fn Model.register_again(edit self, party: Outsider, kind: Kind) -> Bool {
+  if kind == @kind(party) or @agencies.has(party) or @grants.any(held => held.party == party) {
+    return false
+  }
+
+  @kinds[Int(party)] = kind
   true
 }
 
@@ -228,7 +242,8 @@ fn Model.reroute_person(edit self, person: Person, leg: Leg, onto: [Leg]) {
     @pairings.insert(at + offset, Pairing { home, person, leg: new })
     if offset == 0 { @pairings[at].fare = fare }
     for held in carried {
-      if held.party.id != leg.carrier or held.party.id == new.carrier {
+      was_its_own = @kind(held.party) is :partner and held.party.id == leg.carrier
+      if not was_its_own or held.party.id == new.carrier {
         @grants.push(Grant { ..held, leg: new })
       }
     }
@@ -308,7 +323,7 @@ pub fn Model.flight(self, leg: Leg) -> Flight { leg.flight(@arrival_days[Int(leg
 
 fn Model.stage(self, caller: Caller, pairing: Pairing) -> Stage {
   var arrival = @arrival_days[Int(pairing.leg)]
-  if caller is :party(party) and party.kind == "partner" {
+  if caller is :party(party) and @kind(party) is :partner {
     own = @legs(pairing.home, pairing.person).filter(leg => leg.carrier == party.id)
     last = own.map(leg => @arrival_days[Int(leg)]).max()
       else panic("a partner with a grant has a flight")

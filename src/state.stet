@@ -196,6 +196,17 @@ pub fn State.reservations_of(self, party: Text, kind: Kind) -> IndexedReservatio
   }
 }
 
+// Whether the party manages any reservation or has any grant, under whichever kind.
+pub fn State.is_involved(self, party: Text) -> Bool {
+  claim result == any id: Text {
+    @reservations.row(id) is some(booked)
+      and (booked.agency == party or booked.has_grant_for(party))
+  }
+
+  @reservations.count_by(it => it.agency, party) > 0
+    or @reservations.count_by(it => it.party, party) > 0
+}
+
 pub fn State.indexed_reservation(self, id: Str) -> Reservation {
   @reservations.get(id) else panic("an index lists only rows that exist")
 }
@@ -323,6 +334,19 @@ pub State is saved_state.Stored {
       )
 
     tx.guard_rule("only staff change who is booked on what, and who has rights to it", only_details)
+
+    // A grant that was left behind would come back if the party got its old kind again.
+    starts_afresh = parties.all_changes(before.parties, (id, was, now) => {
+      earlier = was else return true
+      registered = now else return false
+      registered.kind == earlier.kind or (earlier.key_hash is none and not after.is_involved(id))
+    })
+
+    kept_afresh = tx.keeps_rule(
+      "a party is never removed, and takes no key or right into a new kind",
+      starts_afresh,
+    )
+    proved require kept_afresh
 
     // A partner's rights rest on the flights that it operates.
     carrier_is_fixed = flights.all_changes(before.flights, (_, was, now) => {

@@ -12,6 +12,10 @@ fn saved() -> State {
   state.flights.put("LH1", samples.flight("LH1"))
   state.flights.put("LH5", samples.flight("LH5"))
   state.cancellations.put("LH5", samples.today)
+  state.parties.put("globe", Party { kind: :agency, key_hash: none })
+  state.parties.put("LH", Party { kind: :partner, key_hash: none })
+  state.parties.put("keyless", Party { kind: :employer, key_hash: none })
+  state.parties.put("keyed", Party { kind: :employer, key_hash: "old" })
   var booked = samples.reservation([("ann", ["LH1"]), ("bo", ["LH1", "LH5"])])
   booked.grant(:partner("LH"), ["ann"], ["LH1"], Rights { seat: :change })
   state.reservations.put("r1", booked)
@@ -48,6 +52,13 @@ fn is_allowed(user_id: Str, role: Int, make_edit: fn(edit State) fails error.Err
   make_edit(edit after)
   saved_state.run_rules(before, after, edit tx)
   tx.broken_rule is none
+}
+
+test "a party is never removed, and takes no key or right into a new kind" {
+  id = each("keyless", "keyed", "globe", "LH")
+  companion = Party { kind: :companion, key_hash: "new" }
+  expect staff_may(state => state.parties.put(id, companion)) == (id == "keyless")
+  expect not staff_may(state => state.parties.remove(id))
 }
 
 test "a flight is never removed, and keeps its carrier" {
