@@ -25,6 +25,7 @@
 17. A lookup never gives away a newer code.
 18. A closed flight's reroute moves nobody whom staff didn't name.
 19. Staff's list for a party misses no reservation that the party can see.
+20. A party that's registered again starts with no rights, and none of its earlier keys works.
 
 ## Other rules
 - Passengers and flights are known by the ids that staff give them, compared exactly. One person under two ids counts as two.
@@ -48,6 +49,7 @@
 - A traveler who is blocked for both reasons is listed as `too_many_flights`, as their own reroute would be. Replacing a flight with itself, or naming a replacement twice, blocks everyone.
 - A code has 12 characters, and is read without regard to case, spaces or hyphens. An address may make 600 lookups a minute.
 - For a day, a retried write gets its first reply, whose code may since have been replaced. It gets 409 `already_done` instead if that reply had a party's key, or was over 1 MiB (2,000 bytes once memory is half full).
+- A party that's registered again starts with no idempotency keys, so a retry of an earlier edit is judged as a new one.
 - A caller may use 100,000 idempotency keys a day. After that, a write with a new one gets 429, even from staff.
 - An empty edit, `{}`, is accepted from anyone who can see its traveler or flight.
 - After a split, those who stay get a new lookup code too, since whoever moved knows the old one.
@@ -61,4 +63,4 @@
 - A partner gets no rights just by operating a flight, even one that replaces another airline's. Staff record them.
 - A partner's rights on a trip fade with the last flight that it operates, even one on which it has no grant. So it may work out when that flight arrived.
 - After a transfer, the old agency keeps nothing of the reservation, not even its fares.
-- Once 70% of its memory is used, the server refuses new reservations, flights and parties with a 507. The rest is kept for changes to those that it has, so that staff can still shut someone out, cancel a flight or reroute it.
+- Once 70% of its memory is used, the server refuses new reservations, flights and parties with a 507. The rest is kept for changes to those that it has, so that staff can still shut someone out, correct a party's kind, cancel a flight or reroute it.

@@ -64,7 +64,7 @@ Bodies are JSON, and `?` marks an optional field. A write can be retried safely 
 | `PUT /flights/:id` | `carrier`, `number`, `origin`, `destination`, `departs`, `arrives`. Send it again for a delay, and never use its id for another flight |
 | `POST /flights/:id/cancel` | Any body is a 400. The reply is the flight's list |
 | `POST /flights/:id/reroute` | `replacements`, `passengers?`. Left out, that's everyone on the flight, but a closed flight's have to be named. A null or `[]` is a 400 |
-| `POST /parties` | `id`, `kind` (`agency`, `employer`, `companion` or `partner`). A partner's id is its carrier code. The key is shown once |
+| `POST /parties` | `id`, `kind` (`agency`, `employer`, `companion` or `partner`). A partner's id is its carrier code. The key is shown once. Send it again to correct a kind, as below |
 | `POST`, `DELETE /parties/:id/key` | Replaces or revokes the key |
 | `POST /reservations` | `agency?`, `passengers`, each with `id`, `name`, `contact?`, `document?`, `flights` |
 | `POST /reservations/:id/grants` | `party`, `passengers`, `flights`, `rights` |
@@ -83,6 +83,8 @@ Bodies are JSON, and `?` marks an optional field. A write can be retried safely 
 | `PATCH /reservations/:id/passengers/:passenger/flights/:flight` | `seat?`, `fare?` as in `{"amount": 45000, "currency": "EUR"}`, in minor units |
 
 **Staff's list for a party,** as in `GET /reservations?party=acme`, has just the reservations that it manages or holds a grant in, even a faded one. Check it after a revocation or a transfer, since those miss reservations that were split off. An unregistered party is 409 `unknown_party`, and an empty one is a 400.
+
+**To correct a party's kind,** revoke its key, and go through its list to revoke its grants and transfer what it manages. Registering it under another kind then gets 201 and a new key. Until then, or under the same kind, it's 409 `party_exists`.
 
 **A flight's list** has `id`, `flight` and `passengers`, unpaged and in byte order of id. Each has `reservation`, `id`, `name`, `contact`, `document`, `seat`, `fare`, `stage` and `rights`, as the caller's view of that reservation gives them. A party that sees nobody on the flight gets 404.
 
@@ -112,7 +114,8 @@ The proofs are for calls that don't panic, and trust the store. They share three
 - No code is issued twice, or made current again. A reservation gets a new code when a traveler or its agency leaves, or a party loses its last grant.
 - A replaced code opens nothing once the clock is 24 hours past its replacement. No change makes a code work for longer, or revives one that was ended.
 - When an agency is replaced, all of that reservation's earlier codes end.
-- No reservation or flight is removed, and no flight changes its carrier.
+- No reservation, flight or party is removed, and no flight changes its carrier.
+- A party changes its kind only once its key is revoked. It then has no grant and manages nothing, so it sees no reservation.
 - A closed flight never changes, and no report closes a recorded one. So no report changes anyone's rights on a closed flight (src/access.stet).
 - Nobody is added to a cancelled flight, and its report never changes. A cancellation is never undone, and only a recorded flight that hasn't closed gets one.
 - A write that's sent a query saves nothing, unless it's a revocation. This covers routes that save by `database.write`, as all do today.
@@ -150,6 +153,7 @@ The proofs are for calls that don't panic, and trust the store. They share three
 
 - Sign-in, and that each route reads its request correctly, passes it to the proved functions, and saves and sends their results. That includes refusing a mistyped revocation or a reroute's mistyped body, and which error a query or a refused report gets.
 - That a valid booking is accepted, that a code goes on working while nobody leaves, and that only a transfer or a replacement by hand cuts an old code's day short.
+- That a valid correction of a kind is accepted, and that none of the party's earlier keys then signs in. A read that had signed in before its key was revoked may still be answered, a second or two later.
 - That a lookup's whole reply, as it's sent, has no code in it.
 - That expired codes are removed, so that setting the clock back revives none, and that codes which an earlier build replaced stay dead (test/old_store is that build's data).
 - That a valid cancellation or flight's reroute is accepted, whom `blocked` lists, and a reroute's reply. That a reroute that's refused or cut off moves nobody rests on the store, and is tested with crashes and disk faults.
@@ -160,4 +164,4 @@ The proofs are for calls that don't panic, and trust the store. They share three
 - That staff can still shut people out, and cancel or reroute a flight, once new reservations, flights and parties have filled memory. Other changes can use up that room, and a full disk isn't covered.
 - Crashes, disk faults, simultaneous requests, the largest reservation, and a flight of 850 travelers among 20,000 reservations.
 
-Besides examples, the tests compare the whole server with a plain model (src/model.tests). They draw bookings, grants of any rights, revocations, splits, reroutes, transfers, retimed, cancelled and rerouted flights, new codes, edits, waits and crashes, and compare every caller's views and lists after each.
+Besides examples, the tests compare the whole server with a plain model (src/model.tests). They draw bookings, grants of any rights, revocations, splits, reroutes, transfers, retimed, cancelled and rerouted flights, new codes, corrected kinds, edits, waits and crashes, and compare every caller's views and lists after each.

@@ -165,19 +165,21 @@ pub fn view_for(
   view.of_reservation(viewer, id, booked, timetable_of(state, booked, now))
 }
 
-// Staff's list for a party misses no reservation that the party can see.
-pub proof fn staff_find_all_that_is_seen(
-  state: State,
-  caller: SignedIn<Text>,
-  id: Str,
-  now: Moment,
-) {
+pub proof fn sees_only_where_involved(state: State, caller: SignedIn<Text>, id: Str, now: Moment) {
+  // Staff's list for a party misses no reservation that the party can see.
   claim if sign_in.party_id(caller) is some(party)
       and state.parties.row(party) is some(registered)
       and state.reservations.row(id) is some(booked)
       and view_for(state, caller, id, booked, now) returns some(_)
       and state.reservations_of(party, registered.kind).keys() returns ids {
     ids.has(id)
+  }
+
+  // A party that has just changed its kind, and so by `State.rules` isn't involved, sees nothing.
+  claim if sign_in.party_id(caller) is some(party)
+      and state.reservations.row(id) is some(booked)
+      and view_for(state, caller, id, booked, now) returns some(_) {
+    state.is_involved(party)
   }
 
   prove if state.reservations.row(id) is some(booked)

@@ -12,6 +12,8 @@ pub const party_role = 0
 // Without this, a party that had a staff member's name would be sent their stored responses.
 const party_prefix = "party:"
 
+pub fn caller_id(party: Str) -> Text { "{party_prefix}{party}" }
+
 pub fn identify(staff: config.Tokens, request: http.SignInRequest) -> auth.SignIn<Text> {
   if auth.verify_token(request.bearer(), staff) is some(verified) {
     return auth.by_proof(verified, staff_role)
@@ -19,7 +21,7 @@ pub fn identify(staff: config.Tokens, request: http.SignInRequest) -> auth.SignI
 
   auth.by_hash(request.bearer(), hash => {
     (id, _) = database.state().parties.find(it => it.key_hash, codec.hex(hash)) else return :unknown
-    :found("{party_prefix}{id}", party_role)
+    :found(caller_id(id), party_role)
   })
 }
 

@@ -69,6 +69,8 @@ try:
     assert aboard("second", key=agency) == TRAVELERS
     assert count_listed("LH") == 0
     call(404, "GET", "/flights/home", key=partner)
+    call(204, "DELETE", "/parties/globe/key")
+    call(409, "POST", "/parties", {"id": "globe", "kind": "employer"})
     for name, code in list(zip(TRAVELERS, codes))[::2]:  # An address has 600 lookups a minute.
         shown = json.loads(send("POST", "/lookup", {"code": code}, key=None)[1])
         assert ids_in(shown) == [name] and "code_expires" in shown

@@ -91,6 +91,8 @@ try:
     call(200, "GET", path, key=new_key)
     when_full(204, "DELETE", "/parties/rival/key")
     call(401, "GET", path, key=new_key)
+    when_full(204, "DELETE", "/parties/acme/key")
+    when_full(201, "POST", "/parties", {"id": "acme", "kind": "companion"})
 
     # A 507 here would tell staff that a booking that was saved hadn't been.
     add_until_refused(add_traveler)

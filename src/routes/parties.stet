@@ -28,14 +28,20 @@ fn register(staff: Staff<Text>, request: Request, new: Identity) -> Response {
   }
 
   space = room.measure()
-  database.write(request, staff, (state, _) => {
-    if state.parties.has(new.id) {
-      fail error.conflict("That id is in use.", code: "party_exists")
+  database.write(request, staff, (state, tx) => {
+    if state.parties.get(new.id) is some(known) {
+      if known.kind == new.kind or known.key_hash is not none or state.is_involved(new.id) {
+        fail error.conflict("That id is in use.", code: "party_exists")
+      }
+
+      // Otherwise a repeat of an edit that was made under the old kind would get its stored reply.
+      while tx.remove_idempotency_keys(sign_in.caller_id(new.id)) {}
+    } else {
+      space.check()
     }
 
-    space.check()
     key = auth.new_token()
-    state.parties.insert(new.id, Party { kind: new.kind, key_hash: codec.hex(key.hash) })
+    state.parties.put(new.id, Party { kind: new.kind, key_hash: codec.hex(key.hash) })
     http.json_of(201, new).with_token("key", key)
   })
 }
