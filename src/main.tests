@@ -223,6 +223,28 @@ test "a party that may change nothing can't make the server write its reservatio
   })
 }
 
+test "an edit with no field is refused, whoever sends it and whatever is stored" {
+  with_server(() => {
+    trip = desk.set_up_trip()
+    (ann, missing) = ("{trip.path}/passengers/ann", "/reservations/missing/passengers/ann")
+    expect desk.grant(trip.path, "acme", ["ann"], ["LH9"], Rights { contact: :change }).status()
+      == 200
+    for target in [ann, "{ann}/flights/LH9", "{missing}", "{missing}/flights/LH9"] {
+      for client in [trip.employer, trip.partner, trip.companion, staff()] {
+        expect client.patch(target, `{}`).status() == 400
+        expect client.with_header("idempotency-key", "1").patch(target, `{}`).status() == 400
+      }
+
+      expect anonymous().patch(target, `{}`).status() == 401
+    }
+
+    // A null is a field, and the refusals stored nothing under their key.
+    expect trip.employer.with_header("idempotency-key", "1").patch(ann, `{"contact":null}`).status()
+      == 204
+    expect trip.partner.patch("{ann}/flights/LH9", `{"seat":null}`).status() == 204
+  })
+}
+
 test "only staff can change a flight that's over" {
   with_server(() => {
     trip = desk.set_up_trip()
