@@ -228,6 +228,22 @@ pub fn view_by_code(state: State, code: Str, now: Moment) -> CodeView? {
   CodeView { id, code_expires: state.expiring_codes.get((id, code)), passengers: shown.passengers }
 }
 
+spec fn may_edit(
+  state: State,
+  caller: SignedIn<Text>,
+  id: Str,
+  passenger: Str,
+  now: Moment,
+) -> Bool {
+  state.reservations.row(id) is some(stored)
+    and viewer_for(state, caller, stored) is some(asker)
+    and if timetable_of(state, stored, now) returns times {
+      any listed in stored.passengers {
+        listed.id == passenger and edits.may_change_anything(listed, asker, times)
+      }
+    }
+}
+
 pub fn edit_passenger(
   edit state: State,
   caller: SignedIn<Text>,
@@ -255,16 +271,10 @@ pub fn edit_passenger(
     state.reservations.differs_only_at((old state).reservations, id)
   }
 
-  // Nothing is written for a caller who has no right to change this traveler now.
-  claim before save(_, _, _, _) {
-    (old state).reservations.row(id) is some(stored)
-      and viewer_for(old state, caller, stored) is some(asker)
-      and if timetable_of(old state, stored, now) returns times {
-        any listed in stored.passengers {
-          listed.id == passenger and edits.may_change_anything(listed, asker, times)
-        }
-      }
-  }
+  // Nothing is written for a caller who has no right to change this traveler now. Nor is their edit
+  // accepted, since that alone would store its idempotency key.
+  claim before save(_, _, _, _) { may_edit(old state, caller, id, passenger, now) }
+  claim if succeeds { may_edit(old state, caller, id, passenger, now) }
 
   // Refusing a hidden traveler takes the timetable, so skipping it for a missing one would tell the
   // two apart by the time that the reply takes.
