@@ -51,7 +51,6 @@
 - For a day, a retried write gets its first reply, whose code may since have been replaced. It gets 409 `already_done` instead if that reply had a party's key, or was over 1 MiB (2,000 bytes once memory is half full).
 - A party that's registered again starts with no idempotency keys, so a retry of an earlier edit is judged as a new one.
 - A caller may use 100,000 idempotency keys a day. After that, a write with a new one gets 429, even from staff.
-- An empty edit, `{}`, is accepted from anyone who can see its traveler or flight.
 - After a split, those who stay get a new lookup code too, since whoever moved knows the old one.
 - A code that's replaced by a reroute, a revocation or a split works for 24 more hours, for whoever has it. So if a party that has lost its grants was told the code, staff replace that by hand as well.
 - A transfer that replaces no agency, as of a direct booking or to the same one, ends no code.

@@ -12,7 +12,7 @@ Staff record flights, reservations and grants, and report splits, cancellations,
 
 `STAFF_TOKENS` lists `name:token` pairs, with commas between them. `HOST` and `PORT` default to 127.0.0.1 and 8080, and `DATA`, the folder that it saves to, to data/. To deploy it, put a proxy with TLS in front, set `HOSTS` to its names, and set `STET_BEHIND_PROXY=https`. Without that, all travelers share one address's limit on lookups. The data is held in memory, which `STET_MEMORY` limits.
 
-Reservations are kept for good, with no archive, so memory fills and a party's list slows as history grows. There's no limit on a party's rate of requests.
+Reservations are kept for good, with no archive, so memory fills and a party's list slows as history grows. There's no limit on a party's rate of requests, so one that may change something can use up the last of the memory with its idempotency keys.
 
 This books two travelers, lets a partner see one of them, and splits her off:
 
@@ -82,6 +82,8 @@ Bodies are JSON, and `?` marks an optional field. A write can be retried safely 
 | `PATCH /reservations/:id/passengers/:passenger` | `contact?`, `document?`. A null clears one |
 | `PATCH /reservations/:id/passengers/:passenger/flights/:flight` | `seat?`, `fare?` as in `{"amount": 45000, "currency": "EUR"}`, in minor units |
 
+**An edit** with no field is a 400, whoever sends it. A null counts as a field.
+
 **Staff's list for a party,** as in `GET /reservations?party=acme`, has just the reservations that it manages or holds a grant in, even a faded one. Check it after a revocation or a transfer, since those miss reservations that were split off. An unregistered party is 409 `unknown_party`, and an empty one is a 400.
 
 **To correct a party's kind,** revoke its key, and go through its list to revoke its grants and transfer what it manages. Registering it under another kind then gets 201 and a new key. Until then, or under the same kind, it's 409 `party_exists`.
@@ -143,7 +145,7 @@ The proofs are for calls that don't panic, and trust the store. They share three
 - A flight's list has everyone whom the caller's views have on that flight, and each entry has just what its view does. A party that sees nobody gets no list.
 - The reservations that are found for staff's list for a party include every one that the party can see. They're just those that an agency manages, or in which another kind of party has a grant. Cutting them into pages is only tested.
 - An edit is accepted just when those rights allow all of it, and sets just what was sent. A refused one changes nothing.
-- An accepted edit's values are saved, and no other traveler or reservation changes. An edit saves no reservation unless its caller may change something of that traveler's.
+- An accepted edit's values are saved, and no other traveler or reservation changes. An edit isn't accepted, and saves no reservation, unless its caller may change something of that traveler's.
 - Staff see every traveler on a reservation, and can change their details. Nobody else can see or edit a traveler who has no flights.
 - Given the same flight times, a hidden part, flight or traveler, or another party's grant, makes no difference to a view or to an edit's refusal (src/privacy.stet). The exception is a partner's own flights in a trip, which set when its rights fade even if it has no grant on them.
 

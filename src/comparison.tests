@@ -173,6 +173,9 @@ fn Comparison.act(edit self, home: Int, action: Action) {
       @check_staff_reply(home, desk.transfer(path, party.id), is_valid)
     }
     :replace_code => @check_staff_reply(home, staff().post("{path}/code", ""), true)
+    :edit_details(party, person, :left_out, :left_out) => {
+      @check_status(@client(party).patch("{path}/passengers/{person}", `{}`), 400)
+    }
     :edit_details(party, person, contact, document) => {
       @edit_count += 1
       wanted = DetailsEdit {
@@ -182,6 +185,10 @@ fn Comparison.act(edit self, home: Int, action: Action) {
 
       reply = @client(party).patch("{path}/passengers/{person}", json.encode(wanted))
       @check_status(reply, @expected.edit_details(home, caller_for(party), person, wanted))
+    }
+    :edit_pairing(party, person, leg, :left_out, :left_out) => {
+      target = "{path}/passengers/{person}/flights/{leg.id}"
+      @check_status(@client(party).patch(target, `{}`), 400)
     }
     :edit_pairing(party, person, leg, seat, fare) => {
       @edit_count += 1

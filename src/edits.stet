@@ -1,5 +1,5 @@
 // Changing the parts that grants cover. In an edit, a part that's left out stays as it is, and a
-// null clears it.
+// null clears it. It has to have a part, or it would need no right to change anything.
 import error
 import json { Json }
 import ./access { Viewer, due_rights, rights_now }
@@ -9,7 +9,10 @@ import ./timetable { Timetable }
 import ./view { is_visible }
 
 pub data DetailsEdit is Json { contact: Line??, document: Line?? }
+  where contact is not none or document is not none, "must have a contact or a document"
+
 pub data SegmentEdit is Json { seat: Seat??, fare: Fare?? }
+  where seat is not none or fare is not none, "must have a seat or a fare"
 
 // Every write that a party can send.
 pub type Edit = details(DetailsEdit) | segment(flight: Text, wanted: SegmentEdit)

@@ -199,7 +199,7 @@ test "a party changes only the parts that it may, and a refused edit changes not
     expect trip.partner.patch("{ann}/flights/ZZ1", seat).status() == 403
     expect trip.partner.patch(ann, `{"document":null}`).status() == 403
     expect trip.companion.patch("{ann}/flights/ZZ1", seat).status() == 404
-    expect trip.companion.patch(ann, `{}`).status() == 404
+    expect trip.companion.patch(ann, `{"contact":null}`).status() == 404
     expect trip.agency.get(trip.path).text_at("passengers.0.flights.1.seat") == "12A"
 
     expect trip.agency.patch("{ann}/flights/LH9", both).status() == 204
@@ -213,12 +213,19 @@ test "a party changes only the parts that it may, and a refused edit changes not
   })
 }
 
-test "a party that may change nothing can't make the server write its reservation to disk" {
+test "nothing is written for a party that may change nothing, or an edit that changes nothing" {
   with_server(() => {
     trip = desk.set_up_trip()
     set_disk_fault(:full, optional: true)  // so that any write is a 507
-    for target in ["ann", "ann/flights/LH9"] {
-      expect trip.employer.patch("{trip.path}/passengers/{target}", `{}`).status() == 204
+    employer = trip.employer.with_header("idempotency-key", "1")
+    for (target, unchanged) in [
+      ("ann", `{"contact":"ann-contact"}`),
+      ("ann/flights/LH9", `{"fare":null}`),
+    ] {
+      path = "{trip.path}/passengers/{target}"
+      expect employer.patch(path, `{}`).status() == 400
+      expect employer.patch(path, unchanged).status() == 403
+      expect trip.agency.patch(path, unchanged).status() == 204
     }
   })
 }
