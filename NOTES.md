@@ -1,8 +1,6 @@
 # Notes
 
 ## Open questions for the owner
-- Should a transfer give the old code its day? It gives none, and ends the reservation's earlier codes too, since the replaced agency may know them and rule 6 outranks the ticket. Those travelers get "not found" until staff reach them.
-- Should those who move in a split get a day too? They get none, by rule 1. For its day the old code shows just those who stayed, and whoever moved can use it to see them.
 - Should a party's own list refuse an unknown name in its query too? It does, since I took the ticket's "this list" to be `GET /reservations`, whoever asks. So a party whose client adds one, as to get past a cache, gets 400.
 
 ## Rules that must always hold
@@ -51,7 +49,7 @@
 - For a day, a retried write gets its first reply, whose code may since have been replaced. It gets 409 `already_done` instead if that reply had a party's key, or was over 1 MiB (2,000 bytes once memory is half full).
 - A party that's registered again starts with no idempotency keys, so a retry of an earlier edit is judged as a new one.
 - A caller may use 100,000 idempotency keys a day. After that, a write with a new one gets 429, even from staff.
-- After a split, those who stay get a new lookup code too, since whoever moved knows the old one.
+- After a split, those who stay get a new lookup code too, since whoever moved knows the old one. For its last day, that shows whoever moved just those who stayed, and nothing of their own trip.
 - A code that's replaced by a reroute, a revocation or a split works for 24 more hours, for whoever has it. So if a party that has lost its grants was told the code, staff replace that by hand as well.
 - A transfer that replaces no agency, as of a direct booking or to the same one, ends no code.
 - An old code's 24 hours are counted to the millisecond. The running server saves their end within seconds, and after that, setting its clock back doesn't revive the code.

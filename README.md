@@ -12,6 +12,8 @@ Staff record flights, reservations and grants, and report splits, cancellations,
 
 `STAFF_TOKENS` lists `name:token` pairs, with commas between them. `HOST` and `PORT` default to 127.0.0.1 and 8080, and `DATA`, the folder that it saves to, to data/. To deploy it, put a proxy with TLS in front, set `HOSTS` to its names, and set `STET_BEHIND_PROXY=https`. Without that, all travelers share one address's limit on lookups. The data is held in memory, which `STET_MEMORY` limits.
 
+Stop the server before you move or replace its data, or writes that it has accepted may be lost. `/healthz` doesn't show whether saving works.
+
 Reservations are kept for good, with no archive, so memory fills and a party's list slows as history grows. There's no limit on a party's rate of requests, so one that may change something can use up the last of the memory with its idempotency keys.
 
 This books two travelers, lets a partner see one of them, and splits her off:

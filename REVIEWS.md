@@ -1,5 +1,7 @@
 # Reviews
 
+The owner has settled questions 1 to 21, and README.md and NOTES.md say what holds today.
+
 ## 2027-01-08, at cd355a9
 
 **No bug found.** I read all of the program, and tried the following on the built server, or in scenes where the clock had to move.
