@@ -92,7 +92,11 @@ try:
     when_full(204, "DELETE", "/parties/rival/key")
     call(401, "GET", path, key=new_key)
     when_full(204, "DELETE", "/parties/acme/key")
-    when_full(201, "POST", "/parties", {"id": "acme", "kind": "companion"})
+    corrected = {"id": "acme", "kind": "companion"}
+    when_full(409, "POST", "/parties", corrected)
+    [split_off] = when_full(200, "GET", "/reservations?party=acme")["reservations"]
+    when_full(200, "DELETE", f"/reservations/{split_off['id']}/grants/acme")
+    when_full(201, "POST", "/parties", corrected)
 
     # A 507 here would tell staff that a booking that was saved hadn't been.
     add_until_refused(add_traveler)
