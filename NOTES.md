@@ -47,7 +47,7 @@
 - A traveler who is blocked for both reasons is listed as `too_many_flights`, as their own reroute would be. Replacing a flight with itself, or naming a replacement twice, blocks everyone.
 - A code has 12 characters, and is read without regard to case, spaces or hyphens. An address may make 600 lookups a minute.
 - For a day, a retried write gets its first reply, whose code may since have been replaced. It gets 409 `already_done` instead if that reply had a party's key, or was over 1 MiB (2,000 bytes once memory is half full).
-- A party that's registered again starts with no idempotency keys, so a retry of an earlier edit is judged as a new one.
+- Once a party is registered again, its retry of an earlier edit gets 409 `already_done`.
 - A caller may use 100,000 idempotency keys a day. After that, a write with a new one gets 429, even from staff.
 - After a split, those who stay get a new lookup code too, since whoever moved knows the old one. For its last day, that shows whoever moved just those who stayed, and nothing of their own trip.
 - A code that's replaced by a reroute, a revocation or a split works for 24 more hours, for whoever has it. So if a party that has lost its grants was told the code, staff replace that by hand as well.

@@ -188,7 +188,13 @@ test "a party that's registered again isn't sent the stored reply to an earlier 
     expect staff().delete("{path}/grants/acme").status() == 200
     desk.revoke_key("acme")
     companion = register_again("acme", "companion")
-    expect companion.with_header("idempotency-key", "1").patch(ann, body).status() == 404
+    repeated = companion.with_header("idempotency-key", "1").patch(ann, body)
+    expect repeated.status() == 409 and repeated.text_at("error") == "already_done"
+
+    later = companion.with_header("idempotency-key", "2")
+    expect later.patch(ann, body).status() == 404
+    expect desk.grant(path, "acme", ["ann"], ["F1"], desk.everything).status() == 200
+    for _ in 0..2 { expect later.patch(ann, body).status() == 204 }
   })
 }
 

@@ -35,7 +35,7 @@ fn register(staff: Staff<Text>, request: Request, new: Identity) -> Response {
       }
 
       // Otherwise a repeat of an edit that was made under the old kind would get its stored reply.
-      while tx.remove_idempotency_keys(sign_in.caller_id(new.id)) {}
+      tx.withhold_stored_responses(sign_in.caller_id(new.id))
     } else {
       space.check()
     }
