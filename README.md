@@ -133,7 +133,7 @@ The proofs are for calls that don't panic, and trust the store. They share three
 - A reroute replaces just that flight, for just those passengers. The new flights have no seat, and the first has the fare. With no replacements, the flight's fare and grants go with it. Otherwise its grants carry over, but never a partner's from its own flight to another airline's. Grants on other flights stay, except that a partner that has left the trip loses them all.
 - A split puts each traveler on exactly one side, with flights and grants unchanged. Both sides are saved under the same agency as before, no other reservation changes, and no code from before it opens the side that moved.
 - A flight's reroute that succeeds has rerouted, as above, everyone on the flight that it was for, in every reservation, and has changed no other traveler. A reservation's code is replaced just when a party has lost its last grant there, and the old one gets its 24 hours. Its check of the names fails if one of them isn't on the flight.
-- A closed flight's reroute changes no traveler who wasn't named. A reservation's own reroute needs no names, even on a closed flight.
+- A closed flight's reroute changes no traveler who wasn't named. That doesn't cover a reservation's own reroute, which needs no names.
 - After a transfer, the new agency is the only one that the reservation recognizes.
 - A code opens its reservation when it's issued. When the service replaces it, and no agency has left, it's given exactly 24 hours, and earlier codes keep their times. Replacing it by hand leaves no earlier code that opens the reservation. Neither touches another reservation's codes.
 - The check on a flight's report accepts one that changes nothing, and any that keeps the carrier while neither arrival is 72 hours old and the flight isn't cancelled.
