@@ -37,7 +37,7 @@ This books two travelers, lets a partner see one of them, and splits her off:
 
 ## Rights
 
-A grant covers *pairings* of a passenger and a flight. Any grant shows the passenger's name and the flight. It also sets each of `contact`, `document`, `seat` and `fare` to `hidden` (the default), `see` or `change`. A lookup code shows names, flights and seats, and changes nothing.
+A grant covers *pairings* of a passenger and a flight. Any grant shows the passenger's name and the flight. It also sets each of `contact`, `document`, `seat` and `fare` to `hidden` (the default), `see` or `change`. A new grant replaces the party's earlier one on the same pairings. A lookup code shows names, flights and seats, and changes nothing.
 
 Rights on each pairing, a code's included, fade from the flight's latest reported arrival. Staff's don't.
 
@@ -48,11 +48,11 @@ Rights on each pairing, a code's included, fade from the flight's latest reporte
 | `records` | 90 days after | the name, the flight, and the fare if it was granted |
 | `ended` | | nothing |
 
-- **A flight closes** 72 hours after its arrival, by the server's clock. A report that would change it then gets 409 `flight_closed`, and so does one that would move a recorded flight's arrival that far back. A new id can have any times, so staff correct a closed flight by recording another and rerouting to it. Until a flight closes, an id that's used again counts as a retiming.
+- **A flight closes** 72 hours after its arrival, by the server's clock. A report that would change it then gets 409 `flight_closed`, and so does one that would move a recorded flight's arrival that far back. A report that changes nothing always gets 200. A new id can have any times, so staff correct a closed flight by recording another and rerouting to it. Until a flight closes, an id that's used again counts as a retiming.
 - **A cancelled flight** keeps its travelers, with their seats, fares, grants and codes, until they're rerouted. Its list, and every view of it, has `"cancelled": true`. Booking it, rerouting onto it or changing its report gets 409 `flight_cancelled`. Cancelling is final, and can always be repeated, but a flight that has closed can't be cancelled.
 - **A split** moves whole passengers, with their flights and grants. Both sides get new codes.
-- **A reroute** carries a flight's grants to its replacements. What a partner has on its own flight carries only to flights that it operates.
-- **A partner** can hold grants only on travelers that it carries, and loses them with its last flight in a traveler's trip. Its rights on their other flights fade no later than those on its own last one. If a reroute gives it a later flight in that trip, its faded rights come back, as far as each flight's own arrival allows. Grants that it lost with its last flight never come back.
+- **A reroute** carries a flight's grants to its replacements, moves the fare to the first of them, and clears the seat. What a partner has on its own flight carries only to flights that it operates.
+- **A partner** can hold grants only on travelers that it carries, and loses them with its last flight in a traveler's trip. Its rights on their other flights fade no later than those on its own last one, even if it has no grant there, so it may work out when that one arrived. If a reroute gives it a later flight in that trip, its faded rights come back, as far as each flight's own arrival allows. Grants that it lost with its last flight never come back.
 - **A transfer** passes the agency's grants to the new agency. Only the agency that manages a reservation can hold grants on it.
 - **The code is replaced** whenever someone who may know it leaves: a traveler, the agency, or a party that loses its last grant. Only staff are shown codes, and they pass new ones on.
 - **An old code works for 24 more hours,** by the server's clock, and nothing extends them. It shows its reservation as that is now, so after a split it shows just those who stayed. Two things give no such day, and end all of the reservation's earlier codes at once: staff replacing the code by hand, and a transfer that replaces an agency.
