@@ -1,9 +1,8 @@
 // An old code's last day, on the real server. F1 and F2 are LH's, U1 is UA's and X1 is XX's.
 import json
 import tasks
-import server/scenarios { TestClient, day, kill, move_clock, set_disk_fault, start, wait }
-import ./desk { code_of, look_up, pairings, staff, traveler }
-import ./main
+import server/scenarios { TestClient, day, move_clock, set_disk_fault, wait }
+import ./desk { code_of, look_up, pairings, restart, set_clock, staff, traveler, with_server }
 import ./rights { Rights }
 import ./samples
 import ./view { CodeView }
@@ -14,7 +13,7 @@ with scenarios
 data Couple { path: Text, first_code: Text, partner: TestClient }
 
 fn with_couple(scene: fn(Couple)) {
-  scenarios.run(main.main, settings: [desk.staff_setting], () => {
+  with_server(() => {
     for (id, carrier) in [("F1", "LH"), ("F2", "LH"), ("U1", "UA"), ("X1", "XX")] {
       expect desk.put_flight(id, samples.flight("{carrier}40")).status() == 201
     }
@@ -48,14 +47,7 @@ fn are_dead(codes: [Text]) -> Bool {
     .all(reply => reply.status() == 404 and reply.body == unknown.body)
 }
 
-fn restart() {
-  kill()
-  start([])
-}
-
 fn expiry_of(code: Str) -> Moment? { json.decode<CodeView>(look_up(code).body).code_expires }
-
-fn set_clock(to: Moment) { move_clock(to - Clock.now().round_down(1ms)) }
 
 const ten_on_10_march = samples.today + 24h * 9 + 1h
 
@@ -229,10 +221,7 @@ const old_store = embed "../test/old_store/"
 const old_reroute = Moment.from_seconds(1_799_370_395)
 
 test "data from before old codes had a day still opens, and its replaced codes stay dead" {
-  scenarios.run(main.main, autostart: false, settings: [desk.staff_setting], () => {
-    for (name, contents) in old_store { scenarios.write_file("data/{name}", contents) }
-    set_clock(old_reroute + 1m)
-    start([])
+  desk.with_old_data(old_store, old_reroute + 1m, () => {
     expect are_dead(["HZ7D2D6MSAGY"])
     expect pairings(look_up("HRRQTQQFCL3D")) == "ann/U1 bo/U1"
     expect expiry_of("HRRQTQQFCL3D") is none

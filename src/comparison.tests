@@ -1,7 +1,7 @@
 // Takes each step on both the server and the plain model, and compares what every caller then sees.
 import json { Json }
-import server/scenarios { Reply, TestClient, day, kill, start, wait }
-import ./desk { code_of, look_up, staff, traveler }
+import server/scenarios { Reply, TestClient, day, wait }
+import ./desk { code_of, conflict_in, look_up, restart, staff, traveler }
 import ./edits { DetailsEdit, SegmentEdit }
 import ./flight_reroute { Blocked, Moved }
 import ./ids { Id }
@@ -41,7 +41,7 @@ pub type Action =
   | revoke(Outsider, Person?, Leg?)
   | split(People)
   | reroute(People?, Leg, FewLegs)
-  | cancel_trip(Person)  // Drawn reroutes seldom remove all of someone's flights.
+  | remove_flights(Person)  // Drawn reroutes seldom remove all of someone's flights.
   | transfer(Outsider)
   | replace_code
   | edit_details(Outsider?, Person, Sent, Sent)
@@ -165,7 +165,7 @@ fn Comparison.act(edit self, home: Int, action: Action) {
       is_valid = @expected.reroute(home, people, leg, onto)
       @check_staff_reply(home, reply, is_valid)
     }
-    :cancel_trip(person) => {
+    :remove_flights(person) => {
       for leg in @expected.legs(home, person) { @act(home, :reroute([person], leg, [])) }
     }
     :transfer(party) => {
@@ -220,7 +220,7 @@ fn Comparison.reroute_flight(edit self, named: List<Person>?, leg: Leg, onto: [L
   outcome = @expected.reroute_flight(leg, named, onto)
   expect reply.status() == if outcome is :moved(_) { 200 } else { 409 }
   match outcome {
-    :refused(code) => expect reply.text_at("error") == code
+    :refused(code) => expect conflict_in(reply) == code
     :blocked(people) => {
       blocked = people.map(person => Blocked {
         reservation: @ids[@expected.home_of(person, leg) else panic("they're aboard")],
@@ -285,10 +285,7 @@ fn Comparison.apply(edit self, step: Step) {
       @expected.today += length.days
       for home in 0..@ids.size { @retire_old_codes(home) }
     }
-    :crash => {
-      kill()
-      start([])
-    }
+    :crash => restart()
   }
 }
 

@@ -1,7 +1,8 @@
-// The requests that staff send in scenes.
+// What scenes share: running the server, sending staff's requests, and reading the replies.
 import json
-import server/scenarios { Reply, TestClient, anonymous, as_user }
+import server/scenarios { Reply, TestClient, anonymous, as_user, kill, move_clock, start }
 import ./flight { Flight }
+import ./main
 import ./manifest { Manifest }
 import ./rights { Rights }
 import ./samples
@@ -10,6 +11,27 @@ import ./view { ReservationView }
 pub const staff_setting = "STAFF_TOKENS=desk:[REDACTED]"
 
 pub const everything = Rights { contact: :change, document: :change, seat: :change, fare: :change }
+
+// Runs the real server on a simulated network, disk and clock.
+pub fn with_server(scene: fn()) { scenarios.run(main.main, settings: [staff_setting], scene) }
+
+// The same on the files that an earlier build saved.
+pub fn with_old_data(files: [(Str, [u8])], starts_at: Moment, scene: fn()) {
+  scenarios.run(main.main, autostart: false, settings: [staff_setting], () => {
+    for (name, contents) in files { scenarios.write_file("data/{name}", contents) }
+    set_clock(starts_at)
+    start([])
+    scene()
+  })
+}
+
+// Starts the server again after a crash.
+pub fn restart() {
+  kill()
+  start([])
+}
+
+pub fn set_clock(to: Moment) { move_clock(to - Clock.now().round_down(1ms)) }
 
 pub fn staff() -> TestClient {
   as_user("desk").with_header("authorization", "Bearer [REDACTED]")
@@ -108,6 +130,12 @@ pub fn set_up_trip_of(describe: fn(Str, List<Text>) -> Text) -> Trip {
 
   expect granted.all(reply => reply.status() == 200)
   Trip { path, agency, employer, companion, partner }
+}
+
+// The error in a reply that has to be a 409.
+pub fn conflict_in(reply: Reply) -> Text {
+  expect reply.status() == 409
+  reply.text_at("error")
 }
 
 // The pairings that a reply shows, such as "ann/ZZ1 bo/ZZ1", or its status if it was refused.

@@ -53,7 +53,7 @@ fn next_action(edit rng: Rng, now: Model, home: Int) -> Action {
       :reroute(if rng.chance(0.7) { some(named) } else { none }, legs[0], onto)
     }
     12 => :transfer(some_of(edit rng, [Outsider.globe, :rival], Outsider.all)[0])
-    13 => if rng.chance(0.5) { :replace_code } else { :cancel_trip(people[0]) }
+    13 => if rng.chance(0.5) { :replace_code } else { :remove_flights(people[0]) }
     14..=16 => :edit_details(maybe(edit rng, holder), people[0], first, second)
     else => :edit_pairing(maybe(edit rng, holder), people[0], legs[0], first, second)
   }

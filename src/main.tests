@@ -4,10 +4,13 @@ import random
 import tasks
 import server/access_test { Customer }
 import server/request_search
-import server/scenarios { Reply, TestClient, anonymous, day, kill, set_disk_fault, start, wait }
+import server/scenarios { Reply, TestClient, anonymous, day, set_disk_fault, wait }
 import server/two_worlds
 import ./comparison { Comparison, Step }
-import ./desk { aboard, code_of, look_up, pairings, staff, traveler, travelers_in }
+import ./desk {
+  aboard, code_of, conflict_in, look_up, pairings, restart, staff, traveler, travelers_in,
+  with_server,
+}
 import ./flight { Flight }
 import ./likely
 import ./model { Person }
@@ -17,17 +20,14 @@ import ./view { StaffView }
 
 with scenarios
 
-fn with_server(scene: fn()) { scenarios.run(main, settings: [desk.staff_setting], scene) }
-
 test "a flight survives a crash, and can be retimed but not given to another carrier" {
   with_server(() => {
     planned = samples.flight("LH1")
     expect desk.put_flight("LH1", planned).status() == 201
-    kill()
-    start([])
+    restart()
     expect desk.put_flight("LH1", Flight { ..planned, arrives: planned.arrives + 1h }).status()
       == 200
-    expect desk.put_flight("LH1", samples.flight("UA1")).text_at("error") == "carrier_is_fixed"
+    expect conflict_in(desk.put_flight("LH1", samples.flight("UA1"))) == "carrier_is_fixed"
   })
 }
 
@@ -57,7 +57,7 @@ test "only staff register parties, each id once, and a partner by its carrier co
   with_server(() => {
     agency = desk.register("globe", "agency")
     expect agency.post("/parties", `{"id":"LH","kind":"partner"}`).status() == 403
-    expect staff().post("/parties", `{"id":"globe","kind":"employer"}`).status() == 409
+    expect conflict_in(desk.post_party("globe", "employer")) == "party_exists"
     expect staff().post("/parties", `{"id":"lufthansa","kind":"partner"}`).status() == 400
     expect staff().post("/parties/nobody/key", "").status() == 404
   })
@@ -67,8 +67,7 @@ test "a reservation survives a crash" {
   with_server(() => {
     desk.record_flights(["ZZ1", "LH2"])
     path = desk.path_of(desk.book([traveler("ann", ["ZZ1", "LH2"]), traveler("bo", ["ZZ1"])]))
-    kill()
-    start([])
+    restart()
     shown = staff().get(path)
     expect shown.text_at("passengers.0.flights.1.flight.carrier") == "LH"
     expect shown.text_at("passengers.1.document") == "bo-document"
@@ -80,11 +79,11 @@ test "a pairing can't be booked twice, in one reservation or in two" {
   with_server(() => {
     desk.record_flights(["ZZ1", "LH2"])
     (outbound, inbound) = (traveler("ann", ["ZZ1"]), traveler("ann", ["LH2"]))
-    expect desk.book([traveler("ann", ["ZZ1", "ZZ1"])]).text_at("error") == "already_booked"
-    expect desk.book([outbound, outbound]).text_at("error") == "repeated_passenger"
-    expect desk.book([traveler("ann", ["UA3"])]).text_at("error") == "unknown_flight"
+    expect conflict_in(desk.book([traveler("ann", ["ZZ1", "ZZ1"])])) == "already_booked"
+    expect conflict_in(desk.book([outbound, outbound])) == "repeated_passenger"
+    expect conflict_in(desk.book([traveler("ann", ["UA3"])])) == "unknown_flight"
     expect desk.book([outbound]).status() == 201
-    expect desk.book([traveler("bo", ["ZZ1"]), outbound]).text_at("error") == "already_booked"
+    expect conflict_in(desk.book([traveler("bo", ["ZZ1"]), outbound])) == "already_booked"
     expect desk.book([traveler("bo", ["ZZ1"]), inbound]).status() == 201
   })
 }
@@ -108,17 +107,17 @@ test "staff record and revoke grants, but not for an agency that doesn't manage 
     }
 
     ann = traveler("ann", ["ZZ1"])
-    expect desk.book_through("acme", [ann]).text_at("error") == "not_an_agency"
+    expect conflict_in(desk.book_through("acme", [ann])) == "not_an_agency"
     path = desk.path_of(desk.book_through("globe", [ann]))
 
     fares = Rights { fare: :see }
-    expect desk.grant(path, "rival", ["ann"], ["ZZ1"], fares).text_at("error") == "other_agency"
-    expect desk.grant(path, "nobody", ["ann"], ["ZZ1"], fares).text_at("error") == "unknown_party"
+    expect conflict_in(desk.grant(path, "rival", ["ann"], ["ZZ1"], fares)) == "other_agency"
+    expect conflict_in(desk.grant(path, "nobody", ["ann"], ["ZZ1"], fares)) == "unknown_party"
     granted = desk.grant(path, "globe", ["ann"], ["ZZ1"], fares)
     expect granted.text_at("grants.0.party") == "globe"
     expect granted.json_at("grants.0.rights") == json.encode(fares)
 
-    expect staff().delete("{path}/grants/globe?passenger=bo").text_at("error") == "no_such_grant"
+    expect conflict_in(staff().delete("{path}/grants/globe?passenger=bo")) == "no_such_grant"
     expect staff().delete("{path}/grants/globe?passenger=").status() == 400
     expect staff().delete("{path}/grants/globe?passenger=ann").int_at("grants.size") == 0
   })
@@ -439,8 +438,8 @@ test "a split that names a stranger, everyone or nobody changes nothing" {
   with_server(() => {
     path = desk.set_up_trip().path
     before = staff().get(path).body
-    expect desk.split(path, ["ann", "di"]).text_at("error") == "not_booked"
-    expect desk.split(path, ["bo", "ann"]).text_at("error") == "one_sided_split"
+    expect conflict_in(desk.split(path, ["ann", "di"])) == "not_booked"
+    expect conflict_in(desk.split(path, ["bo", "ann"])) == "one_sided_split"
     expect desk.split(path, []).status() == 400
     expect staff().get(path).body == before
   })
@@ -507,8 +506,8 @@ test "a reroute can't take another reservation's pairing until that one has let 
     path = desk.set_up_trip().path
     other = desk.path_of(desk.book([traveler("ann", ["ZZ9"])]))
     before = staff().get(path).body
-    expect desk.reroute(path, "LH9", ["ZZ9"]).text_at("error") == "already_booked"
-    expect desk.reroute(other, "LH9", []).text_at("error") == "not_booked"
+    expect conflict_in(desk.reroute(path, "LH9", ["ZZ9"])) == "already_booked"
+    expect conflict_in(desk.reroute(other, "LH9", [])) == "not_booked"
     expect staff().get(path).body == before
     expect desk.reroute(other, "ZZ9", []).status() == 200
     expect desk.reroute(path, "LH9", ["ZZ9"]).status() == 200
@@ -693,16 +692,13 @@ test "using an old flight's id again is refused, and gives nobody a right back" 
   with_server(() => {
     (path, employer) = book_old_flight()
     for restarts in [false, true] {
-      if restarts {
-        kill()
-        start([])
-      }
+      if restarts { restart() }
 
       refused = desk.put_flight("OLD", arriving_in(day))
       expect employer.get(path).status() == 404
       expect employer.patch("{path}/passengers/ann", `{"document":"P1234567"}`).status() == 404
       expect look_up(code_of(path)).status() == 404
-      expect refused.status() == 409 and refused.text_at("error") == "flight_closed"
+      expect conflict_in(refused) == "flight_closed"
     }
   })
 }
@@ -711,8 +707,7 @@ test "a flight closes 72 hours after it arrives, to all but a report that change
   with_server(() => {
     closed = arriving_in(-73h - 123us)
     expect desk.put_flight("OLD", closed).status() == 201
-    kill()
-    start([])
+    restart()
     for (changed, code) in [
       (Flight { ..closed, destination: "BOS" }, "flight_closed"),
       (Flight { ..closed, origin: "MUC" }, "flight_closed"),
@@ -721,7 +716,7 @@ test "a flight closes 72 hours after it arrives, to all but a report that change
       (Flight { ..closed, carrier: "UA" }, "carrier_is_fixed"),
     ] {
       refused = desk.put_flight("OLD", changed)
-      expect refused.status() == 409 and refused.text_at("error") == code
+      expect conflict_in(refused) == code
       expect desk.put_flight("OLD", closed).status() == 200
     }
 
@@ -734,7 +729,7 @@ test "a mistyped year can't close a flight that's still to fly" {
   with_server(() => {
     code = code_of(book_pair().0)
     refused = desk.put_flight("LH1", arriving_in(day * -365))
-    expect refused.status() == 409 and refused.text_at("error") == "flight_closed"
+    expect conflict_in(refused) == "flight_closed"
     expect look_up(code).text_at("passengers.0.flights.0.stage") == "active"
     expect desk.put_flight("LH1", arriving_in(-1h)).status() == 200
     expect look_up(code).text_at("passengers.0.flights.0.stage") == "read_only"
@@ -757,33 +752,30 @@ const ann_without_flights =
   `{"id":"ann","name":"ann-name","contact":"ann-contact","document":"ann-document","flights":[]}`
 
 // Books Ann alone on LH1, and returns the reply to removing that flight.
-fn cancel_only_flight() -> Reply {
+fn remove_only_flight() -> Reply {
   desk.record_flights(["LH1"])
   desk.reroute(desk.path_of(desk.book([traveler("ann", ["LH1"])])), "LH1", [])
 }
 
 test "staff still read and list a reservation that's left without flights" {
   with_server(() => {
-    canceled = cancel_only_flight()
-    expect canceled.json_at("passengers") == "[{ann_without_flights}]"
+    emptied = remove_only_flight()
+    expect emptied.json_at("passengers") == "[{ann_without_flights}]"
     for restarts in [false, true] {
-      if restarts {
-        kill()
-        start([])
-      }
+      if restarts { restart() }
 
-      expect staff().get(desk.path_of(canceled)).body == canceled.body
+      expect staff().get(desk.path_of(emptied)).body == emptied.body
       listed = staff().get("/reservations")
-      expect listed.text_at("reservations.0.id") == canceled.text_at("id")
+      expect listed.text_at("reservations.0.id") == emptied.text_at("id")
       expect listed.json_at("reservations.0.passengers") == `[{"id":"ann","name":"ann-name"}]`
-      expect look_up(canceled.text_at("code")).status() == 404
+      expect look_up(emptied.text_at("code")).status() == 404
     }
   })
 }
 
 test "staff change and clear the details of a traveler without flights" {
   with_server(() => {
-    path = desk.path_of(cancel_only_flight())
+    path = desk.path_of(remove_only_flight())
     ann = "{path}/passengers/ann"
     expect staff().patch(ann, `{"contact":"555-0100","document":null}`).status() == 204
     expect staff().get(path).json_at("passengers.0")
@@ -794,7 +786,7 @@ test "staff change and clear the details of a traveler without flights" {
 
 // Books Ann on LH1 and Bo on LH2, lets their agency change both contacts, and then removes LH1.
 // Returns the reservation's path and the agency.
-fn cancel_one_of_two() -> (Text, TestClient) {
+fn remove_one_of_two_flights() -> (Text, TestClient) {
   desk.record_flights(["LH1", "LH2"])
   agency = desk.register("globe", "agency")
   path =
@@ -807,7 +799,7 @@ fn cancel_one_of_two() -> (Text, TestClient) {
 
 test "a traveler without flights keeps her place for staff, and is gone for everyone else" {
   with_server(() => {
-    (path, agency) = cancel_one_of_two()
+    (path, agency) = remove_one_of_two_flights()
     expect travelers_in(staff().get(path)) == "ann bo"
     expect travelers_in(agency.get(path)) == "bo"
     expect travelers_in(look_up(code_of(path))) == "bo"
@@ -824,7 +816,7 @@ test "a traveler without flights keeps her place for staff, and is gone for ever
 
 test "a traveler without flights is split into a reservation that only staff see" {
   with_server(() => {
-    (path, agency) = cancel_one_of_two()
+    (path, agency) = remove_one_of_two_flights()
     sides = desk.split(path, ["ann"])
     expect sides.status() == 201
     expect sides.json_at("moved.passengers") == "[{ann_without_flights}]"
@@ -845,7 +837,7 @@ test "a transfer gives the new agency just what the old one had, and shuts the o
     rival = desk.register("rival", "agency")
     _ = staff().delete("{trip.path}/grants/globe?flight=LH9")
     (old_view, old_code) = (trip.agency.get(trip.path).body, code_of(trip.path))
-    expect desk.transfer(trip.path, "acme").text_at("error") == "not_an_agency"
+    expect conflict_in(desk.transfer(trip.path, "acme")) == "not_an_agency"
     expect desk.transfer(trip.path, "globe").text_at("code") == old_code
 
     expect desk.transfer(trip.path, "rival").text_at("agency") == "rival"
@@ -976,18 +968,13 @@ test "a closed flight can't be cancelled, but a cancellation can always be repea
   with_server(() => {
     _ = book_past_flights()
     refused = desk.cancel("RECENT")
-    expect refused.status() == 409 and refused.text_at("error") == "flight_closed"
+    expect conflict_in(refused) == "flight_closed"
 
     expect desk.put_flight("LATE", arriving_in(-71h)).status() == 201
     expect desk.cancel("LATE").json_at("passengers") == "[]"
     wait(2h)
     expect desk.cancel("LATE").status() == 200
   })
-}
-
-fn conflict_in(reply: Reply) -> Text {
-  expect reply.status() == 409
-  reply.text_at("error")
 }
 
 test "nobody is booked or rerouted onto a cancelled flight, and no report changes it" {
@@ -997,10 +984,7 @@ test "nobody is booked or rerouted onto a cancelled flight, and no report change
     (planned, before) = (samples.flight("LH1"), staff().get(path).body)
     expect desk.cancel("LH1").status() == 200
     for restarts in [false, true] {
-      if restarts {
-        kill()
-        start([])
-      }
+      if restarts { restart() }
 
       expect conflict_in(desk.book([traveler("bo", ["LH3", "LH1"])])) == "flight_cancelled"
       expect conflict_in(desk.reroute(path, "LH2", ["LH1"])) == "flight_cancelled"
@@ -1226,8 +1210,7 @@ test "a full flight is shared among others, by more names than a reservation hol
     paths = ids.chunks(2).map(two => desk.path_of(desk.book(two.map(id => traveler(id, ["LH1"])))))
     expect desk.reroute_flight("LH1", ["LH2"], copy ids[..101]).int_at("reservations.size") == 51
     expect desk.reroute_flight("LH1", []).int_at("reservations.size") == 25
-    kill()
-    start([])
+    restart()
     expect aboard(staff(), "LH2") == ids[..101].join(" ") and aboard(staff(), "LH1") == ""
     everyone = paths.flat_map(path => json.decode<StaffView>(staff().get(path).body).passengers)
     expect everyone.filter(shown => shown.flights.is_empty()).map(shown => shown.id) == ids[101..]

@@ -1,8 +1,7 @@
 // Finding a party's reservations, and correcting its kind, on the real server.
 import tasks
-import server/scenarios { TestClient, anonymous, day, kill, start }
-import ./desk { staff, traveler }
-import ./main
+import server/scenarios { TestClient, anonymous, day }
+import ./desk { conflict_in, restart, staff, traveler, with_server }
 import ./rights { Rights }
 import ./samples
 
@@ -13,7 +12,7 @@ data Parties { acme: TestClient, globe: TestClient }
 // F1 is LH's and U1 is UA's, both a month away. OLD is LH's, and arrived a year ago. Acme is an
 // employer, and globe and orbit are agencies.
 fn with_parties(scene: fn(Parties)) {
-  scenarios.run(main.main, settings: [desk.staff_setting], () => {
+  with_server(() => {
     for (id, reported) in [
       ("F1", samples.flight("LH30")),
       ("U1", samples.flight("UA30")),
@@ -66,8 +65,7 @@ test "staff find a party's grants after a split, even those that have faded" {
 
     expect staff().delete("{path}/grants/acme").status() == 200
     expect listed_for("acme") == "hal ida"
-    kill()
-    start([])
+    restart()
     expect listed_for("acme") == "hal ida"
     desk.revoke_key("acme")
     expect listed_for("acme") == "hal ida"
@@ -88,9 +86,7 @@ test "staff find what an agency manages, though it has no grant there" {
 const old_transfer = embed "../test/old_transfer/"
 
 test "staff find what an agency manages in data from before they could" {
-  scenarios.run(main.main, autostart: false, settings: [desk.staff_setting], () => {
-    for (name, contents) in old_transfer { scenarios.write_file("data/{name}", contents) }
-    start([])
+  desk.with_old_data(old_transfer, samples.today, () => {
     expect ["globe", "orbit", "acme"].map(listed_for) == ["ida", "bo", ""]
     globe = desk.key_holder("globe", staff().post("/parties/globe/key", ""))
     expect globe.get("/reservations").body == `{"reservations":[]}`
@@ -100,8 +96,7 @@ test "staff find what an agency manages in data from before they could" {
 test "the list refuses a party that's unknown or empty, and a name that it doesn't read" {
   with_parties(parties => {
     for party in ["nobody", "ACME", "acme%20"] {
-      unknown = staff().get("/reservations?party={party}")
-      expect unknown.status() == 409 and unknown.text_at("error") == "unknown_party"
+      expect conflict_in(staff().get("/reservations?party={party}")) == "unknown_party"
     }
 
     for client in [staff(), parties.acme] {
@@ -128,11 +123,6 @@ test "a party that asks for any party's list gets the same refusal" {
   })
 }
 
-fn is_taken(id: Str, kind: Str) -> Bool {
-  reply = desk.post_party(id, kind)
-  reply.status() == 409 and reply.text_at("error") == "party_exists"
-}
-
 fn register_again(id: Str, kind: Str) -> TestClient {
   reply = desk.post_party(id, kind)
   expect reply.status() == 201
@@ -143,17 +133,17 @@ test "an airline under the wrong kind becomes a partner once it has no key and n
   with_parties(_ => {
     employer = desk.register("UA", "employer")
     (ann, hal) = (book_with_grant("UA", ["ann"], "U1"), book_with_grant("UA", ["hal"], "OLD"))
-    expect is_taken("UA", "partner")
+    expect conflict_in(desk.post_party("UA", "partner")) == "party_exists"
     desk.revoke_key("UA")
     for path in [ann, hal] {
-      expect is_taken("UA", "partner") and is_taken("UA", "agency")
+      expect conflict_in(desk.post_party("UA", "partner")) == "party_exists"
+      expect conflict_in(desk.post_party("UA", "agency")) == "party_exists"
       expect staff().delete("{path}/grants/UA").status() == 200
     }
 
-    expect is_taken("UA", "employer")
+    expect conflict_in(desk.post_party("UA", "employer")) == "party_exists"
     partner = register_again("UA", "partner")
-    kill()
-    start([])
+    restart()
     expect employer.get("/me").status() == 401
     expect partner.get("/me").text_at("kind") == "partner"
     expect partner.get(ann).status() == 404
@@ -169,13 +159,13 @@ test "a party keeps its kind while it manages a reservation, or has a key" {
   with_parties(_ => {
     path = desk.path_of(desk.book_through("globe", [traveler("ann", ["F1"])]))
     desk.revoke_key("globe")
-    expect is_taken("globe", "employer")
+    expect conflict_in(desk.post_party("globe", "employer")) == "party_exists"
     expect desk.reroute(path, "F1", []).status() == 200
-    expect is_taken("globe", "employer")
+    expect conflict_in(desk.post_party("globe", "employer")) == "party_exists"
     expect desk.transfer(path, "orbit").status() == 200
     expect desk.post_party("globe", "partner").status() == 400
     expect register_again("globe", "employer").get("/me").text_at("kind") == "employer"
-    expect is_taken("acme", "companion")
+    expect conflict_in(desk.post_party("acme", "companion")) == "party_exists"
   })
 }
 
@@ -189,7 +179,7 @@ test "a party that's registered again isn't sent the stored reply to an earlier 
     desk.revoke_key("acme")
     companion = register_again("acme", "companion")
     repeated = companion.with_header("idempotency-key", "1").patch(ann, body)
-    expect repeated.status() == 409 and repeated.text_at("error") == "already_done"
+    expect conflict_in(repeated) == "already_done"
 
     later = companion.with_header("idempotency-key", "2")
     expect later.patch(ann, body).status() == 404
