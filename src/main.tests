@@ -17,29 +17,9 @@ import ./model { Person }
 import ./rights { Rights }
 import ./samples
 import ./view { StaffView }
+import ./scenes/set_ups { Narrowing, arriving_in, book_pair }
 
 with scenarios
-
-test "a flight survives a crash, and can be retimed but not given to another carrier" {
-  with_server(() => {
-    planned = samples.flight("LH1")
-    expect desk.put_flight("LH1", planned).status() == 201
-    restart()
-    expect desk.put_flight("LH1", Flight { ..planned, arrives: planned.arrives + 1h }).status()
-      == 200
-    expect conflict_in(desk.put_flight("LH1", samples.flight("UA1"))) == "carrier_is_fixed"
-  })
-}
-
-test "a flight is refused from a stranger, or if it makes no sense" {
-  with_server(() => {
-    body = json.encode(samples.flight("LH1"))
-    expect anonymous().put("/flights/LH1", body).status() == 401
-    for (good, bad) in [("T01:", "T09:"), ("FRA", "fra"), ("LH", "L")] {
-      expect staff().put("/flights/LH1", body.replace(good, bad)).status() == 400
-    }
-  })
-}
 
 test "a party signs in with its latest key, until that's revoked" {
   with_server(() => {
@@ -558,13 +538,6 @@ test "grants that a partner lost with its last flight don't come back with anoth
   })
 }
 
-// Books Ann and Bo on LH1 through globe, and returns the reservation's path and that agency.
-fn book_pair() -> (Text, TestClient) {
-  desk.record_flights(["LH1"])
-  agency = desk.register("globe", "agency")
-  (desk.path_of(desk.book_through("globe", ["ann", "bo"].map(id => traveler(id, ["LH1"])))), agency)
-}
-
 // The body of a reroute that removes LH1, with these members added.
 fn removal(members: [Text]) -> Text {
   `{"flight":"LH1","replacements":[]` + members.map(member => ",{member}").join("") + "}"
@@ -587,17 +560,6 @@ test "a reroute with a query or null passengers is refused, and changes nobody" 
     everyone = staff().post("{path}/reroute?", removal([]))
     expect everyone.status() == 200 and pairings(everyone) == ""
   })
-}
-
-// A member by which staff may try to say whom a reroute is for, and the `pairings` of the reply.
-table Narrowing | member: Str            | outcome: Str {
-  ann           | `"passengers":["ann"]` | "bo/LH1"
-  bo            | `"passengers":["bo"]`  | "ann/LH1"
-  stranger      | `"passengers":["cy"]`  | "409"
-  null          | `"passengers":null`    | "400"
-  empty         | `"passengers":[]`      | "400"
-  not_a_list    | `"passengers":"ann"`   | "400"
-  misspelled    | `"passenger":["ann"]`  | "400"
 }
 
 test "whatever a reroute sends, it changes just the travelers that it names, or nobody" {
@@ -673,78 +635,6 @@ test "reads other than the list of reservations ignore a query that they don't k
     expect agency.get("/reservations?x=1").status() == 400
     typed = json.object().put("code", code_of(path)).finish()
     expect pairings(anonymous().post("/lookup?x=1", typed)) == "ann/LH1 bo/LH1"
-  })
-}
-
-fn arriving_in(time_left: Duration) -> Flight { samples.flight_arriving(Clock.now() + time_left) }
-
-// Books Ann on OLD, which arrived 100 days ago, and grants acme the right to change her document.
-// Returns the reservation's path and that employer.
-fn book_old_flight() -> (Text, TestClient) {
-  expect desk.put_flight("OLD", arriving_in(day * -100)).status() == 201
-  employer = desk.register("acme", "employer")
-  path = desk.path_of(desk.book([traveler("ann", ["OLD"])]))
-  expect desk.grant(path, "acme", ["ann"], ["OLD"], Rights { document: :change }).status() == 200
-  (path, employer)
-}
-
-test "using an old flight's id again is refused, and gives nobody a right back" {
-  with_server(() => {
-    (path, employer) = book_old_flight()
-    for restarts in [false, true] {
-      if restarts { restart() }
-
-      refused = desk.put_flight("OLD", arriving_in(day))
-      expect employer.get(path).status() == 404
-      expect employer.patch("{path}/passengers/ann", `{"document":"P1234567"}`).status() == 404
-      expect look_up(code_of(path)).status() == 404
-      expect conflict_in(refused) == "flight_closed"
-    }
-  })
-}
-
-test "a flight closes 72 hours after it arrives, to all but a report that changes nothing" {
-  with_server(() => {
-    closed = arriving_in(-73h - 123us)
-    expect desk.put_flight("OLD", closed).status() == 201
-    restart()
-    for (changed, code) in [
-      (Flight { ..closed, destination: "BOS" }, "flight_closed"),
-      (Flight { ..closed, origin: "MUC" }, "flight_closed"),
-      (Flight { ..closed, number: "2" }, "flight_closed"),
-      (Flight { ..closed, departs: closed.departs - 1h }, "flight_closed"),
-      (Flight { ..closed, carrier: "UA" }, "carrier_is_fixed"),
-    ] {
-      refused = desk.put_flight("OLD", changed)
-      expect conflict_in(refused) == code
-      expect desk.put_flight("OLD", closed).status() == 200
-    }
-
-    expect desk.put_flight("LATE", arriving_in(-71h)).status() == 201
-    expect desk.put_flight("LATE", arriving_in(day)).status() == 200
-  })
-}
-
-test "a mistyped year can't close a flight that's still to fly" {
-  with_server(() => {
-    code = code_of(book_pair().0)
-    refused = desk.put_flight("LH1", arriving_in(day * -365))
-    expect conflict_in(refused) == "flight_closed"
-    expect look_up(code).text_at("passengers.0.flights.0.stage") == "active"
-    expect desk.put_flight("LH1", arriving_in(-1h)).status() == 200
-    expect look_up(code).text_at("passengers.0.flights.0.stage") == "read_only"
-  })
-}
-
-test "staff correct a closed flight by rerouting to another, and its grants carry" {
-  with_server(() => {
-    (path, employer) = book_old_flight()
-    expect desk.put_flight("NEW", arriving_in(day)).status() == 201
-    expect desk.reroute(path, "OLD", ["NEW"]).status() == 200
-    shown = employer.get(path)
-    expect pairings(shown) == "ann/NEW"
-    expect shown.text_at("passengers.0.document") == "ann-document"
-    expect shown.text_at("passengers.0.flights.0.stage") == "active"
   })
 }
 
@@ -847,415 +737,6 @@ test "a transfer gives the new agency just what the old one had, and shuts the o
     expect trip.agency.patch("{trip.path}/passengers/ann", `{"contact":"x"}`).status() == 404
     expect look_up(old_code).status() == 404
     expect pairings(trip.employer.get(trip.path)) == "ann/ZZ1 ann/LH9"
-  })
-}
-
-test "a flight's list has just the travelers and the parts that the caller's views have" {
-  with_server(() => {
-    desk.record_flights(["LH1", "LH2", "LH3"])
-    (employer, partner) = (desk.register("acme", "employer"), desk.register("LH", "partner"))
-    path = desk.path_of(desk.book(["cy", "ann"].map(id => traveler(id, ["LH1", "LH2"]))))
-    _ = desk.book([traveler("bo", ["LH1"])])
-    _ = desk.book([traveler("di", ["LH2"])])
-    _ = staff().patch("{path}/passengers/ann/flights/LH1", `{"seat":"1A"}`)
-    _ = desk.grant(path, "acme", ["ann"], ["LH1"], Rights { seat: :see })
-    _ = desk.grant(path, "acme", ["ann"], ["LH2"], Rights { document: :see })
-    _ = desk.grant(path, "acme", ["cy"], ["LH2"], Rights {})
-    expect aboard(staff(), "LH1") == "ann bo cy"
-
-    moved = desk.split(path, ["ann"]).text_at("moved.id")
-    entry = json.object()
-      .put("reservation", moved)
-      .put("id", "ann")
-      .put("name", "ann-name")
-      .put("document", "ann-document")
-      .put("seat", "1A")
-      .put("stage", "active")
-      .put("rights", Rights { seat: :see })
-    expect employer.get("/flights/LH1").body
-      == `{"id":"LH1","flight":`
-        + json.encode(samples.flight("LH1"))
-        + `,"passengers":[`
-        + entry.finish()
-        + "]}"
-
-    expect aboard(partner, "LH1") == "404"
-    expect partner.get("/flights/LH1").body == partner.get("/flights/NOPE").body
-    expect aboard(anonymous(), "LH1") == "401"
-    expect aboard(staff(), "NOPE") == "404"
-    expect staff().get("/flights/LH3").json_at("passengers") == "[]"
-  })
-}
-
-test "a flight's list is in byte order, whichever reservations its travelers are on" {
-  with_server(() => {
-    desk.record_flights(["LH1"])
-    for ids in [["b", "_", "a9"], ["a10", "Z", "a"]] {
-      _ = desk.book(ids.map(id => traveler(id, ["LH1"])))
-    }
-
-    expect aboard(staff(), "LH1") == "Z _ a a10 a9 b"
-  })
-}
-
-// Books Ann, with a fare, on RECENT, which arrived 73 hours ago, and on OLD, which arrived 91 days
-// ago. Returns an employer that was granted her document and fare on both.
-fn book_past_flights() -> TestClient {
-  expect desk.put_flight("RECENT", arriving_in(-73h)).status() == 201
-  expect desk.put_flight("OLD", arriving_in(day * -91)).status() == 201
-  employer = desk.register("acme", "employer")
-  path = desk.path_of(desk.book([traveler("ann", ["RECENT", "OLD"])]))
-  fare = `{"fare":{"amount":100,"currency":"EUR"}}`
-  expect staff().patch("{path}/passengers/ann/flights/RECENT", fare).status() == 204
-  rights = Rights { document: :see, fare: :see }
-  expect desk.grant(path, "acme", ["ann"], ["RECENT", "OLD"], rights).status() == 200
-  employer
-}
-
-test "a flight's list fades as the views do" {
-  with_server(() => {
-    employer = book_past_flights()
-    recent = employer.get("/flights/RECENT")
-    expect recent.text_at("passengers.0.stage") == "records"
-    expect recent.int_at("passengers.0.fare.amount") == 100
-    expect not recent.contains("ann-document")
-    expect aboard(employer, "OLD") == "404"
-    expect staff().get("/flights/OLD").text_at("passengers.0.stage") == "ended"
-  })
-}
-
-test "cancelling a flight marks it in every view, and changes nothing else" {
-  with_server(() => {
-    desk.record_flights(["LH1", "LH2"])
-    employer = desk.register("acme", "employer")
-    path = desk.path_of(desk.book(["ann", "bo"].map(id => traveler(id, ["LH1", "LH2"]))))
-    _ = desk.grant(path, "acme", ["ann", "bo"], ["LH1", "LH2"], Rights { seat: :change })
-    (before, code) = (staff().get(path).body, code_of(path))
-    expect employer.post("/flights/LH1/cancel", "").status() == 403
-    expect anonymous().post("/flights/LH1/cancel", "").status() == 401
-    expect staff().post("/flights/LH1/cancel?passenger=ann", "").status() == 400
-    for body in [`{}`, " ", "null"] {
-      expect staff().post("/flights/LH1/cancel", body).status() == 400
-    }
-
-    expect desk.cancel("NOPE").status() == 404
-    expect staff().get(path).body == before
-    expect not before.contains("cancelled")
-      and not staff().get("/flights/LH1").contains("cancelled")
-
-    for _ in 0..2 {
-      cancelled = desk.cancel("LH1")
-      expect cancelled.status() == 200 and cancelled.body == staff().get("/flights/LH1").body
-      expect cancelled.json_at("cancelled") == "true" and cancelled.body.count("cancelled") == 1
-    }
-
-    expect staff().get(path).body.replace(`"cancelled":true,`, "") == before
-    for shown in [staff().get(path), employer.get(path), look_up(code)] {
-      for i in 0..2 {
-        expect shown.json_at("passengers.{i}.flights.0.cancelled") == "true"
-      }
-
-      expect shown.body.count("cancelled") == 2
-    }
-
-    expect employer.patch("{path}/passengers/ann/flights/LH1", `{"seat":"1A"}`).status() == 204
-    expect desk.split(path, ["bo"]).status() == 201
-    expect aboard(employer, "LH1") == "ann bo"
-  })
-}
-
-test "a closed flight can't be cancelled, but a cancellation can always be repeated" {
-  with_server(() => {
-    _ = book_past_flights()
-    refused = desk.cancel("RECENT")
-    expect conflict_in(refused) == "flight_closed"
-
-    expect desk.put_flight("LATE", arriving_in(-71h)).status() == 201
-    expect desk.cancel("LATE").json_at("passengers") == "[]"
-    wait(2h)
-    expect desk.cancel("LATE").status() == 200
-  })
-}
-
-test "nobody is booked or rerouted onto a cancelled flight, and no report changes it" {
-  with_server(() => {
-    desk.record_flights(["LH1", "LH2", "LH3"])
-    path = desk.path_of(desk.book([traveler("ann", ["LH2"])]))
-    (planned, before) = (samples.flight("LH1"), staff().get(path).body)
-    expect desk.cancel("LH1").status() == 200
-    for restarts in [false, true] {
-      if restarts { restart() }
-
-      expect conflict_in(desk.book([traveler("bo", ["LH3", "LH1"])])) == "flight_cancelled"
-      expect conflict_in(desk.reroute(path, "LH2", ["LH1"])) == "flight_cancelled"
-      expect conflict_in(desk.reroute(path, "LH2", ["LH1", "NOPE"])) == "unknown_flight"
-      expect conflict_in(desk.reroute_flight("LH2", ["LH3", "LH1"])) == "flight_cancelled"
-      for (changed, code) in [
-        (Flight { ..planned, arrives: planned.arrives + 1h }, "flight_cancelled"),
-        (Flight { ..planned, carrier: "UA" }, "carrier_is_fixed"),
-        (arriving_in(-73h), "flight_closed"),
-      ] {
-        expect conflict_in(desk.put_flight("LH1", changed)) == code
-      }
-
-      expect desk.put_flight("LH1", planned).status() == 200
-      expect staff().get("/flights/LH1").json_at("cancelled") == "true"
-      expect aboard(staff(), "LH1") == "" and staff().get(path).body == before
-    }
-  })
-}
-
-test "those who book a flight as it's cancelled are refused, or are on the cancellation's list" {
-  with_server(() => {
-    desk.record_flights(["LH1", "LH2"])
-    path = desk.path_of(desk.book([traveler("bo", ["LH2"])]))
-    replies = simulate(only: [], () => tasks.map_index(3, i => match i {
-      0 => desk.book([traveler("ann", ["LH1"])])
-      1 => desk.reroute(path, "LH2", ["LH1"])
-      else => desk.cancel("LH1")
-    }))
-
-    expect replies[2].body == staff().get("/flights/LH1").body
-    for i, name in ["ann-name", "bo-name"] {
-      if replies[2].contains(name) {
-        expect replies[i].status() == [201, 200][i]
-      } else {
-        expect conflict_in(replies[i]) == "flight_cancelled"
-      }
-    }
-  })
-}
-
-test "a flight's reroute treats each reservation as its own would, and says whom to tell" {
-  with_server(() => {
-    desk.record_flights(["LH1", "LH2", "UA1", "UA2"])
-    (employer, partner) = (desk.register("acme", "employer"), desk.register("LH", "partner"))
-    couple = desk.book(["bo", "ann"].map(id => traveler(id, ["LH1"])))
-    (single, other) = (desk.book([traveler("cy", ["LH1"])]), desk.book([traveler("di", ["LH2"])]))
-    path = desk.path_of(couple)
-    ticket = `{"seat":"1A","fare":{"amount":100,"currency":"EUR"}}`
-    expect staff().patch("{path}/passengers/ann/flights/LH1", ticket).status() == 204
-    for party in ["LH", "acme"] { _ = desk.grant(path, party, ["ann"], ["LH1"], Rights {}) }
-    _ = desk.grant(desk.path_of(single), "acme", ["cy"], ["LH1"], Rights {})
-    expect desk.cancel("LH1").status() == 200
-
-    (clerk, body) = (staff().with_header("idempotency-key", "1"), `{"replacements":["UA1","UA2"]}`)
-    moved = clerk.post("/flights/LH1/reroute", body)
-    expect moved.status() == 200 and moved.int_at("reservations.size") == 2
-    expect moved.json_at("reservations.0")
-      == `{"id":"`
-        + couple.text_at("id")
-        + `","passengers":["ann","bo"],"new_code":"`
-        + code_of(path)
-        + `"}`
-    expect moved.json_at("reservations.1")
-      == `{"id":"` + single.text_at("id") + `","passengers":["cy"]}`
-    expect pairings(look_up(couple.text_at("code"))) == "bo/UA1 bo/UA2 ann/UA1 ann/UA2"
-    expect pairings(look_up(single.text_at("code"))) == "cy/UA1 cy/UA2"
-
-    shown = staff().get(path)
-    expect not shown.body.contains(`"1A"`) and shown.body.count(`"EUR"`) == 1
-    expect shown.int_at("passengers.1.flights.0.fare.amount") == 100
-    expect partner.get(path).status() == 404
-    for flight in ["LH1", "UA1", "UA2"] { expect aboard(partner, flight) == "404" }
-    for flight in ["UA1", "UA2"] { expect aboard(employer, flight) == "ann cy" }
-    expect aboard(staff(), "LH1") == "" and staff().get(desk.path_of(other)).body == other.body
-
-    expect clerk.post("/flights/LH1/reroute", body).body == moved.body
-    again = staff().with_header("idempotency-key", "2").post("/flights/LH1/reroute", body)
-    expect conflict_in(again) == "not_booked"
-  })
-}
-
-test "a closed flight's travelers can be rerouted by name, and its grants carry" {
-  with_server(() => {
-    employer = book_past_flights()
-    desk.record_flights(["LH1"])
-    expect desk.reroute_flight("RECENT", ["LH1"], ["ann"]).status() == 200
-    listed = employer.get("/flights/LH1")
-    expect listed.text_at("passengers.0.stage") == "active"
-    expect listed.text_at("passengers.0.document") == "ann-document"
-  })
-}
-
-test "undoing a reroute onto last year's flight leaves last year's travelers alone" {
-  with_server(() => {
-    desk.record_flights(["LH30", "LH31"])
-    expect desk.cancel("LH31").status() == 200
-    expect desk.put_flight("OLD", arriving_in(day * -365)).status() == 201
-    employer = desk.register("acme", "employer")
-    hal = desk.path_of(desk.book([traveler("hal", ["OLD"])]))
-    expect desk.grant(hal, "acme", ["hal"], ["OLD"], Rights { document: :change }).status() == 200
-    ann = desk.path_of(desk.book([traveler("ann", ["LH30"])]))
-    expect desk.reroute(ann, "LH30", ["OLD"]).status() == 200
-    before = [hal, ann].map(path => staff().get(path).body)
-
-    choices: List<List<Text>> = [["LH30"], [], ["OLD"]]
-    for replacements in choices {
-      refused = desk.reroute_flight("OLD", replacements)
-      expect employer.get(hal).status() == 404
-      expect conflict_in(refused) == "flight_closed"
-      expect refused.text_at("message").contains("name the passengers")
-    }
-
-    expect conflict_in(desk.reroute_flight("OLD", ["NOPE"])) == "unknown_flight"
-    expect conflict_in(desk.reroute_flight("OLD", ["LH31"])) == "flight_cancelled"
-    expect [hal, ann].map(path => staff().get(path).body) == before
-
-    expect desk.reroute_flight("OLD", ["LH30"], ["ann"]).status() == 200
-    expect aboard(staff(), "LH30") == "ann" and staff().get(hal).body == before[0]
-    expect look_up(code_of(hal)).status() == 404 and employer.get(hal).status() == 404
-  })
-}
-
-test "a flight's reroute needs names once the flight has closed, and a reservation's never does" {
-  with_server(() => {
-    desk.record_flights(["LH30"])
-    for (id, ago) in [("LATE", 71h), ("GONE", 73h), ("OLD", day * 365)] {
-      expect desk.put_flight(id, arriving_in(-ago)).status() == 201
-    }
-
-    _ = desk.book([traveler("bo", ["LATE"])])
-    cy = desk.path_of(desk.book([traveler("cy", ["GONE"])]))
-    (clerk, body) = (staff().with_header("idempotency-key", "1"), `{"replacements":["LH30"]}`)
-    moved = clerk.post("/flights/LATE/reroute", body)
-    expect moved.status() == 200
-    for flight in ["GONE", "OLD"] {
-      expect conflict_in(desk.reroute_flight(flight, ["LH30"])) == "flight_closed"
-    }
-
-    expect pairings(desk.reroute(cy, "GONE", ["LH30"])) == "cy/LH30"
-    expect desk.reroute_flight("LH30", ["OLD"]).status() == 200
-
-    wait(2h)  // LATE closes, and a retry still gets its first reply.
-    expect clerk.post("/flights/LATE/reroute", body).body == moved.body
-  })
-}
-
-test "a flight's reroute lists everyone who blocks it, and moves nobody" {
-  with_server(() => {
-    others = List.filled_by(15, i => "ZZ{i + 1}")
-    desk.record_flights(["LH1", "LH2", "LH3"])
-    desk.record_flights(others)
-    di = desk.book([traveler("di", others + ["LH1"])])
-    (ann, bo) = (desk.book([traveler("ann", ["LH1"])]), desk.book([traveler("bo", ["LH1", "LH2"])]))
-    (elsewhere, cy) = (desk.book([traveler("cy", ["LH3"])]), desk.book([traveler("cy", ["LH1"])]))
-
-    refused = desk.reroute_flight("LH1", ["LH2", "LH3"])
-    expect conflict_in(refused) == "blocked" and not refused.text_at("message").is_empty()
-    expect refused.int_at("blocked.size") == 3
-    for i, (booked, id, reason) in [
-      (bo, "bo", "already_booked"),
-      (cy, "cy", "already_booked"),
-      (di, "di", "too_many_flights"),
-    ] {
-      expected = json.object()
-        .put("reservation", booked.text_at("id"))
-        .put("passenger", id)
-        .put("reason", reason)
-      expect refused.json_at("blocked.{i}") == expected.finish()
-    }
-
-    for repeated in [["LH2", "LH1"], ["LH2", "LH2"]] {
-      stuck = desk.reroute_flight("LH1", repeated.map(id => "{id}"), ["ann", "di"])
-      expect [0, 1].map(i => stuck.text_at("blocked.{i}.reason"))
-        == ["already_booked", "too_many_flights"]
-    }
-
-    expect conflict_in(desk.reroute_flight("LH1", ["LH2", "LH3"], ["ann", "zed"])) == "not_booked"
-    for booked in [ann, bo, cy, di, elsewhere] {
-      expect staff().get(desk.path_of(booked)).body == booked.body
-    }
-
-    moved = desk.reroute_flight("LH1", ["LH2", "LH3"], ["ann", "ann"])
-    expect moved.json_at("reservations.0.passengers") == `["ann"]`
-    expect aboard(staff(), "LH1") == "bo cy di"
-  })
-}
-
-test "a flight's reroute is refused for its id, its replacements, its names and then its travelers" {
-  with_server(() => {
-    (_, agency) = book_pair()
-    desk.record_flights(["LH2"])
-    expect desk.cancel("LH2").status() == 200
-    expect agency.post("/flights/LH1/reroute", `{"replacements":[]}`).status() == 403
-    expect desk.reroute_flight("NOPE", ["NOPE"]).status() == 404
-    named: List<Text> = ["ann", "zed"]
-    expect conflict_in(desk.reroute_flight("LH1", ["LH1", "LH2", "NOPE"], named))
-      == "unknown_flight"
-    expect conflict_in(desk.reroute_flight("LH1", ["LH1", "LH2"], named)) == "flight_cancelled"
-    expect conflict_in(desk.reroute_flight("LH1", ["LH1"], named)) == "not_booked"
-    expect conflict_in(desk.reroute_flight("LH1", ["LH1"], ["ann"])) == "blocked"
-  })
-}
-
-test "whatever a flight's reroute sends, it changes just the travelers that it names, or nobody" {
-  set_time_limit(120s)
-  tries = List.filled_by(each(1, 2), _ => each(Narrowing.all))
-  body = `{"replacements":[]` + tries.map(narrowing => ",{narrowing.member}").join("") + "}"
-  with_server(() => {
-    (path, _) = book_pair()
-    before = staff().get(path).body
-    status = staff().post("/flights/LH1/reroute", body).status()
-    outcome = if status == 200 { pairings(staff().get(path)) } else { "{status}" }
-    expect outcome == if tries is [only] { only.outcome } else { "400" }
-    if status != 200 { expect staff().get(path).body == before }
-  })
-}
-
-test "a full flight is shared among others, by more names than a reservation holds" {
-  with_server(() => {
-    desk.record_flights(["LH1", "LH2"])
-    ids = List.filled_by(150, i => "p{i.zero_pad(3)}")
-    paths = ids.chunks(2).map(two => desk.path_of(desk.book(two.map(id => traveler(id, ["LH1"])))))
-    expect desk.reroute_flight("LH1", ["LH2"], copy ids[..101]).int_at("reservations.size") == 51
-    expect desk.reroute_flight("LH1", []).int_at("reservations.size") == 25
-    restart()
-    expect aboard(staff(), "LH2") == ids[..101].join(" ") and aboard(staff(), "LH1") == ""
-    everyone = paths.flat_map(path => json.decode<StaffView>(staff().get(path).body).passengers)
-    expect everyone.filter(shown => shown.flights.is_empty()).map(shown => shown.id) == ids[101..]
-  })
-}
-
-test "whatever fails, a flight's reroute moves everyone or nobody, and a retry doesn't repeat it" {
-  with_server(() => {
-    trip = desk.set_up_trip()
-    desk.record_flights(["UA1"])
-    _ = desk.book([traveler("di", ["LH9"])])
-    (old_code, clerk) = (code_of(trip.path), staff().with_header("idempotency-key", "move-1"))
-    first = simulate(() => clerk.post("/flights/LH9/reroute", `{"replacements":["UA1"]}`))
-
-    is_moved = aboard(staff(), "UA1") != ""
-    expect ["LH9", "UA1"].map(flight => aboard(staff(), flight))
-      == if is_moved { ["", "ann di"] } else { ["ann di", ""] }
-    expect look_up(old_code).text_at("passengers.0.flights.1.id")
-      == if is_moved { "UA1" } else { "LH9" }
-    expect (code_of(trip.path) != old_code) == is_moved
-    if first.end is :status(200) { expect is_moved }
-
-    retry = clerk.post("/flights/LH9/reroute", `{"replacements":["UA1"]}`)
-    expect retry.int_at("reservations.size") == 2
-    expect retry.text_at("reservations.0.new_code") == code_of(trip.path)
-    expect aboard(staff(), "UA1") == "ann di"
-  })
-}
-
-test "a flight's reroute that races a split and a booking moves everyone or nobody" {
-  with_server(() => {
-    (path, _) = book_pair()
-    desk.record_flights(["LH2"])
-    replies = simulate(only: [], () => tasks.map_index(3, i => match i {
-      0 => desk.reroute_flight("LH1", ["LH2"])
-      1 => desk.book([traveler("bo", ["LH2"])])
-      else => desk.split(path, ["bo"])
-    }))
-
-    is_moved = replies[0].status() == 200
-    expect replies[2].status() == 201
-    expect replies[1].status() == if is_moved { 409 } else { 201 }
-    if not is_moved { expect conflict_in(replies[0]) == "blocked" }
-    expect ["LH1", "LH2"].map(flight => aboard(staff(), flight))
-      == if is_moved { ["", "ann bo"] } else { ["ann bo", "bo"] }
   })
 }
 
