@@ -1,7 +1,6 @@
 // These tests run the real server on a simulated network, disk and clock.
 import json
 import random
-import tasks
 import server/access_test { Customer }
 import server/request_search
 import server/scenarios { Reply, TestClient, anonymous, day, set_disk_fault, wait }
@@ -13,11 +12,9 @@ import ./desk {
 }
 import ./flight { Flight }
 import ./likely
-import ./model { Person }
 import ./rights { Rights }
 import ./samples
-import ./view { StaffView }
-import ./scenes/set_ups { Narrowing, arriving_in, book_pair }
+import ./scenes/set_ups { book_pair }
 
 with scenarios
 
@@ -40,66 +37,6 @@ test "only staff register parties, each id once, and a partner by its carrier co
     expect conflict_in(desk.post_party("globe", "employer")) == "party_exists"
     expect staff().post("/parties", `{"id":"lufthansa","kind":"partner"}`).status() == 400
     expect staff().post("/parties/nobody/key", "").status() == 404
-  })
-}
-
-test "a reservation survives a crash" {
-  with_server(() => {
-    desk.record_flights(["ZZ1", "LH2"])
-    path = desk.path_of(desk.book([traveler("ann", ["ZZ1", "LH2"]), traveler("bo", ["ZZ1"])]))
-    restart()
-    shown = staff().get(path)
-    expect shown.text_at("passengers.0.flights.1.flight.carrier") == "LH"
-    expect shown.text_at("passengers.1.document") == "bo-document"
-    expect shown.int_at("passengers.1.flights.size") == 1
-  })
-}
-
-test "a pairing can't be booked twice, in one reservation or in two" {
-  with_server(() => {
-    desk.record_flights(["ZZ1", "LH2"])
-    (outbound, inbound) = (traveler("ann", ["ZZ1"]), traveler("ann", ["LH2"]))
-    expect conflict_in(desk.book([traveler("ann", ["ZZ1", "ZZ1"])])) == "already_booked"
-    expect conflict_in(desk.book([outbound, outbound])) == "repeated_passenger"
-    expect conflict_in(desk.book([traveler("ann", ["UA3"])])) == "unknown_flight"
-    expect desk.book([outbound]).status() == 201
-    expect conflict_in(desk.book([traveler("bo", ["ZZ1"]), outbound])) == "already_booked"
-    expect desk.book([traveler("bo", ["ZZ1"]), inbound]).status() == 201
-  })
-}
-
-test "when several requests book one pairing at once, only one gets it" {
-  with_server(() => {
-    desk.record_flights(["ZZ1"])
-    statuses = simulate(
-      only: [],
-      () => tasks.map_index(3, _ => desk.book([traveler("ann", ["ZZ1"])]).status()),
-    )
-    expect statuses.sorted() == [201, 409, 409]
-  })
-}
-
-test "staff record and revoke grants, but not for an agency that doesn't manage the reservation" {
-  with_server(() => {
-    desk.record_flights(["ZZ1"])
-    for (id, kind) in [("globe", "agency"), ("rival", "agency"), ("acme", "employer")] {
-      _ = desk.register(id, kind)
-    }
-
-    ann = traveler("ann", ["ZZ1"])
-    expect conflict_in(desk.book_through("acme", [ann])) == "not_an_agency"
-    path = desk.path_of(desk.book_through("globe", [ann]))
-
-    fares = Rights { fare: :see }
-    expect conflict_in(desk.grant(path, "rival", ["ann"], ["ZZ1"], fares)) == "other_agency"
-    expect conflict_in(desk.grant(path, "nobody", ["ann"], ["ZZ1"], fares)) == "unknown_party"
-    granted = desk.grant(path, "globe", ["ann"], ["ZZ1"], fares)
-    expect granted.text_at("grants.0.party") == "globe"
-    expect granted.json_at("grants.0.rights") == json.encode(fares)
-
-    expect conflict_in(staff().delete("{path}/grants/globe?passenger=bo")) == "no_such_grant"
-    expect staff().delete("{path}/grants/globe?passenger=").status() == 400
-    expect staff().delete("{path}/grants/globe?passenger=ann").int_at("grants.size") == 0
   })
 }
 
@@ -260,118 +197,6 @@ test "a lookup code shows the itinerary and nothing private, until it's replaced
   })
 }
 
-// Checks that a code shows these pairings now, and then waits a day to see that it's dead.
-fn expect_last_day(code: Str, shown: Str) {
-  expect pairings(look_up(code)) == shown
-  wait(day)
-  expect look_up(code).status() == 404
-}
-
-test "the code is replaced when a party's last grant is revoked, and not before" {
-  with_server(() => {
-    trip = desk.set_up_trip()
-    code = code_of(trip.path)
-    expect staff().delete("{trip.path}/grants/acme?flight=ZZ1").text_at("code") == code
-    expect staff().delete("{trip.path}/grants/acme").status() == 200
-    expect trip.employer.get(trip.path).status() == 404
-    expect_last_day(code, "ann/ZZ1 ann/LH9 bo/ZZ1 bo/ZZ9")
-  })
-}
-
-// Books Ann and Bo on LH1 and LH2, and grants all four pairings to acme. Returns the path.
-fn grant_four_pairings() -> Text {
-  desk.record_flights(["LH1", "LH2"])
-  _ = desk.register("acme", "employer")
-  path = desk.path_of(desk.book(["ann", "bo"].map(id => traveler(id, ["LH1", "LH2"]))))
-  expect desk.grant(path, "acme", ["ann", "bo"], ["LH1", "LH2"], Rights {}).int_at("grants.size")
-    == 4
-  path
-}
-
-test "a revocation with a mistyped name or a body is refused, and changes nothing" {
-  with_server(() => {
-    path = grant_four_pairings()
-    before = staff().get(path).body
-    for (query, body) in [
-      ("?passengers=ann", ""),
-      ("?passenger=ann&flights=LH1", ""),
-      ("?Passenger=ann", ""),
-      ("??passenger=ann", ""),
-      ("?passenger%3Dann", ""),
-      ("?ann", ""),
-      ("?=ann", ""),
-      ("", `{"passenger": "ann"}`),
-      ("?passenger=ann", `{"flight": "LH1"}`),
-      ("", `{}`),
-      ("", " "),
-    ] {
-      refused = staff().call("DELETE", "{path}/grants/acme{query}", body)
-      expect refused.status() == 400
-      expect refused.text_at("error") == "bad_request"
-      expect staff().get(path).body == before
-    }
-  })
-}
-
-test "a revocation takes the one pairing that it names, or all if it names none" {
-  with_server(() => {
-    path = grant_four_pairings()
-    code = code_of(path)
-    narrow = staff().delete("{path}/grants/acme?passenger=ann&flight=LH1")
-    expect narrow.status() == 200
-    expect narrow.int_at("grants.size") == 3 and narrow.text_at("code") == code
-    whole = staff().delete("{path}/grants/acme")
-    expect whole.status() == 200
-    expect whole.int_at("grants.size") == 0 and whole.text_at("code") != code
-  })
-}
-
-// One name and value in a revocation's query.
-type Term = passenger(Person) | flight(Bool) | misspelled(Char) | other(Text)
-
-fn Term.pair(self) -> (Text, Text) {
-  match self {
-    :passenger(person) => ("passenger", "{person}")
-    :flight(is_first) => ("flight", if is_first { "LH1" } else { "LH2" })
-    :misspelled(extra) => ("passenger{extra}", "ann")
-    :other(name) => (name, "ann")
-  }
-}
-
-type Terms = List<Term> where it.size <= 3
-
-test "whatever a revocation sends, it takes just what that names, or nothing" (
-  terms: Terms,
-  body: Text?,
-) {
-  set_time_limit(120s)
-  with_server(() => {
-    path = grant_four_pairings()
-    before = json.decode<StaffView>(staff().get(path).body)
-    (pairs, sent) = (terms.map(term => term.pair()), body else "")
-    query = pairs.map(((name, value)) => "{name.percent_encode()}={value}").join("&")
-    reply = staff().call("DELETE", "{path}/grants/acme?{query}", sent)
-    after = json.decode<StaffView>(staff().get(path).body)
-
-    names = pairs.map(pair => pair.0)
-    is_understood = sent.is_empty()
-      and names.all(name => name is "passenger" | "flight")
-      and Set.of(names).size == names.size
-    kept = before.grants.filter(held => pairs.any(((name, value)) => {
-      value != if name == "passenger" { held.passenger } else { held.flight }
-    }))
-
-    if is_understood and kept != before.grants {
-      expect reply.status() == 200
-      expect after.grants == kept
-      expect (after.code != before.code) == kept.is_empty()
-    } else {
-      expect reply.status() == if is_understood { 409 } else { 400 }
-      expect after == before
-    }
-  })
-}
-
 test "guessing at codes is slowed down" {
   with_server(() => {
     for i in 0..600 { expect look_up("GUESS{i}").status() == 404 }
@@ -390,192 +215,6 @@ test "behind a proxy, someone who guesses at codes doesn't lock the travelers ou
 
     expect guesser.post("/lookup", body).status() == 429
     expect ann.post("/lookup", body).status() == 200
-  })
-}
-
-test "a split retires the old code, and each grant follows its passenger" {
-  with_server(() => {
-    trip = desk.set_up_trip()
-    old_code = code_of(trip.path)
-    sides = desk.split(trip.path, ["ann"])
-    moved = "/reservations/{sides.text_at("moved.id")}"
-    expect_last_day(old_code, "bo/ZZ1 bo/ZZ9")
-    expect pairings(look_up(sides.text_at("stayed.code"))) == "bo/ZZ1 bo/ZZ9"
-    expect pairings(look_up(sides.text_at("moved.code"))) == "ann/ZZ1 ann/LH9"
-
-    for party in [trip.employer, trip.partner] {
-      expect pairings(party.get(moved)) == "ann/ZZ1 ann/LH9"
-      expect party.get(trip.path).status() == 404
-    }
-
-    expect trip.companion.get(moved).status() == 404
-    expect pairings(trip.companion.get(trip.path)) == "bo/ZZ1 bo/ZZ9"
-    expect trip.agency.get("/reservations").int_at("reservations.size") == 2
-  })
-}
-
-test "a split that names a stranger, everyone or nobody changes nothing" {
-  with_server(() => {
-    path = desk.set_up_trip().path
-    before = staff().get(path).body
-    expect conflict_in(desk.split(path, ["ann", "di"])) == "not_booked"
-    expect conflict_in(desk.split(path, ["bo", "ann"])) == "one_sided_split"
-    expect desk.split(path, []).status() == 400
-    expect staff().get(path).body == before
-  })
-}
-
-test "two splits and an edit at once lose no pairing and no acknowledged edit" {
-  with_server(() => {
-    trip = desk.set_up_trip()
-    replies = simulate(only: [], () => tasks.map_index(3, i => match i {
-      0 => desk.split(trip.path, ["ann"])
-      1 => desk.split(trip.path, ["bo"])
-      else => trip.companion.patch("{trip.path}/passengers/bo/flights/ZZ9", `{"seat":"12A"}`)
-    }))
-
-    expect [replies[0].status(), replies[1].status()].sorted() == [201, 409]
-    listed = staff().get("/reservations")
-    expect listed.int_at("reservations.size") == 2
-    sides = [0, 1].map(i => staff().get("/reservations/{listed.text_at("reservations.{i}.id")}"))
-    expect sides.map(pairings).sorted() == ["ann/ZZ1 ann/LH9", "bo/ZZ1 bo/ZZ9"]
-    expect replies[2].status()
-      == if sides.any(side => side.body.contains("12A")) { 204 } else { 404 }
-  })
-}
-
-test "whatever fails, a split is saved whole or not at all, and a retry doesn't repeat it" {
-  with_server(() => {
-    path = desk.set_up_trip().path
-    (old_code, clerk) = (code_of(path), staff().with_header("idempotency-key", "split-1"))
-    first = simulate(() => clerk.post("{path}/split", `{"passengers":["ann"]}`))
-
-    listed = staff().get("/reservations")
-    is_split = listed.int_at("reservations.size") == 2
-    expect listed.body.count("ann-name") == 1 and listed.body.count("bo-name") == 1
-    expect travelers_in(look_up(old_code)) == if is_split { "bo" } else { "ann bo" }
-    expect (code_of(path) != old_code) == is_split
-    if first.end is :status(201) { expect is_split }
-
-    retry = clerk.post("{path}/split", `{"passengers":["ann"]}`)
-    expect pairings(look_up(retry.text_at("moved.code"))) == "ann/ZZ1 ann/LH9"
-    expect staff().get("/reservations").int_at("reservations.size") == 2
-  })
-}
-
-test "a partner whose last flight is removed can't read, list or edit, and the code is replaced" {
-  with_server(() => {
-    trip = desk.set_up_trip()
-    desk.record_flights(["LH10"])
-    code = code_of(trip.path)
-    expect desk.reroute(trip.path, "LH9", ["LH10"]).text_at("code") == code
-    expect pairings(trip.partner.get(trip.path)) == "ann/ZZ1 ann/LH10"
-
-    expect pairings(desk.reroute(trip.path, "LH10", ["ZZ9"])) == "ann/ZZ1 ann/ZZ9 bo/ZZ1 bo/ZZ9"
-    expect trip.partner.get(trip.path).status() == 404
-    expect trip.partner.get("/reservations").int_at("reservations.size") == 0
-    expect trip.partner.patch("{trip.path}/passengers/ann/flights/ZZ9", `{"seat":"1A"}`).status()
-      == 404
-    expect_last_day(code, "ann/ZZ1 ann/ZZ9 bo/ZZ1 bo/ZZ9")
-    expect pairings(trip.employer.get(trip.path)) == "ann/ZZ1 ann/ZZ9"
-  })
-}
-
-test "a reroute can't take another reservation's pairing until that one has let it go" {
-  with_server(() => {
-    path = desk.set_up_trip().path
-    other = desk.path_of(desk.book([traveler("ann", ["ZZ9"])]))
-    before = staff().get(path).body
-    expect conflict_in(desk.reroute(path, "LH9", ["ZZ9"])) == "already_booked"
-    expect conflict_in(desk.reroute(other, "LH9", [])) == "not_booked"
-    expect staff().get(path).body == before
-    expect desk.reroute(other, "ZZ9", []).status() == 200
-    expect desk.reroute(path, "LH9", ["ZZ9"]).status() == 200
-  })
-}
-
-test "when a missed flight is replaced, its grants apply in full to the new one" {
-  with_server(() => {
-    trip = desk.set_up_trip()
-    desk.record_flights(["ZZ2"])
-    wait(day)
-    expect desk.reroute(trip.path, "ZZ1", ["ZZ2"]).status() == 200
-    expect trip.companion.get(trip.path).text_at("passengers.0.flights.0.rights.seat") == "change"
-  })
-}
-
-test "a later flight brings back a partner's faded rights, as far as each flight's arrival allows" {
-  with_server(() => {
-    expect desk.put_flight("OUT", arriving_in(day * -10)).status() == 201
-    expect desk.put_flight("HOME2", arriving_in(day)).status() == 201
-    for id in ["BACK", "HOME"] {
-      expect desk.put_flight(id, Flight { ..arriving_in(day), carrier: "XX" }).status() == 201
-    }
-
-    partner = desk.register("LH", "partner")
-    path = desk.path_of(desk.book([traveler("cy", ["OUT", "BACK", "HOME"])]))
-    expect desk.grant(path, "LH", ["cy"], ["OUT", "BACK"], Rights { document: :see }).status()
-      == 200
-    faded = partner.get(path)
-    expect [0, 1].map(i => faded.text_at("passengers.0.flights.{i}.stage"))
-      == ["records", "records"]
-    expect not faded.contains("cy-document")
-
-    expect desk.reroute(path, "HOME", ["HOME2"]).status() == 200
-    back = partner.get(path)
-    expect pairings(back) == "cy/OUT cy/BACK"
-    expect [0, 1].map(i => back.text_at("passengers.0.flights.{i}.stage")) == ["records", "active"]
-    expect back.text_at("passengers.0.document") == "cy-document"
-  })
-}
-
-test "grants that a partner lost with its last flight don't come back with another" {
-  with_server(() => {
-    trip = desk.set_up_trip()
-    expect desk.reroute(trip.path, "LH9", ["ZZ9"]).status() == 200
-    expect desk.reroute(trip.path, "ZZ9", ["LH9"]).status() == 200
-    expect trip.partner.get(trip.path).status() == 404
-  })
-}
-
-// The body of a reroute that removes LH1, with these members added.
-fn removal(members: [Text]) -> Text {
-  `{"flight":"LH1","replacements":[]` + members.map(member => ",{member}").join("") + "}"
-}
-
-test "a reroute with a query or null passengers is refused, and changes nobody" {
-  with_server(() => {
-    (path, _) = book_pair()
-    before = staff().get(path).body
-    for (query, body) in [
-      ("?passenger=ann", removal([])),
-      ("?passengers=ann", removal([])),
-      ("", removal([`"passengers":null`])),
-    ] {
-      expect staff().post("{path}/reroute{query}", body).status() == 400
-      expect staff().get(path).body == before
-    }
-
-    expect pairings(staff().post("{path}/reroute", removal([`"passengers":["ann"]`]))) == "bo/LH1"
-    everyone = staff().post("{path}/reroute?", removal([]))
-    expect everyone.status() == 200 and pairings(everyone) == ""
-  })
-}
-
-test "whatever a reroute sends, it changes just the travelers that it names, or nobody" {
-  set_time_limit(120s)
-  tries = List.filled_by(each(1, 2), _ => each(Narrowing.all))
-  body = removal(tries.map(narrowing => "{narrowing.member}"))
-  with_server(() => {
-    (path, _) = book_pair()
-    before = staff().get(path).body
-    for query in ["passenger=bo", "passenger%3Dbo", "x=", "bo", "=bo", "&", "?", "%20"] {
-      expect staff().post("{path}/reroute?{query}", body).status() == 400
-    }
-
-    reply = staff().post("{path}/reroute", body)
-    expect pairings(reply) == if tries is [only] { only.outcome } else { "400" }
-    expect staff().get(path).body == if reply.status() == 200 { reply.body } else { before }
   })
 }
 
@@ -718,25 +357,6 @@ test "a traveler without flights is split into a reservation that only staff see
     expect listed.int_at("reservations.size") == 1
     expect listed.text_at("reservations.0.id") == sides.text_at("stayed.id")
     expect agency.get("/reservations/{sides.text_at("moved.id")}").status() == 404
-  })
-}
-
-test "a transfer gives the new agency just what the old one had, and shuts the old one out" {
-  with_server(() => {
-    trip = desk.set_up_trip()
-    rival = desk.register("rival", "agency")
-    _ = staff().delete("{trip.path}/grants/globe?flight=LH9")
-    (old_view, old_code) = (trip.agency.get(trip.path).body, code_of(trip.path))
-    expect conflict_in(desk.transfer(trip.path, "acme")) == "not_an_agency"
-    expect desk.transfer(trip.path, "globe").text_at("code") == old_code
-
-    expect desk.transfer(trip.path, "rival").text_at("agency") == "rival"
-    expect rival.get(trip.path).body == old_view
-    expect rival.get("/reservations").int_at("reservations.size") == 1
-    expect trip.agency.get(trip.path).status() == 404
-    expect trip.agency.patch("{trip.path}/passengers/ann", `{"contact":"x"}`).status() == 404
-    expect look_up(old_code).status() == 404
-    expect pairings(trip.employer.get(trip.path)) == "ann/ZZ1 ann/LH9"
   })
 }
 

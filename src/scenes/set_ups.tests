@@ -1,6 +1,6 @@
 // The set-ups and checks that scenes on more than one subject use.
-import server/scenarios { TestClient, day }
-import ../desk { staff, traveler }
+import server/scenarios { TestClient, day, wait }
+import ../desk { look_up, pairings, staff, traveler }
 import ../flight { Flight }
 import ../rights { Rights }
 import ../samples
@@ -39,4 +39,11 @@ pub table Narrowing | member: Str            | outcome: Str {
   empty             | `"passengers":[]`      | "400"
   not_a_list        | `"passengers":"ann"`   | "400"
   misspelled        | `"passenger":["ann"]`  | "400"
+}
+
+// Checks that a code shows these pairings now, and then waits a day to see that it's dead.
+pub fn expect_last_day(code: Str, shown: Str) {
+  expect pairings(look_up(code)) == shown
+  wait(day)
+  expect look_up(code).status() == 404
 }
