@@ -2,6 +2,7 @@
 import tasks
 import server/scenarios
 import ../desk { conflict_in, restart, staff, traveler, with_server }
+import ../flight
 
 with scenarios
 
