@@ -1,6 +1,6 @@
 // The set-ups and checks that scenes on more than one subject use.
 import server/scenarios { TestClient, day, wait }
-import ../desk { look_up, pairings, staff, traveler }
+import ../desk { look_up, pairings, staff, traveler, with_server }
 import ../flight { Flight }
 import ../rights { Rights }
 import ../samples
@@ -46,4 +46,44 @@ pub fn expect_last_day(code: Str, shown: Str) {
   expect pairings(look_up(code)) == shown
   wait(day)
   expect look_up(code).status() == 404
+}
+
+pub data Parties { acme: TestClient, globe: TestClient }
+
+// F1 is LH's and U1 is UA's, both a month away. OLD is LH's, and arrived a year ago. Acme is an
+// employer, and globe and orbit are agencies.
+pub fn with_parties(scene: fn(Parties)) {
+  with_server(() => {
+    for (id, reported) in [
+      ("F1", samples.flight("LH30")),
+      ("U1", samples.flight("UA30")),
+      ("OLD", samples.flight_arriving(samples.today - day * 365)),
+    ] {
+      expect desk.put_flight(id, reported).status() == 201
+    }
+
+    _ = desk.register("orbit", "agency")
+    scene(Parties {
+      acme: desk.register("acme", "employer"),
+      globe: desk.register("globe", "agency"),
+    })
+  })
+}
+
+// Books these people together, and lets the party see their documents. Returns the path.
+pub fn book_with_grant(party: Str, people: List<Text>, flight: Text) -> Text {
+  path = desk.path_of(desk.book(people.map(id => traveler(id, [flight]))))
+  expect desk.grant(path, party, people, [flight], Rights { document: :see }).status() == 200
+  path
+}
+
+// The first traveler of each reservation on staff's list for the party, such as "bo hal".
+pub fn listed_for(party: Str) -> Text {
+  page = staff().get("/reservations?party={party}")
+  List
+    .filled_by(
+      page.int_at("reservations.size"),
+      i => page.text_at("reservations.{i}.passengers.0.id"),
+    )
+    .join(" ")
 }

@@ -2,10 +2,10 @@
 import json
 import tasks
 import server/scenarios { TestClient, day, move_clock, set_disk_fault, wait }
-import ./desk { code_of, look_up, pairings, restart, set_clock, staff, traveler, with_server }
-import ./rights { Rights }
-import ./samples
-import ./view { CodeView }
+import ../desk { code_of, look_up, pairings, restart, set_clock, staff, traveler, with_server }
+import ../rights { Rights }
+import ../samples
+import ../view { CodeView }
 
 with scenarios
 
@@ -217,7 +217,7 @@ test "a leaked code ends even if a reroute and a split replace it at the same ti
 }
 
 // What the last build without old codes saved when it rerouted Ann and Bo from F1 to U1, and when.
-const old_store = embed "../test/old_store/"
+const old_store = embed "../../test/old_store/"
 const old_reroute = Moment.from_seconds(1_799_370_395)
 
 test "data from before old codes had a day still opens, and its replaced codes stay dead" {
