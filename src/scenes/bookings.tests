@@ -3,6 +3,8 @@ import tasks
 import server/scenarios
 import ../desk { conflict_in, restart, staff, traveler, with_server }
 import ../flight
+import ../samples
+import ./set_ups { with_parties }
 
 with scenarios
 
@@ -39,5 +41,17 @@ test "when several requests book one pairing at once, only one gets it" {
       () => tasks.map_index(3, _ => desk.book([traveler("ann", ["ZZ1"])]).status()),
     )
     expect statuses.sorted() == [201, 409, 409]
+  })
+}
+
+test "a booking is refused for its agency, and then for each traveler's flights in turn" {
+  with_parties(_ => {
+    expect desk.put_flight("F2", samples.flight("LH31")).status() == 201
+    expect desk.cancel("F2").status() == 200
+    expect conflict_in(desk.book([traveler("ann", ["F2", "NOPE"])])) == "unknown_flight"
+    expect conflict_in(desk.book([traveler("ann", ["F2"]), traveler("bo", ["NOPE"])]))
+      == "flight_cancelled"
+    expect conflict_in(desk.book_through("nobody", [traveler("ann", ["NOPE"])])) == "unknown_party"
+    expect staff().get("/reservations").body == `{"reservations":[]}`
   })
 }

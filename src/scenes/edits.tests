@@ -1,7 +1,10 @@
 // Changing a traveler's contact, document, seat or fare.
+import json
 import server/scenarios { anonymous, day, set_disk_fault, wait }
-import ../desk { staff, with_server }
+import ../desk { staff, traveler, with_server }
 import ../rights { Rights }
+import ../view { StaffView }
+import ./set_ups { with_parties }
 
 with scenarios
 
@@ -76,5 +79,28 @@ test "nothing is written for a party that may change nothing, or an edit that ch
       expect employer.patch(path, unchanged).status() == 403
       expect trip.agency.patch(path, unchanged).status() == 204
     }
+  })
+}
+
+test "an edit's values are accepted up to their limits, and refused past them" {
+  with_parties(_ => {
+    path = desk.path_of(desk.book([traveler("ann", ["F1"])]))
+    (ann, longest) = ("{path}/passengers/ann", "é".repeat(100))
+    contacts: List<(Text, Int)> = [(longest, 204), (longest + "x", 400), ("", 400), ("   ", 400)]
+    for (contact, status) in contacts {
+      expect staff().patch(ann, json.object().put("contact", contact).finish()).status() == status
+    }
+
+    most = 999_999_999_999_999
+    for (amount, status) in [(0, 204), (most, 204), (-1, 400), (most + 1, 400)] {
+      fare = json.object().put("amount", amount).put("currency", "EUR")
+      body = json.object().object("fare", fare).finish()
+      expect staff().patch("{ann}/flights/F1", body).status() == status
+    }
+
+    expect staff().patch("{ann}/flights/F1", `{"seat":"12a"}`).status() == 400
+    shown = json.decode<StaffView>(staff().get(path).body).passengers[0]
+    expect shown.contact == longest
+    expect shown.flights[0].fare?.amount == most and shown.flights[0].seat is none
   })
 }

@@ -5,7 +5,7 @@ import ../desk { code_of, conflict_in, staff, traveler, with_server }
 import ../model { Person }
 import ../rights { Rights }
 import ../view { StaffView }
-import ./set_ups { expect_last_day }
+import ./set_ups { expect_last_day, with_parties }
 
 with scenarios
 
@@ -135,5 +135,22 @@ test "whatever a revocation sends, it takes just what that names, or nothing" (
       expect reply.status() == if is_understood { 409 } else { 400 }
       expect after == before
     }
+  })
+}
+
+test "a revocation is refused for its reservation, its party and then its grant" {
+  with_parties(_ => {
+    path = desk.path_of(desk.book_through("globe", [traveler("ann", ["F1"])]))
+    before = staff().get(path).body
+    for (party, code) in [
+      ("nobody", "unknown_party"),
+      ("orbit", "no_such_grant"),
+      ("globe", "no_such_grant"),
+    ] {
+      expect conflict_in(staff().delete("{path}/grants/{party}")) == code
+      expect staff().delete("/reservations/missing/grants/{party}").status() == 404
+    }
+
+    expect staff().get(path).body == before
   })
 }

@@ -1,5 +1,5 @@
 // The list of reservations: a caller's own, and staff's for a party.
-import server/scenarios { anonymous }
+import server/scenarios { Reply, anonymous }
 import ../desk { conflict_in, restart, staff, traveler, with_server }
 import ../samples
 import ./set_ups { book_with_grant, listed_for, with_parties }
@@ -17,6 +17,27 @@ test "a caller's list has only what they may see, a page at a time" {
     first = staff().get("/reservations?limit=1")
     expect first.contains("ann-name") and not first.contains("di-name")
     expect staff().get("/reservations?limit=1&from={first.text_at("next")}").contains("di-name")
+  })
+}
+
+fn paths_in(page: Reply) -> List<Text> {
+  count = page.int_at("reservations.size")
+  List.filled_by(count, i => "/reservations/{page.text_at("reservations.{i}.id")}")
+}
+
+test "every list has 50 to a page, unless it's asked for 1 to 100" {
+  with_parties(parties => {
+    paths = List.filled_by(51, i => book_with_grant("acme", ["p{i}"], "F1"))
+    for (client, query) in [(staff(), ""), (staff(), "party=acme&"), (parties.acme, "")] {
+      first = client.get("/reservations?{query}")
+      last = client.get("/reservations?{query}from={first.text_at("next")}")
+      expect paths_in(first) == paths[..50]
+      expect paths_in(last) == paths[50..] and not last.body.contains("next")
+      expect paths_in(client.get("/reservations?{query}limit=100")) == paths
+      for limit in [0, 101] {
+        expect client.get("/reservations?{query}limit={limit}").status() == 400
+      }
+    }
   })
 }
 

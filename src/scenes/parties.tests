@@ -2,7 +2,7 @@
 import json
 import tasks
 import server/scenarios { TestClient }
-import ../desk { aboard, conflict_in, restart, staff, traveler, with_server }
+import ../desk { aboard, code_of, conflict_in, look_up, restart, staff, traveler, with_server }
 import ../main
 import ../rights { Rights }
 import ./set_ups { book_with_grant, listed_for, with_parties }
@@ -28,6 +28,25 @@ test "a party signs in with its latest key, until that's revoked" {
     expect second.get("/me").status() == 200
     expect staff().delete("/parties/globe/key").status() == 204
     expect second.get("/me").status() == 401
+  })
+}
+
+test "revoking a party's key and issuing another leaves its grants, and the code, as they were" {
+  with_parties(parties => {
+    path = book_with_grant("acme", ["ann"], "F1")
+    code = code_of(path)
+    for _ in 0..2 { expect staff().delete("/parties/acme/key").status() == 204 }
+    expect staff().delete("/parties/nobody/key").status() == 404
+
+    clerk = staff().with_header("idempotency-key", "1")
+    issued = clerk.post("/parties/acme/key", "")
+    expect issued.status() == 200
+    expect conflict_in(clerk.post("/parties/acme/key", "")) == "already_done"
+    expect desk.key_holder("acme", issued).get(path).text_at("passengers.0.document")
+      == "ann-document"
+    expect parties.acme.get(path).status() == 401
+    expect code_of(path) == code
+    expect look_up(code).status() == 200 and not look_up(code).contains("code_expires")
   })
 }
 

@@ -66,3 +66,18 @@ test "reads other than the list of reservations ignore a query that they don't k
     expect pairings(anonymous().post("/lookup?x=1", typed)) == "ann/LH1 bo/LH1"
   })
 }
+
+test "a refused query's message says what its route takes" {
+  with_server(() => {
+    (path, _) = book_pair()
+    expect staff().post("{path}/code?x=1", "").text_at("message") == "This route takes no query."
+    expect staff().get("/reservations?x=1").text_at("message")
+      == "This list's query takes no names but party, limit and from."
+
+    revocation = "{path}/grants/globe?x=1"
+    expect staff().delete(revocation).text_at("message")
+      == "A revocation's query takes no names but passenger and flight."
+    expect staff().call("DELETE", revocation, `{}`).text_at("message")
+      == "A revocation takes no body. Narrow it in the query."
+  })
+}

@@ -1,8 +1,12 @@
 // Splitting a reservation.
+import json
 import tasks
 import server/scenarios
-import ../desk { code_of, conflict_in, look_up, pairings, staff, travelers_in, with_server }
-import ./set_ups { expect_last_day }
+import ../desk {
+  code_of, conflict_in, look_up, pairings, staff, traveler, travelers_in, with_server,
+}
+import ../view { StaffView }
+import ./set_ups { expect_last_day, with_parties }
 
 with scenarios
 
@@ -73,5 +77,15 @@ test "whatever fails, a split is saved whole or not at all, and a retry doesn't 
     retry = clerk.post("{path}/split", `{"passengers":["ann"]}`)
     expect pairings(look_up(retry.text_at("moved.code"))) == "ann/ZZ1 ann/LH9"
     expect staff().get("/reservations").int_at("reservations.size") == 2
+  })
+}
+
+test "a split moves each traveler once, in the reservation's order, however they're named" {
+  with_parties(_ => {
+    path = desk.path_of(desk.book(["ann", "bo", "cy"].map(id => traveler(id, ["F1"]))))
+    sides = desk.split(path, ["cy", "ann", "cy"])
+    expect sides.status() == 201
+    shown = ["moved", "stayed"].map(side => json.decode<StaffView>(sides.json_at(side)))
+    expect shown.map(side => side.passengers.map(person => person.id).join(" ")) == ["ann cy", "bo"]
   })
 }

@@ -1,6 +1,7 @@
 // Transferring a reservation to another agency.
 import server/scenarios
-import ../desk { code_of, conflict_in, look_up, pairings, staff, with_server }
+import ../desk { code_of, conflict_in, look_up, pairings, staff, traveler, with_server }
+import ./set_ups { with_parties }
 
 with scenarios
 
@@ -20,5 +21,15 @@ test "a transfer gives the new agency just what the old one had, and shuts the o
     expect trip.agency.patch("{trip.path}/passengers/ann", `{"contact":"x"}`).status() == 404
     expect look_up(old_code).status() == 404
     expect pairings(trip.employer.get(trip.path)) == "ann/ZZ1 ann/LH9"
+  })
+}
+
+test "a transfer is refused for its reservation, and then for its agency" {
+  with_parties(_ => {
+    path = desk.path_of(desk.book_through("globe", [traveler("ann", ["F1"])]))
+    before = staff().get(path).body
+    expect conflict_in(desk.transfer(path, "nobody")) == "unknown_party"
+    expect desk.transfer("/reservations/missing", "nobody").status() == 404
+    expect staff().get(path).body == before
   })
 }
