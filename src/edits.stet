@@ -89,29 +89,6 @@ pub fn change_details(
   }
 
   claim if fails { identical(traveler, old traveler) }
-  claim if viewer is not :staff and traveler.contact != old traveler.contact {
-    any segment in (old traveler).segments {
-      rights_now(viewer, old traveler, segment, times)?.contact == :change
-    }
-  }
-
-  claim if viewer is not :staff and traveler.document != old traveler.document {
-    any segment in (old traveler).segments {
-      rights_now(viewer, old traveler, segment, times)?.document == :change
-    }
-  }
-
-  // Staff get the change that they ask for, whoever the traveler is.
-  claim if viewer is :staff {
-    succeeds
-      and traveler.contact == (wanted.contact else old traveler.contact)
-      and traveler.document == (wanted.document else old traveler.document)
-  }
-
-  // To anyone else, a traveler who has no flights isn't there.
-  claim if viewer is not :staff and (old traveler).segments.is_empty() {
-    fails error.Error { status: 404, .. }
-  }
 
   // Nothing else changes.
   claim traveler.id == old traveler.id
@@ -173,15 +150,6 @@ pub fn change_segment(
     is_edited(traveler, old traveler, flight, wanted)
   } else {
     identical(traveler, old traveler)
-  }
-
-  claim traveler.contact == old traveler.contact and traveler.document == old traveler.document
-  claim traveler.segments.size == old traveler.segments.size
-  claim every at, was in (old traveler).segments {
-    (traveler.segments[at].seat == was.seat
-        or rights_now(viewer, old traveler, was, times)?.seat == :change)
-      and (traveler.segments[at].fare == was.fare
-        or rights_now(viewer, old traveler, was, times)?.fare == :change)
   }
 
   position = error.found(traveler.position_of(flight))

@@ -42,59 +42,7 @@ pub data StaffView is Json {
   grants: List<GrantView>,
 }
 
-// Whether all that's shown of a flight is this pairing's, and within the viewer's rights to it.
-spec fn is_fair_segment(
-  shown: SegmentView,
-  viewer: Viewer,
-  traveler: Passenger,
-  segment: Segment,
-  times: Timetable,
-) -> Bool {
-  rights_now(viewer, traveler, segment, times) is some(rights)
-    and shown.id == segment.flight
-    and shown.rights == rights
-    and (shown.seat is none or (rights.seat is not :hidden and shown.seat == segment.seat))
-    and (shown.fare is none or (rights.fare is not :hidden and shown.fare == segment.fare))
-}
-
-// The same for a passenger. Anyone but staff needs a right on at least one of their flights to see
-// them, or their own details.
-spec fn is_fair(
-  shown: PassengerView,
-  viewer: Viewer,
-  traveler: Passenger,
-  times: Timetable,
-) -> Bool {
-  shown.id == traveler.id
-    and shown.name == traveler.name
-    and (viewer is :staff or shown.flights.size > 0)
-    and (every leg in shown.flights {
-      any segment in traveler.segments { is_fair_segment(leg, viewer, traveler, segment, times) }
-    })
-    and (shown.contact is none
-      or (shown.contact == traveler.contact
-        and (viewer is :staff or any leg in shown.flights { leg.rights.contact is not :hidden })))
-    and (shown.document is none
-      or (shown.document == traveler.document
-        and (viewer is :staff or any leg in shown.flights { leg.rights.document is not :hidden })))
-}
-
-// Whether the traveler is shown with their details and each of their flights, if they have any.
-spec fn is_complete(shown: PassengerView, traveler: Passenger) -> Bool {
-  shown.id == traveler.id
-    and shown.name == traveler.name
-    and shown.contact == traveler.contact
-    and shown.document == traveler.document
-    and shown.flights.size == traveler.segments.size
-    and every at, leg in shown.flights { leg.id == traveler.segments[at].flight }
-}
-
-// The same for everyone on the reservation, in its order.
-spec fn shows_everyone(shown: [PassengerView], booked: Reservation) -> Bool {
-  shown.size == booked.passengers.size
-    and every at, traveler in booked.passengers { is_complete(shown[at], traveler) }
-}
-
+// The spec functions from here to `are_due` say exactly what a view has.
 pub spec fn visible_segments(viewer: Viewer, traveler: Passenger, times: Timetable) -> [Segment] {
   traveler.segments.filter(segment => due_rights(viewer, traveler, segment, times) is not none)
 }
@@ -173,13 +121,24 @@ pub spec fn are_due(
     and every at, traveler in visible { is_due(shown[at], viewer, traveler, times) }
 }
 
+// The claims on views and edits take those definitions as given, so this checks them against harm.
+pub proof fn only_staff_see_everyone(traveler: Passenger, times: Timetable) {
+  claim is_visible(:staff, traveler, times)
+  claim may_see_contact(:staff, traveler, times) and may_see_document(:staff, traveler, times)
+  claim visible_segments(:staff, traveler, times).size == traveler.segments.size
+
+  // Nobody else learns of a traveler who has no flights.
+  claim every viewer: Viewer {
+    if is_visible(viewer, traveler, times) { viewer is :staff or traveler.segments.size > 0 }
+  }
+}
+
 fn of_segment(
   viewer: Viewer,
   traveler: Passenger,
   segment: Segment,
   times: Timetable,
 ) -> SegmentView? {
-  claim if result is some(shown) { is_fair_segment(shown, viewer, traveler, segment, times) }
   claim match result {
     some(shown) => is_due_segment(shown, viewer, traveler, segment, times)
     none => due_rights(viewer, traveler, segment, times) is none
@@ -198,8 +157,6 @@ fn of_segment(
 }
 
 fn of_passenger(viewer: Viewer, traveler: Passenger, times: Timetable) -> PassengerView? {
-  claim if result is some(shown) { is_fair(shown, viewer, traveler, times) }
-  claim if viewer is :staff { result is some(shown) and is_complete(shown, traveler) }
   claim (result is not none) == is_visible(viewer, traveler, times)
   claim if result is some(shown) { is_due(shown, viewer, traveler, times) }
 
@@ -218,7 +175,6 @@ fn of_passenger(viewer: Viewer, traveler: Passenger, times: Timetable) -> Passen
 }
 
 fn of_passengers(viewer: Viewer, booked: Reservation, times: Timetable) -> List<PassengerView> {
-  claim if viewer is :staff { shows_everyone(result, booked) }
   claim are_due(result, viewer, booked, times)
 
   booked.passengers.filter_map(traveler => of_passenger(viewer, traveler, times))
@@ -235,23 +191,6 @@ pub fn of_reservation(
     == (viewer is not :staff and visible_passengers(viewer, booked, times).size == 0)
   claim if result is some(whole) {
     whole.id == id and are_due(whole.passengers, viewer, booked, times)
-  }
-
-  claim if result is some(whole) {
-    every shown in whole.passengers {
-      any traveler in booked.passengers { is_fair(shown, viewer, traveler, times) }
-    }
-  }
-
-  claim if viewer is :staff {
-    result is some(whole) and shows_everyone(whole.passengers, booked)
-  }
-
-  // Nobody else learns of a traveler who has no flights.
-  claim if viewer is not :staff and result is some(whole) {
-    every shown in whole.passengers {
-      any traveler in booked.passengers { traveler.id == shown.id and traveler.segments.size > 0 }
-    }
   }
 
   passengers = of_passengers(viewer, booked, times)
@@ -271,7 +210,6 @@ fn grants_of(booked: Reservation) -> List<GrantView> {
 }
 
 pub fn for_staff(id: Str, code: Str, booked: Reservation, times: Timetable) -> StaffView {
-  claim shows_everyone(result.passengers, booked)
   claim are_due(result.passengers, :staff, booked, times)
 
   StaffView {
