@@ -2,7 +2,7 @@
 import error
 import server/http { SignedIn, Staff }
 import ./access { Viewer }
-import ./codes
+import ./codes { has_new_code, has_same_codes, is_renewed, is_reset }
 import ./edits { Edit }
 import ./ids { CarrierCode, Id }
 import ./party { Kind }
@@ -10,7 +10,7 @@ import ./passenger { Replacement }
 import ./refusal
 import ./reservation { Reservation, has_agency_left, has_anyone_left }
 import ./sign_in { staff_role }
-import ./state { State, has_new_code, has_same_codes, is_renewed, is_reset }
+import ./state { State }
 import ./timetable { Timetable }
 import ./view { CodeView, ReservationView, StaffView, are_due, visible_passengers }
 
@@ -100,7 +100,7 @@ pub fn save(edit state: State, id: Str, take booked: Reservation, now: Moment) {
   }
 
   claim every other: Text { other == id or has_same_codes(old state, state, other) }
-  claim state.keeps_codes_of(old state)
+  claim codes.keeps_issued(old state, state)
 
   if state.reservations.has_conflict(id, booked) { fail refusal.already_booked() }
 
@@ -211,11 +211,12 @@ pub fn view_by_code(state: State, code: Str, now: Moment) -> CodeView? {
 
   // Its other fields are the reservation's id and this code's own end, so it has no newer code.
   claim if result is some(whole) {
-    state.issued_codes.row(code) == whole.id and whole.code_expires == state.expiry(whole.id, code)
+    state.issued_codes.row(code) == whole.id
+      and whole.code_expires == codes.expiry(state, whole.id, code)
   }
 
   // It warns of an end just when the code has been replaced, and that end is still to come.
-  claim if state.has_sound_codes() and result is some(whole) {
+  claim if codes.are_sound(state) and result is some(whole) {
     match whole.code_expires {
       some(end) => now < end and state.current_codes.row(whole.id) != code
       none => state.current_codes.row(whole.id) == code

@@ -1,11 +1,12 @@
 // Moves travelers off one flight, by one reroute for each of their reservations.
 import json { Json }
 import ./bookings
+import ./codes { has_same_codes, is_renewed }
 import ./ids { Id }
 import ./passenger { Passenger, Replacement, can_reroute, has_only_flights_of, is_rerouted }
 import ./refusal
 import ./reservation { Reservation, has_anyone_left }
-import ./state { State, has_same_codes, is_renewed }
+import ./state { State }
 
 // With no names, it's for everyone on the flight, which mustn't have closed.
 pub data Plan { flight: Id, replacements: List<Replacement>, named: Set<Id>? }
@@ -121,7 +122,7 @@ fn Plan.apply_to(self, edit state: State, id: Str, now: Moment) -> Moved? {
     result?.new_code == if code == (old state).current_codes.row(id) { none } else { code }
   }
 
-  claim state.keeps_codes_of(old state)
+  claim codes.keeps_issued(old state, state)
 
   var booked = state.indexed_reservation(id)
   moving = booked.passengers.filter(traveler => @moves(traveler)).map(traveler => traveler.id)
@@ -152,12 +153,12 @@ pub fn Plan.carry_out(self, edit state: State, now: Moment) -> List<Moved> {
     every id: Text { @spares_unnamed(state, old state, id) }
   }
 
-  claim state.keeps_codes_of(old state)
+  claim codes.keeps_issued(old state, state)
 
   var changed = List<Moved>()
   ids = state.reservations_on(@flight)
   for done, id in ids {
-    invariant state.keeps_codes_of(old state)
+    invariant codes.keeps_issued(old state, state)
     invariant every other: Text {
       if ids[..done].has(other) {
         @is_saved(state, old state, other, now)

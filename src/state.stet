@@ -2,7 +2,7 @@
 import error
 import server/saved_state { Tx }
 import server/store
-import ./codes
+import ./codes { has_new_code }
 import ./flight { Flight }
 import ./ids { Id }
 import ./party { Kind, Party }
@@ -224,61 +224,6 @@ fn outline(booked: Reservation) -> Outline {
   }
 }
 
-pub fn has_new_code(before: State, after: State, reservation: Str) -> Bool {
-  code = after.current_codes.get(reservation) else return false
-  after.issued_codes.has(code) and not before.issued_codes.has(code)
-}
-
-pub spec fn State.keeps_codes_of(self, before: State) -> Bool {
-  every code: Text {
-    before.issued_codes.row(code) is none
-      or @issued_codes.row(code) == before.issued_codes.row(code)
-  }
-}
-
-// Whether every code that's kept was issued, and no current one is due to expire.
-pub spec fn State.has_sound_codes(self) -> Bool {
-  (every id: Text {
-    if @current_codes.row(id) is some(code) { @issued_codes.has(code) }
-  })
-    and every id: Text, code: Text {
-      if @expiry(id, code) is not none {
-        @issued_codes.has(code) and @current_codes.row(id) != code
-      }
-    }
-}
-
-pub proof fn new_state_has_sound_codes() { claim State {}.has_sound_codes() }
-
-pub spec fn State.expiry(self, reservation: Text, code: Text) -> Moment? {
-  @expiring_codes.row((reservation, code))
-}
-
-// Whether the reservation has the same current code and the same old ones as before.
-pub spec fn has_same_codes(before: State, after: State, reservation: Text) -> Bool {
-  after.current_codes.row(reservation) == before.current_codes.row(reservation)
-    and every code: Text {
-      after.expiry(reservation, code) == before.expiry(reservation, code)
-    }
-}
-
-// Whether it has a new code, its last one has a day from now, and earlier ones keep their times.
-pub spec fn is_renewed(before: State, after: State, reservation: Text, now: Moment) -> Bool {
-  has_new_code(before, after, reservation) and every code: Text {
-    if before.current_codes.row(reservation) == code {
-      before.expiry(reservation, code) is none and after.expiry(reservation, code) == now + 24h
-    } else {
-      after.expiry(reservation, code) == before.expiry(reservation, code)
-    }
-  }
-}
-
-// Whether it has a new code, and no old ones.
-pub spec fn is_reset(before: State, after: State, reservation: Text) -> Bool {
-  has_new_code(before, after, reservation)
-    and every code: Text { after.expiry(reservation, code) is none }
-}
-
 // Whether each pairing is on a recorded flight, and has its carrier. Every claim about partners
 // reads the pairing's copy of that.
 spec fn State.has_true_carriers(self) -> Bool {
@@ -431,8 +376,8 @@ pub State is saved_state.Stored {
 
     if not tx.skips_proof {
       proved require if before.has_true_carriers() { after.has_true_carriers() }
-      proved require if before.has_sound_codes() { after.has_sound_codes() }
-      proved require if before.has_sound_codes() { codes.none_outstays(before, after, tx.now) }
+      proved require if codes.are_sound(before) { codes.are_sound(after) }
+      proved require if codes.are_sound(before) { codes.none_outstays(before, after, tx.now) }
     }
   }
 }
