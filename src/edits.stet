@@ -2,10 +2,14 @@
 // null clears it. It has to have a part, or it would need no right to change anything.
 import error
 import json { Json }
+import server/http { SignedIn }
 import ./access { Viewer, due_rights, rights_now }
+import ./bookings
 import ./passenger { Fare, Line, Passenger, Seat, Segment, has_same_details }
 import ./rights { Rights }
-import ./timetable { Timetable }
+import ./state { State }
+import ./stored_views { viewer_for }
+import ./timetable { Timetable, timetable_of }
 import ./view { is_visible }
 
 pub data DetailsEdit is Json { contact: Line??, document: Line?? }
@@ -25,7 +29,7 @@ pub fn apply(edit traveler: Passenger, sent: Edit, viewer: Viewer, times: Timeta
 }
 
 // Whether the traveler has each value that the edit sends.
-pub spec fn has_sent(traveler: Passenger, sent: Edit) -> Bool {
+spec fn has_sent(traveler: Passenger, sent: Edit) -> Bool {
   match sent {
     :details(wanted) => traveler.contact == (wanted.contact else traveler.contact)
       and traveler.document == (wanted.document else traveler.document)
@@ -37,7 +41,7 @@ pub spec fn has_sent(traveler: Passenger, sent: Edit) -> Bool {
   }
 }
 
-pub spec fn may_change_anything(traveler: Passenger, viewer: Viewer, times: Timetable) -> Bool {
+spec fn may_change_anything(traveler: Passenger, viewer: Viewer, times: Timetable) -> Bool {
   viewer is :staff or any segment in traveler.segments {
     due_rights(viewer, traveler, segment, times) is some(due)
       and not due.is_within(Rights { contact: :see, document: :see, seat: :see, fare: :see })
@@ -158,4 +162,70 @@ pub fn change_segment(
   permit(wanted.fare is none or rights.fare is :change)
   if wanted.seat is some(seat) { traveler.set_seat(position, seat) }
   if wanted.fare is some(fare) { traveler.set_fare(position, fare) }
+}
+
+spec fn may_edit(
+  state: State,
+  caller: SignedIn<Text>,
+  id: Str,
+  passenger: Str,
+  now: Moment,
+) -> Bool {
+  state.reservations.row(id) is some(stored)
+    and viewer_for(state, caller, stored) is some(asker)
+    and if timetable_of(state, stored, now) returns times {
+      any listed in stored.passengers {
+        listed.id == passenger and may_change_anything(listed, asker, times)
+      }
+    }
+}
+
+pub fn edit_passenger(
+  edit state: State,
+  caller: SignedIn<Text>,
+  id: Str,
+  passenger: Str,
+  sent: Edit,
+  now: Moment,
+) {
+  // An edit that's accepted is saved, and touches no other traveler or reservation.
+  claim if succeeds {
+    (old state).reservations.row(id) is some(stored)
+      and state.reservations.row(id) is some(saved)
+      and saved.agency == stored.agency
+      and saved.passengers.size == stored.passengers.size
+      and every at, listed in stored.passengers {
+        if listed.id == passenger {
+          has_sent(saved.passengers[at], sent)
+        } else {
+          identical(saved.passengers[at], listed)
+        }
+      }
+  }
+
+  claim if succeeds {
+    state.reservations.differs_only_at((old state).reservations, id)
+  }
+
+  // Nothing is written for a caller who has no right to change this traveler now. Nor is their edit
+  // accepted, since that alone would store its idempotency key.
+  claim before bookings.save(_, _, _, _) { may_edit(old state, caller, id, passenger, now) }
+  claim if succeeds { may_edit(old state, caller, id, passenger, now) }
+
+  // Refusing a hidden traveler takes the timetable, so skipping it for a missing one would tell the
+  // two apart by the time that the reply takes.
+  claim if (old state).reservations.row(id) is some(stored)
+      and viewer_for(old state, caller, stored) is not none {
+    timetable_of called
+  }
+
+  var booked = error.found(state.reservations.get(id))
+  viewer = error.found(viewer_for(state, caller, booked))
+  times = timetable_of(state, booked, now)
+  was = error.found(booked.passengers.first_where(listed => listed.id == passenger))
+  var traveler = copy was
+  apply(edit traveler, sent, viewer, times)
+  if traveler == was { return }  // Saving would write the whole reservation again.
+  booked.replace_passenger(traveler)
+  bookings.save(edit state, id, booked, now)
 }

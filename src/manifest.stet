@@ -3,13 +3,13 @@
 import json { Json }
 import server/http { SignedIn }
 import ./access { Stage, Viewer }
-import ./bookings
 import ./flight { Flight }
 import ./passenger { Fare }
 import ./reservation { Reservation }
 import ./rights { Rights }
 import ./sign_in { staff_role }
 import ./state { State }
+import ./stored_views
 import ./view { PassengerView }
 
 pub data Entry {
@@ -51,7 +51,7 @@ spec fn is_in_view(
   now: Moment,
 ) -> Bool {
   state.reservations.row(entry.reservation) is some(booked)
-    and bookings.view_for(state, caller, entry.reservation, booked, now) is some(whole)
+    and stored_views.view_for(state, caller, entry.reservation, booked, now) is some(whole)
     and any shown in whole.passengers { is_cut_from(entry, shown, flight) }
 }
 
@@ -65,7 +65,7 @@ spec fn covers(
   now: Moment,
 ) -> Bool {
   if state.reservations.row(id) is some(booked)
-      and bookings.view_for(state, caller, id, booked, now) returns some(whole) {
+      and stored_views.view_for(state, caller, id, booked, now) returns some(whole) {
     every shown in whole.passengers {
       if any leg in shown.flights { leg.id == flight } {
         any entry in entries { entry.reservation == id and entry.id == shown.id }
@@ -110,10 +110,11 @@ proof fn unread_has_nobody(
   now: Moment,
 ) {
   claim if state.reservations.row(id) is some(booked)
-      and bookings.view_for(state, caller, id, booked, now) returns some(whole) {
-    bookings.viewer_for(state, caller, booked) is some(viewer) and every shown in whole.passengers {
-      every leg in shown.flights { leg.id != flight or may_show(booked, viewer, flight) }
-    }
+      and stored_views.view_for(state, caller, id, booked, now) returns some(whole) {
+    stored_views.viewer_for(state, caller, booked) is some(viewer)
+      and every shown in whole.passengers {
+        every leg in shown.flights { leg.id != flight or may_show(booked, viewer, flight) }
+      }
   }
 }
 
@@ -122,7 +123,7 @@ proof fn unread_has_nobody(
 fn reservations_to_read(state: State, caller: SignedIn<Text>, flight: Str) -> List<Text> {
   claim every id: Text {
     if state.reservations.row(id) is some(booked)
-        and bookings.viewer_for(state, caller, booked) returns some(viewer)
+        and stored_views.viewer_for(state, caller, booked) returns some(viewer)
         and may_show(booked, viewer, flight) {
       result.has(id)
     }
@@ -145,7 +146,8 @@ fn entries_in(
   claim every entry in result { is_in_view(entry, state, caller, flight, now) }
   claim covers(result, state, caller, id, flight, now)
 
-  whole = bookings.view_for(state, caller, id, state.indexed_reservation(id), now) else return []
+  whole =
+    stored_views.view_for(state, caller, id, state.indexed_reservation(id), now) else return []
   whole.passengers.filter_map(shown => entry_for(id, shown, flight))
 }
 

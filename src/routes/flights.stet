@@ -3,13 +3,13 @@ import error
 import json { Json }
 import server/http { Request, Response, Staff }
 import server/verbs { Verbs }
-import ../bookings
 import ../flight { Flight }
 import ../flight_reroute { Blocked, Moved, Plan }
 import ../ids { Id }
 import ../manifest
 import ../query
 import ../refusal
+import ../registry
 import ../room
 import ../state { database }
 
@@ -70,7 +70,7 @@ fn reroute(staff: Staff<Text>, request: Request, id: Id, wanted: Reroute) -> Res
   query.refuse(request)
   database.write(request, staff, (state, tx) => {
     known = error.found(state.flights.get(id))
-    replacements = bookings.bookable(state, wanted.replacements)
+    replacements = registry.bookable(state, wanted.replacements)
     if known.is_closed(tx.now) and wanted.passengers is none { fail refusal.names_needed() }
     plan = Plan { flight: id, replacements, named: wanted.passengers.map(ids => Set.of(ids)) }
     blocked = plan.find_blocked(state)

@@ -8,9 +8,11 @@ import ../ids { Id }
 import ../passenger { FlightIds }
 import ../query
 import ../refusal
+import ../registry
 import ../reservation { PassengerIds }
 import ../rights { Rights }
 import ../state { database }
+import ../stored_views
 
 pub fn add_routes(edit router: http.Router<Text>) {
   router.write("POST /reservations/:id/grants", grant)
@@ -23,11 +25,11 @@ fn grant(staff: Staff<Text>, request: Request, id: Id, new: NewGrant) -> Respons
   query.refuse(request)
   database.write(request, staff, (state, tx) => {
     var booked = error.found(state.reservations.get(id))
-    holder = booked.holder_for(new.party, bookings.kind_of(state, new.party))
+    holder = booked.holder_for(new.party, registry.kind_of(state, new.party))
       else fail refusal.other_agency()
     booked.grant(holder, new.passengers, new.flights, new.rights)
     bookings.save(edit state, id, booked, tx.now)
-    http.json_of(200, bookings.staff_view(state, staff, id, tx.now))
+    http.json_of(200, stored_views.staff_view(state, staff, id, tx.now))
   })
 }
 
@@ -57,9 +59,9 @@ fn revoke(
   database.write(request, staff, (state, tx) => {
     var booked = error.found(state.reservations.get(id))
     holder =
-      booked.holder_for(party, bookings.kind_of(state, party)) else fail refusal.no_such_grant()
+      booked.holder_for(party, registry.kind_of(state, party)) else fail refusal.no_such_grant()
     booked.revoke(holder, only.passenger, only.flight)
     bookings.save(edit state, id, booked, tx.now)
-    http.json_of(200, bookings.staff_view(state, staff, id, tx.now))
+    http.json_of(200, stored_views.staff_view(state, staff, id, tx.now))
   })
 }

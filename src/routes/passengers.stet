@@ -2,7 +2,6 @@
 // are empty, so that a repeated request can't show anything to a party that has since lost access.
 import server/http { Request, Response, SignedIn }
 import server/verbs { Verbs }
-import ../bookings
 import ../edits { DetailsEdit, SegmentEdit }
 import ../ids { Id }
 import ../query
@@ -22,7 +21,7 @@ fn change_details(
 ) -> Response {
   query.refuse(request)
   database.write(request, caller, (state, tx) => {
-    bookings.edit_passenger(edit state, caller, id, passenger, :details(wanted), tx.now)
+    edits.edit_passenger(edit state, caller, id, passenger, :details(wanted), tx.now)
     http.empty(204)
   })
 }
@@ -37,7 +36,7 @@ fn change_segment(
 ) -> Response {
   query.refuse(request)
   database.write(request, caller, (state, tx) => {
-    bookings.edit_passenger(edit state, caller, id, passenger, :segment(flight, wanted), tx.now)
+    edits.edit_passenger(edit state, caller, id, passenger, :segment(flight, wanted), tx.now)
     http.empty(204)
   })
 }

@@ -8,9 +8,11 @@ import ../codes
 import ../ids { Id }
 import ../passenger { FlightIds, Line, Passenger }
 import ../query
+import ../registry
 import ../reservation { PassengerIds, Reservation, max_passengers }
 import ../room
 import ../state { State, database }
+import ../stored_views
 import ../view { StaffView }
 
 pub fn add_routes(edit router: http.Router<Text>) {
@@ -37,7 +39,7 @@ fn NewPassenger.to_passenger(self, state: State) -> Passenger {
   var traveler = Passenger(@id, @name)
   traveler.contact = @contact
   traveler.document = @document
-  for next in bookings.bookable(state, @flights) { traveler.add_flight(next.flight, next.carrier) }
+  for next in registry.bookable(state, @flights) { traveler.add_flight(next.flight, next.carrier) }
 
   traveler
 }
@@ -47,7 +49,7 @@ fn book(staff: Staff<Text>, request: Request, new: NewReservation) -> Response {
   space = room.measure()
   database.write(request, staff, (state, tx) => {
     space.check()
-    if new.agency is some(agency) { bookings.check_agency(state, agency) }
+    if new.agency is some(agency) { registry.check_agency(state, agency) }
     var booked = Reservation(new.agency)
     for listed in new.passengers {
       invariant state.records_trips_of(booked)
@@ -58,7 +60,7 @@ fn book(staff: Staff<Text>, request: Request, new: NewReservation) -> Response {
 
     id = tx.new_id()
     bookings.save(edit state, id, booked, tx.now)
-    http.json_of(201, bookings.staff_view(state, staff, id, tx.now))
+    http.json_of(201, stored_views.staff_view(state, staff, id, tx.now))
   })
 }
 
@@ -68,7 +70,7 @@ fn replace_code(staff: Staff<Text>, request: Request, id: Id) -> Response {
   database.write(request, staff, (state, tx) => {
     if not state.reservations.has(id) { fail error.not_found() }
     codes.reset(edit state, id)
-    http.json_of(200, bookings.staff_view(state, staff, id, tx.now))
+    http.json_of(200, stored_views.staff_view(state, staff, id, tx.now))
   })
 }
 
@@ -82,8 +84,8 @@ fn split(staff: Staff<Text>, request: Request, id: Id, wanted: Split) -> Respons
 
     // allow(slow-guard): the test that the id is unused is one lookup by key.
     bookings.split(edit state, id, wanted.passengers, new_id, tx.now)
-    stayed = bookings.staff_view(state, staff, id, tx.now)
-    moved = bookings.staff_view(state, staff, new_id, tx.now)
+    stayed = stored_views.staff_view(state, staff, id, tx.now)
+    moved = stored_views.staff_view(state, staff, new_id, tx.now)
     http.json_of(201, BothSides { stayed, moved })
   })
 }
@@ -96,7 +98,7 @@ Reroute is Json { null_is_none = false }
 fn Reroute.apply_to(self, edit booked: Reservation, state: State) {
   claim if state.records_trips_of(old booked) { state.records_trips_of(booked) }
 
-  replacements = bookings.bookable(state, @replacements)
+  replacements = registry.bookable(state, @replacements)
   passengers: List<Id> = @passengers else booked.passengers_on(@flight)
   booked.reroute(passengers, @flight, replacements)
 }
@@ -107,7 +109,7 @@ fn reroute(staff: Staff<Text>, request: Request, id: Id, wanted: Reroute) -> Res
     var booked = error.found(state.reservations.get(id))
     wanted.apply_to(edit booked, state)
     bookings.save(edit state, id, booked, tx.now)
-    http.json_of(200, bookings.staff_view(state, staff, id, tx.now))
+    http.json_of(200, stored_views.staff_view(state, staff, id, tx.now))
   })
 }
 
@@ -117,9 +119,9 @@ fn transfer(staff: Staff<Text>, request: Request, id: Id, wanted: Transfer) -> R
   query.refuse(request)
   database.write(request, staff, (state, tx) => {
     var booked = error.found(state.reservations.get(id))
-    bookings.check_agency(state, wanted.agency)
+    registry.check_agency(state, wanted.agency)
     booked.transfer(wanted.agency)
     bookings.save(edit state, id, booked, tx.now)
-    http.json_of(200, bookings.staff_view(state, staff, id, tx.now))
+    http.json_of(200, stored_views.staff_view(state, staff, id, tx.now))
   })
 }

@@ -4,14 +4,15 @@ import json { Json }
 import server/http { Anyone, MaybeStaff, Request, Response, SignedIn }
 import server/rate
 import server/verbs { Verbs }
-import ../bookings
 import ../codes
 import ../ids { Id }
 import ../manifest { Manifest }
 import ../query
+import ../registry
 import ../reservation { Reservation }
 import ../sign_in { staff_role }
 import ../state { State, database }
+import ../stored_views
 import ../view { CodeView }
 
 pub fn add_routes(edit router: http.Router<Text>) {
@@ -25,11 +26,11 @@ fn show(asker: MaybeStaff<Text>, request: Request, id: Id) -> Response {
   now = Clock.now()
   database.read(request, state => {
     if asker.staff is some(staff) {
-      return http.json_of(200, bookings.staff_view(state, staff, id, now))
+      return http.json_of(200, stored_views.staff_view(state, staff, id, now))
     }
 
     booked = error.found(state.reservations.get(id))
-    http.json_of(200, error.found(bookings.view_for(state, asker.caller, id, booked, now)))
+    http.json_of(200, error.found(stored_views.view_for(state, asker.caller, id, booked, now)))
   })
 }
 
@@ -54,7 +55,7 @@ fn summarize(
   booked: Reservation,
   now: Moment,
 ) -> Summary? {
-  shown = try bookings.view_for(state, caller, id, booked, now)
+  shown = try stored_views.view_for(state, caller, id, booked, now)
   Summary {
     id,
     passengers: shown.passengers.map(traveler => Named { id: traveler.id, name: traveler.name }),
@@ -75,7 +76,7 @@ fn list(caller: SignedIn<Text>, request: Request, wanted: Wanted) -> Listing {
         .all_with_key(it => it.party, party)
         .page(wanted.from, wanted.limit, (id, booked) => summarize(state, caller, id, booked, now))
     } else if wanted.party is some(sought) {
-      state.reservations_of(sought, bookings.kind_of(state, sought))
+      state.reservations_of(sought, registry.kind_of(state, sought))
         .page(wanted.from, wanted.limit, (id, booked) => summarize(state, caller, id, booked, now))
     } else {
       state.reservations.all()
@@ -93,5 +94,5 @@ data Lookup is Json { code: Text }
 
 fn look_up(_: Anyone<Lookups>, request: Request, typed: Lookup) -> CodeView {
   (code, now) = (codes.normalize(typed.code), Clock.now())
-  error.found(database.read(request, state => bookings.view_by_code(state, code, now)))
+  error.found(database.read(request, state => stored_views.view_by_code(state, code, now)))
 }
