@@ -1,6 +1,6 @@
 // Saving reservations, along with the lookup codes that a change to one calls for.
 import error
-import ./codes { has_new_code, has_same_codes, is_renewed, is_reset }
+import ./codes { has_same_codes, is_renewed, is_reset }
 import ./ids { Id }
 import ./refusal
 import ./reservation { Reservation, has_agency_left, has_anyone_left }
@@ -14,26 +14,17 @@ pub fn save(edit state: State, id: Str, take booked: Reservation, now: Moment) {
       and state.reservations.differs_only_at((old state).reservations, id)
   }
 
+  // The code changes just when someone leaves, and the old one gets a day unless that's the agency.
   claim if succeeds {
-    if (old state).reservations.row(id) is some(was) and not has_anyone_left(was, old booked) {
-      identical(state.current_codes, (old state).current_codes)
-    } else {
-      has_new_code(old state, state, id)
-        and state.current_codes.differs_only_at((old state).current_codes, id)
-    }
-  }
-
-  // The code that it replaces gets a day, unless the agency has left.
-  claim if succeeds {
-    if (old state).reservations.row(id) is some(was)
-        and (was.agency is none or was.agency == (old booked).agency) {
-      if has_anyone_left(was, old booked) {
+    match (old state).reservations.row(id) {
+      none => is_reset(old state, state, id)
+      some(was) => if was.agency is not none and was.agency != (old booked).agency {
+        is_reset(old state, state, id)
+      } else if has_anyone_left(was, old booked) {
         is_renewed(old state, state, id, now)
       } else {
         has_same_codes(old state, state, id)
       }
-    } else {
-      is_reset(old state, state, id)
     }
   }
 
@@ -41,12 +32,12 @@ pub fn save(edit state: State, id: Str, take booked: Reservation, now: Moment) {
   claim codes.keeps_issued(old state, state)
 
   if state.reservations.has_conflict(id, booked) { fail refusal.already_booked() }
+  match state.reservations.get(id) {
+    none => codes.reset(edit state, id)  // A new reservation gets its first code.
 
-  // A replaced agency may know any of the codes so far, and mustn't have even a day's use of them.
-  if state.reservations.get(id) is some(was) and not has_agency_left(was, booked) {
-    if has_anyone_left(was, booked) { codes.renew(edit state, id, now) }
-  } else {
-    codes.reset(edit state, id)
+    // A replaced agency may know any code so far, and mustn't have even a day's use of one.
+    some(was) if has_agency_left(was, booked) => codes.reset(edit state, id)
+    some(was) => if has_anyone_left(was, booked) { codes.renew(edit state, id, now) }
   }
 
   state.reservations.put(id, booked)
