@@ -96,7 +96,7 @@ fn entry_for(reservation: Str, shown: PassengerView, flight: Str) -> Entry? {
 
 spec fn may_show(booked: Reservation, viewer: Viewer, flight: Str) -> Bool {
   if viewer is :party(holder) {
-    booked.grants_on(flight, holder)
+    booked.has_grant(holder, flight)
   } else {
     booked.has_flight(flight)
   }

@@ -164,9 +164,9 @@ pub spec fn is_revoked(now: Passenger, was: Passenger, holder: Holder, only_flig
   }
 }
 
-// Whether the holder has a grant on that flight of the traveler's, or on any.
-pub spec fn has_grant(traveler: Passenger, holder: Holder, only_flight: Id?) -> Bool {
-  any segment in traveler.segments {
+// Whether the holder has a grant on that flight of the trip, or with none, on any.
+pub spec fn has_grant(trip: [Segment], holder: Holder, only_flight: Text?) -> Bool {
+  any segment in trip {
     (only_flight is none or only_flight == segment.flight) and segment.grants.has(holder)
   }
 }
@@ -174,7 +174,7 @@ pub spec fn has_grant(traveler: Passenger, holder: Holder, only_flight: Id?) -> 
 // Revokes the holder's grant on one flight, or on all. Returns false if there was none.
 pub fn Passenger.revoke(edit self, holder: Holder, only_flight: Id?) -> Bool {
   claim is_revoked(self, old self, holder, only_flight)
-  claim result == has_grant(old self, holder, only_flight)
+  claim result == has_grant(old @segments, holder, only_flight)
 
   var was_held = false
   for edit segment in @segments {

@@ -64,10 +64,7 @@ pub fn Reservation.party_of(self, holder: Holder) -> Text {
   }
 }
 
-spec fn Reservation.grants_to(self, holder: Holder) -> Bool {
-  any traveler in @passengers { has_grant(traveler, holder, none) }
-}
-
+// `party_of`, for claims. Where there's no agency it's false, and doesn't panic.
 pub spec fn Reservation.is_same_party(self, holder: Holder, party: Str) -> Bool {
   match holder {
     :agency => @agency == party
@@ -75,18 +72,19 @@ pub spec fn Reservation.is_same_party(self, holder: Holder, party: Str) -> Bool 
   }
 }
 
-pub spec fn Reservation.has_grant_for(self, party: Str) -> Bool {
-  any holder: Holder, flight: Text { @grants_on(flight, holder) and @is_same_party(holder, party) }
+// Whether the holder has a grant on that flight of any traveler's, or with none, on any flight.
+pub spec fn Reservation.has_grant(self, holder: Holder, only_flight: Text?) -> Bool {
+  any traveler in @passengers { has_grant(traveler.segments, holder, only_flight) }
 }
 
-// Whether the party manages it or has a grant in it. An agency has grants only where it manages.
-pub spec fn Reservation.involves(self, party: Str, kind: Kind) -> Bool {
-  if kind is :agency { @agency == party } else { @has_grant_for(party) }
+// The same for a party's id, on any flight and as a holder of any kind.
+pub spec fn Reservation.party_has_grant(self, party: Str) -> Bool {
+  any holder: Holder, flight: Text { @has_grant(holder, flight) and @is_same_party(holder, party) }
 }
 
 // Everyone who has a grant on any pairing.
 pub fn Reservation.holders(self) -> Set<Holder> {
-  claim every holder: Holder { result.has(holder) == @grants_to(holder) }
+  claim every holder: Holder { result.has(holder) == @has_grant(holder, none) }
 
   var holders = Set<Holder>()
   for traveler in @passengers {
@@ -104,26 +102,18 @@ pub spec fn Reservation.has_flight(self, flight: Str) -> Bool {
   }
 }
 
-pub spec fn Reservation.grants_on(self, flight: Str, holder: Holder) -> Bool {
-  any traveler in @passengers { grants_on(traveler.segments, flight, holder) }
-}
-
-spec fn grants_on(trip: [Segment], flight: Str, holder: Holder) -> Bool {
-  any segment in trip { segment.flight == flight and segment.grants.has(holder) }
-}
-
 // Each flight that anyone is on, with everyone who has a grant on it.
 pub fn Reservation.holders_by_flight(self) -> Map<Text, Set<Holder>> {
   claim every flight: Text { result.has(flight) == @has_flight(flight) }
   claim every flight: Text, holder: Holder {
-    is_noted(result, flight, holder) == @grants_on(flight, holder)
+    is_noted(result, flight, holder) == @has_grant(holder, flight)
   }
 
   var flights = Map<Text, Set<Holder>>()
   for done, traveler in @passengers {
     invariant every flight: Text, holder: Holder {
       is_noted(flights, flight, holder)
-        == any earlier in @passengers[..done] { grants_on(earlier.segments, flight, holder) }
+        == any earlier in @passengers[..done] { has_grant(earlier.segments, holder, flight) }
     }
 
     spec before = flights
@@ -131,7 +121,7 @@ pub fn Reservation.holders_by_flight(self) -> Map<Text, Set<Holder>> {
       invariant every flight: Text, holder: Holder {
         is_noted(flights, flight, holder)
           == (is_noted(before, flight, holder)
-            or grants_on(traveler.segments[..at], flight, holder))
+            or has_grant(traveler.segments[..at], holder, flight))
       }
 
       note_holders(edit flights, segment)
@@ -152,10 +142,10 @@ fn note_holders(edit flights: Map<Text, Set<Holder>>, segment: Segment) {
         or (flight == segment.flight and segment.grants.has(holder)))
   }
 
-  add_holders(edit flights.get_or_insert(segment.flight, Set()), segment)
+  collect_holders(edit flights.get_or_insert(segment.flight, Set()), segment)
 }
 
-fn add_holders(edit holders: Set<Holder>, segment: Segment) {
+fn collect_holders(edit holders: Set<Holder>, segment: Segment) {
   claim every holder: Holder {
     holders.has(holder) == ((old holders).has(holder) or segment.grants.has(holder))
   }
@@ -178,14 +168,16 @@ pub fn has_anyone_left(was: Reservation, now: Reservation) -> Bool {
   claim result or (every traveler in was.passengers { now.has_passenger(traveler.id) })
   claim result or was.agency is none or now.agency == was.agency
   claim result or every holder: Holder {
-    if was.grants_to(holder) { now.grants_to(holder) }
+    if was.has_grant(holder, none) { now.has_grant(holder, none) }
   }
 
   // Travelers don't lose their code for nothing.
   claim if result {
     (any traveler in was.passengers { not now.has_passenger(traveler.id) })
       or (was.agency is not none and now.agency != was.agency)
-      or any holder: Holder { was.grants_to(holder) and not now.grants_to(holder) }
+      or any holder: Holder {
+        was.has_grant(holder, none) and not now.has_grant(holder, none)
+      }
   }
 
   was.passengers.any(traveler => not now.has_passenger(traveler.id))
@@ -260,7 +252,8 @@ pub fn Reservation.grant(
 
 pub fn Reservation.revoke(edit self, holder: Holder, only_passenger: Id?, only_flight: Id?) {
   claim succeeds == any was in old @passengers {
-    (only_passenger is none or only_passenger == was.id) and has_grant(was, holder, only_flight)
+    (only_passenger is none or only_passenger == was.id)
+      and has_grant(was.segments, holder, only_flight)
   }
 
   // It takes all that was asked for, and nothing from another traveler, flight or party.

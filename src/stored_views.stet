@@ -83,7 +83,7 @@ pub proof fn sees_only_where_involved(state: State, caller: SignedIn<Text>, id: 
       and viewer_for(state, caller, booked) is some(:party(holder)) {
     whole.passengers.size > 0
       and whole.passengers[0].flights.size > 0
-      and booked.grants_on(whole.passengers[0].flights[0].id, holder)
+      and booked.has_grant(holder, whole.passengers[0].flights[0].id)
   }
 }
 

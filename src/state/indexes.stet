@@ -36,11 +36,11 @@ ReservationIndexes is store.Indexes<Text, Reservation> {
     }
 
     claim every holder: Holder, flight: Text {
-      if booked.grants_on(flight, holder) { @grant.has((booked.party_of(holder), flight)) }
+      if booked.has_grant(holder, flight) { @grant.has((booked.party_of(holder), flight)) }
     }
 
     claim every party: Text {
-      @party.has(party) == ((old @party).has(party) or booked.has_grant_for(party))
+      @party.has(party) == ((old @party).has(party) or booked.party_has_grant(party))
     }
 
     claim every party: Text {

@@ -28,27 +28,36 @@ pub fn State.reservations_on(self, flight: Str) -> List<Text> {
 
 pub type IndexedReservations = store.Iter<Text, Reservation, store.InMemory, store.ByIndex<Text>>
 
-// The reservations that a party of this kind manages or has a grant in, even a faded one, in order.
+// The reservations in which the party has a grant, even a faded one, in order.
+pub fn State.reservations_granted_to(self, party: Text) -> IndexedReservations {
+  @reservations.all_with_key(it => it.party, party)
+}
+
+// The reservations that a party of this kind manages or has a grant in, in order. One index has
+// them all, since only an agency manages any, and it has grants only where it does.
 pub fn State.reservations_of(self, party: Text, kind: Kind) -> IndexedReservations {
   claim not result.has_started
   claim if result.keys() returns ids {
     every id: Text {
-      ids.has(id) == (@reservations.row(id) is some(booked) and booked.involves(party, kind))
+      ids.has(id)
+        == (@reservations.row(id) is some(booked)
+          and if kind is :agency { booked.agency == party } else { booked.party_has_grant(party) })
     }
   }
 
   if kind is :agency {
     @reservations.all_with_key(it => it.agency, party)
   } else {
-    @reservations.all_with_key(it => it.party, party)
+    @reservations_granted_to(party)
   }
 }
 
-// Whether the party manages any reservation or has any grant, under whichever kind.
+// Whether the party manages any reservation or has any grant. It reads both indexes, and ignores
+// the party's kind, since it decides whether that may change.
 pub fn State.is_involved(self, party: Text) -> Bool {
   claim result == any id: Text {
     @reservations.row(id) is some(booked)
-      and (booked.agency == party or booked.has_grant_for(party))
+      and (booked.agency == party or booked.party_has_grant(party))
   }
 
   @reservations.count_by(it => it.agency, party) > 0
