@@ -3,6 +3,7 @@ import error
 import json { Json }
 import server/http { Anyone, MaybeStaff, Request, Response, SignedIn }
 import server/rate
+import server/store
 import server/verbs { Verbs }
 import ../codes
 import ../ids { Id }
@@ -62,6 +63,21 @@ fn summarize(
   }
 }
 
+// One page of these reservations, without those that the caller can see nothing of.
+fn page_of<O: store.Order<Text, Reservation, store.InMemory>>(
+  take rows: store.Iter<Text, Reservation, store.InMemory, O>,
+  wanted: Wanted,
+  state: State,
+  caller: SignedIn<Text>,
+  now: Moment,
+) -> Listing {
+  require not rows.has_started
+
+  page =
+    rows.page(wanted.from, wanted.limit, (id, booked) => summarize(state, caller, id, booked, now))
+  Listing { reservations: page.items, next: page.next }
+}
+
 fn list(caller: SignedIn<Text>, request: Request, wanted: Wanted) -> Listing {
   // Ignoring a mistyped `party` would pass everyone's reservations off as that party's.
   error.check(
@@ -71,19 +87,16 @@ fn list(caller: SignedIn<Text>, request: Request, wanted: Wanted) -> Listing {
   error.check(wanted.party is none or caller.role >= staff_role, "Only staff may send party.")
   now = Clock.now()
   database.read(request, state => {
-    page = if sign_in.party_id(caller) is some(party) {
-      state.reservations
-        .all_with_key(it => it.party, party)
-        .page(wanted.from, wanted.limit, (id, booked) => summarize(state, caller, id, booked, now))
+    if sign_in.party_id(caller) is some(party) {
+      // A party sees only what it was granted, so even an agency's own list reads just those.
+      page_of(state.reservations_granted_to(party), wanted, state, caller, now)
     } else if wanted.party is some(sought) {
-      state.reservations_of(sought, registry.kind_of(state, sought))
-        .page(wanted.from, wanted.limit, (id, booked) => summarize(state, caller, id, booked, now))
+      // Staff also need what an agency manages without a grant, so that they can transfer it.
+      rows = state.reservations_of(sought, registry.kind_of(state, sought))
+      page_of(rows, wanted, state, caller, now)
     } else {
-      state.reservations.all()
-        .page(wanted.from, wanted.limit, (id, booked) => summarize(state, caller, id, booked, now))
+      page_of(state.reservations.all(), wanted, state, caller, now)
     }
-
-    Listing { reservations: page.items, next: page.next }
   })
 }
 
