@@ -9,6 +9,7 @@ import server/http
 import server/saved_state
 import ./codes
 import ./privacy
+import ./query
 import ./routes/flights
 import ./routes/grants
 import ./routes/parties
@@ -19,8 +20,10 @@ import ./sign_in { staff_role }
 import ./state { database }
 
 // No route saves anything while ignoring a query, which may have been meant to narrow the change.
+// Only a revocation may have one, and its names and its body are checked first.
 claim before saved_state.Database.write(_, request, _, _) inside http.run_route {
-  request.target().cut('?').1 is none | some("") or grants.refuse_unread_input returned _
+  request.target().cut('?').1 is none | some("")
+    or (grants.refuse_body returned _ and query.refuse returned _)
 }
 
 fn add_routes(edit router: http.Router<Text>) {

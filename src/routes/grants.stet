@@ -37,14 +37,9 @@ fn grant(staff: Staff<Text>, request: Request, id: Id, new: NewGrant) -> Respons
 data Only { passenger: Id?, flight: Id? }
 Only is http.Query { null_is_none = false }
 
-// The library ignores a body or a query's name that a route doesn't read. Here either was probably
-// meant to narrow the revocation, which would take too much without it.
-fn refuse_unread_input(request: Request, body: http.Body) {
+// The library would ignore a body, though it was probably meant to narrow the revocation.
+fn refuse_body(body: http.Body) {
   error.check(body.bytes.is_empty(), "A revocation takes no body. Narrow it in the query.")
-  error.check(
-    query.has_only(request, ["passenger", "flight"]),
-    "A revocation's query takes no names but passenger and flight.",
-  )
 }
 
 fn revoke(
@@ -55,7 +50,12 @@ fn revoke(
   only: Only,
   body: http.Body,
 ) -> Response {
-  refuse_unread_input(request, body)
+  refuse_body(body)
+  query.refuse(
+    request,
+    allowing: ["passenger", "flight"],
+    message: "A revocation's query takes no names but passenger and flight.",
+  )
   database.write(request, staff, (state, tx) => {
     var booked = error.found(state.reservations.get(id))
     holder =

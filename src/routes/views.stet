@@ -80,9 +80,10 @@ fn page_of<O: store.Order<Text, Reservation, store.InMemory>>(
 
 fn list(caller: SignedIn<Text>, request: Request, wanted: Wanted) -> Listing {
   // Ignoring a mistyped `party` would pass everyone's reservations off as that party's.
-  error.check(
-    query.has_only(request, ["party", "limit", "from"]),
-    "This list's query takes no names but party, limit and from.",
+  query.refuse(
+    request,
+    allowing: ["party", "limit", "from"],
+    message: "This list's query takes no names but party, limit and from.",
   )
   error.check(wanted.party is none or caller.role >= staff_role, "Only staff may send party.")
   now = Clock.now()
