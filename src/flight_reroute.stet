@@ -1,10 +1,12 @@
 // Moves travelers off one flight, by one reroute for each of their reservations.
+import error
 import json { Json }
 import ./bookings
 import ./codes { has_same_codes, is_renewed }
 import ./ids { Id }
 import ./passenger { Passenger, Replacement, can_reroute, has_only_flights_of, is_rerouted }
 import ./refusal
+import ./registry
 import ./reservation { Reservation, has_anyone_left }
 import ./state { State }
 
@@ -13,6 +15,41 @@ pub data Plan { flight: Id, replacements: List<Replacement>, named: Set<Id>? }
 
 pub data Blocked is Json { reservation: Text, passenger: Text, reason: Text }
 pub data Moved is Json { id: Text, passengers: List<Id>, new_code: Text? }
+
+pub type Decision = allowed(Plan) | blocked(List<Blocked>)
+
+// Every refusal of a flight's reroute is here, in its order. The last is returned, since its
+// reply lists who can't move.
+pub fn decide(state: State, flight: Id, onto: [Id], take named: Set<Id>?, now: Moment) -> Decision {
+  // Nobody who is named is passed over for not being on the flight.
+  claim if succeeds and (old named) is some(names) {
+    every passenger in names { state.has_pairing(passenger, flight) }
+  }
+
+  // The plan is what was asked for, and adds nobody to a cancelled flight.
+  claim if succeeds and result is :allowed(allowed) {
+    allowed.flight == flight
+      and allowed.named == old named
+      and (allowed.named is not none or state.flights.row(flight)?.is_closed(now) == false)
+      and allowed.replacements.size == onto.size
+      and every at, next in allowed.replacements {
+        next.flight == onto[at]
+          and state.flights.row(next.flight)?.carrier == next.carrier
+          and not state.cancellations.has(next.flight)
+      }
+  }
+
+  known = error.found(state.flights.get(flight))
+  plan = Plan { flight, replacements: registry.bookable(state, onto), named }
+  if known.is_closed(now) and plan.named is none { fail refusal.names_needed() }
+  Survey { found, blocked } = plan.survey(state)
+  if found.is_empty() or (plan.named is some(names) and not found.has_all(names)) {
+    fail refusal.not_on_flight()
+  }
+
+  if blocked.is_empty() { return :allowed(plan) }
+  :blocked(blocked.sorted_by(stuck => stuck.passenger[..]))
+}
 
 fn Plan.moves(self, traveler: Passenger) -> Bool {
   traveler.is_on(@flight) and (@named?.has(traveler.id) else true)
@@ -34,13 +71,11 @@ fn Plan.check_alone(self, state: State, take traveler: Passenger) {
   }
 }
 
-// Fails unless someone is to move, and everyone who is named is on the flight. Returns those who
-// can't move, in order.
-pub fn Plan.find_blocked(self, state: State) -> List<Blocked> {
-  // Nobody who is named is passed over for not being on the flight.
-  claim if succeeds and @named is some(named) {
-    every passenger in named { state.has_pairing(passenger, @flight) }
-  }
+// Everyone on the flight whom a plan is for, and those of them who can't move.
+data Survey { found: Set<Id>, blocked: List<Blocked> }
+
+fn Plan.survey(self, state: State) -> Survey {
+  claim every passenger in result.found { state.has_pairing(passenger, @flight) }
 
   var found = Set<Id>(), blocked = List<Blocked>()
   for id in state.reservations_on(@flight) {
@@ -56,11 +91,7 @@ pub fn Plan.find_blocked(self, state: State) -> List<Blocked> {
     }
   }
 
-  if found.is_empty() or (@named is some(named) and not found.has_all(named)) {
-    fail refusal.not_on_flight()
-  }
-
-  blocked.sorted_by(stuck => stuck.passenger[..])
+  Survey { found, blocked }
 }
 
 spec fn Plan.is_for(self, traveler: Passenger) -> Bool {

@@ -37,6 +37,8 @@ pub fn unknown_party() -> Error {
   conflict("That party hasn't been registered.", code: "unknown_party")
 }
 
+pub fn party_exists() -> Error { conflict("That id is in use.", code: "party_exists") }
+
 pub fn not_an_agency() -> Error {
   conflict("That party isn't an agency.", code: "not_an_agency")
 }

@@ -4,12 +4,11 @@ import json { Json }
 import server/http { Request, Response, Staff }
 import server/verbs { Verbs }
 import ../flight { Flight }
-import ../flight_reroute { Blocked, Moved, Plan }
+import ../flight_reroute { Blocked, Moved }
 import ../ids { Id }
 import ../manifest
 import ../query
 import ../refusal
-import ../registry
 import ../room
 import ../state { database }
 
@@ -69,16 +68,14 @@ data BlockedError is Json { error: Text, message: Text, blocked: List<Blocked> }
 fn reroute(staff: Staff<Text>, request: Request, id: Id, wanted: Reroute) -> Response {
   query.refuse(request)
   database.write(request, staff, (state, tx) => {
-    known = error.found(state.flights.get(id))
-    replacements = registry.bookable(state, wanted.replacements)
-    if known.is_closed(tx.now) and wanted.passengers is none { fail refusal.names_needed() }
-    plan = Plan { flight: id, replacements, named: wanted.passengers.map(ids => Set.of(ids)) }
-    blocked = plan.find_blocked(state)
-    if not blocked.is_empty() {
-      message = "Some passengers can't be rerouted, so none were."
-      return http.json(409, json.encode(BlockedError { error: "blocked", message, blocked }))
+    named = wanted.passengers.map(ids => Set.of(ids))
+    match take flight_reroute.decide(state, id, wanted.replacements, named, tx.now) {
+      :allowed(plan) =>
+        http.json_of(200, Rerouted { reservations: plan.carry_out(edit state, tx.now) })
+      :blocked(blocked) => {
+        message = "Some passengers can't be rerouted, so none were."
+        http.json(409, json.encode(BlockedError { error: "blocked", message, blocked }))
+      }
     }
-
-    http.json_of(200, Rerouted { reservations: plan.carry_out(edit state, tx.now) })
   })
 }

@@ -8,6 +8,7 @@ import server/verbs { Verbs }
 import ../ids { CarrierCode, Id }
 import ../party { Kind, Party }
 import ../query
+import ../refusal
 import ../room
 import ../sign_in
 import ../state { database }
@@ -31,7 +32,7 @@ fn register(staff: Staff<Text>, request: Request, new: Identity) -> Response {
   database.write(request, staff, (state, tx) => {
     if state.parties.get(new.id) is some(known) {
       if known.kind == new.kind or known.key_hash is not none or state.is_involved(new.id) {
-        fail error.conflict("That id is in use.", code: "party_exists")
+        fail refusal.party_exists()
       }
 
       // Otherwise a repeat of an edit that was made under the old kind would get its stored reply.
