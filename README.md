@@ -1,39 +1,59 @@
 # Access Through Booking Splits
 
-An HTTP service that keeps agents', companions' and partner carriers' rights attached to the right passengers and flights as reservations are split and rerouted.
+This is an HTTP service for an airline. One reservation may cover several travelers, and a travel agency, an employer, a companion and a partner airline may each be allowed to see or change different parts of it. The service keeps those rights attached to the right passengers and flights as reservations are split and rerouted.
 
 Staff record flights, reservations and grants, and report splits, cancellations, reroutes and transfers. Agencies, employers, companions and partner airlines (*parties*) sign in with keys, and each gets its own view. Travelers read their itinerary with a lookup code.
 
+## Trying it
+
+You need `stet`, Python 3 and curl 7.82 or later. Run these in one bash session, from the project's folder. They build the server, start it on an empty folder with its log in tmp/server.log, and wait until it answers.
+
+```sh
+stet build
+STAFF=$(python3 -c 'import secrets; print(secrets.token_hex(24))')
+STAFF_TOKENS=desk:$STAFF DATA=$(mktemp -d) tmp/main >tmp/server.log 2>&1 &
+SERVER=$!
+curl -s -o /dev/null --retry 5 --retry-connrefused 127.0.0.1:8080/healthz
+```
+
+Next, staff book Ann and Bo together, let the partner LH see Ann, and then split her off. The last lines ask what LH and the first lookup code now show, and stop the server.
+
+```sh
+call() { curl -sS -w '\n' -H "Authorization: Bearer $1" -X "$2" "127.0.0.1:8080$3" "${@:4}"; }
+staff() { call "$STAFF" "$1" "$2" --json "$3"; }
+field() { python3 -c "import json, sys; print(json.load(sys.stdin)['$1'])"; }
+
+staff PUT /flights/LH400-20400310 '{"carrier": "LH", "number": "400", "origin": "FRA", "destination": "JFK",
+  "departs": "2040-03-10T10:00:00Z", "arrives": "2040-03-10T18:00:00Z"}' >/dev/null
+KEY=$(staff POST /parties '{"id": "LH", "kind": "partner"}' | field key)
+BOOKED=$(staff POST /reservations '{"passengers": [
+  {"id": "ann", "name": "Ann Lee", "document": "P1234567", "flights": ["LH400-20400310"]},
+  {"id": "bo", "name": "Bo Lee", "flights": ["LH400-20400310"]}]}')
+ID=$(echo "$BOOKED" | field id) CODE=$(echo "$BOOKED" | field code)
+staff POST /reservations/$ID/grants '{"party": "LH", "passengers": ["ann"], "flights": ["LH400-20400310"],
+  "rights": {"document": "see", "seat": "change"}}' >/dev/null
+staff POST /reservations/$ID/split '{"passengers": ["ann"]}' >/dev/null
+
+call "$KEY" GET /reservations
+curl -sS -w '\n' 127.0.0.1:8080/lookup --json "{\"code\": \"$CODE\"}"
+kill $SERVER
+```
+
+That prints two replies, though your ids and `code_expires` will differ. LH's grant has followed Ann to her new reservation. The old code shows just Bo, and works for one more day.
+
+```
+{"reservations":[{"id":"0664896683068058fc4504e7f44b5298","passengers":[{"id":"ann","name":"Ann Lee"}]}]}
+{"id":"066489667d2e68962db7b47cfda4d8bf","code_expires":"2027-01-09T06:52:33.424Z","passengers":[{"id":"bo","name":"Bo Lee","flights":[{"id":"LH400-20400310","flight":{"carrier":"LH","number":"400","origin":"FRA","destination":"JFK","departs":"2040-03-10T10:00:00.000Z","arrives":"2040-03-10T18:00:00.000Z"},"stage":"active","rights":{"contact":"hidden","document":"hidden","seat":"see","fare":"hidden"}}]}]}
+```
+
 ## Running it
 
-    stet build
-    export STAFF=$(python3 -c 'import secrets; print(secrets.token_hex(24))')
-    STAFF_TOKENS=desk:$STAFF tmp/main &
+`STAFF_TOKENS` lists `name:token` pairs, with commas between them. `HOST` and `PORT` default to 127.0.0.1 and 8080, and `DATA`, the folder that it saves to, to data/. To deploy it, put a proxy with TLS in front, set `HOSTS` to its names, and set `STET_BEHIND_PROXY=https`. Without that, all travelers share one address's limit on lookups.
 
-`STAFF_TOKENS` lists `name:token` pairs, with commas between them. `HOST` and `PORT` default to 127.0.0.1 and 8080, and `DATA`, the folder that it saves to, to data/. To deploy it, put a proxy with TLS in front, set `HOSTS` to its names, and set `STET_BEHIND_PROXY=https`. Without that, all travelers share one address's limit on lookups. The data is held in memory, which `STET_MEMORY` limits.
-
-Stop the server before you move or replace its data, or writes that it has accepted may be lost. `/healthz` doesn't show whether saving works.
-
-Reservations are kept for good, with no archive, so memory fills and a party's list slows as history grows. There's no limit on a party's rate of requests, so one that may change something can use up the last of the memory with its idempotency keys.
-
-This books two travelers, lets a partner see one of them, and splits her off:
-
-    staff() { curl -s -H "Authorization: Bearer $STAFF" -X "$1" "127.0.0.1:8080$2" --json "$3"; }
-    field() { python3 -c "import json, sys; print(json.load(sys.stdin)['$1'])"; }
-
-    staff PUT /flights/LH400-20400310 '{"carrier": "LH", "number": "400", "origin": "FRA", "destination": "JFK",
-      "departs": "2040-03-10T10:00:00Z", "arrives": "2040-03-10T18:00:00Z"}'
-    KEY=$(staff POST /parties '{"id": "LH", "kind": "partner"}' | field key)
-    BOOKED=$(staff POST /reservations '{"passengers": [
-      {"id": "ann", "name": "Ann Lee", "document": "P1234567", "flights": ["LH400-20400310"]},
-      {"id": "bo", "name": "Bo Lee", "flights": ["LH400-20400310"]}]}')
-    ID=$(echo "$BOOKED" | field id) CODE=$(echo "$BOOKED" | field code)
-    staff POST /reservations/$ID/grants '{"party": "LH", "passengers": ["ann"], "flights": ["LH400-20400310"],
-      "rights": {"document": "see", "seat": "change"}}'
-    staff POST /reservations/$ID/split '{"passengers": ["ann"]}'
-
-    curl -s 127.0.0.1:8080/reservations -H "Authorization: Bearer $KEY"  # Ann's new reservation
-    curl -s 127.0.0.1:8080/lookup --json "{\"code\": \"$CODE\"}"         # just Bo, for one more day
+- **The data is held in memory,** which `STET_MEMORY` limits. Reservations are kept for good, with no archive, so memory fills and a party's list slows as history grows. There's no limit on a party's rate of requests, so one that may change something can use up the last of the memory with its idempotency keys.
+- **Raise `STET_MEMORY` before an upgrade,** since saved data may need more memory afterwards. One upgrade took a fifth more, and staff's new codes, transfers and cancellations then got 507.
+- **Stop the server before you move or replace its data,** or writes that it has accepted may be lost. `/healthz` doesn't show whether saving works.
+- **Read the log after a crash.** If the journal has been cut short, the server starts without its last changes, and only a line in the log says so. A code that staff had replaced may then work again.
 
 ## Rights
 
@@ -103,7 +123,7 @@ The store saves at most 64 MiB in one change, which is some 30 of the largest re
 
 `GET /me` tells a party who it is. Anyone may call `GET /healthz`, and `POST /lookup` with a `code`. An old code's reply has `code_expires` beside `id`, and from that moment the code gets the same 404 as one that was never issued.
 
-An error is `{"error": CODE, "message": …}`. What a caller may not see is a 404, what they see but may not change is a 403, and a conflict with what's stored is a 409 (src/refusal.stet lists those about flights and reservations). A reservation holds up to 99 passengers, a passenger 16 flights, and a pairing 16 grants.
+An error is `{"error": CODE, "message": …}`. What a caller may not see is a 404, what they see but may not change is a 403, and a conflict with what's stored is a 409 (src/refusal.stet lists those about flights, parties and reservations). A reservation holds up to 99 passengers, a passenger 16 flights, and a pairing 16 grants.
 
 ## What's proved, and what isn't
 
