@@ -125,67 +125,98 @@ The store saves at most 64 MiB in one change, which is some 30 of the largest re
 
 An error is `{"error": CODE, "message": …}`. What a caller may not see is a 404, what they see but may not change is a 403, and a conflict with what's stored is a 409 (src/refusal.stet lists those about flights, parties and reservations). A reservation holds up to 99 passengers, a passenger 16 flights, and a pairing 16 grants.
 
-## What's proved, and what isn't
+## What's proved, and what's only tested
 
-The proofs are for calls that don't panic, and trust the store. They share three gaps:
+A rule that's *proved* holds for every input, and one that's *only tested* has held for the cases that were tried. `stet prove --thorough` checks the proofs, and `stet test --thorough --scripts` runs the tests.
+
+### What no proof covers
+
+The proofs are for calls that don't panic, and they trust the store. They share four more limits.
 
 - **They go by the server's clock.** Setting it back brings back faded rights, reopens closed flights, and revives an expired code that the server hasn't yet removed.
-- **They trust data that's already saved.** They assume that each saved code was issued, that no current code has an expiry, and that each pairing has its flight's carrier. Every change is proved to keep that so.
+- **They trust data that's already saved.** They assume that each saved code was issued, that no current code has an expiry, and that each pairing is on a recorded flight and has its carrier. Every change is proved to keep that so.
 - **They cover the fields that replies have today.** A field that's added later could give away a secret, such as a newer code, and no proof would fail.
+- **Most cover how a change or a view is worked out.** Sign-in is only tested, and so is that each route reads its request correctly, passes it to the proved functions, and saves and sends their results. Saving is proved for a split, a flight's reroute, an edit and codes.
 
-**Proved of every route** (src/state.stet and src/main.stet):
+Where a rule is proved *of every route*, a route that's added later has to keep it too. Most of those are listed in `State.rules`, in src/state.stet.
 
-- No code is issued twice, or made current again. A reservation gets a new code when a traveler or its agency leaves, or a party loses its last grant.
-- A replaced code opens nothing once the clock is 24 hours past its replacement. No change makes a code work for longer, or revives one that was ended.
-- When an agency is replaced, all of that reservation's earlier codes end.
-- No reservation, flight or party is removed, and no flight changes its carrier.
-- A party changes its kind only once its key is revoked. It then has no grant and manages nothing, so it sees no reservation.
-- A closed flight never changes, and no report closes a recorded one. So no report changes anyone's rights on a closed flight (src/access.stet).
-- Nobody is added to a cancelled flight, and its report never changes. A cancellation is never undone, and only a recorded flight that hasn't closed gets one.
-- A write that's sent a query saves nothing, unless it's a revocation. This covers routes that save by `database.write`, as all do today.
-- Every pairing is on a recorded flight, under that flight's carrier.
-- No reservation lists a pairing twice, and a partner never holds a grant on a traveler's trip in which it has no flight.
+### Nobody sees or changes more than they were granted
 
-**Proved of staff's changes.** These cover how each change is worked out. That it's then saved is proved for a split, a flight's reroute and codes, and only tested for the rest. A grant, revocation, reroute or split is also proved to pass its reservation's checks just when it's valid there.
-
-- A grant sets the party's rights on just the pairings that it names, and changes nothing else.
-- Revoking takes a party's grants on just the passenger and flight given, or on all where none is given, and changes nothing else.
-- A reroute replaces just that flight, for just those passengers. The new flights have no seat, and the first has the fare. With no replacements, the flight's fare and grants go with it. Otherwise its grants carry over, but never a partner's from its own flight to another airline's. Grants on other flights stay, except that a partner that has left the trip loses them all.
-- A split puts each traveler on exactly one side, with flights and grants unchanged. Both sides are saved under the same agency as before, no other reservation changes, and no code from before it opens the side that moved.
-- A flight's reroute that succeeds has rerouted, as above, everyone on the flight that it was for, in every reservation, and has changed no other traveler. A reservation's code is replaced just when a party has lost its last grant there, and the old one gets its 24 hours. Its check of the names fails if one of them isn't on the flight.
-- A closed flight's reroute changes no traveler who wasn't named. That doesn't cover a reservation's own reroute, which needs no names.
-- After a transfer, the new agency is the only one that the reservation recognizes.
-- A code opens its reservation when it's issued. When the service replaces it, and no agency has left, it's given exactly 24 hours, and earlier codes keep their times. Replacing it by hand leaves no earlier code that opens the reservation. Neither touches another reservation's codes.
-- The check on a flight's report accepts one that changes nothing, and any that keeps the carrier while neither arrival is 72 hours old and the flight isn't cancelled.
-
-**Proved of views and edits.** These cover what's put in the view for a signed-in caller or a code, and how an edit changes one traveler.
+It's proved that:
 
 - Once signed in, a party is never taken for staff or for another party, nor staff for a party.
-- Rights on a pairing are exactly what the table leaves of the grant, or of a code's itinerary. They fade neither early nor late, and time alone never gives one back.
-- A view has all the travelers, flights, contacts, documents, seats and fares that those rights allow, in order, and no others. It goes by each flight's latest report, and marks just the cancelled ones. A code shows only the reservation that it opens.
-- A lookup's `id` is its reservation's, and its `code_expires` is that code's own end, given just when the code has been replaced. So none of its fields gives away a newer code.
+- A grant sets the party's rights on just the pairings that it names. A revocation takes its grants on just the passenger and flight given, or on all where none is given. Neither changes anything else, and each passes its reservation's checks just when it's valid there.
+- A view has all the travelers, flights, contacts, documents, seats and fares that the caller's rights allow, in order, and no others. It goes by each flight's latest report, and marks just the cancelled ones.
 - A flight's list has everyone whom the caller's views have on that flight, and each entry has just what its view does. A party that sees nobody gets no list.
-- The reservations that are found for staff's list for a party include every one that the party can see. They're just those that an agency manages, or in which another kind of party has a grant. Cutting them into pages is only tested.
-- An edit is accepted just when those rights allow all of it, and sets just what was sent. A refused one changes nothing.
-- An accepted edit's values are saved, and no other traveler or reservation changes. An edit isn't accepted, and saves no reservation, unless its caller may change something of that traveler's.
+- An edit is accepted just when the caller's rights allow all of it. It then saves just what was sent, and changes no other traveler or reservation. A refused one changes nothing, and none is accepted from a caller who may change nothing of that traveler's.
 - Staff see every traveler on a reservation, and can change their details. Nobody else can see or edit a traveler who has no flights.
 - Given the same flight times, a hidden part, flight or traveler, or another party's grant, makes no difference to a view or to an edit's refusal (src/privacy.stet). The exception is a partner's own flights in a trip, which set when its rights fade even if it has no grant on them.
 
-**Checked on every change, as the server runs:** no pairing is in two reservations, and only staff change or cancel flights, or change parties, codes, bookings and grants. Removing a code that has expired is the exception, since a job does it.
+That only staff change or cancel flights, or change parties, codes, bookings and grants, is checked on every change as the server runs. Removing a code that has expired is the exception, since a job does it.
 
-**Only tested:**
+It's only tested that no route's whole reply, a list included, gives a party a hidden contact, document, seat, fare, traveler, flight or grant. Each is tried in two runs of the server that differ only in that secret. How long a reply takes isn't compared, though a party's list of a flight reads only the reservations in which it has a grant on that flight. Also only tested are the agency, code and grants in staff's view, and that a flight's list is in order and has nobody twice.
 
-- Sign-in, and that each route reads its request correctly, passes it to the proved functions, and saves and sends their results. That includes refusing a mistyped revocation or a reroute's mistyped body, and which error a query or a refused report gets.
-- That a valid booking is accepted, that a code goes on working while nobody leaves, and that only a transfer or a replacement by hand cuts an old code's day short.
-- That a valid correction of a kind is accepted, and that none of the party's earlier keys then signs in. A read that had signed in before its key was revoked may still be answered, a second or two later.
-- That a lookup's whole reply, as it's sent, has no code in it.
-- That expired codes are removed, so that setting the clock back revives none, and that codes which an earlier build replaced stay dead (test/old_store is that build's data).
-- That a valid cancellation or flight's reroute is accepted, whom `blocked` lists, and a reroute's reply. That a reroute that's refused or cut off moves nobody rests on the store, and is tested with crashes and disk faults.
-- That a flight's list is in order, and has nobody twice.
-- Everyone's list of reservations, the queries that it refuses, and staff's list for a party on an earlier build's data (test/old_transfer).
-- The agency, code and grants in staff's view.
-- That no route's reply, a list included, gives a party a hidden contact, document, seat, fare, traveler, flight or grant. Each is tried in two runs of the server that differ only in that secret. How long a reply takes isn't compared, though a party's list of a flight reads only the reservations in which it has a grant on that flight.
-- That staff can still shut people out, and cancel or reroute a flight, once new reservations, flights and parties have filled memory. Other changes can use up that room, and a full disk isn't covered.
-- Crashes, disk faults, simultaneous requests, the largest reservation, and a flight of 850 travelers among 20,000 reservations.
+### Rights fade, and a closed flight stays closed
 
-Besides examples, the tests compare the whole server with a plain model (src/model.tests). They draw bookings, grants of any rights, revocations, splits, reroutes, transfers, retimed, cancelled and rerouted flights, new codes, corrected kinds, edits, waits and crashes, and compare every caller's views and lists after each.
+It's proved that:
+
+- Rights on a pairing are exactly what the table above leaves of the grant, or of a code's itinerary. They fade neither early nor late, and time alone never gives one back.
+- On every route, a closed flight never changes, and no report closes a recorded one. So no report changes anyone's rights on a closed flight. No flight is removed, or changes its carrier.
+- The check on a flight's report accepts one that changes nothing, and any that keeps the carrier while neither arrival is 72 hours old and the flight isn't cancelled.
+
+Which error a refused report gets is only tested.
+
+### A split or a reroute keeps each pairing, and its grants, in one place
+
+It's proved that:
+
+- On every route, no reservation is removed or lists a pairing twice, and a partner never holds a grant on a trip in which it has no flight.
+- A split puts each traveler on exactly one side, with flights and grants unchanged. Both sides are saved under the same agency as before, and no other reservation changes.
+- A reroute replaces just that flight, for just those passengers. The new flights have no seat, and the first has the fare. With no replacements, the flight's fare and grants go with it. Otherwise its grants carry over, but never a partner's from its own flight to another airline's. Grants on other flights stay, except that a partner that has left the trip loses them all.
+- A split or a reroute passes its reservation's checks just when it's valid there.
+- A flight's reroute that succeeds has rerouted everyone on the flight that it was for, in every reservation, and has changed no other traveler. It's refused if someone who is named isn't on the flight.
+- A closed flight's reroute changes no traveler who wasn't named. That doesn't cover a reservation's own reroute, which needs no names.
+
+That no pairing is in two reservations is checked on every change as the server runs.
+
+It's only tested that a valid booking or flight's reroute is accepted, whom `blocked` lists, and what a reroute replies. That a reroute that's refused or cut off moves nobody rests on the store, and is tested with crashes and disk faults.
+
+### Nobody is added to a cancelled flight
+
+This is proved of every route. So is that a cancelled flight's report never changes, that a cancellation is never undone, and that only a recorded flight that hasn't closed gets one. That a valid cancellation is accepted is only tested.
+
+### An old code shows nobody who has moved, and ends within a day
+
+It's proved that:
+
+- A code opens its reservation when it's issued, and shows no other. No code from before a split opens the side that moved.
+- On every route, a reservation gets a new code when a traveler or its agency leaves, or a party loses its last grant. No code is issued twice, or made current again. A flight's reroute replaces a code just where a party has lost its last grant.
+- On every route, a replaced code opens nothing once the clock is 24 hours past its replacement, and no change makes a code work for longer or revives one that was ended. When an agency is replaced, all of that reservation's earlier codes end.
+- When the service replaces a code, and no agency has left, the old one is given exactly 24 hours, and earlier ones keep their times. Replacing it by hand leaves no earlier code that opens the reservation. Neither touches another reservation's codes.
+- A lookup's `id` is its reservation's, and its `code_expires` is that code's own end, given just when the code has been replaced. So none of its fields gives away a newer code.
+
+It's only tested that a code goes on working while nobody leaves, that only a transfer or a replacement by hand cuts an old code's day short, and that a lookup's whole reply, as it's sent, has no code in it. It's also only tested that expired codes are removed, so that setting the clock back revives none, and that codes which an earlier build replaced stay dead (test/old_store is that build's data).
+
+### Staff can find a party's rights, and end them
+
+It's proved that:
+
+- After a transfer, the new agency is the only one that the reservation recognizes.
+- The reservations that are found for staff's list for a party include every one that the party can see. They're just those that an agency manages, or in which another kind of party has a grant.
+- On every route, no party is removed, and one changes its kind only once its key is revoked. It then has no grant and manages nothing, so it sees no reservation.
+
+Everyone's list of reservations is otherwise only tested. That includes its pages, the queries that it refuses, and staff's list for a party on an earlier build's data (test/old_transfer).
+
+It's only tested that a valid correction of a kind is accepted, and that none of the party's earlier keys then signs in. A read that had signed in before its key was revoked may still be answered, a second or two later.
+
+It's also only tested that staff can still shut people out, and cancel or reroute a flight, once new reservations, flights and parties have filled memory. Other changes can use up that room, and a full disk isn't covered.
+
+### A mistyped request changes nothing
+
+It's proved of every route that a write that's sent a query saves nothing, unless it's a revocation. That covers routes that save by `database.write`, as all do today. Refusing a mistyped revocation or a reroute's mistyped body is only tested, and so is which error a query gets.
+
+### The tests
+
+Crashes, disk faults, simultaneous requests, the largest reservation, and a flight of 850 travelers among 20,000 reservations are only tested.
+
+The examples are in src/scenes, with a file for each subject, and the scripts in test/ try the built server's limits. src/main.tests compares the whole server with a plain model (src/model.tests). It draws bookings, grants of any rights, revocations, splits, reroutes, transfers, retimed, cancelled and rerouted flights, new codes, corrected kinds, edits, waits and crashes, and compares every caller's views and lists after each.
