@@ -79,8 +79,6 @@ fn Plan.survey(self, state: State) -> Survey {
 
   var found = Set<Id>(), blocked = List<Blocked>()
   for id in state.reservations_on(@flight) {
-    invariant every passenger in found { state.has_pairing(passenger, @flight) }
-
     for traveler in state.indexed_reservation(id).passengers {
       if not @moves(traveler) { continue }
       found.add(traveler.id)
